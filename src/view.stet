@@ -1,0 +1,13 @@
+// What the screen shows, and what each key does.
+import extra/term_ui as ui
+import ./app { App }
+
+// This runs again after every key, so it may change the notebook only inside a handler.
+pub fn show(edit app: App) {
+  if ui.is_pressed(:char('q'), mods: :ctrl, help: "quit") { ui.quit() }
+  ui.on_event(event => app.handle(event))
+
+  ui.text(app.text())
+  ui.spacer()
+  ui.key_help()
+}

@@ -1,0 +1,13 @@
+// A Session runs the view with no terminal.
+
+// Returns the text on the screen after these keys are typed.
+fn screen_after(keys: Str) -> Text {
+  var app = App.new(""), session = ui.Session.new((40, 10))
+  session.send_keys(keys)
+  frame = session.render((edit provider) => with ui.View = edit provider { show(edit app) })
+  frame.text()
+}
+
+test "notes are typed, and Enter starts a new line" {
+  expect screen_after("Pan levelx\x7f\rDoors shut").starts_with("Pan level\nDoors shut\n")
+}
