@@ -1,0 +1,122 @@
+// Exact numbers. Weighing is mostly taking small differences of large readings, and in floating
+// point (100.0002 + 0.1) - 100.0002 - 0.1 leaves a residue that would look like a result.
+import big { Integer, Nat }
+import decimal
+import ./problem { Problem }
+
+// A fraction is exact until both of its parts need more bits than this, which is 77 digits. It's
+// then shortened, so that a long chain of products can't make each key slower than the last.
+const exact_bits = 256
+
+// Sensitivities are floats, so every value has to fit in one. This is a little over 1e300.
+const range_bits = 1000
+
+pub type Fraction { pub readonly numerator: Integer, pub readonly denominator: Integer }
+  claim @denominator.value() > 0
+
+pub fn whole(number: Int) -> Fraction {
+  Fraction { numerator: Integer.from_int(number), denominator: Integer.from_int(1) }
+}
+
+// Reads a decimal number, such as 12.5 or 6.02e23. Returns none if the text isn't one.
+pub fn parse(text: Str) -> Fraction? {
+  written = try decimal.split(text)
+  (digits, exponent) = written.significant()
+  if digits.is_empty() { return whole(0) }
+
+  // These come first, so that a huge exponent or a page of digits costs nothing.
+  if (exponent + digits.size).abs() > range_bits { fail Problem.out_of_range }
+  kept = digits.first_bytes(exact_bits)
+
+  magnitude = Nat.parse_decimal(kept) else panic("significant digits are a number")
+  number = Integer.from_sign_and_magnitude(written.is_negative, magnitude)
+  from_decimal(number, exponent + digits.size - kept.size)
+}
+
+// Returns the shortest decimal number that the float stands for.
+pub fn from_float(number: F64) -> Fraction {
+  (digits, exponent) = number.decimal_digits() else fail Problem.out_of_range
+  from_decimal(Integer.from_int(digits), exponent)
+}
+
+fn from_decimal(digits: Integer, exponent: Int) -> Fraction {
+  reduced(digits.mul(power_of_ten(max(exponent, 0))), power_of_ten(max(-exponent, 0)))
+}
+
+fn power_of_ten(exponent: Size) -> Integer { Integer.from_int(10).pow(exponent) }
+
+fn reduced(numerator: Integer, denominator: Integer) -> Fraction {
+  if denominator.is_zero() { fail Problem.division_by_zero }
+  if numerator.is_zero() { return whole(0) }
+
+  common = numerator.magnitude.gcd(denominator.magnitude)
+  top = without_factor(numerator.magnitude, common)
+  bottom = without_factor(denominator.magnitude, common)
+  if (top.bit_length() - bottom.bit_length()).abs() > range_bits { fail Problem.out_of_range }
+
+  excess = max(min(top.bit_length(), bottom.bit_length()) - exact_bits, 0)
+  short_bottom = bottom.shr(excess)
+  if short_bottom.is_zero() { panic("shortening keeps a denominator's leading bits") }
+
+  is_negative = numerator.negative != denominator.negative
+  Fraction {
+    numerator: Integer.from_sign_and_magnitude(is_negative, top.shr(excess)),
+    denominator: short_bottom.to_integer(),
+  }
+}
+
+fn without_factor(number: Nat, factor: Nat) -> Nat {
+  division = number.div_rem(factor) else panic("a common factor isn't zero")
+  division.quotient
+}
+
+pub fn Fraction.is_zero(self) -> Bool { @numerator.is_zero() }
+
+pub fn Fraction.is_negative(self) -> Bool { @numerator.negative }
+
+// Returns none unless this is a whole number that fits in an Int.
+pub fn Fraction.to_int(self) -> Int? {
+  if @denominator.to_int() == 1 { @numerator.to_int() } else { none }
+}
+
+pub fn Fraction.to_float(self) -> F64 {
+  @numerator.divide_to_float(@denominator) else panic("a fraction is within a float's range")
+}
+
+pub fn Fraction.negated(self) -> Fraction {
+  Fraction { numerator: @numerator.neg(), denominator: @denominator }
+}
+
+pub fn Fraction.plus(self, other: Fraction) -> Fraction {
+  sum = @numerator.mul(other.denominator).add(other.numerator.mul(@denominator))
+  reduced(sum, @denominator.mul(other.denominator))
+}
+
+pub fn Fraction.minus(self, other: Fraction) -> Fraction {
+  claim if identical(self, other) { succeeds and result.is_zero() }
+
+  difference = @numerator.mul(other.denominator).sub(other.numerator.mul(@denominator))
+  reduced(difference, @denominator.mul(other.denominator))
+}
+
+pub fn Fraction.times(self, other: Fraction) -> Fraction {
+  reduced(@numerator.mul(other.numerator), @denominator.mul(other.denominator))
+}
+
+pub fn Fraction.divided_by(self, other: Fraction) -> Fraction {
+  reduced(@numerator.mul(other.denominator), @denominator.mul(other.numerator))
+}
+
+pub fn Fraction.raised_to(self, exponent: Int) -> Fraction {
+  var product = whole(1), remaining = exponent
+  var square = if exponent < 0 { whole(1).divided_by(self) } else { self }
+  while remaining != 0 {
+    if remaining % 2 != 0 { product = product.times(square) }
+    remaining /= 2
+
+    // A square that isn't needed could be out of range when the answer isn't.
+    if remaining != 0 { square = square.times(square) }
+  }
+
+  product
+}
