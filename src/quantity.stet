@@ -1,0 +1,43 @@
+// A value with its doubt, and the arithmetic that carries the doubt along. Each operation scales
+// its operands' effects by its own slopes, which is the usual first-order estimate.
+import ./doubt { Doubt }
+import ./fraction { Fraction }
+
+pub data Quantity { value: Fraction, doubt: Doubt }
+
+pub fn exact(value: Fraction) -> Quantity { Quantity { value, doubt: doubt.exact() } }
+
+pub fn reading(line: Size, value: Fraction, uncertainty: Fraction) -> Quantity {
+  Quantity { value, doubt: doubt.of_reading(line, uncertainty.to_float()) }
+}
+
+pub fn Quantity.negated(self) -> Quantity {
+  Quantity { value: @value.negated(), doubt: @doubt.scaled(-1.0) }
+}
+
+pub fn Quantity.plus(self, other: Quantity) -> Quantity {
+  Quantity { value: @value.plus(other.value), doubt: @doubt.plus(other.doubt) }
+}
+
+pub fn Quantity.minus(self, other: Quantity) -> Quantity {
+  // Anything subtracted from itself is exactly zero, with no uncertainty.
+  claim if identical(self, other) {
+    succeeds and result.value.numerator.value() == 0 and result.doubt.uncertainty() == 0.0
+  }
+
+  Quantity { value: @value.minus(other.value), doubt: @doubt.minus(other.doubt) }
+}
+
+pub fn Quantity.times(self, other: Quantity) -> Quantity {
+  through_left = @doubt.scaled(other.value.to_float())
+  through_right = other.doubt.scaled(@value.to_float())
+  Quantity { value: @value.times(other.value), doubt: through_left.plus(through_right) }
+}
+
+pub fn Quantity.divided_by(self, other: Quantity) -> Quantity {
+  value = @value.divided_by(other.value)
+
+  // d(a/b) = (da - (a/b) db) / b
+  spread = @doubt.minus(other.doubt.scaled(value.to_float()))
+  Quantity { value, doubt: spread.scaled(1.0 / other.value.to_float()) }
+}
