@@ -1,0 +1,88 @@
+// Rounding for display. Only text leaves this module, so nothing here can feed a calculation.
+import big { Integer }
+import ./fraction { Fraction }
+import ./quantity { Quantity }
+
+// A value with no uncertainty has nothing to be rounded to, so it gets at most this many digits.
+const exact_digits = 15
+
+// An uncertainty is a float, so an exact tie such as 0.0125 may arrive just short of itself. This
+// is enough to round it up like any other tie.
+const tie_nudge = 1.0 + 1e-13
+
+// A value and its uncertainty, both as counts of 10^place. There's only one place for the two.
+data Rounded { value: Integer, uncertainty: Integer, place: Int }
+
+// The two numbers as they're printed. Both are to be multiplied by 10^exponent.
+data Figures { value: Text, uncertainty: Text, exponent: Int }
+
+// Returns text such as "12.503 ± 0.020" or "(6.022 ± 0.012)e23".
+pub fn text(quantity: Quantity) -> Text {
+  Figures { value, uncertainty, exponent } = figures(rounded(quantity))
+  if exponent == 0 { "{value} ± {uncertainty}" } else { "({value} ± {uncertainty})e{exponent}" }
+}
+
+fn rounded(quantity: Quantity) -> Rounded {
+  if quantity.doubt.is_exact() { return rounded_exact(quantity.value) }
+
+  (digits, place) = two_digits(quantity.doubt.uncertainty())
+  Rounded { value: count_of(quantity.value, place), uncertainty: Integer.from_int(digits), place }
+}
+
+fn rounded_exact(value: Fraction) -> Rounded {
+  (digits, exponent) = value.to_float().abs().decimal_digits() else panic("a value is finite")
+  place = exponent + max("{digits}".size - exact_digits, 0)
+  Rounded { value: count_of(value, place), uncertainty: Integer.from_int(0), place }
+}
+
+// Rounds an uncertainty to two significant digits. Returns them, and the place of the second.
+fn two_digits(uncertainty: F64) -> (Int, Int) {
+  (digits, exponent) = (uncertainty * tie_nudge).decimal_digits() else panic("a doubt is finite")
+  written = "{digits}"
+  first_three = written.pad_end(3, '0').first_bytes(3).to_int() else panic("these are digits")
+  nearest = (first_three + 5) / 10
+  place = exponent + written.size - 2
+  if nearest == 100 { (10, place + 1) } else { (nearest, place) }
+}
+
+// Returns the nearest whole number of 10^place. A tie goes away from zero.
+fn count_of(value: Fraction, place: Int) -> Integer {
+  ten = Integer.from_int(10)
+  dividend = value.numerator.mul(ten.pow(max(-place, 0)))
+  divisor = value.denominator.mul(ten.pow(max(place, 0)))
+  dividend.div_rounded(divisor, :half_up) else panic("a denominator isn't zero")
+}
+
+fn figures(pair: Rounded) -> Figures {
+  claim decimal_places(result.value.bytes) == decimal_places(result.uncertainty.bytes)
+
+  exponent = shared_exponent(pair)
+  padding = Integer.from_int(10).pow(max(pair.place - exponent, 0))
+  places = max(exponent - pair.place, 0)
+  Figures {
+    value: with_point(pair.value.mul(padding), places),
+    uncertainty: with_point(pair.uncertainty.mul(padding), places),
+    exponent,
+  }
+}
+
+// Returns 0 unless the numbers would otherwise begin or end with a long run of zeros.
+fn shared_exponent(pair: Rounded) -> Int {
+  digits = max(pair.value.magnitude.decimal().size, pair.uncertainty.magnitude.decimal().size)
+  leading_place = pair.place + digits - 1
+  if leading_place < -6 or (pair.place > 0 and leading_place > 6) { leading_place } else { 0 }
+}
+
+fn with_point(count: Integer, places: Size) -> Text {
+  claim decimal_places(result.bytes) == places
+
+  digits = count.magnitude.decimal().pad_start(places + 1, '0')
+  point = digits.size - places
+  sign = if count.negative { "-" } else { "" }
+  if places == 0 { "{sign}{digits}" } else { "{sign}{digits[..point]}.{digits[point..]}" }
+}
+
+// How many characters follow a number's decimal point.
+spec fn decimal_places(number: [u8]) -> Int {
+  if number.find('.') is some(point) { number.size - point - 1 } else { 0 }
+}
