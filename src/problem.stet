@@ -1,10 +1,28 @@
 // The reasons that a line can't be worked out, and how each is put to the user.
 
-pub type Problem = out_of_range | division_by_zero
+pub type Problem =
+  | out_of_range
+  | division_by_zero
+  | expected(Text)
+  | bad_number
+  | too_deep
+  | negative_uncertainty
+  | reading_in_formula
+
+// A range of bytes in a line.
+pub data Span { start: Size, end: Size }
+
+// A problem, and the part of its line that's to blame.
+pub data Mistake { problem: Problem, span: Span }
 
 pub fn Problem.message(self) -> Text {
   match self {
     :out_of_range => "a number here is outside the range 1e-300 to 1e300"
     :division_by_zero => "this divides by zero"
+    :expected(what) => "expected {what}"
+    :bad_number => "this isn't a number"
+    :too_deep => "this formula is nested too deeply"
+    :negative_uncertainty => "an uncertainty can't be negative"
+    :reading_in_formula => "a reading needs its own line, as in a = 1.5 ± 0.1"
   }
 }

@@ -1,0 +1,210 @@
+// Reads one line of a notebook, which is a note, a reading or a formula.
+import scan { Scanner }
+import unicode
+import ./fraction { Fraction }
+import ./problem { Mistake, Problem, Span }
+
+// Where a line has its name, and what follows the equals sign, up to any remark.
+pub data Definition { name: Span, body: Span }
+
+pub type Body = reading(Reading) | formula(List<Step>)
+
+pub data Reading { value: Fraction, uncertainty: Fraction }
+
+// A formula is a list of steps in postfix order, so a long one needs no recursion to work out.
+pub data Step { action: Action, span: Span }
+
+pub type Action = number(Fraction) | name(Text) | negate | operator(Operator)
+
+pub type Operator = add | subtract | multiply | divide
+
+const blanks = ascii_set(" \t")
+const digits = ascii_set("0123456789")
+const digits_and_point = ascii_set("0123456789.")
+
+const plus_or_minus_signs: List<Text> = ["±", "+/-", "+-"]
+const minus_signs: List<Text> = ["-", "−"]
+
+// Returns none for a note. The name may come after a bullet, or after any words and a colon.
+pub fn find_definition(line: Str) -> Definition? {
+  if line.trim_start().starts_with("#") { return none }
+  equals = try line.find('=')
+  before = line[..equals].trim_end()
+  lead_in = if before.find_last(':') is some(colon) { colon + 1 } else { 0 }
+  name = before[lead_in..].trim_start().trim_prefix("- ").trim_prefix("* ").trim_start()
+  if not is_name(name) { return none }
+
+  body = line[equals + 1..].cut('#').0.trim_end()
+  end = equals + 1 + body.size
+  Definition {
+    name: Span { start: before.size - name.size, end: before.size },
+    body: Span { start: end - body.trim_start().size, end },
+  }
+}
+
+fn is_name(word: Str) -> Bool {
+  chars = word.char_list()
+  chars.first() is some(first) and starts_name(first) and chars.all(continues_name)
+}
+
+fn starts_name(char: Char) -> Bool { char == '_' or unicode.is_letter(char) }
+
+fn continues_name(char: Char) -> Bool { starts_name(char) or char is '0'..='9' | '₀'..='₉' }
+
+pub fn parse_body(line: Str, body: Span) -> Body {
+  if parse_reading(scanner_for(line, body)) is some(reading) { return :reading(reading) }
+
+  var input = scanner_for(line, body), steps = List<Step>()
+  parse_sum(edit input, edit steps) catch TooDeep(_) {
+    fail Mistake { problem: :too_deep, span: body }
+  }
+
+  expect_end(edit input, "+, -, *, / or # and a remark")
+  :formula(steps)
+}
+
+// The scanner's offsets count from the start of the line.
+fn scanner_for(line: Str, body: Span) -> Scanner {
+  var input = scan.new(line[..body.end])
+  _ = input.eat(line[..body.start])
+  input
+}
+
+// Returns none unless the input begins with a number and a plus-or-minus sign.
+fn parse_reading(take input: Scanner) -> Reading? {
+  value = try parse_signed_number(edit input)
+  if not eat_any(edit input, plus_or_minus_signs) { return none }
+
+  start = token_start(edit input)
+  uncertainty = parse_signed_number(edit input) else fail expected(input, "the uncertainty")
+  if uncertainty.is_negative() { fail mistake_since(input, start, :negative_uncertainty) }
+  expect_end(edit input, "# before a remark")
+  Reading { value, uncertainty }
+}
+
+fn parse_sum(edit input: Scanner, edit steps: List<Step>) {
+  start = token_start(edit input)
+  parse_product(edit input, edit steps)
+  loop {
+    sign = token_start(edit input)
+    if eat_any(edit input, plus_or_minus_signs) {
+      fail mistake_since(input, sign, :reading_in_formula)
+    }
+
+    operator = eat_operator(edit input, [:add, :subtract]) else return
+    parse_product(edit input, edit steps)
+    steps.push(step_since(input, start, :operator(operator)))
+  }
+}
+
+fn parse_product(edit input: Scanner, edit steps: List<Step>) {
+  start = token_start(edit input)
+  parse_factor(edit input, edit steps)
+  while eat_operator(edit input, [:multiply, :divide]) is some(operator) {
+    parse_factor(edit input, edit steps)
+    steps.push(step_since(input, start, :operator(operator)))
+  }
+}
+
+fn parse_factor(edit input: Scanner, edit steps: List<Step>) {
+  max_depth 500  // This is only to protect the stack.
+
+  start = token_start(edit input)
+  if eat_operator(edit input, [:add, :subtract]) is some(sign) {
+    parse_factor(edit input, edit steps)
+    if sign is :subtract { steps.push(step_since(input, start, :negate)) }
+  } else {
+    parse_operand(edit input, edit steps)
+  }
+}
+
+fn parse_operand(edit input: Scanner, edit steps: List<Step>) {
+  start = token_start(edit input)
+  if parse_number(edit input) is some(number) {
+    steps.push(step_since(input, start, :number(number)))
+  } else if input.peek() is some(first) and starts_name(first) {
+    name = input.eat_chars_while(continues_name)
+    steps.push(step_since(input, start, :name(name)))
+  } else if input.eat("(") {
+    parse_sum(edit input, edit steps)
+    if not eat_any(edit input, [")"]) { fail expected(input, "a closing )") }
+  } else {
+    fail expected(input, "a number or a name")
+  }
+}
+
+fn parse_signed_number(edit input: Scanner) -> Fraction? {
+  sign = eat_operator(edit input, [:add, :subtract])
+  number = try parse_number(edit input)
+  if sign == :subtract { number.negated() } else { number }
+}
+
+fn parse_number(edit input: Scanner) -> Fraction? {
+  start = token_start(edit input)
+  if input.eat_while(digits_and_point).is_empty() { return none }
+
+  var ahead = copy input
+  if ahead.eat("e") or ahead.eat("E") {
+    _ = ahead.eat("-") or ahead.eat("+")
+    if not ahead.eat_while(digits).is_empty() { input = ahead }
+  }
+
+  number = fraction.parse(input.text_since(start)) catch problem {
+    fail mistake_since(input, start, problem)
+  }
+
+  number else fail mistake_since(input, start, :bad_number)
+}
+
+fn eat_operator(edit input: Scanner, choices: [Operator]) -> Operator? {
+  for operator in choices {
+    is_found = match operator {
+      :add => eat_any(edit input, ["+"])
+      :subtract => eat_any(edit input, minus_signs)
+      :multiply => eat_any(edit input, ["*", "×", "·"])
+      :divide => eat_any(edit input, ["/", "÷"])
+    }
+
+    if is_found { return operator }
+  }
+
+  none
+}
+
+fn eat_any(edit input: Scanner, spellings: [Str]) -> Bool {
+  input.skip_while(blanks)
+  for spelling in spellings {
+    if input.eat(spelling) { return true }
+  }
+
+  false
+}
+
+// Skips any blanks, and returns where the next token starts.
+fn token_start(edit input: Scanner) -> Size {
+  input.skip_while(blanks)
+  input.offset()
+}
+
+fn expect_end(edit input: Scanner, wanted: Str) {
+  input.skip_while(blanks)
+  if not input.is_at_end() { fail expected(input, wanted) }
+}
+
+fn span_since(input: Scanner, start: Size) -> Span {
+  Span { start, end: start + input.text_since(start).trim_end().size }
+}
+
+fn step_since(input: Scanner, start: Size, take action: Action) -> Step {
+  Step { action, span: span_since(input, start) }
+}
+
+fn mistake_since(input: Scanner, start: Size, take problem: Problem) -> Mistake {
+  Mistake { problem, span: span_since(input, start) }
+}
+
+// Blames the rest of the input.
+fn expected(input: Scanner, what: Str) -> Mistake {
+  span = Span { start: input.offset(), end: input.offset() + input.remaining() }
+  Mistake { problem: :expected(what), span }
+}

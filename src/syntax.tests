@@ -1,0 +1,69 @@
+// Describes how a line is read. A formula is given in postfix order.
+fn read_as(line: Str) -> Text {
+  found = find_definition(line) else return "note"
+  body = parse_body(line, found.body) catch mistake {
+    return "[{line[mistake.span.start..mistake.span.end]}] {mistake.problem.message()}"
+  }
+
+  described = match body {
+    :reading(reading) => "{reading.value.to_float()} ± {reading.uncertainty.to_float()}"
+    :formula(steps) => steps.map(step => step.action.describe()).join(" ")
+  }
+
+  "{line[found.name.start..found.name.end]}: {described}"
+}
+
+fn Action.describe(self) -> Text {
+  match self {
+    :number(number) => "{number.to_float()}"
+    :name(name) => name
+    :negate => "negate"
+    :operator(operator) => operator.name
+  }
+}
+
+test "a line that doesn't define a name is a note" {
+  expect read_as(each("", "Doors shut.", "=====", "# a = 1", "drift ± 2", "so a = b", "a >= b"))
+    == "note"
+  expect read_as(each("2a = 1", "See https://example.org/?page=2", "Time: = 4")) == "note"
+}
+
+test "a reading has a plus-or-minus sign, in any of three spellings" {
+  expect read_as("m = 12.5 {each("±", "+-", "+/-")} 0.2") == "m: 12.5 ± 0.2"
+  expect read_as("Δt₁=−1.5e2±.5") == "Δt₁: -150 ± 0.5"
+  expect read_as("m = 5 + -1") == "m: 5 1 negate add"
+}
+
+test "a definition can sit among words" {
+  expect read_as("Trial #2 at 10:30: m = 1 ± 2  # a = draft: maybe") == "m: 1 ± 2"
+  expect read_as(each("  - m = 1 ± 2", "* m = 1 ± 2", "\tm\t=\t1\t±\t2\t")) == "m: 1 ± 2"
+}
+
+test "operators have their usual precedence" {
+  expect read_as("y = a - b - c") == "y: a b subtract c subtract"
+  expect read_as("y = a + b × c ÷ 2") == "y: a b c multiply 2 divide add"
+  expect read_as("y = -(a + b) * +c") == "y: a b add negate c multiply"
+}
+
+test "a mistake points at its cause" {
+  expect read_as("y =") == "[] expected a number or a name"
+  expect read_as("y = (a + b") == "[] expected a closing )"
+  expect read_as("y = a b c") == "[b c] expected +, -, *, / or # and a remark"
+  expect read_as("y = 1,5 ± 1") == "[,5 ± 1] expected +, -, *, / or # and a remark"
+  expect read_as("y = 1.2.3 + 1") == "[1.2.3] this isn't a number"
+  expect read_as("y = 1e999").starts_with("[1e999] a number here is outside")
+  expect read_as("m = 1 ±") == "[] expected the uncertainty"
+  expect read_as("m = 1 ± -2") == "[-2] an uncertainty can't be negative"
+  expect read_as("m = 1 ± 2 * 3") == "[* 3] expected # before a remark"
+  expect read_as(each("y = a +- 1", "y = 2 * (5 +- 1)")).starts_with("[+-] a reading needs")
+}
+
+test "deep nesting is refused, and a long sum isn't" {
+  expect read_as("y = " + each("(", "-").repeat(100_000)).ends_with("nested too deeply")
+  expect read_as("y = 1" + " + 1".repeat(10_000)).ends_with("1 add 1 add")
+}
+
+test "any text is read without a panic" (before: Text, after: Text) {
+  _ = read_as(before + "=" + after)
+  _ = read_as("a = " + before + "±" + after)
+}
