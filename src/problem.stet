@@ -8,6 +8,9 @@ pub type Problem =
   | too_deep
   | negative_uncertainty
   | reading_in_formula
+  | unknown_name(Text)
+  | defined_twice(name: Text, line: Size)
+  | needs_mending(name: Text, line: Size)
 
 // A range of bytes in a line.
 pub data Span { start: Size, end: Size }
@@ -24,5 +27,8 @@ pub fn Problem.message(self) -> Text {
     :too_deep => "this formula is nested too deeply"
     :negative_uncertainty => "an uncertainty can't be negative"
     :reading_in_formula => "a reading needs its own line, as in a = 1.5 ± 0.1"
+    :unknown_name(name) => "{name} isn't defined above this line"
+    :defined_twice(name, line) => "{name} is already defined on line {line + 1}"
+    :needs_mending(name, line) => "{name} has a problem on line {line + 1}"
   }
 }
