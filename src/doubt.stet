@@ -11,7 +11,12 @@ pub type Amount = F64 where 1e-301 <= it.abs() <= 1e301
 // When two effects cancel to within this part of their size, what's left is only float rounding.
 const cancellation = 1e-13
 
-pub type Doubt { pub readonly effects: List<Effect> }
+pub type Doubt {
+  pub readonly effects: List<Effect>,
+  // Whether an uncertain input met a flat spot, as in x^2 where x is 0 ± 1. The result does depend
+  // on that input, but an estimate from slopes can't see it, so the user is warned.
+  pub readonly met_flat_spot: Bool = false,
+}
   // No reading is counted twice.
   claim is_in_order(@effects)
 
@@ -52,7 +57,13 @@ pub fn Doubt.scaled(self, slope: F64) -> Doubt {
     effects.push(Effect { reading: effect.reading, amount: checked(effect.amount * slope) })
   }
 
-  Doubt { effects }
+  Doubt { effects, met_flat_spot: @met_flat_spot }
+}
+
+// The same for a curve, where a slope of zero doesn't mean that the input makes no difference.
+pub fn Doubt.through_curve(self, slope: F64) -> Doubt {
+  if slope != 0.0 { return @scaled(slope) }
+  Doubt { effects: [], met_flat_spot: @met_flat_spot or not @is_exact() }
 }
 
 pub fn Doubt.plus(self, other: Doubt) -> Doubt { @merged(other, is_subtracted: false) }
@@ -93,5 +104,5 @@ fn Doubt.merged(self, other: Doubt, is_subtracted: Bool) -> Doubt {
   }
 
   effects.extend(@effects[next..])
-  Doubt { effects }
+  Doubt { effects, met_flat_spot: @met_flat_spot or other.met_flat_spot }
 }

@@ -2,7 +2,22 @@
 // out again in plain floats, and see how strongly each result responds.
 import ./sheet { Sheet }
 
-type Operation = add | subtract | multiply | divide
+type Operation =
+  | add
+  | subtract
+  | multiply
+  | divide
+  | power
+  | cube
+  | sqrt
+  | abs
+  | exp
+  | ln
+  | log10
+  | sin
+  | cos
+  | tan
+  | mean
 
 // A formula on two of the lines above it.
 type Formula { operation: Operation, left: u8, right: u8 }
@@ -20,6 +35,10 @@ fn Formula.written(self, line: Size) -> Text {
     :subtract => "v{left} - v{right}"
     :multiply => "v{left} * v{right}"
     :divide => "v{left} / v{right}"
+    :power => "abs(v{left}) ^ v{right}"
+    :cube => "v{left} ^ 3"
+    :mean => "mean(v{left}, v{right}, 1)"
+    else => "{@operation.name}(v{left})"
   }
 }
 
@@ -34,6 +53,17 @@ fn plain_values(formulas: [Formula], nudged: Size, by: F64) -> List<F64> {
       :subtract => x - y
       :multiply => x * y
       :divide => x / y
+      :power => x.abs().pow(y)
+      :cube => x * x * x
+      :sqrt => x.sqrt()
+      :abs => x.abs()
+      :exp => x.exp()
+      :ln => x.ln()
+      :log10 => x.log10()
+      :sin => x.sin()
+      :cos => x.cos()
+      :tan => x.tan()
+      :mean => (x + y + 1.0) / 3.0
     })
   }
 

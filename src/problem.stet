@@ -11,6 +11,12 @@ pub type Problem =
   | unknown_name(Text)
   | defined_twice(name: Text, line: Size)
   | needs_mending(name: Text, line: Size)
+  | unknown_function(Text)
+  | one_argument(Text)
+  | logarithm_of_nonpositive
+  | root_of_negative
+  | angle_too_large
+  | no_slope
 
 // A range of bytes in a line.
 pub data Span { start: Size, end: Size }
@@ -30,5 +36,11 @@ pub fn Problem.message(self) -> Text {
     :unknown_name(name) => "{name} isn't defined above this line"
     :defined_twice(name, line) => "{name} is already defined on line {line + 1}"
     :needs_mending(name, line) => "{name} has a problem on line {line + 1}"
+    :unknown_function(name) => "there's no function called {name}"
+    :one_argument(name) => "{name} takes just one value"
+    :logarithm_of_nonpositive => "only a positive number has a logarithm"
+    :root_of_negative => "a negative number has no root or fractional power"
+    :angle_too_large => "this angle is too large to be accurate"
+    :no_slope => "this has no slope here, so its uncertainty can't be estimated"
   }
 }

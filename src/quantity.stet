@@ -29,7 +29,14 @@ pub fn Quantity.minus(self, other: Quantity) -> Quantity {
 }
 
 pub fn Quantity.times(self, other: Quantity) -> Quantity {
-  through_left = @doubt.scaled(other.value.to_float())
+  // A product of two uncertain zeros is flat in both directions.
+  is_flat = @value.is_zero() and other.value.is_zero() and not other.doubt.is_exact()
+  through_left = if is_flat {
+    @doubt.through_curve(0.0)
+  } else {
+    @doubt.scaled(other.value.to_float())
+  }
+
   through_right = other.doubt.scaled(@value.to_float())
   Quantity { value: @value.times(other.value), doubt: through_left.plus(through_right) }
 }

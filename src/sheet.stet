@@ -1,4 +1,5 @@
 // Works out a whole notebook, from top to bottom.
+import ./functions { Function }
 import ./problem { Mistake, Problem }
 import ./quantity { Quantity }
 import ./syntax { Action, Definition, Operator, Step }
@@ -69,6 +70,10 @@ fn Sheet.perform(self, action: Action, edit stack: List<Quantity>) -> Quantity {
       right = pop(edit stack)
       apply(operator, pop(edit stack), right)
     }
+    :call(name, argument_count) => {
+      function = Function.from_name(name) else fail Problem.unknown_function(name)
+      functions.call(function, stack.split_off(stack.size - argument_count))
+    }
   }
 }
 
@@ -82,11 +87,15 @@ fn apply(operator: Operator, left: Quantity, right: Quantity) -> Quantity {
     :subtract => left.minus(right)
     :multiply => left.times(right)
     :divide => left.divided_by(right)
+    :power => functions.power(left, right)
   }
 }
 
 fn Sheet.look_up(self, name: Str) -> Quantity {
-  line = @defined_at.get(name) else fail Problem.unknown_name(name)
+  line = @defined_at.get(name) else {
+    return functions.constant(name) else fail Problem.unknown_name(name)
+  }
+
   match @entry_at(line).outcome {
     :reading(found) | :result(found) => found
     :mistake(_) => fail Problem.needs_mending(name, line)

@@ -14,9 +14,14 @@ pub data Reading { value: Fraction, uncertainty: Fraction }
 // A formula is a list of steps in postfix order, so a long one needs no recursion to work out.
 pub data Step { action: Action, span: Span }
 
-pub type Action = number(Fraction) | name(Text) | negate | operator(Operator)
+pub type Action =
+  | number(Fraction)
+  | name(Text)
+  | negate
+  | operator(Operator)
+  | call(function: Text, argument_count: Size)
 
-pub type Operator = add | subtract | multiply | divide
+pub type Operator = add | subtract | multiply | divide | power
 
 const blanks = ascii_set(" \t")
 const digits = ascii_set("0123456789")
@@ -59,7 +64,7 @@ pub fn parse_body(line: Str, body: Span) -> Body {
     fail Mistake { problem: :too_deep, span: body }
   }
 
-  expect_end(edit input, "+, -, *, / or # and a remark")
+  expect_end(edit input, "an operator, or # and a remark")
   :formula(steps)
 }
 
@@ -113,8 +118,13 @@ fn parse_factor(edit input: Scanner, edit steps: List<Step>) {
   if eat_operator(edit input, [:add, :subtract]) is some(sign) {
     parse_factor(edit input, edit steps)
     if sign is :subtract { steps.push(step_since(input, start, :negate)) }
-  } else {
-    parse_operand(edit input, edit steps)
+    return
+  }
+
+  parse_operand(edit input, edit steps)
+  if eat_operator(edit input, [:power]) is some(operator) {
+    parse_factor(edit input, edit steps)
+    steps.push(step_since(input, start, :operator(operator)))
   }
 }
 
@@ -124,12 +134,29 @@ fn parse_operand(edit input: Scanner, edit steps: List<Step>) {
     steps.push(step_since(input, start, :number(number)))
   } else if input.peek() is some(first) and starts_name(first) {
     name = input.eat_chars_while(continues_name)
-    steps.push(step_since(input, start, :name(name)))
+    action: Action = if eat_any(edit input, ["("]) {
+      :call(name, parse_arguments(edit input, edit steps))
+    } else {
+      :name(name)
+    }
+
+    steps.push(step_since(input, start, action))
   } else if input.eat("(") {
     parse_sum(edit input, edit steps)
     if not eat_any(edit input, [")"]) { fail expected(input, "a closing )") }
   } else {
     fail expected(input, "a number or a name")
+  }
+}
+
+// Returns how many arguments there are.
+fn parse_arguments(edit input: Scanner, edit steps: List<Step>) -> Size {
+  var count: Size = 0
+  loop {
+    parse_sum(edit input, edit steps)
+    count += 1
+    if eat_any(edit input, [")"]) { return count }
+    if not eat_any(edit input, [","]) { fail expected(input, "a comma or a closing )") }
   }
 }
 
@@ -163,6 +190,7 @@ fn eat_operator(edit input: Scanner, choices: [Operator]) -> Operator? {
       :subtract => eat_any(edit input, minus_signs)
       :multiply => eat_any(edit input, ["*", "×", "·"])
       :divide => eat_any(edit input, ["/", "÷"])
+      :power => eat_any(edit input, ["^"])
     }
 
     if is_found { return operator }

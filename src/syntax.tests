@@ -19,6 +19,7 @@ fn Action.describe(self) -> Text {
     :name(name) => name
     :negate => "negate"
     :operator(operator) => operator.name
+    :call(function, count) => "{function}/{count}"
   }
 }
 
@@ -43,13 +44,15 @@ test "operators have their usual precedence" {
   expect read_as("y = a - b - c") == "y: a b subtract c subtract"
   expect read_as("y = a + b × c ÷ 2") == "y: a b c multiply 2 divide add"
   expect read_as("y = -(a + b) * +c") == "y: a b add negate c multiply"
+  expect read_as("y = -a^b^-c") == "y: a b c negate power power negate"
+  expect read_as("y = mean(a, ln (b), 3)^2") == "y: a b ln/1 3 mean/3 2 power"
 }
 
 test "a mistake points at its cause" {
   expect read_as("y =") == "[] expected a number or a name"
   expect read_as("y = (a + b") == "[] expected a closing )"
-  expect read_as("y = a b c") == "[b c] expected +, -, *, / or # and a remark"
-  expect read_as("y = 1,5 ± 1") == "[,5 ± 1] expected +, -, *, / or # and a remark"
+  expect read_as("y = a b c") == "[b c] expected an operator, or # and a remark"
+  expect read_as("y = 1,5 ± 1") == "[,5 ± 1] expected an operator, or # and a remark"
   expect read_as("y = 1.2.3 + 1") == "[1.2.3] this isn't a number"
   expect read_as("y = 1e999").starts_with("[1e999] a number here is outside")
   expect read_as("m = 1 ±") == "[] expected the uncertainty"

@@ -1,0 +1,99 @@
+// Powers, and the functions that a formula can call. Apart from whole powers, abs and mean, these
+// go through floats, so they're good to about 15 digits.
+import math
+import ./fraction { Fraction }
+import ./problem { Problem }
+import ./quantity { Quantity }
+
+pub type Function = sqrt | abs | exp | ln | log10 | sin | cos | tan | mean
+
+pub fn constant(name: Str) -> Quantity? {
+  if name is "pi" | "π" { quantity.exact(fraction.from_float(math.pi)) } else { none }
+}
+
+pub fn call(function: Function, arguments: [Quantity]) -> Quantity {
+  require not arguments.is_empty()
+
+  if function is not :mean and arguments.size > 1 { fail Problem.one_argument(function.name) }
+  input = arguments[0]
+  x = input.value.to_float()
+  if function is :ln | :log10 and x <= 0.0 { fail Problem.logarithm_of_nonpositive }
+
+  match function {
+    :sqrt => power(input, quantity.exact(fraction.from_float(0.5)))
+    :abs => absolute(input)
+    :exp => on_curve(input, nonzero(x.exp()), slope: x.exp())
+    :ln => on_curve(input, x.ln(), slope: 1.0 / x)
+    :log10 => on_curve(input, x.log10(), slope: 1.0 / (x * 10.0.ln()))
+    :sin => on_curve(input, sine(x), slope: cosine(x))
+    :cos => on_curve(input, cosine(x), slope: -sine(x))
+    :tan => {
+      if cosine(x) == 0.0 { fail Problem.division_by_zero }
+      on_curve(input, sine(x) / cosine(x), slope: 1.0 / cosine(x).powi(2))
+    }
+    :mean => mean(arguments)
+  }
+}
+
+fn on_curve(input: Quantity, value: F64, slope: F64) -> Quantity {
+  Quantity { value: fraction.from_float(value), doubt: input.doubt.through_curve(slope) }
+}
+
+// For an answer that can only be zero because it was too small for a float.
+fn nonzero(answer: F64) -> F64 {
+  if answer == 0.0 { fail Problem.out_of_range } else { answer }
+}
+
+fn sine(angle: F64) -> F64 { without_residue(angle.sin_full_range(), angle) }
+
+fn cosine(angle: F64) -> F64 { without_residue(angle.cos_full_range(), angle) }
+
+// No float is exactly a right angle, so cos(pi / 2) comes out as 6e-17, which isn't a real slope.
+fn without_residue(ratio: F64, angle: F64) -> F64 {
+  if angle.abs() > 1e9 { fail Problem.angle_too_large }
+  if ratio.abs() <= 2.0 * F64.epsilon() * angle.abs() { 0.0 } else { ratio }
+}
+
+fn absolute(input: Quantity) -> Quantity {
+  if input.value.is_zero() and not input.doubt.is_exact() { fail Problem.no_slope }
+  if input.value.is_negative() { input.negated() } else { input }
+}
+
+fn mean(arguments: [Quantity]) -> Quantity {
+  var total = arguments[0]
+  for argument in arguments[1..] { total = total.plus(argument) }
+  total.divided_by(quantity.exact(fraction.whole(arguments.size)))
+}
+
+pub fn power(base: Quantity, exponent: Quantity) -> Quantity {
+  value = raised(base.value, exponent.value)
+
+  var spread = base.doubt
+  if not base.doubt.is_exact() {
+    spread = base.doubt.through_curve(slope_by_base(base.value, exponent.value, value))
+  }
+
+  var slope_by_exponent = 0.0
+  if not exponent.doubt.is_exact() {
+    if base.value.to_float() <= 0.0 { fail Problem.no_slope }
+    slope_by_exponent = value.to_float() * base.value.to_float().ln()
+  }
+
+  Quantity { value, doubt: spread.plus(exponent.doubt.through_curve(slope_by_exponent)) }
+}
+
+fn raised(base: Fraction, exponent: Fraction) -> Fraction {
+  if exponent.to_int() is some(whole) { return base.raised_to(whole) }
+  if base.is_negative() { fail Problem.root_of_negative }
+  if base.is_zero() {
+    return if exponent.is_negative() { fail Problem.division_by_zero } else { base }
+  }
+
+  fraction.from_float(nonzero(base.to_float().pow(exponent.to_float())))
+}
+
+fn slope_by_base(base: Fraction, exponent: Fraction, value: Fraction) -> F64 {
+  if not base.is_zero() { return value.divided_by(base).times(exponent).to_float() }
+  if 0.0 < exponent.to_float() < 1.0 { fail Problem.no_slope }
+  if exponent.to_int() == 1 { 1.0 } else { 0.0 }
+}
