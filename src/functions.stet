@@ -8,14 +8,21 @@ import ./quantity { Quantity }
 pub type Function = sqrt | abs | exp | ln | log10 | sin | cos | tan | mean
 
 pub fn constant(name: Str) -> Quantity? {
-  if name is "pi" | "π" { quantity.exact(fraction.from_float(math.pi)) } else { none }
+  if name is "pi" | "π" { pi() } else { none }
 }
+
+fn pi() -> Quantity { quantity.exact(fraction.from_float(math.pi)) }
 
 pub fn call(function: Function, arguments: [Quantity]) -> Quantity {
   require not arguments.is_empty()
 
   if function is not :mean and arguments.size > 1 { fail Problem.one_argument(function.name) }
-  input = arguments[0]
+  input = match function {
+    :sqrt | :abs | :mean => arguments[0]
+    :exp | :ln | :log10 => plain_number(arguments[0])
+    :sin | :cos | :tan => in_radians(arguments[0])
+  }
+
   x = input.value.to_float()
   if function is :ln | :log10 and x <= 0.0 { fail Problem.logarithm_of_nonpositive }
 
@@ -32,6 +39,19 @@ pub fn call(function: Function, arguments: [Quantity]) -> Quantity {
       on_curve(input, sine(x) / cosine(x), slope: 1.0 / cosine(x).powi(2))
     }
     :mean => mean(arguments)
+  }
+}
+
+fn plain_number(input: Quantity) -> Quantity {
+  if input.unit.is_plain() { input } else { fail Problem.needs_plain_number(input.unit.text()) }
+}
+
+fn in_radians(angle: Quantity) -> Quantity {
+  number = Quantity { value: angle.value, doubt: angle.doubt }
+  match angle.unit.text() {
+    "rad" => number
+    "deg" | "°" => number.times(pi()).divided_by(quantity.exact(fraction.whole(180)))
+    else => plain_number(angle)
   }
 }
 
@@ -66,7 +86,7 @@ fn mean(arguments: [Quantity]) -> Quantity {
 }
 
 pub fn power(base: Quantity, exponent: Quantity) -> Quantity {
-  value = raised(base.value, exponent.value)
+  value = raised(base.value, plain_number(exponent).value)
 
   var spread = base.doubt
   if not base.doubt.is_exact() {
@@ -75,11 +95,12 @@ pub fn power(base: Quantity, exponent: Quantity) -> Quantity {
 
   var slope_by_exponent = 0.0
   if not exponent.doubt.is_exact() {
-    if base.value.to_float() <= 0.0 { fail Problem.no_slope }
+    if plain_number(base).value.to_float() <= 0.0 { fail Problem.no_slope }
     slope_by_exponent = value.to_float() * base.value.to_float().ln()
   }
 
-  Quantity { value, doubt: spread.plus(exponent.doubt.through_curve(slope_by_exponent)) }
+  doubt = spread.plus(exponent.doubt.through_curve(slope_by_exponent))
+  Quantity { value, doubt, unit: base.unit.raised_to(exponent.value) }
 }
 
 fn raised(base: Fraction, exponent: Fraction) -> Fraction {

@@ -17,6 +17,9 @@ pub type Problem =
   | root_of_negative
   | angle_too_large
   | no_slope
+  | units_differ(Text, Text)
+  | unit_power(Text)
+  | needs_plain_number(Text)
 
 // A range of bytes in a line.
 pub data Span { start: Size, end: Size }
@@ -42,5 +45,12 @@ pub fn Problem.message(self) -> Text {
     :root_of_negative => "a negative number has no root or fractional power"
     :angle_too_large => "this angle is too large to be accurate"
     :no_slope => "this has no slope here, so its uncertainty can't be estimated"
+    :units_differ(left, right) => "the units differ: {unit_name(left)} and {unit_name(right)}"
+    :unit_power(unit) => "{unit} can't be raised to this power"
+    :needs_plain_number(unit) => "this needs a plain number, not one in {unit}"
   }
+}
+
+fn unit_name(unit: Str) -> Str {
+  if unit.is_empty() { "no unit" } else { unit }
 }

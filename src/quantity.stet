@@ -2,21 +2,29 @@
 // its operands' effects by its own slopes, which is the usual first-order estimate.
 import ./doubt { Doubt }
 import ./fraction { Fraction }
+import ./problem { Problem }
+import ./unit { Unit }
 
-pub data Quantity { value: Fraction, doubt: Doubt }
+pub data Quantity { value: Fraction, doubt: Doubt, unit: Unit = unit.plain() }
 
 pub fn exact(value: Fraction) -> Quantity { Quantity { value, doubt: doubt.exact() } }
 
-pub fn reading(line: Size, value: Fraction, uncertainty: Fraction) -> Quantity {
-  Quantity { value, doubt: doubt.of_reading(line, uncertainty.to_float()) }
+pub fn reading(
+  line: Size,
+  value: Fraction,
+  uncertainty: Fraction,
+  take unit: Unit = unit.plain(),
+) -> Quantity {
+  Quantity { value, doubt: doubt.of_reading(line, uncertainty.to_float()), unit }
 }
 
 pub fn Quantity.negated(self) -> Quantity {
-  Quantity { value: @value.negated(), doubt: @doubt.scaled(-1.0) }
+  Quantity { value: @value.negated(), doubt: @doubt.scaled(-1.0), unit: @unit }
 }
 
 pub fn Quantity.plus(self, other: Quantity) -> Quantity {
-  Quantity { value: @value.plus(other.value), doubt: @doubt.plus(other.doubt) }
+  unit = @shared_unit(other)
+  Quantity { value: @value.plus(other.value), doubt: @doubt.plus(other.doubt), unit }
 }
 
 pub fn Quantity.minus(self, other: Quantity) -> Quantity {
@@ -25,8 +33,18 @@ pub fn Quantity.minus(self, other: Quantity) -> Quantity {
     succeeds and result.value.numerator.value() == 0 and result.doubt.uncertainty() == 0.0
   }
 
-  Quantity { value: @value.minus(other.value), doubt: @doubt.minus(other.doubt) }
+  unit = @shared_unit(other)
+  Quantity { value: @value.minus(other.value), doubt: @doubt.minus(other.doubt), unit }
 }
+
+// The unit of a sum or a difference. A bare number, as in `mass - 100`, takes the other side's.
+fn Quantity.shared_unit(self, other: Quantity) -> Unit {
+  if @unit == other.unit or other.is_bare_number() { return @unit }
+  if @is_bare_number() { return other.unit }
+  fail Problem.units_differ(@unit.text(), other.unit.text())
+}
+
+fn Quantity.is_bare_number(self) -> Bool { @unit.is_plain() and @doubt.is_exact() }
 
 pub fn Quantity.times(self, other: Quantity) -> Quantity {
   // A product of two uncertain zeros is flat in both directions.
@@ -38,7 +56,8 @@ pub fn Quantity.times(self, other: Quantity) -> Quantity {
   }
 
   through_right = other.doubt.scaled(@value.to_float())
-  Quantity { value: @value.times(other.value), doubt: through_left.plus(through_right) }
+  unit = @unit.times(other.unit)
+  Quantity { value: @value.times(other.value), doubt: through_left.plus(through_right), unit }
 }
 
 pub fn Quantity.divided_by(self, other: Quantity) -> Quantity {
@@ -46,5 +65,6 @@ pub fn Quantity.divided_by(self, other: Quantity) -> Quantity {
 
   // d(a/b) = (da - (a/b) db) / b
   spread = @doubt.minus(other.doubt.scaled(value.to_float()))
-  Quantity { value, doubt: spread.scaled(1.0 / other.value.to_float()) }
+  unit = @unit.times(other.unit.inverse())
+  Quantity { value, doubt: spread.scaled(1.0 / other.value.to_float()), unit }
 }

@@ -16,10 +16,12 @@ data Rounded { value: Integer, uncertainty: Integer, place: Int }
 // The two numbers as they're printed. Both are to be multiplied by 10^exponent.
 data Figures { value: Text, uncertainty: Text, exponent: Int }
 
-// Returns text such as "12.503 ± 0.020" or "(6.022 ± 0.012)e23".
+// Returns text such as "12.503 ± 0.020 g" or "(6.022 ± 0.012)e23".
 pub fn text(quantity: Quantity) -> Text {
   Figures { value, uncertainty, exponent } = figures(rounded(quantity))
-  if exponent == 0 { "{value} ± {uncertainty}" } else { "({value} ± {uncertainty})e{exponent}" }
+  pair = "{value} ± {uncertainty}"
+  scaled = if exponent == 0 { pair } else { "({pair})e{exponent}" }
+  if quantity.unit.is_plain() { scaled } else { "{scaled} {quantity.unit.text()}" }
 }
 
 fn rounded(quantity: Quantity) -> Rounded {

@@ -2,7 +2,7 @@
 import ./functions { Function }
 import ./problem { Mistake, Problem }
 import ./quantity { Quantity }
-import ./syntax { Action, Definition, Operator, Step }
+import ./syntax { Action, Definition, Operator, Reading, Step }
 
 pub type Outcome = reading(Quantity) | result(Quantity) | mistake(Mistake)
 
@@ -39,7 +39,8 @@ fn Sheet.work_out(self, text: Str, name: Str, definition: Definition) -> Outcome
   match syntax.parse_body(text, definition.body) {
     :formula(steps) => :result(@evaluate(steps))
     :reading(reading) => {
-      measured = quantity.reading(@lines.size, reading.value, reading.uncertainty) catch problem {
+      Reading { value, uncertainty, unit } = reading
+      measured = quantity.reading(@lines.size, value, uncertainty, unit) catch problem {
         fail Mistake { problem, span: definition.body }
       }
 

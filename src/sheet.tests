@@ -86,3 +86,36 @@ test "a flat spot is remembered, and isn't confused with a reading that cancels"
   expect meets_flat_spot(each("x^2", "x * w", "2 * cos(x) + w", "sin(pi / 2 + x)", "sqrt(x^2)"))
   expect not meets_flat_spot(each("x - x", "0 * x", "x * 0", "cos(0)", "sin(x)", "(x + 1) * w"))
 }
+
+test "a reading's unit can be written in the usual ways" {
+  written = each("5 ± 0.1 g", "5g +- 0.1g", "5 g ± 0.1", "(5 ± 0.1) g", "5 g ± 2%", "5 g ± 2 %")
+  expect answer(["m = {written}"]) == "5.00 ± 0.10 g"
+  expect answer(["d = 8 ± 0.1 {each("g/cm^3", "g/cm³", "g·cm^-3")}"]) == "8.00 ± 0.10 g/cm^3"
+  expect answer(["nominal = 100 g"]) == "100 ± 0 g"
+}
+
+test "a percentage is relative, unless the value is one too" {
+  expect answer(["x = -200 ± 5%"]) == "-200 ± 10"
+  expect answer(["humidity = {each("45% ± 2%", "(45 ± 2) %")}"]) == "45.0 ± 2.0 %"
+  expect answer(["x = 1e300 ± 1e300%"]).contains("the range")
+}
+
+test "units are carried through formulas" {
+  expect with_x("4 ± 0.2 g", "x - x") == "0 ± 0 g"
+  expect with_x("4 ± 0.2 g", "x / x") == "1 ± 0"
+  expect with_x("4 ± 0.2 g", each("100 - x", "-x + 100")) == "96.00 ± 0.20 g"
+  expect with_x("4 ± 0.2 s", "1 / x") == "0.250 ± 0.013 s^-1"
+  expect with_x("4 ± 0.2 m^2/s^4", "sqrt(x)") == "2.000 ± 0.050 m/s^2"
+  expect with_x("30 ± 1 {each("deg", "°")}", "sin(x)") == "0.500 ± 0.015"
+  expect answer(["m = 2 ± 0.1 g", "k = 1000 mg/g", "y = m * k"]) == "2000 ± 100 mg"
+}
+
+test "units that don't fit are refused" {
+  expect answer(["m = 100 g ± 0.1 mg"]) == "the units differ: g and mg"
+  formula = each("a + b", "a - b", "mean(a, b)")
+  expect answer(["a = 1 ± 1 g", "b = 1 mg", "y = {formula}"]) == "the units differ: g and mg"
+  expect answer(["a = 1 ± 1 g", "b = 1 ± 1", "y = {formula}"]).ends_with("g and no unit")
+  expect with_x("4 ± 1 g", "sqrt(x)") == "g can't be raised to this power"
+  expect with_x("4 ± 1 g", each("ln(x)", "sin(x)", "2^x")).ends_with("not one in g")
+  expect with_x("1 ± 1 g^9223372036854775807", "x * x").contains("the range")
+}

@@ -3,13 +3,14 @@ import scan { Scanner }
 import unicode
 import ./fraction { Fraction }
 import ./problem { Mistake, Problem, Span }
+import ./unit { Unit }
 
 // Where a line has its name, and what follows the equals sign, up to any remark.
 pub data Definition { name: Span, body: Span }
 
 pub type Body = reading(Reading) | formula(List<Step>)
 
-pub data Reading { value: Fraction, uncertainty: Fraction }
+pub data Reading { value: Fraction, uncertainty: Fraction, unit: Unit }
 
 // A formula is a list of steps in postfix order, so a long one needs no recursion to work out.
 pub data Step { action: Action, span: Span }
@@ -26,6 +27,7 @@ pub type Operator = add | subtract | multiply | divide | power
 const blanks = ascii_set(" \t")
 const digits = ascii_set("0123456789")
 const digits_and_point = ascii_set("0123456789.")
+const digits_and_minus = ascii_set("0123456789-")
 
 const plus_or_minus_signs: List<Text> = ["±", "+/-", "+-"]
 const minus_signs: List<Text> = ["-", "−"]
@@ -57,7 +59,11 @@ fn starts_name(char: Char) -> Bool { char == '_' or unicode.is_letter(char) }
 fn continues_name(char: Char) -> Bool { starts_name(char) or char is '0'..='9' | '₀'..='₉' }
 
 pub fn parse_body(line: Str, body: Span) -> Body {
-  if parse_reading(scanner_for(line, body)) is some(reading) { return :reading(reading) }
+  found = parse_reading(scanner_for(line, body)) catch Problem(problem) {
+    fail Mistake { problem, span: body }
+  }
+
+  if found is some(reading) { return :reading(reading) }
 
   var input = scanner_for(line, body), steps = List<Step>()
   parse_sum(edit input, edit steps) catch TooDeep(_) {
@@ -75,16 +81,72 @@ fn scanner_for(line: Str, body: Span) -> Scanner {
   input
 }
 
-// Returns none unless the input begins with a number and a plus-or-minus sign.
+// Reads 5 ± 0.1 g, 5 g ± 0.1 g, (5 ± 0.1) g, 5 g ± 2% or an exact 5 g. Returns none for a formula.
 fn parse_reading(take input: Scanner) -> Reading? {
+  is_bracketed = eat_any(edit input, ["("])
   value = try parse_signed_number(edit input)
-  if not eat_any(edit input, plus_or_minus_signs) { return none }
+  value_unit = parse_unit(edit input)
+  if not eat_any(edit input, plus_or_minus_signs) {
+    if is_bracketed or not input.is_at_end() { return none }
+    return Reading { value, uncertainty: fraction.whole(0), unit: try value_unit }
+  }
 
   start = token_start(edit input)
-  uncertainty = parse_signed_number(edit input) else fail expected(input, "the uncertainty")
-  if uncertainty.is_negative() { fail mistake_since(input, start, :negative_uncertainty) }
+  amount = parse_signed_number(edit input) else fail expected(input, "the uncertainty")
+  if amount.is_negative() { fail mistake_since(input, start, :negative_uncertainty) }
+  if is_bracketed and not eat_any(edit input, [")"]) { fail expected(input, "a closing )") }
+  amount_unit = parse_unit(edit input)
   expect_end(edit input, "# before a remark")
-  Reading { value, uncertainty }
+
+  if amount_unit == unit.of("%") and value_unit != amount_unit and not is_bracketed {
+    return Reading {
+      value,
+      uncertainty: percent_of(amount, value),
+      unit: value_unit else unit.plain(),
+    }
+  }
+
+  if value_unit is some(first) and amount_unit is some(second) and first != second {
+    fail mistake_since(input, start, :units_differ(first.text(), second.text()))
+  }
+
+  Reading { value, uncertainty: amount, unit: value_unit else amount_unit else unit.plain() }
+}
+
+fn percent_of(percent: Fraction, value: Fraction) -> Fraction {
+  size = if value.is_negative() { value.negated() } else { value }
+  size.times(percent).divided_by(fraction.whole(100))
+}
+
+// Reads a unit such as g/cm^3, which has no spaces in it.
+fn parse_unit(edit input: Scanner) -> Unit? {
+  input.skip_while(blanks)
+  var found = try parse_unit_factor(edit input)
+  loop {
+    var ahead = copy input
+    is_divisor = ahead.eat("/")
+    if not (is_divisor or ahead.eat("·") or ahead.eat("*")) { return found }
+    factor = parse_unit_factor(edit ahead) else return found
+    found = found.times(if is_divisor { factor.inverse() } else { factor })
+    input = ahead
+  }
+}
+
+fn parse_unit_factor(edit input: Scanner) -> Unit? {
+  symbol = input.eat_chars_while(char => unicode.is_letter(char) or char is '°' | '%')
+  if symbol.is_empty() { return none }
+  unit.of(symbol).raised_to(fraction.whole(parse_unit_power(edit input)))
+}
+
+fn parse_unit_power(edit input: Scanner) -> Int {
+  if input.eat("²") { return 2 }
+  if input.eat("³") { return 3 }
+
+  var ahead = copy input
+  if not ahead.eat("^") { return 1 }
+  power = ahead.eat_while(digits_and_minus).to_int() else return 1
+  input = ahead
+  power
 }
 
 fn parse_sum(edit input: Scanner, edit steps: List<Step>) {

@@ -1,0 +1,56 @@
+// Units, as symbols with powers. Any symbol will do, and none is ever converted to another.
+import ./fraction { Fraction }
+import ./problem { Problem }
+
+// No power is zero, so that units that cancel compare equal to no unit.
+pub type Unit { powers: Map<Text, Int> }
+
+pub Unit is Equal
+
+pub fn plain() -> Unit { Unit { powers: Map() } }
+
+pub fn of(symbol: Str) -> Unit { Unit { powers: Map.of_pairs([(symbol, 1)]) } }
+
+pub fn Unit.is_plain(self) -> Bool { @powers.is_empty() }
+
+pub fn Unit.times(self, other: Unit) -> Unit {
+  var powers = copy @powers
+  for symbol, power in other.powers {
+    powers[symbol] = power.checked_add(powers.get(symbol) else 0) else fail Problem.out_of_range
+  }
+
+  powers.retain((_, power) => power != 0)
+  Unit { powers }
+}
+
+pub fn Unit.inverse(self) -> Unit { @raised_to(fraction.whole(-1)) }
+
+pub fn Unit.raised_to(self, exponent: Fraction) -> Unit {
+  var powers = Map<Text, Int>()
+  for symbol, power in @powers {
+    raised = fraction.whole(power).times(exponent).to_int() else fail Problem.unit_power(@text())
+    if raised != 0 { powers[symbol] = raised }
+  }
+
+  Unit { powers }
+}
+
+// Returns text such as "g/cm^3" or "s^-1", which can be typed back in. A plain number's is empty.
+pub fn Unit.text(self) -> Text {
+  above =
+    @powers.filter_map((symbol, power) => if power > 0 { factor(symbol, power) } else { none })
+  if above.is_empty() {
+    return @powers.map((symbol, power) => factor(symbol, power)).join("·")
+  }
+
+  var written = above.join("·")
+  for symbol, power in @powers {
+    if power < 0 { written.add("/{factor(symbol, -i128(power))}") }
+  }
+
+  written
+}
+
+fn factor(symbol: Str, power: i128) -> Text {
+  if power == 1 { symbol } else { "{symbol}^{power}" }
+}
