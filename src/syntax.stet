@@ -29,8 +29,7 @@ const digits = ascii_set("0123456789")
 const digits_and_point = ascii_set("0123456789.")
 const digits_and_minus = ascii_set("0123456789-")
 
-const plus_or_minus_signs: List<Text> = ["±", "+/-", "+-"]
-const minus_signs: List<Text> = ["-", "−"]
+const plus_or_minus_signs: [Str] = ["±", "+/-", "+-"]
 
 // Returns none for a note. The name may come after a bullet, or after any words and a colon.
 pub fn find_definition(line: Str) -> Definition? {
@@ -249,7 +248,7 @@ fn eat_operator(edit input: Scanner, choices: [Operator]) -> Operator? {
   for operator in choices {
     is_found = match operator {
       :add => eat_any(edit input, ["+"])
-      :subtract => eat_any(edit input, minus_signs)
+      :subtract => eat_any(edit input, ["-", "−"])
       :multiply => eat_any(edit input, ["*", "×", "·"])
       :divide => eat_any(edit input, ["/", "÷"])
       :power => eat_any(edit input, ["^"])

@@ -1,0 +1,63 @@
+fn doubt_of_last(worked: Sheet) -> Doubt {
+  :result(found) = worked.entry_at(worked.lines.size - 1).outcome else panic("there's no result")
+  found.doubt
+}
+
+fn budget_of(text: Str) -> List<Text> {
+  worked = Sheet.new(text)
+  shares(doubt_of_last(worked)).map(share => {
+    "{worked.entry_at(share.reading).name} {percent(share.portion)}"
+  })
+}
+
+fn advice_for(text: Str) -> Text? {
+  worked = Sheet.new(text)
+  advice(worked, doubt_of_last(worked))
+}
+
+test "shares are parts of the variance, largest first" {
+  expect budget_of("a = 1 ± 3\nb = 1 ± 4\ny = a - b") == ["b 64%", "a 36%"]
+  expect budget_of("a = 1 ± 1000\nb = 1 ± 1\ny = a + b") == ["a >99%", "b <1%"]
+}
+
+test "a reading that cancels, or is exact, has no share" {
+  expect budget_of("a = 1 ± 1\nt = 5 ± 9\nk = 2 ± 0\nn = a - t\ny = k * (n + t)") == ["a 100%"]
+  expect advice_for("a = 1 ± 1\ny = a - a") is none
+}
+
+test "advice goes by a reading's effect, and not by its own uncertainty" {
+  expect advice_for("a = 1 ± 4\nb = 1 ± 0.01\ny = a - 10000 * b")
+    == "b. Halving its doubt cuts the total by 50%."
+}
+
+test "tied readings are all named" {
+  expect advice_for("a = 1 ± 0.3\nb = 1 ± 0.1\nc = 1 ± 0.001\ny = a + 3 * b + c")
+    == "a, b (tied). Halving one's doubt cuts the total by 21%."
+
+  readings = ["a", "b", "c", "d", "e"].map(name => "{name} = 1 ± 1\n").join("")
+  expect advice_for(readings + "y = mean(a, b, c, d, e)")
+    == "a, b, c and 2 more (tied). Halving one's doubt cuts the total by 8%."
+}
+
+// A sum of readings, each with a weight and an uncertainty. The one at `halved` is improved.
+fn weighted_sum(terms: [(i8, u8)], halved: Size?) -> Doubt {
+  var text = "", formula = "y = 0"
+  for at, (weight, uncertainty) in terms {
+    text.add("r{at} = 1 ± {F64(uncertainty) / if halved == at { 2.0 } else { 1.0 }}\n")
+    formula.add(" + {weight} * r{at}")
+  }
+
+  doubt_of_last(Sheet.new(text + formula))
+}
+
+test "improving any other reading would gain no more" (drawn: List<(i8, u8)>) {
+  terms = drawn.first_items(6)
+  original = weighted_sum(terms, none)
+  for best in most_worth_improving(original) {
+    expect shares(original).sum(share => share.portion).is_near(1.0, 1e-12)
+    improved = weighted_sum(terms, best.reading).uncertainty()
+    expect every other in 0..terms.size {
+      improved <= weighted_sum(terms, other).uncertainty() + 1e-9
+    }
+  }
+}
