@@ -1,0 +1,81 @@
+// The saved report. It's the notebook with every value rounded to match its uncertainty, and with a
+// budget under each result.
+import unicode
+import ./budget
+import ./doubt { Doubt }
+import ./quantity { Quantity }
+import ./rounding
+import ./sheet { Line, Sheet }
+
+// Readings with less than this share of a result are listed together.
+const minor_portion = 0.005
+
+const indent = "    "
+
+pub fn text(title: Str, sheet: Sheet) -> Text {
+  var lines: List<Text> = ["Report on {title}", ""]
+  lines.append(summary(sheet))
+  lines.append(["", "-".repeat(72), ""])
+  for line in sheet.lines { lines.append(describe(sheet, line)) }
+  "{lines.join("\n").trim_end()}\n"
+}
+
+fn summary(sheet: Sheet) -> List<Text> {
+  problems = sheet.lines.count(line => line.entry?.outcome is some(:mistake(_)))
+  var lines = conclusion(sheet)
+  if problems > 0 {
+    lines.push("{problems.with_noun("line", "lines")} couldn't be worked out.")
+  }
+
+  lines
+}
+
+// A notebook usually builds up to its last result, so that's the one to lead with.
+fn conclusion(sheet: Sheet) -> List<Text> {
+  for line in reverse sheet.lines {
+    entry = line.entry else continue
+    if entry.outcome is :result(found) and not found.doubt.is_exact() {
+      return ["{entry.name} = {rounding.text(found)}"] + verdict(sheet, found.doubt)
+    }
+  }
+
+  ["No result has an uncertainty to reduce."]
+}
+
+fn describe(sheet: Sheet, line: Line) -> List<Text> {
+  entry = line.entry else return [line.text]
+  body = entry.definition.body
+  details: List<Text> = match entry.outcome {
+    :reading(found) =>
+      return [line.text[..body.start] + rounding.text(found) + line.text[body.end..]]
+    :result(found) => workings(sheet, found)
+    :mistake(mistake) => ["Not worked out: {mistake.problem.message()}."]
+  }
+
+  [line.text] + details.map(detail => "{indent}{detail}")
+}
+
+fn workings(sheet: Sheet, found: Quantity) -> List<Text> {
+  ["= {rounding.text(found)}"] + share_table(sheet, found.doubt) + verdict(sheet, found.doubt)
+}
+
+fn share_table(sheet: Sheet, doubt: Doubt) -> List<Text> {
+  shares = budget.shares(doubt)
+  var listed = shares.count(share => share.portion >= minor_portion)
+  if listed + 1 == shares.size { listed += 1 }
+
+  var rows = shares[..listed].map(share => (share.portion, sheet.entry_at(share.reading).name))
+  if listed < shares.size {
+    rest = shares[listed..]
+    rows.push((rest.sum(share => share.portion), "{rest.size} minor readings"))
+  }
+
+  rows.map(((portion, source)) => "{unicode.pad_start(budget.percent(portion), 6)} from {source}")
+}
+
+fn verdict(sheet: Sheet, doubt: Doubt) -> List<Text> {
+  var lines = List<Text>()
+  if budget.advice(sheet, doubt) is some(advice) { lines.push("Most worth improving: {advice}") }
+  if doubt.met_flat_spot { lines.push(budget.flat_spot_warning) }
+  lines
+}
