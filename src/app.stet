@@ -1,21 +1,89 @@
-// The notebook that's open, and what can be done to it. This module knows nothing about the screen.
+// The notebook that's open, and what can be done to it. This module draws nothing.
 import extra/tui
+import ./layout { Caret }
+import ./sheet { Sheet }
 
-pub type App { editor: tui.Editor }
+pub type App {
+  editor: tui.Editor,
+  // The editor's text, worked out. It's shared because the whole App is copied for each key.
+  pub readonly sheet: Frozen<Sheet>,
+  // The column that Up and Down aim for, which outlasts a short line on the way.
+  goal_column: Size? = none,
+}
 
 // Opens a notebook with the caret at its start.
 pub fn App.new(text: Str) -> App {
   var editor = tui.Editor.with_text(text, [])
   editor.set_cursor(0)
-  App { editor }
+  App { editor, sheet: Frozen.of(Sheet.new(text)) }
 }
 
 pub fn App.text(self) -> Text { @editor.text() }
 
-// Applies a key or a paste to the text. Returns false if it means nothing there.
-pub fn App.handle(edit self, event: tui.Event) -> Bool {
+pub fn App.caret(self) -> Caret {
+  before = @editor.before_cursor[..]
+  line_start = if before.find_last('\n') is some(newline) { newline + 1 } else { 0 }
+  Caret { line: before.count("\n"), offset: before.size - line_start }
+}
+
+// Applies a key or a paste to text that's shown in this many columns and rows. Returns false if it
+// means nothing there.
+pub fn App.handle(edit self, event: tui.Event, columns: Size, rows: Size) -> Bool {
   match event {
-    :key(:enter, :plain) => @editor.handle_event(:paste("\n"))
-    else => @editor.handle_event(event)
+    :key(:up, :plain) => @move_by_rows(-1, columns)
+    :key(:down, :plain) => @move_by_rows(1, columns)
+    :key(:page_up, :plain) => @move_by_rows(-rows, columns)
+    :key(:page_down, :plain) => @move_by_rows(rows, columns)
+    :key(:home, :ctrl) => @change(editor => editor.set_cursor(0))
+    :key(:end, :ctrl) => @change(editor => editor.set_cursor(editor.text().size))
+    else => {
+      // The editor keeps a plain Enter for submitting, and starts a line at Shift-Enter.
+      key: tui.Event = if event is :key(:enter, :plain) { :key(:enter, :shift) } else { event }
+      var is_handled = false
+      @change(editor => is_handled = editor.handle_event(key))
+      return is_handled
+    }
   }
+
+  true
+}
+
+pub fn App.undo(edit self) { @change(editor => _ = editor.undo()) }
+
+pub fn App.redo(edit self) { @change(editor => _ = editor.redo()) }
+
+// Every edit goes through here, so that the results are never stale.
+fn App.change(edit self, apply: fn(edit tui.Editor)) {
+  before = @text()
+  apply(edit @editor)
+  @goal_column = none
+
+  after = @text()
+  if after != before { @sheet = Frozen.of(Sheet.new(after)) }
+}
+
+// Moves the caret down, or up if the distance is negative, as far as the notebook goes.
+fn App.move_by_rows(edit self, distance: Int, columns: Size) {
+  lines = @sheet.lines[..]
+  caret = @caret()
+  (first_row, column) = layout.locate(lines[caret.line].text, caret.offset, columns)
+
+  var line: Int = caret.line, row = first_row + distance
+  var spans = layout.wrap(lines[line].text, columns)
+  while row < 0 and line > 0 {
+    line -= 1
+    spans = layout.wrap(lines[line].text, columns)
+    row += spans.size
+  }
+
+  while row >= spans.size and line + 1 < lines.size {
+    row -= spans.size
+    line += 1
+    spans = layout.wrap(lines[line].text, columns)
+  }
+
+  goal = @goal_column else column
+  offset = layout.offset_at(lines[line].text, spans[row.clamp(0, spans.size - 1)], goal)
+  @editor.set_cursor(lines[..line].sum(above => above.text.size + 1) + offset)
+  @goal_column = goal
 }

@@ -5,9 +5,13 @@ import ./app { App }
 // This runs again after every key, so it may change the notebook only inside a handler.
 pub fn show(edit app: App) {
   if ui.is_pressed(:char('q'), mods: :ctrl, help: "quit") { ui.quit() }
-  ui.on_event(event => app.handle(event))
+  if ui.is_pressed(:char('z'), mods: :ctrl, help: "undo") { app.undo() }
+  if ui.is_pressed(:char('r'), mods: :ctrl, help: "redo") { app.redo() }
 
-  ui.text(app.text())
-  ui.spacer()
+  ui.with_size((columns, rows) => {
+    ui.on_event(event => app.handle(event, columns, rows))
+    ui.text(app.text())
+  })
+
   ui.key_help()
 }
