@@ -1,6 +1,7 @@
 // The notebook that's open, and what can be done to it. This module draws nothing.
 import extra/tui
 import ./layout { Caret }
+import ./page { Place }
 import ./sheet { Sheet }
 
 pub type App {
@@ -9,6 +10,8 @@ pub type App {
   pub readonly sheet: Frozen<Sheet>,
   // The column that Up and Down aim for, which outlasts a short line on the way.
   goal_column: Size? = none,
+  // The first row on the screen.
+  pub top: Place = Place { line: 0, row: 0 },
 }
 
 // Opens a notebook with the caret at its start.

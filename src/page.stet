@@ -1,0 +1,138 @@
+// Draws the notebook's lines with their results beside them, and scrolls to follow the caret.
+import extra/tui { Frame, Run, Style, StyledRange }
+import ./layout { Caret }
+import ./problem { Span }
+import ./rounding
+import ./sheet { Entry, Line, Sheet }
+
+pub const result_style = Style { color: :cyan, bold: true }
+pub const mistake_style = Style { color: :red }
+pub const muted_style = Style { dim: true }
+
+// Results line up in a column, which is never further right than this.
+const max_result_column = 48
+
+// One of the rows that a line takes up on the screen.
+pub data Place { line: Size, row: Size }
+
+Place is Ordered
+
+// A sheet, as it's laid out in some width.
+pub type Page { sheet: read Sheet, number_width: Size, pub readonly text_columns: Size }
+
+pub fn Page.new(sheet: Sheet, columns: Size) -> Page {
+  number_width = max("{sheet.lines.size}".size, 2)
+
+  // A column is kept on each side of the text. The one on the right is for the caret.
+  Page { sheet, number_width, text_columns: max(columns - number_width - 2, 1) }
+}
+
+// Returns the row that should be at the top, having scrolled from `top` as little as possible. The
+// caret is in view, and so is the rest of its line if there's room.
+pub fn Page.scrolled(self, top: Place, caret: Caret, height: Size) -> Place {
+  (caret_place, _) = @locate(caret)
+  line_end = Place { line: caret.line, row: @row_count(caret.line) - 1 }
+  wanted = max(top, @rows_above(line_end, max(height - 1, 0)))
+  if wanted >= caret_place { return caret_place }
+
+  // An edit or a resize may have left the top line with fewer rows.
+  Place { line: wanted.line, row: min(wanted.row, @row_count(wanted.line) - 1) }
+}
+
+// Returns the caret's row, and its column in the text.
+fn Page.locate(self, caret: Caret) -> (Place, Size) {
+  (row, column) = layout.locate(@sheet.lines[caret.line].text, caret.offset, @text_columns)
+  (Place { line: caret.line, row }, column)
+}
+
+fn Page.row_count(self, line: Size) -> Size { @rows(@sheet.lines[line]).size }
+
+fn Page.rows_above(self, start: Place, distance: Size) -> Place {
+  var line = start.line, row = start.row - distance
+  while row < 0 and line > 0 {
+    line -= 1
+    row += @row_count(line)
+  }
+
+  Place { line, row: max(row, 0) }
+}
+
+pub fn Page.draw(self, edit frame: Frame, top: Place, caret: Caret) {
+  (caret_place, caret_column) = @locate(caret)
+  margin = @number_width + 1
+  var y = -top.row
+  for line in top.line..@sheet.lines.size {
+    if y >= frame.rows { break }
+    number_style = if line == caret.line { Style { bold: true } } else { muted_style }
+    frame.put(0, y, "{line + 1}".pad_start(@number_width), number_style)
+
+    // Spaces at the end of a row may pass the edge, where the caret can't follow them.
+    if line == caret.line {
+      frame.cursor = (margin + min(caret_column, @text_columns), y + caret_place.row)
+    }
+
+    for runs in @rows(@sheet.lines[line]) {
+      frame.put_row(margin, y, runs)
+      y += 1
+    }
+  }
+}
+
+// A result goes beside the end of its line if it fits there, and otherwise below.
+fn Page.rows(self, line: Line) -> List<List<Run>> {
+  text = layout.shown(line.text)
+  ranges = highlights(line)
+  var rows = layout.wrap(text, @text_columns).map(span => {
+    tui.styled_runs(text[span.start..span.end], ranges, span.start)
+  })
+
+  entry = line.entry else return rows
+  result_column = min(@text_columns * 11 / 20, max_result_column)
+  label = annotation(entry, room: @text_columns - result_column)
+  last_column = @text_columns - tui.display_width(label.text)
+  column = max(min(result_column, last_column), 0)
+
+  used = tui.row_width(rows[rows.size - 1])
+  if used + 2 <= last_column {
+    rows[rows.size - 1].append([spaces(max(column - used, 2)), label])
+  } else {
+    rows.append(tui.wrap([spaces(column), label], @text_columns))
+  }
+
+  rows
+}
+
+fn spaces(count: Int) -> Run { Run { text: " ".repeat(count) } }
+
+// A message may be cut to fit the room, but a number never is.
+fn annotation(entry: Entry, room: Size) -> Run {
+  match entry.outcome {
+    :reading(found) => Run { text: "  {rounding.text(found)}", style: muted_style }
+    :result(found) => {
+      caution = if found.doubt.met_flat_spot { " (?)" } else { "" }
+      Run { text: "= {rounding.text(found)}{caution}", style: result_style }
+    }
+    :mistake(mistake) => Run {
+      text: tui.truncate("! {mistake.problem.message()}", room),
+      style: mistake_style,
+    }
+  }
+}
+
+fn highlights(line: Line) -> List<StyledRange> {
+  entry = line.entry else return []
+  remark = Span { start: entry.definition.body.end, end: line.text.size }
+  var ranges: List<StyledRange> = [
+    styled(entry.definition.name, Style { bold: true }),
+    styled(remark, muted_style),
+  ]
+  if entry.outcome is :mistake(mistake) {
+    ranges.push(styled(mistake.span, Style { ..mistake_style, underline: true }))
+  }
+
+  ranges
+}
+
+fn styled(span: Span, style: Style) -> StyledRange {
+  StyledRange { start: span.start, end: span.end, style }
+}
