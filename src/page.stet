@@ -1,8 +1,10 @@
 // Draws the notebook's lines with their results beside them, and scrolls to follow the caret.
 import extra/tui { Frame, Run, Style, StyledRange }
+import ./budget
 import ./layout { Caret }
 import ./problem { Span }
 import ./rounding
+import ./shading
 import ./sheet { Entry, Line, Sheet }
 
 pub const result_style = Style { color: :cyan, bold: true }
@@ -11,6 +13,9 @@ pub const muted_style = Style { dim: true }
 
 // Results line up in a column, which is never further right than this.
 const max_result_column = 48
+
+// The margin begins with room for a share and its mark, as in "100%█".
+const share_width = 5
 
 // One of the rows that a line takes up on the screen.
 pub data Place { line: Size, row: Size }
@@ -21,10 +26,10 @@ Place is Ordered
 pub type Page { sheet: read Sheet, number_width: Size, pub readonly text_columns: Size }
 
 pub fn Page.new(sheet: Sheet, columns: Size) -> Page {
-  number_width = max("{sheet.lines.size}".size, 2)
+  number_width = max("{sheet.lines.size}".size, 3)
 
   // A column is kept on each side of the text. The one on the right is for the caret.
-  Page { sheet, number_width, text_columns: max(columns - number_width - 2, 1) }
+  Page { sheet, number_width, text_columns: max(columns - share_width - number_width - 2, 1) }
 }
 
 // Returns the row that should be at the top, having scrolled from `top` as little as possible. The
@@ -59,23 +64,43 @@ fn Page.rows_above(self, start: Place, distance: Size) -> Place {
 
 pub fn Page.draw(self, edit frame: Frame, top: Place, caret: Caret) {
   (caret_place, caret_column) = @locate(caret)
-  margin = @number_width + 1
+  margin = share_width + @number_width + 1
+  portions = portions_at(@sheet.lines[caret.line])
   var y = -top.row
   for line in top.line..@sheet.lines.size {
     if y >= frame.rows { break }
     number_style = if line == caret.line { Style { bold: true } } else { muted_style }
-    frame.put(0, y, "{line + 1}".pad_start(@number_width), number_style)
+    frame.put(share_width, y, "{line + 1}".pad_start(@number_width), number_style)
 
     // Spaces at the end of a row may pass the edge, where the caret can't follow them.
     if line == caret.line {
       frame.cursor = (margin + min(caret_column, @text_columns), y + caret_place.row)
     }
 
-    for runs in @rows(@sheet.lines[line]) {
+    var rows = @rows(@sheet.lines[line])
+    if portions.get(line) is some(portion) {
+      shade = shading.for_portion(portion)
+      frame.put(0, y, budget.percent(portion).pad_start(share_width - 1), Style {})
+      frame.append(shade.mark, shade.stroke())
+      for edit runs in rows { fill(edit runs, @text_columns, shade.fill()) }
+    }
+
+    for runs in rows {
       frame.put_row(margin, y, runs)
       y += 1
     }
   }
+}
+
+// Each reading's share of the result on this line, by the reading's line.
+fn portions_at(line: Line) -> Map<Size, F64> {
+  some(:result(found)) = line.entry?.outcome else return Map()
+  Map.of(budget.shares(found.doubt), share => (share.reading, share.portion))
+}
+
+fn fill(edit runs: List<Run>, columns: Size, style: Style) {
+  runs.push(spaces(columns - tui.row_width(runs)))
+  for edit run in runs { run.style = Style { ..style, bold: run.style.bold } }
 }
 
 // A result goes beside the end of its line if it fits there, and otherwise below.

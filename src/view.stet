@@ -2,6 +2,7 @@
 import extra/term_ui as ui
 import ./app { App }
 import ./page { Page }
+import ./panel
 
 // This runs again after every key, so it may change the notebook only inside a handler.
 pub fn show(edit app: App) {
@@ -9,7 +10,15 @@ pub fn show(edit app: App) {
   if ui.is_pressed(:char('z'), mods: :ctrl, help: "undo") { app.undo() }
   if ui.is_pressed(:char('r'), mods: :ctrl, help: "redo") { app.redo() }
 
-  ui.with_size((columns, rows) => notebook(edit app, columns, rows))
+  ui.with_size((columns, rows) => {
+    // In a short window, the notebook gets most of the room.
+    panel_rows = min(panel.height, rows / 3)
+    notebook(edit app, columns, rows - panel_rows)
+    ui.canvas(height: :fixed(panel_rows), (edit frame) => {
+      panel.draw(edit frame, app.sheet, app.caret().line)
+    })
+  })
+
   ui.key_help()
 }
 

@@ -1,4 +1,5 @@
 // A Session runs the view with no terminal.
+import unicode
 import extra/tui { Frame }
 
 const up = "\x1b[A"
@@ -7,7 +8,7 @@ const to_end = "\x1b[1;5F"
 
 type Bench { app: App, session: ui.Session }
 
-fn Bench.new(text: Str, size: (Int, Int) = (72, 20)) -> Bench {
+fn Bench.new(text: Str, size: (Int, Int) = (78, 24)) -> Bench {
   Bench { app: App.new(text), session: ui.Session.new(size) }
 }
 
@@ -27,18 +28,20 @@ test "notes, readings and formulas are typed, and results appear beside them" {
   var bench = Bench("")
   frame = bench.press("Pan levelx\x7f\ra = 1.5 +- 0.1 g\rb = 2 * a\rc = b / (a - a)\rd = e")
   expect frame.text().lines().first_items(5) == [
-    " 1 Pan level",
-    " 2 a = 1.5 +- 0.1 g                       1.50 ± 0.10 g",
-    " 3 b = 2 * a                            = 3.00 ± 0.20 g",
-    " 4 c = b / (a - a)                      ! this divides by zero",
-    " 5 d = e                                ! e isn't defined above this l…",
+    "       1 Pan level",
+    "       2 a = 1.5 +- 0.1 g                       1.50 ± 0.10 g",
+    "       3 b = 2 * a                            = 3.00 ± 0.20 g",
+    "       4 c = b / (a - a)                      ! this divides by zero",
+    "       5 d = e                                ! e isn't defined above this l…",
   ]
-  expect frame.cursor == (8, 4)
+  expect frame.cursor == (14, 4)
 }
 
 test "a result that doesn't fit beside its formula goes below it, whole" {
-  var bench = Bench("weight = 123456.789 ± 0.001 g\ntwice = weight + weight", (36, 20))
-  expect bench.press("").text().contains("weight + weight\n           = 246913.5780 ± 0.0020 g\n")
+  var bench = Bench("weight = 123456.789 ± 0.001 g\ntwice = weight + weight", (42, 20))
+  expect bench.press("")
+    .text()
+    .contains("weight + weight\n                 = 246913.5780 ± 0.0020 g\n")
 }
 
 test "the page scrolls only as far as the caret needs" {
@@ -47,6 +50,65 @@ test "the page scrolls only as far as the caret needs" {
   expect caret_row(bottom).ends_with("100 note 100")
   expect bench.press(up).text() == bottom.text()
   expect bench.press(up.repeat(40)).text().lines()[0].ends_with("59 note 59")
+}
+
+const weighing = """
+  gross = 10 ± 0.03 g
+  tare = 4 ± 0.04 g
+  drift = 0 ± 0.001 g
+  unused = 1 ± 1
+  net = gross - tare + drift
+  back = net + tare - drift
+  """
+
+// The background of the text on each of the weighing's rows.
+fn backgrounds(frame: Frame) -> List<tui.Color> {
+  frame.runs().first_items(6).map(runs => {
+    runs.first_where(run => run.style.background is not :usual)?.style.background else :usual
+  })
+}
+
+test "with the caret on a result, its readings are shaded by their shares" {
+  var bench = Bench(weighing)
+  frame = bench.press(down.repeat(4))
+  margins = frame.text().lines().first_items(5).map(line => unicode.first_graphemes(line, 12))
+  expect margins == [" 36%▓  1 gro", " 64%█  2 tar", " <1%░  3 dri", "       4 unu", "       5 net"]
+  expect backgrounds(frame)
+    == [:numbered(172), :numbered(220), :numbered(58), :usual, :usual, :usual]
+}
+
+test "a reading that cancels isn't shaded, and nothing is once the caret leaves" {
+  var bench = Bench(weighing)
+  expect backgrounds(bench.press(to_end))
+    == [:numbered(220), :usual, :usual, :usual, :usual, :usual]
+  expect backgrounds(bench.press(up + up)).all(color => color is :usual)
+}
+
+test "the panel has the budget of the result under the caret" {
+  var bench = Bench(weighing)
+  lines = bench.press(down.repeat(4)).text().lines().map(line => line.trim_chars(" ")).join("\n")
+  expect lines.contains("── net = 6.000 ± 0.050 g ──")
+  expect lines.contains("""
+    Most worth improving: tare. Halving its doubt cuts the total by 28%.
+    64% █████████████        tare, line 2
+    36% ▓▓▓▓▓▓▓              gross, line 1
+    <1% ░                    drift, line 3
+    """)
+}
+
+test "the panel sums up the shares that it has no room for" {
+  names = List.filled_by(10, at => "r{at}")
+  var bench = Bench(names.map(name => "{name} = 1 ± 1\n").join("") + "y = {names.join("+")}")
+  expect bench.press(to_end).text().contains(" 70% ██████████████       7 other readings")
+}
+
+test "the panel explains a note, a mistake, an exact result and a flat spot" {
+  var bench = Bench("Notes\nx = 0 ± 1\na = missing_name\nb = x - x\nc = x^2")
+  expect bench.press("").text().contains("A reading     gross = ")
+  expect bench.press(down + down).text().contains("\n missing_name isn't defined above this line")
+  expect bench.press(down).text().contains("No reading's doubt reaches this result.")
+  flat = bench.press(down).text()
+  expect flat.contains("= 0 ± 0 (?)") and flat.contains("Careful: a formula is flat")
 }
 
 test "Ctrl-Z undoes and Ctrl-R redoes" {

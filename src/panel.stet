@@ -1,0 +1,104 @@
+// The panel under the notebook, which explains the line that the caret is on.
+import unicode
+import extra/tui { Frame, Run, Style }
+import ./budget { Share }
+import ./doubt { Doubt }
+import ./functions { Function }
+import ./page
+import ./rounding
+import ./shading
+import ./sheet { Sheet }
+
+pub const height = 7
+
+const bar_width = 20
+
+type Row = List<Run>
+
+pub fn draw(edit frame: Frame, sheet: Sheet, line: Size) {
+  (heading, rows) = contents(sheet, line, frame.columns, frame.rows - 1)
+  frame.put(0, 0, "─".repeat(frame.columns), page.muted_style)
+
+  // A result is left out if it doesn't fit, since a part of one would be a different number.
+  if tui.display_width(heading.text) + 4 <= frame.columns {
+    frame.put(2, 0, " {heading.text} ", heading.style)
+  }
+
+  for at, row in rows { frame.put_row(1, at + 1, row) }
+}
+
+fn contents(sheet: Sheet, line: Size, columns: Size, room: Int) -> (Run, List<Row>) {
+  width = max(columns - 1, 1)
+  entry = sheet.lines[line].entry else return help()
+  match entry.outcome {
+    :reading(_) => help()
+    :mistake(mistake) => {
+      heading = Run { text: "{entry.name} can't be worked out", style: page.mistake_style }
+      (heading, tui.wrap([Run { text: mistake.problem.message() }], width))
+    }
+    :result(found) => {
+      heading = Run { text: "{entry.name} = {rounding.text(found)}", style: page.result_style }
+      rows = verdict(sheet, found.doubt).flat_map(paragraph => tui.wrap(paragraph, width))
+      (heading, rows + bars(sheet, budget.shares(found.doubt), room - rows.size))
+    }
+  }
+}
+
+fn help() -> (Run, List<Row>) {
+  topics: List<(Str, Text)> = [
+    ("A reading", "gross = 100.0213 +- 0.0004 g"),
+    ("A formula", "net = gross - tare"),
+    ("Formulas use", "+ - * / ^ ( ) pi {Function.all.map(function => function.name).join(" ")}"),
+    ("A note", "any other line, or whatever follows #"),
+    ("Shading", "put the caret on a result to see where its doubt comes from"),
+  ]
+  rows: List<Row> = topics.map(((topic, text)) => [
+    Run { text: topic.pad_end(14), style: page.muted_style },
+    Run { text },
+  ])
+  (Run { text: "How to write", style: page.muted_style }, rows)
+}
+
+fn verdict(sheet: Sheet, doubt: Doubt) -> List<Row> {
+  var paragraphs = List<Row>()
+  if doubt.met_flat_spot {
+    paragraphs.push([Run { text: budget.flat_spot_warning, style: Style { color: :yellow } }])
+  }
+
+  if budget.advice(sheet, doubt) is some(advice) {
+    paragraphs.push([
+      Run { text: "Most worth improving: ", style: Style { bold: true } },
+      Run { text: advice },
+    ])
+  } else if not doubt.met_flat_spot {
+    paragraphs.push([Run { text: "No reading's doubt reaches this result." }])
+  }
+
+  paragraphs
+}
+
+// The readings may be off the screen, so each one is given with its line.
+fn bars(sheet: Sheet, shares: [Share], room: Int) -> List<Row> {
+  listed = if shares.size <= room { shares.size } else { max(room - 1, 0) }
+  var rows = shares[..listed].map(share => {
+    bar(share.portion, sheet.entry_at(share.reading).name, ", line {share.reading + 1}")
+  })
+
+  if listed < shares.size {
+    rest = shares[listed..]
+    rows.push(bar(rest.sum(share => share.portion), "", "{rest.size} other readings"))
+  }
+
+  rows
+}
+
+fn bar(portion: F64, name: Str, detail: Str) -> Row {
+  shade = shading.for_portion(portion)
+  cells = (portion * F64(bar_width)).round().to_int_clamped(1, bar_width)
+  [
+    Run { text: budget.percent(portion).pad_start(4) + " " },
+    Run { text: unicode.pad_end(shade.mark.repeat(cells), bar_width + 1), style: shade.stroke() },
+    Run { text: name },
+    Run { text: detail, style: page.muted_style },
+  ]
+}
