@@ -1,8 +1,16 @@
 // The notebook that's open, and what can be done to it. This module draws nothing.
+import io
 import extra/tui
+import ./files { ChangedElsewhere }
 import ./layout { Caret }
 import ./page { Place }
+import ./report
 import ./sheet { Sheet }
+
+pub type Notice = done(Text) | failed(Text)
+
+// Something to ask before work could be lost.
+pub type Question = overwrite
 
 pub type App {
   editor: tui.Editor,
@@ -12,16 +20,22 @@ pub type App {
   goal_column: Size? = none,
   // The first row on the screen.
   pub top: Place = Place { line: 0, row: 0 },
+  // The text as it was last loaded or saved.
+  saved: Frozen<Text>,
+  pub notice: Notice? = none,
+  pub question: Question? = none,
 }
 
 // Opens a notebook with the caret at its start.
 pub fn App.new(text: Str) -> App {
   var editor = tui.Editor.with_text(text, [])
   editor.set_cursor(0)
-  App { editor, sheet: Frozen.of(Sheet.new(text)) }
+  App { editor, sheet: Frozen.of(Sheet.new(text)), saved: Frozen.of(Text(text)) }
 }
 
 pub fn App.text(self) -> Text { @editor.text() }
+
+pub fn App.is_modified(self) -> Bool { @text() != @saved.value }
 
 pub fn App.caret(self) -> Caret {
   before = @editor.before_cursor[..]
@@ -89,4 +103,27 @@ fn App.move_by_rows(edit self, distance: Int, columns: Size) {
   offset = layout.offset_at(lines[line].text, spans[row.clamp(0, spans.size - 1)], goal)
   @editor.set_cursor(lines[..line].sum(above => above.text.size + 1) + offset)
   @goal_column = goal
+}
+
+// Saves the notebook and its report, so that the two always agree. Returns whether both were saved.
+pub fn App.save(edit self, path: Path, may_overwrite: Bool = false) -> Bool {
+  @question = none
+  text = @text()
+  files.save_notebook(path, text, if may_overwrite { none } else { @saved.value[..] }) catch e {
+    match e {
+      ChangedElsewhere(_) => @question = :overwrite
+      io.Error(reason) => @notice = :failed("Not saved: {reason}")
+    }
+
+    return false
+  }
+
+  @saved = Frozen.of(text)
+  report_name = files.save_report(path, report.text(path.display(), @sheet)) catch e {
+    @notice = :failed("The notebook is saved, but its report isn't: {e}")
+    return false
+  }
+
+  @notice = :done("Saved, with a report in {report_name}")
+  true
 }

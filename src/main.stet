@@ -1,4 +1,4 @@
-// doubt
+// doubt FILE
 //
 // A laboratory notebook that carries measurement uncertainty through its calculations.
 import cli
@@ -7,21 +7,24 @@ import screen_io { ScreenIo }
 import terminal
 import extra/term_ui as ui
 import ./app { App }
+import ./files
 import ./view
 
-// Opens a notebook.
-data Options is cli.Cli {}
+// Opens the notebook FILE, or starts one. Saving it also writes FILE.report.txt.
+data Options { file: cli.File }
+
+Options is cli.Cli { file as "FILE" }
 
 // How long the program has to finish after a signal such as SIGTERM.
 const time_to_stop = 5s
 
 // Takes over the terminal, runs the view until it ends, and then puts the terminal back.
-fn run_on_screen(edit app: App) -> ui.Ending {
+fn run_on_screen(edit app: App, path: Path) -> ui.Ending {
   (ending, received) = terminal.full_screen(time_to_stop, screen => with ScreenIo = screen.io() {
     // With the mouse left to the terminal, results can be selected and copied in the usual way.
     options = ui.Options { uses_mouse: false }
     ui.run(edit app, options, (edit draft, edit provider) => with ui.View = edit provider {
-      view.show(edit draft)
+      view.show(edit draft, path)
     })
   })
 
@@ -31,9 +34,10 @@ fn run_on_screen(edit app: App) -> ui.Ending {
 }
 
 fn main() -> u8 {
-  _ = cli.read<Options>("doubt") catch e { return cli.report(e) }
-  var app = App.new("")
-  ending = run_on_screen(edit app) catch e {
+  options = cli.read<Options>("doubt") catch e { return cli.report(e) }
+  path = options.file.path()
+  var app = App.new(files.load(path) catch e { return io.report(1, "doubt: {e}") })
+  ending = run_on_screen(edit app, path) catch e {
     return io.report(1, "doubt: can't use the terminal: {e}")
   }
 

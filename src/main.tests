@@ -1,9 +1,10 @@
 // These tests run the real main on a fake terminal. Time is simulated, so waiting takes no time.
 import sockets { FakeSignals }
-import system { FakeEnv, FakeLog, FakeStdin, FakeStdout }
+import system { FakeDisk, FakeEnv, FakeLog, FakeStdin, FakeStdout }
 import unix { FakeTerminal }
 
-with Env = FakeEnv.new(),
+with Env = FakeEnv { vars: Map(), arguments: ["lab.txt"] },
+  Fs, Disk, FileInfo, FileControl = FakeDisk.new(),
   Log = FakeLog.new(),
   Signals = FakeSignals.new(),
   Stdin = FakeStdin { input: [], stays_open: true },
@@ -35,4 +36,18 @@ test "the terminal is put back after SIGTERM" {
 test "it says so if there's no terminal" {
   Terminal.attached = false
   expect main() == 1 and Log.lines.any(line => line.contains("can't use the terminal"))
+}
+
+test "a notebook from Windows is opened, worked out and saved" {
+  run_as_written()
+  Fs.files["lab.txt"] = copy "\u{feff}a = 1 ± 0.1\r\nb = 3 * a\r\n".bytes
+  Stdin.after(1s, "\x13\x11")
+  expect main() == 0 and Stdout.out.contains("= 3.00 ± 0.30")
+  expect Fs.files["lab.txt"] == "a = 1 ± 0.1\nb = 3 * a\n"
+}
+
+test "a file that isn't text is left alone" {
+  run_as_written()
+  Fs.files["lab.txt"] = [0xff, 0xfe]
+  expect main() == 1 and Fs.files["lab.txt"] == [0xff, 0xfe]
 }

@@ -21,7 +21,7 @@ pub fn text(title: Str, sheet: Sheet) -> Text {
 }
 
 fn summary(sheet: Sheet) -> List<Text> {
-  problems = sheet.lines.count(line => line.entry?.outcome is some(:mistake(_)))
+  problems = sheet.problem_count()
   var lines = conclusion(sheet)
   if problems > 0 {
     lines.push("{problems.with_noun("line", "lines")} couldn't be worked out.")

@@ -107,3 +107,7 @@ fn Sheet.look_up(self, name: Str) -> Quantity {
 pub fn Sheet.entry_at(self, line: Size) -> read Entry {
   @lines[line].entry else panic("that line is a note")
 }
+
+pub fn Sheet.problem_count(self) -> Size {
+  @lines.count(line => line.entry is some(entry) and entry.outcome is :mistake(_))
+}

@@ -1,15 +1,25 @@
 // What the screen shows, and what each key does.
+import unicode
 import extra/term_ui as ui
+import extra/tui { Style }
 import ./app { App }
 import ./page { Page }
 import ./panel
 
 // This runs again after every key, so it may change the notebook only inside a handler.
-pub fn show(edit app: App) {
+pub fn show(edit app: App, path: Path) {
+  // A notice stays until the next key.
+  ui.intercept_keys(_ => {
+    app.notice = none
+    false
+  })
+
+  if ui.is_pressed(:char('s'), mods: :ctrl, help: "save and report") { _ = app.save(path) }
   if ui.is_pressed(:char('q'), mods: :ctrl, help: "quit") { ui.quit() }
   if ui.is_pressed(:char('z'), mods: :ctrl, help: "undo") { app.undo() }
   if ui.is_pressed(:char('r'), mods: :ctrl, help: "redo") { app.redo() }
 
+  title_bar(app, path)
   ui.with_size((columns, rows) => {
     // In a short window, the notebook gets most of the room.
     panel_rows = min(panel.height, rows / 3)
@@ -19,7 +29,39 @@ pub fn show(edit app: App) {
     })
   })
 
-  ui.key_help()
+  status_line(app)
+  if app.question is :overwrite { ask_to_overwrite(edit app, path) }
+}
+
+fn title_bar(app: App, path: Path) {
+  problems = app.sheet.problem_count()
+  var status = if app.is_modified() { "unsaved " } else { "" }
+  if problems > 0 {
+    status = "{problems.with_noun("problem", "problems")}  {status}"
+  }
+
+  ui.canvas(height: :fixed(1), (edit frame) => {
+    room = max(frame.columns - status.size, 0)
+    name = unicode.truncate_start(path.display(), room - 2)
+    frame.put(0, 0, unicode.pad_end(" {name}", room) + status, Style { reverse: true })
+  })
+}
+
+fn status_line(app: App) {
+  match app.notice {
+    none => ui.key_help()
+    some(:done(message)) => ui.text(message, style: Style { color: :green })
+    some(:failed(message)) => ui.text(message, style: Style { color: :red, bold: true })
+  }
+}
+
+fn ask_to_overwrite(edit app: App, path: Path) {
+  ui.dialog("overwrite", "The file has changed", () => {
+    ui.text("Something else has changed this notebook's file. Saving would lose those changes.")
+    if ui.is_pressed(:char('o'), help: "overwrite") { _ = app.save(path, may_overwrite: true) }
+    if ui.is_pressed(:escape, help: "go back") { app.question = none }
+    ui.key_help()
+  })
 }
 
 fn notebook(edit app: App, columns: Size, rows: Size) {

@@ -1,6 +1,9 @@
 // A Session runs the view with no terminal.
+import system { FakeDisk }
 import unicode
 import extra/tui { Frame }
+
+with Fs, Disk, FileInfo, FileControl = FakeDisk.new()
 
 const up = "\x1b[A"
 const down = "\x1b[B"
@@ -15,7 +18,7 @@ fn Bench.new(text: Str, size: (Int, Int) = (78, 24)) -> Bench {
 // Types some keys, and returns what's then on the screen.
 fn Bench.press(edit self, keys: Str) -> Frame {
   @session.send_keys(keys)
-  @session.render((edit provider) => with ui.View = edit provider { show(edit @app) })
+  @session.render((edit provider) => with ui.View = edit provider { show(edit @app, "lab.txt") })
 }
 
 // The row of the screen that the caret is on.
@@ -27,14 +30,14 @@ fn caret_row(frame: Frame) -> Text {
 test "notes, readings and formulas are typed, and results appear beside them" {
   var bench = Bench("")
   frame = bench.press("Pan levelx\x7f\ra = 1.5 +- 0.1 g\rb = 2 * a\rc = b / (a - a)\rd = e")
-  expect frame.text().lines().first_items(5) == [
+  expect frame.text().lines()[1..6] == [
     "       1 Pan level",
     "       2 a = 1.5 +- 0.1 g                       1.50 ± 0.10 g",
     "       3 b = 2 * a                            = 3.00 ± 0.20 g",
     "       4 c = b / (a - a)                      ! this divides by zero",
     "       5 d = e                                ! e isn't defined above this l…",
   ]
-  expect frame.cursor == (14, 4)
+  expect frame.cursor == (14, 5)
 }
 
 test "a result that doesn't fit beside its formula goes below it, whole" {
@@ -49,7 +52,7 @@ test "the page scrolls only as far as the caret needs" {
   bottom = bench.press(to_end)
   expect caret_row(bottom).ends_with("100 note 100")
   expect bench.press(up).text() == bottom.text()
-  expect bench.press(up.repeat(40)).text().lines()[0].ends_with("59 note 59")
+  expect bench.press(up.repeat(40)).text().lines()[1].ends_with("59 note 59")
 }
 
 const weighing = """
@@ -63,7 +66,7 @@ const weighing = """
 
 // The background of the text on each of the weighing's rows.
 fn backgrounds(frame: Frame) -> List<tui.Color> {
-  frame.runs().first_items(6).map(runs => {
+  frame.runs()[1..7].map(runs => {
     runs.first_where(run => run.style.background is not :usual)?.style.background else :usual
   })
 }
@@ -71,7 +74,7 @@ fn backgrounds(frame: Frame) -> List<tui.Color> {
 test "with the caret on a result, its readings are shaded by their shares" {
   var bench = Bench(weighing)
   frame = bench.press(down.repeat(4))
-  margins = frame.text().lines().first_items(5).map(line => unicode.first_graphemes(line, 12))
+  margins = frame.text().lines()[1..6].map(line => unicode.first_graphemes(line, 12))
   expect margins == [" 36%▓  1 gro", " 64%█  2 tar", " <1%░  3 dri", "       4 unu", "       5 net"]
   expect backgrounds(frame)
     == [:numbered(172), :numbered(220), :numbered(58), :usual, :usual, :usual]
@@ -117,6 +120,49 @@ test "Ctrl-Z undoes and Ctrl-R redoes" {
   expect bench.press("\x12").text().contains("oops")
 }
 
+const save = "\x13"
+
+fn file(name: Str) -> Text? { Text(try (try Fs.files.get(name)).utf8()) }
+
+test "Ctrl-S saves the notebook as it was typed, and its report" {
+  var bench = Bench("")
+  expect bench.press("a = 1.23456 +- 0.1\rb = 2a +")
+    .text()
+    .lines()[0]
+    .ends_with("1 problem  unsaved")
+  screen = bench.press(save).text()
+  expect screen.contains("Saved, with a report in lab.txt.report.txt")
+  expect not screen.contains("unsaved")
+  expect file("lab.txt") == "a = 1.23456 +- 0.1\nb = 2a +"
+  expect file("lab.txt.report.txt") is some(report) and report.contains("a = 1.23 ± 0.10\n")
+  expect not bench.press(up).text().contains("Saved")
+}
+
+test "a save that fails says so, and the notebook still counts as unsaved" {
+  var bench = Bench("")
+  Fs.free_bytes = 0
+  screen = bench.press("notes" + save).text()
+  expect screen.contains("Not saved") and screen.contains("unsaved")
+}
+
+test "a report that can't be saved doesn't stop the notebook from being saved" {
+  var bench = Bench("")
+  Fs.files["lab.txt.report.txt/in the way"] = []
+  expect bench.press("notes" + save).text().contains("but its report isn't")
+  expect file("lab.txt") == "notes"
+}
+
+test "changes that someone else made are overwritten only when she says so" {
+  var bench = Bench("")
+  _ = bench.press("mine" + save)
+  Fs.files["lab.txt"] = copy "theirs".bytes
+  expect bench.press("!" + save).text().contains("The file has changed")
+  expect not bench.press("x\x1b").text().contains("The file has changed")
+  expect file("lab.txt") == "theirs"
+  _ = bench.press(save + "o")
+  expect file("lab.txt") == "mine!"
+}
+
 const some_keys: [Str] = [
   up,
   down,
@@ -156,7 +202,7 @@ test "whatever is typed at any size, the caret is in view and results are fresh"
     if move is :resize(columns, rows) { bench.session.resize((columns % 60, rows % 20)) }
     frame = bench.press(if move is :press(key) { some_keys[key % some_keys.size] } else { "" })
     expect bench.app.sheet.lines.map(line => line.text).join("\n") == bench.app.text()
-    if frame.columns >= 12 and frame.rows >= 4 {
+    if frame.columns >= 12 and frame.rows >= 8 {
       expect frame.cursor is some((x, y)) and 0 <= x < frame.columns and 0 <= y < frame.rows
     }
   }

@@ -1,0 +1,33 @@
+// The notebook's file, and the files that are kept beside it. Nothing else touches the disk.
+import io
+
+// The file holds something that this program didn't read or write.
+pub data ChangedElsewhere {}
+
+// A file that isn't there yet is an empty notebook.
+pub fn load(path: Path) -> Text {
+  normalized(io.read_text(path) catch io.Error { reason: :missing, .. } { "" })
+}
+
+fn normalized(text: Str) -> Text {
+  text.trim_prefix("\u{feff}").replace("\r\n", "\n").replace("\r", "\n")
+}
+
+// `expected` is what was last loaded or saved. With none, whatever is there is overwritten.
+pub fn save_notebook(path: Path, text: Str, expected: Str?) {
+  io.update(path, wait: 2s, had => {
+    if had is some(current) and expected is some(known) {
+      on_disk = normalized(current.utf8() else fail ChangedElsewhere {})
+      if on_disk != known and on_disk != text { fail ChangedElsewhere {} }
+    }
+
+    copy text.bytes
+  })
+}
+
+// Returns the report's name.
+pub fn save_report(notebook: Path, text: Str) -> Text {
+  path: Path = "{notebook}.report.txt"
+  io.save(path, text)
+  path.display()
+}
