@@ -10,7 +10,7 @@ import ./sheet { Sheet }
 pub type Notice = done(Text) | failed(Text)
 
 // Something to ask before work could be lost.
-pub type Question = overwrite
+pub type Question = overwrite | discard
 
 pub type App {
   editor: tui.Editor,
@@ -126,4 +126,15 @@ pub fn App.save(edit self, path: Path, may_overwrite: Bool = false) -> Bool {
 
   @notice = :done("Saved, with a report in {report_name}")
   true
+}
+
+// For when the notebook's own file has someone else's changes, and both versions are wanted.
+pub fn App.save_copy(edit self, path: Path) {
+  @question = none
+  name = files.save_copy(path, @text()) catch e {
+    @notice = :failed("Not saved: {e}")
+    return
+  }
+
+  @notice = :done("Your version is in {name}")
 }

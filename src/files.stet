@@ -31,3 +31,14 @@ pub fn save_report(notebook: Path, text: Str) -> Text {
   io.save(path, text)
   path.display()
 }
+
+// Saves the text beside the notebook, under a name that nothing has yet, and returns that name.
+pub fn save_copy(notebook: Path, text: Str) -> Text {
+  var number = 0
+  loop {
+    number += 1
+    path: Path = "{notebook}.unsaved-{number}"
+    io.save_new(path, text, wait: 2s) catch io.Error { reason: :exists, .. } { continue }
+    return "{notebook.display()}.unsaved-{number}"
+  }
+}

@@ -33,16 +33,32 @@ fn run_on_screen(edit app: App, path: Path) -> ui.Ending {
   ending
 }
 
+// Nobody could be asked whether to save, so the notebook's own file is left as it was.
+fn rescue(app: App, path: Path) {
+  if not app.is_modified() { return }
+  name = files.save_copy(path, app.text()) catch e {
+    Console.print(app.text())
+    Log.line("doubt: your changes couldn't be saved, so they're printed above: {e}")
+    return
+  }
+
+  Log.line("doubt: your unsaved changes are in {name}")
+}
+
 fn main() -> u8 {
   options = cli.read<Options>("doubt") catch e { return cli.report(e) }
   path = options.file.path()
   var app = App.new(files.load(path) catch e { return io.report(1, "doubt: {e}") })
   ending = run_on_screen(edit app, path) catch e {
+    rescue(app, path)
     return io.report(1, "doubt: can't use the terminal: {e}")
   }
 
   match ending {
     :quit => 0
-    :interrupted => 130  // as a shell reports Ctrl-C
+    :interrupted => {
+      rescue(app, path)
+      130  // as a shell reports Ctrl-C
+    }
   }
 }

@@ -15,15 +15,35 @@ test "Ctrl-Q quits, and the terminal is put back" {
   // If the key were lost, the program would rightly keep running.
   run_as_written()
   Stdin.after(1s, "Level")
-  Stdin.after(2s, "\x11")
+  Stdin.after(2s, "\x11d")
   expect main() == 0 and Terminal.mode is :normal
   expect Stdout.out.contains("Level")
 }
 
-test "Ctrl-C isn't a success" {
+test "a second Ctrl-C leaves at once, isn't a success, and keeps unsaved work" {
   run_as_written()
-  Stdin.after(1s, "\x03")
-  expect main() == 130
+  Stdin.after(1s, "Level\x03\x03")
+  expect main() == 130 and Fs.files["lab.txt.unsaved-1"] == "Level"
+}
+
+test "after a hangup, unsaved work is kept without replacing anything" {
+  run_as_written()
+  Fs.files["lab.txt"] = copy "old".bytes
+  Fs.files["lab.txt.unsaved-1"] = copy "earlier".bytes
+  Stdin.after(1s, "not ")
+  Signals.after(2s, :hup)
+  _ = main()
+  expect Fs.files["lab.txt"] == "old" and Fs.files["lab.txt.unsaved-1"] == "earlier"
+  expect Fs.files["lab.txt.unsaved-2"] == "not old"
+}
+
+test "work that can't be kept in a file is printed" {
+  run_as_written()
+  Fs.free_bytes = 0
+  Stdin.after(1s, "Level")
+  Signals.after(2s, :term)
+  _ = main()
+  expect Stdout.out.ends_with("Level\n") and Log.lines.any(line => line.contains("printed above"))
 }
 
 test "the terminal is put back after SIGTERM" {

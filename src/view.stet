@@ -15,7 +15,10 @@ pub fn show(edit app: App, path: Path) {
   })
 
   if ui.is_pressed(:char('s'), mods: :ctrl, help: "save and report") { _ = app.save(path) }
-  if ui.is_pressed(:char('q'), mods: :ctrl, help: "quit") { ui.quit() }
+  if ui.is_pressed(:char('q'), mods: :ctrl, help: "quit") { request_quit(edit app) }
+
+  // While a question is open, Ctrl-C is left to interrupt the program, and main keeps a copy.
+  if app.question is none and ui.is_pressed(:char('c'), mods: :ctrl) { request_quit(edit app) }
   if ui.is_pressed(:char('z'), mods: :ctrl, help: "undo") { app.undo() }
   if ui.is_pressed(:char('r'), mods: :ctrl, help: "redo") { app.redo() }
 
@@ -30,7 +33,15 @@ pub fn show(edit app: App, path: Path) {
   })
 
   status_line(app)
-  if app.question is :overwrite { ask_to_overwrite(edit app, path) }
+  match app.question {
+    none => {}
+    some(:overwrite) => ask_to_overwrite(edit app, path)
+    some(:discard) => ask_to_discard(edit app, path)
+  }
+}
+
+fn request_quit(edit app: App) {
+  if app.is_modified() { app.question = :discard } else { ui.quit() }
 }
 
 fn title_bar(app: App, path: Path) {
@@ -58,6 +69,7 @@ fn status_line(app: App) {
 fn ask_to_overwrite(edit app: App, path: Path) {
   ui.dialog("overwrite", "The file has changed", () => {
     ui.text("Something else has changed this notebook's file. Saving would lose those changes.")
+    if ui.is_pressed(:char('c'), help: "save a copy") { app.save_copy(path) }
     if ui.is_pressed(:char('o'), help: "overwrite") { _ = app.save(path, may_overwrite: true) }
     if ui.is_pressed(:escape, help: "go back") { app.question = none }
     ui.key_help()
@@ -72,4 +84,14 @@ fn notebook(edit app: App, columns: Size, rows: Size) {
   caret = app.caret()
   app.top = page.scrolled(app.top, caret, rows)
   ui.canvas((edit frame) => page.draw(edit frame, app.top, caret))
+}
+
+fn ask_to_discard(edit app: App, path: Path) {
+  ui.dialog("discard", "Save before quitting?", () => {
+    ui.text("This notebook has changes that aren't saved.")
+    if ui.is_pressed(:char('s'), help: "save") and app.save(path) { ui.quit() }
+    if ui.is_pressed(:char('d'), help: "discard") { ui.quit() }
+    if ui.is_pressed(:escape, help: "go back") { app.question = none }
+    ui.key_help()
+  })
 }

@@ -163,6 +163,39 @@ test "changes that someone else made are overwritten only when she says so" {
   expect file("lab.txt") == "mine!"
 }
 
+test "both versions of a changed file can be kept" {
+  var bench = Bench("")
+  Fs.files["lab.txt"] = copy "theirs".bytes
+  expect bench.press("mine" + save + "c").text().contains("Your version is in lab.txt.unsaved-1")
+  expect file("lab.txt") == "theirs" and file("lab.txt.unsaved-1") == "mine"
+}
+
+const quit = "\x11"
+
+test "quitting asks first, but only if there are unsaved changes" {
+  var bench = Bench("")
+  key = each(quit, "\x03")
+  expect bench.press("notes" + key).text().contains("Save before quitting?")
+  _ = bench.press("\x1b")
+  expect not bench.session.has_quit()
+  _ = bench.press("\x1a" + key)
+  expect bench.session.has_quit()
+}
+
+test "at quitting, changes are saved or discarded as she chooses" {
+  var bench = Bench("")
+  choice = each("s", "d")
+  _ = bench.press("notes" + quit + choice)
+  expect bench.session.has_quit() and (file("lab.txt") == "notes") == (choice == "s")
+}
+
+test "the program stays open if that save fails" {
+  var bench = Bench("")
+  Fs.free_bytes = 0
+  expect bench.press("notes" + quit + "s").text().contains("Not saved")
+  expect not bench.session.has_quit()
+}
+
 const some_keys: [Str] = [
   up,
   down,
