@@ -103,7 +103,8 @@ fn fill(edit runs: List<Run>, columns: Size, style: Style) {
   for edit run in runs { run.style = Style { ..style, bold: run.style.bold } }
 }
 
-// A result goes beside the end of its line if it fits there, and otherwise below.
+// A result goes beside the end of its line if it fits there, and otherwise below. A reading's
+// rounded form mostly repeats its line, so it isn't worth a row of its own.
 fn Page.rows(self, line: Line) -> List<List<Run>> {
   text = layout.shown(line.text)
   ranges = highlights(line)
@@ -120,7 +121,7 @@ fn Page.rows(self, line: Line) -> List<List<Run>> {
   used = tui.row_width(rows[rows.size - 1])
   if used + 2 <= last_column {
     rows[rows.size - 1].append([spaces(max(column - used, 2)), label])
-  } else {
+  } else if entry.outcome is not :reading(_) {
     rows.append(tui.wrap([spaces(column), label], @text_columns))
   }
 

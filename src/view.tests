@@ -47,6 +47,11 @@ test "a result that doesn't fit beside its formula goes below it, whole" {
     .contains("weight + weight\n                 = 246913.5780 ± 0.0020 g\n")
 }
 
+test "a long reading isn't repeated on a second row" {
+  var bench = Bench("weight = 123456.789 ± 0.001 g\nnext", (42, 20))
+  expect bench.press("").text().contains("0.001 g\n       2 next")
+}
+
 test "the page scrolls only as far as the caret needs" {
   var bench = Bench(List.filled_by(100, at => "note {at + 1}").join("\n"))
   bottom = bench.press(to_end)
