@@ -1,0 +1,76 @@
+#!/usr/bin/env python3
+"""Edits and saves large notebooks in the built program, and checks the numbers in their reports."""
+import fcntl
+import os
+import pty
+import struct
+import subprocess
+import termios
+import time
+
+TO_END, SAVE, QUIT = "\x1b[1;5F", "\x13", "\x11"
+
+
+def report_after(name, lines, keys):
+    with open(name, "w", encoding="utf-8") as file:
+        file.write("\n".join(lines))
+
+    started = time.monotonic()
+    keyboard, terminal = pty.openpty()
+    fcntl.ioctl(terminal, termios.TIOCSWINSZ, struct.pack("4H", 24, 80, 0, 0))
+    program = subprocess.Popen([os.environ["PROGRAM"], name], stdin=terminal, stdout=terminal)
+    os.close(terminal)
+
+    screen = b""
+    while b"quit" not in screen:
+        screen += os.read(keyboard, 4096)
+
+    os.write(keyboard, (keys + SAVE + QUIT).encode())
+    try:
+        while os.read(keyboard, 4096):
+            pass
+    except OSError:
+        pass  # On Linux, this is how a read says that the program has closed the terminal.
+
+    assert program.wait() == 0
+    print(f"{name}: {time.monotonic() - started:.2f} s")
+    with open(f"{name}.report.txt", encoding="utf-8") as file:
+        return file.read()
+
+
+def many_weighings():
+    lines = ["", "tare = 5.0001 ± 0.0003 g"]
+    for n in range(10_000):
+        lines += [f"Weighing {n}.", f"gross{n} = 25.{n:04} ± 0.0004 g", f"net{n} = gross{n} - tare"]
+    keys = "Doors shut, pan level." + TO_END + "\rspan = net9999 - net0"
+    report = report_after("weighings.txt", lines, keys)
+    assert "\nspan = 0.99990 ± 0.00057 g\n" in report, report[:300]
+    assert report.count("64% from gross") == 10_000
+
+
+def running_total():
+    lines = ["total0 = 0 g"]
+    for n in range(1, 2_501):
+        lines += [f"part{n} = 1.5 ± 0.01 g", f"total{n} = total{n - 1} + part{n}"]
+    report = report_after("total.txt", lines, TO_END + "\rhalf = total2500 / 2")
+    assert "\nhalf = 1875.00 ± 0.25 g\n" in report, report[:300]
+
+
+def one_long_formula():
+    names = [f"r{n}" for n in range(10_000)]
+    lines = [f"{name} = 2 ± 1" for name in names] + [f"average = mean({', '.join(names)})"]
+    report = report_after("mean.txt", lines, TO_END + " * 3")
+    assert "\naverage = 6.000 ± 0.030\n" in report, report[:300]
+
+
+def long_chain_of_products():
+    lines = ["rate = 1.0001 ± 0.000001", "x0 = 1"]
+    lines += [f"x{n} = x{n - 1} * rate" for n in range(1, 10_001)]
+    report = report_after("chain.txt", lines, TO_END + " * 10")
+    assert "\nx10000 = 27.18 ± 0.27\n" in report, report[:300]
+
+
+many_weighings()
+running_total()
+one_long_formula()
+long_chain_of_products()
