@@ -41,6 +41,9 @@ fn checked(amount: F64) -> Amount { Amount.of(amount) else fail Problem.out_of_r
 
 pub fn Doubt.is_exact(self) -> Bool { @effects.is_empty() }
 
+// Whether there's any doubt at all, even doubt that a flat spot hides.
+pub fn Doubt.is_any(self) -> Bool { @met_flat_spot or not @is_exact() }
+
 // The readings are independent, so their effects add in quadrature.
 pub fn Doubt.uncertainty(self) -> F64 {
   var total = 0.0
@@ -63,7 +66,7 @@ pub fn Doubt.scaled(self, slope: F64) -> Doubt {
 // The same for a curve, where a slope of zero doesn't mean that the input makes no difference.
 pub fn Doubt.through_curve(self, slope: F64) -> Doubt {
   if slope != 0.0 { return @scaled(slope) }
-  Doubt { effects: [], met_flat_spot: @met_flat_spot or not @is_exact() }
+  Doubt { effects: [], met_flat_spot: @is_any() }
 }
 
 pub fn Doubt.plus(self, other: Doubt) -> Doubt { @merged(other, is_subtracted: false) }

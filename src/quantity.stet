@@ -48,7 +48,7 @@ fn Quantity.is_bare_number(self) -> Bool { @unit.is_plain() and @doubt.is_exact(
 
 pub fn Quantity.times(self, other: Quantity) -> Quantity {
   // A product of two uncertain zeros is flat in both directions.
-  is_flat = @value.is_zero() and other.value.is_zero() and not other.doubt.is_exact()
+  is_flat = @value.is_zero() and other.value.is_zero() and other.doubt.is_any()
   through_left = if is_flat {
     @doubt.through_curve(0.0)
   } else {

@@ -84,6 +84,7 @@ fn meets_flat_spot(formula: Str) -> Bool {
 
 test "a flat spot is remembered, and isn't confused with a reading that cancels" {
   expect meets_flat_spot(each("x^2", "x * w", "2 * cos(x) + w", "sin(pi / 2 + x)", "sqrt(x^2)"))
+  expect meets_flat_spot(each("x * x * x", "x * x^2", "x^2 * w^2"))
   expect not meets_flat_spot(each("x - x", "0 * x", "x * 0", "cos(0)", "sin(x)", "(x + 1) * w"))
 }
 
