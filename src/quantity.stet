@@ -37,14 +37,18 @@ pub fn Quantity.minus(self, other: Quantity) -> Quantity {
   Quantity { value: @value.minus(other.value), doubt: @doubt.minus(other.doubt), unit }
 }
 
-// The unit of a sum or a difference. A bare number, as in `mass - 100`, takes the other side's.
+// The unit of a sum or a difference.
 fn Quantity.shared_unit(self, other: Quantity) -> Unit {
-  if @unit == other.unit or other.is_bare_number() { return @unit }
-  if @is_bare_number() { return other.unit }
+  if @unit == other.unit or other.can_take(@unit) { return @unit }
+  if @can_take(other.unit) { return other.unit }
   fail Problem.units_differ(@unit.text(), other.unit.text())
 }
 
-fn Quantity.is_bare_number(self) -> Bool { @unit.is_plain() and @doubt.is_exact() }
+// A bare number, as in `mass - 100`, takes the other side's unit. It doesn't take a compound one,
+// because in `1 - air / steel` that would mean that the two densities' units had failed to cancel.
+fn Quantity.can_take(self, unit: Unit) -> Bool {
+  @unit.is_plain() and @doubt.is_exact() and unit.is_one_symbol()
+}
 
 pub fn Quantity.times(self, other: Quantity) -> Quantity {
   // A product of two uncertain zeros is flat in both directions.

@@ -120,3 +120,9 @@ test "units that don't fit are refused" {
   expect with_x("4 ± 1 g", each("ln(x)", "sin(x)", "2^x")).ends_with("not one in g")
   expect with_x("1 ± 1 g^9223372036854775807", "x * x").contains("the range")
 }
+
+test "a buoyancy correction is refused until its densities are in the same unit" {
+  (air, correction) = ("air = 1.2 ± 0.01 kg/m^3", "k = 1 - air / steel")
+  expect answer([air, "steel = 8 g/cm^3", correction]).starts_with("the units differ")
+  expect answer([air, "steel = 8000 kg/m^3", correction]) == "0.9998500 ± 0.0000013"
+}

@@ -13,6 +13,8 @@ pub fn of(symbol: Str) -> Unit { Unit { powers: Map.of_pairs([(symbol, 1)]) } }
 
 pub fn Unit.is_plain(self) -> Bool { @powers.is_empty() }
 
+pub fn Unit.is_one_symbol(self) -> Bool { @powers.values() == [1] }
+
 pub fn Unit.times(self, other: Unit) -> Unit {
   var powers = copy @powers
   for symbol, power in other.powers {
