@@ -13,3 +13,21 @@
 5. The measurement that I'm told to improve is the one that contributes most to the result's doubt.
 6. A line that can't be worked out says why, and neither it nor anything that uses it shows a number.
 7. What I wrote is never lost or overwritten without my being asked.
+
+## Other rules
+- An uncertainty is shown to two significant digits, and ties round away from zero. A value with no uncertainty is shown to at most 15, as in `2.5 ± 0.0`.
+- Very large or small numbers share an exponent, as in `(6.022 ± 0.012)e23`. One outside about 1e-300 to 1e300 is refused, unless it's zero.
+- Sums, products, quotients and whole powers of values are exact to 77 digits. Roots, logarithms, angles and `pi` are good to about 15.
+- When a reading's effects cancel to within a part in 10^13, they count as having canceled exactly.
+- A name is one word of letters, digits and underscores, and its case matters. A line such as `empty pan = 1 ± 2` is a note.
+- A name is defined once. A second definition is a problem, and so is any use of the name after that.
+- A plus-or-minus amount can't be inside a formula, since a reading needs a name for the report to give.
+- A unit has no spaces, and comes only after a reading or a constant. So `y = 2 x` is a constant whose unit is x, and not a product.
+- A bare number in a sum takes the other side's unit if that's a single symbol, as in `mass - 100`. Any other sum of different units is refused.
+- An angle is in radians unless its unit is `deg` or `°`, and one beyond a billion radians is refused. `exp`, `ln`, `log10` and exponents need plain numbers.
+- Where a formula has no slope, as with `sqrt` or `abs` of 0 ± 1, it's refused. Where it's flat, as with the square of 0 ± 1, the result is marked `(?)` and has a warning.
+- Readings that tie as most worth improving are all named, or three of them and a count. The report lists readings with under 0.5% of a result together.
+- Shading gets stronger at shares of 5%, 20% and 50%. A reading that cancels isn't shaded.
+- A notebook has to be UTF-8. It's saved with LF line endings and no byte-order mark.
+- If something else has changed the file, saving asks whether to overwrite it or to save a copy. The report is always replaced without asking.
+- Ctrl-C asks as Ctrl-Q does. After a second Ctrl-C, a signal or a lost terminal, unsaved work goes to a new file, FILE.unsaved-N, or is printed if that fails.
