@@ -82,14 +82,11 @@ fn Doubt.merged(self, other: Doubt, is_subtracted: Bool) -> Doubt {
 
   var effects = List<Effect>(), next = 0
   for at, theirs in other.effects {
-    invariant if is_subtracted and identical(self, other) { next == at and effects.is_empty() }
     invariant is_in_order(effects)
     invariant all_precede(effects, @effects[next..]) and all_precede(effects, other.effects[at..])
 
     while next < @effects.size and @effects[next].reading < theirs.reading {
       invariant if is_subtracted and identical(self, other) { next == at and effects.is_empty() }
-      invariant is_in_order(effects)
-      invariant all_precede(effects, @effects[next..]) and all_precede(effects, other.effects[at..])
 
       effects.push(@effects[next])
       next += 1
