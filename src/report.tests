@@ -48,3 +48,23 @@ test "a notebook with nothing to improve says so" {
 test "a zero that comes from a flat spot has a warning" {
   expect report_on(["x = 0 ± 1", "y = x^2"]).contains("= 0 ± 0\n    Careful: ")
 }
+
+const weight_and_drift: List<Str> = ["m = 100.0000 ± 0.0002 g", "drift = 3 ± 1 ppm"]
+
+test "an ambiguous correction gets no number and no advice, and nor does what uses it" {
+  report = report_on(weight_and_drift + ["corrected = m * (1 + drift)", "twice = 2 * corrected"])
+  expect report.contains("\n2 lines couldn't be worked out.\n")
+  expect report.contains("(1 + drift)\n    Not worked out: ppm with a bare number is ambiguous")
+  expect report.ends_with("2 * corrected\n    Not worked out: corrected has a problem on line 3.\n")
+  expect not report.contains("    = ") and not report.contains("Most worth improving")
+}
+
+test "a correction whose ppm are converted blames the weighing" {
+  lines: List<Str> = ["per_ppm = 1e-6 ppm^-1", "corrected = m * (1 + drift * per_ppm)"]
+  expect report_on(weight_and_drift + lines).contains("""
+    = 100.00030 ± 0.00022 g
+           80% from m
+           20% from drift
+        Most worth improving: m.
+    """)
+}
