@@ -80,6 +80,12 @@ fn absolute(input: Quantity) -> Quantity {
 }
 
 fn mean(arguments: [Quantity]) -> Quantity {
+  claim if succeeds {
+    every number in arguments {
+      every parts in arguments { not quantity.miscounts(number, parts) }
+    }
+  }
+
   var total = arguments[0]
   for argument in arguments[1..] { total = total.plus(argument) }
   total.divided_by(quantity.exact(fraction.whole(arguments.size)))

@@ -22,7 +22,17 @@ pub fn Quantity.negated(self) -> Quantity {
   Quantity { value: @value.negated(), doubt: @doubt.scaled(-1.0), unit: @unit }
 }
 
+// Whether joining these in a sum would count a bare number as so many percent, ppm or ppb.
+pub spec fn miscounts(number: Quantity, parts: Quantity) -> Bool {
+  number.unit.is_plain()
+    and number.doubt.is_exact()
+    and not number.value.is_zero()
+    and (parts.unit == unit.of("%") or parts.unit == unit.of("ppm") or parts.unit == unit.of("ppb"))
+}
+
 pub fn Quantity.plus(self, other: Quantity) -> Quantity {
+  claim if miscounts(self, other) or miscounts(other, self) { fails }
+
   unit = @shared_unit(other)
   Quantity { value: @value.plus(other.value), doubt: @doubt.plus(other.doubt), unit }
 }
@@ -32,6 +42,8 @@ pub fn Quantity.minus(self, other: Quantity) -> Quantity {
   claim if identical(self, other) {
     succeeds and result.value.numerator.value() == 0 and result.doubt.uncertainty() == 0.0
   }
+
+  claim if miscounts(self, other) or miscounts(other, self) { fails }
 
   unit = @shared_unit(other)
   Quantity { value: @value.minus(other.value), doubt: @doubt.minus(other.doubt), unit }
