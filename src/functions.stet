@@ -87,7 +87,14 @@ fn mean(arguments: [Quantity]) -> Quantity {
   }
 
   var total = arguments[0]
-  for argument in arguments[1..] { total = total.plus(argument) }
+  for at in 1..arguments.size {
+    invariant every added in arguments[..at] { added.unit.is_plain() or added.unit == total.unit }
+
+    total = total.plus(arguments[at])
+  }
+
+  // Bare numbers can cancel before the total has a unit, as in mean(1, -1, drift).
+  for argument in arguments { argument.refuse_if_ambiguous(total.unit) }
   total.divided_by(quantity.exact(fraction.whole(arguments.size)))
 }
 

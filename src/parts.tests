@@ -112,3 +112,10 @@ test "parts of a whole are joined as grams are, except with a bare number that i
     }
   }
 }
+
+test "the constant that a refusal suggests turns its unit into a plain fraction" {
+  part = each(Part.all)
+  (_, some(suggested)) = answer("1 + x", part.symbol).cut_text("defined as ") else panic("no hint")
+  worked = Sheet.new("per = {suggested}\nx = 3 {part.symbol}\ny = x * per / 3e{part.exponent}")
+  expect worked.entry_at(2).outcome is :result(found) and rounding.text(found) == "1 ± 0"
+}

@@ -18,6 +18,7 @@ pub type Problem =
   | angle_too_large
   | no_slope
   | units_differ(Text, Text)
+  | ambiguous_number(unit: Text, part_size: Text)
   | unit_power(Text)
   | needs_plain_number(Text)
 
@@ -46,6 +47,9 @@ pub fn Problem.message(self) -> Text {
     :angle_too_large => "this angle is too large to be accurate"
     :no_slope => "this has no slope here, so its uncertainty can't be estimated"
     :units_differ(left, right) => "the units differ: {unit_name(left)} and {unit_name(right)}"
+    :ambiguous_number(unit, part_size) =>
+      "{unit} with a bare number is ambiguous: if it means {unit}, define it with that unit; "
+        + "if not, multiply the {unit} by a constant defined as {part_size} {unit}^-1"
     :unit_power(unit) => "{unit} can't be raised to this power"
     :needs_plain_number(unit) => "this needs a plain number, not one in {unit}"
   }

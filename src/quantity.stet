@@ -51,6 +51,8 @@ pub fn Quantity.minus(self, other: Quantity) -> Quantity {
 
 // The unit of a sum or a difference.
 fn Quantity.shared_unit(self, other: Quantity) -> Unit {
+  @refuse_if_ambiguous(other.unit)
+  other.refuse_if_ambiguous(@unit)
   if @unit == other.unit or other.can_take(@unit) { return @unit }
   if @can_take(other.unit) { return other.unit }
   fail Problem.units_differ(@unit.text(), other.unit.text())
@@ -58,8 +60,16 @@ fn Quantity.shared_unit(self, other: Quantity) -> Unit {
 
 // A bare number, as in `mass - 100`, takes the other side's unit. It doesn't take a compound one,
 // because in `1 - air / steel` that would mean that the two densities' units had failed to cancel.
-fn Quantity.can_take(self, unit: Unit) -> Bool {
-  @unit.is_plain() and @doubt.is_exact() and unit.is_one_symbol()
+fn Quantity.can_take(self, unit: Unit) -> Bool { @is_bare() and unit.is_one_symbol() }
+
+fn Quantity.is_bare(self) -> Bool { @unit.is_plain() and @doubt.is_exact() }
+
+// Beside %, ppm or ppb, a bare number may be the whole, as in `1 + drift`, or a count of parts, as
+// in `100 - moisture`. Only zero is the same either way.
+pub fn Quantity.refuse_if_ambiguous(self, beside: Unit) {
+  if @is_bare() and not @value.is_zero() and beside.part_size() is some(part_size) {
+    fail Problem.ambiguous_number(beside.text(), part_size)
+  }
 }
 
 pub fn Quantity.times(self, other: Quantity) -> Quantity {

@@ -15,6 +15,17 @@ pub fn Unit.is_plain(self) -> Bool { @powers.is_empty() }
 
 pub fn Unit.is_one_symbol(self) -> Bool { @powers.values() == [1] }
 
+// If this unit is a part of a whole, returns how large a part, as it would be typed.
+pub fn Unit.part_size(self) -> Text? {
+  if not @is_one_symbol() { return none }
+  match @powers.key_at(0) {
+    "%" => "0.01"
+    "ppm" => "1e-6"
+    "ppb" => "1e-9"
+    else => none
+  }
+}
+
 pub fn Unit.times(self, other: Unit) -> Unit {
   var powers = copy @powers
   for symbol, power in other.powers {

@@ -119,6 +119,19 @@ test "the panel explains a note, a mistake, an exact result and a flat spot" {
   expect flat.contains("= 0 ± 0 (?)") and flat.contains("Careful: a formula is flat")
 }
 
+test "an ambiguous sum shows its reason in place of a number, and the panel has all of it" {
+  var bench = Bench("m = 100 ± 1 g\ndrift = 3 ± 1 ppm\nfixed = m * (1 + drift)\ntwice = 2 * fixed")
+  lines = bench.press(down + down).text().lines()
+  expect lines[3..5] == [
+    "       3 fixed = m * (1 + drift)              ! ppm with a bare number is am…",
+    "       4 twice = 2 * fixed                    ! fixed has a problem on line 3",
+  ]
+  expect lines[17..19] == [
+    " ppm with a bare number is ambiguous: if it means ppm, define it with that",
+    " unit; if not, multiply the ppm by a constant defined as 1e-6 ppm^-1",
+  ]
+}
+
 test "Ctrl-Z undoes and Ctrl-R redoes" {
   var bench = Bench("")
   expect not bench.press("oops\x1a").text().contains("oops")
