@@ -1,9 +1,7 @@
 # Notes
 
 ## Open questions
-- The spec doesn't say what a plus-or-minus amount means. Each is taken as a standard uncertainty, and different readings as independent. A tolerance or a 95% interval has to be converted by the person who writes it.
-- The spec doesn't say which result decides the measurement that's most worth improving. The report names one for every result, and leads with the one for the last result that has any uncertainty.
-- The spec doesn't mention units. They're carried through formulas and never converted, so adding grams to milligrams is refused.
+- Should other parts of a whole, such as `ppt`, `wt%` or `percent`, be refused beside a bare number too? Only `%`, `ppm` and `ppb` were asked for, so the rest are units like any other, and `1 + x` counts the 1 in that unit.
 
 ## Rules that must always hold
 1. A reading subtracted from itself gives exactly zero, with no uncertainty.
@@ -11,10 +9,12 @@
 3. A value and its uncertainty are always printed to the same decimal place.
 4. Rounding for display never feeds into a later calculation.
 5. The measurement that I'm told to improve is the one that contributes most to the result's doubt.
-6. A line that can't be worked out says why, and neither it nor anything that uses it shows a number.
+6. A line that can't be worked out says why, and neither it nor anything that uses it shows a number, on the screen or in the report.
 7. What I wrote is never lost or overwritten without my being asked.
+8. A bare number other than zero is never silently counted as so many percent, ppm or ppb.
 
 ## Other rules
+- The report names the measurement that's most worth improving for every result, and leads with the last result that has any uncertainty.
 - An uncertainty is shown to two significant digits, and ties round away from zero. A value with no uncertainty is shown to at most 15, as in `2.5 ± 0.0`.
 - Very large or small numbers share an exponent, as in `(6.022 ± 0.012)e23`. One outside about 1e-300 to 1e300 is refused, unless it's zero.
 - Sums, products, quotients and whole powers of values are exact to 77 digits. Roots, logarithms, angles and `pi` are good to about 15.
@@ -23,7 +23,8 @@
 - A name is defined once. A second definition is a problem, and so is any use of the name after that.
 - A plus-or-minus amount can't be inside a formula, since a reading needs a name for the report to give.
 - A unit has no spaces, and comes only after a reading or a constant. So `y = 2 x` is a constant whose unit is x, and not a product.
-- A bare number in a sum takes the other side's unit if that's a single symbol, as in `mass - 100`. Any other sum of different units is refused.
+- A bare number in a sum takes the other side's unit if that's a single symbol, as in `mass - 100`, but only zero takes `%`, `ppm` or `ppb`. Any other sum of different units is refused, even of grams and milligrams.
+- Each argument of a mean counts by itself, so `mean(1, -1, drift)` is refused if drift is in ppm. A value whose only doubt is hidden by a flat spot, such as the cosine of 0 ± 1, counts as a bare number.
 - An angle is in radians unless its unit is `deg` or `°`, and one beyond a billion radians is refused. `exp`, `ln`, `log10` and exponents need plain numbers.
 - Where a formula has no slope, as with `sqrt` or `abs` of 0 ± 1, it's refused. Where it's flat, as with the square of 0 ± 1, the result is marked `(?)` and has a warning.
 - Readings that tie as most worth improving are all named, or three of them and a count. The report lists readings with under 0.5% of a result together.
