@@ -2,6 +2,8 @@
 // what lets a reading that reaches a result by two routes add up or cancel.
 import ./problem { Problem }
 
+part proofs/doubt
+
 // How far a quantity moves when one reading moves up by its uncertainty. A reading is known by the
 // index of its line.
 pub data Effect { reading: Size, amount: Amount }
@@ -26,13 +28,58 @@ spec fn is_in_order(effects: [Effect]) -> Bool {
   }
 }
 
-spec fn all_precede(done: [Effect], rest: [Effect]) -> Bool {
-  rest.size == 0 or every effect in done { effect.reading < rest[0].reading }
+// How far a quantity moves with one reading, which is zero if that isn't among its sources.
+pub spec fn Doubt.effect(self, reading: Int) -> F64 { effect_in(@effects, reading) }
+
+spec fn effect_in(effects: [Effect], reading: Int) -> F64 {
+  claim if every effect in effects { effect.reading != reading } { identical(result, 0.0) }
+  claim if is_in_order(effects) {
+    every effect in effects {
+      effect.reading != reading or identical(result, effect.amount)
+    }
+  }
+
+  last = effects.last() else return 0.0
+  if last.reading == reading { return last.amount }
+  effect_in(effects[..effects.size - 1], reading)
+}
+
+// What one reading's effects on two terms come to in their sum.
+pub spec fn combined(left: F64, right: F64) -> F64 {
+  opaque
+
+  if right == 0.0 { return left }
+  if left == 0.0 { return right }
+  if (left + right).abs() > 1e-13 * right.abs() { left + right } else { 0.0 }
+}
+
+// What an effect comes to through a slope.
+spec fn carried(effect: F64, slope: F64) -> F64 {
+  if effect == 0.0 or slope == 0.0 { 0.0 } else { effect * slope }
+}
+
+// Whether every reading's combined effect is in range, in a sum or a difference.
+pub spec fn can_merge(left: Doubt, right: Doubt, is_subtracted: Bool) -> Bool {
+  every effect in right.effects {
+    is_in_range(combined(left.effect(effect.reading), signed(effect.amount, is_subtracted)))
+  }
+}
+
+spec fn is_in_range(amount: F64) -> Bool { amount == 0.0 or 1e-301 <= amount.abs() <= 1e301 }
+
+spec fn signed(amount: F64, is_subtracted: Bool) -> F64 {
+  if is_subtracted { -amount } else { amount }
 }
 
 pub fn exact() -> Doubt { Doubt { effects: [] } }
 
 pub fn of_reading(reading: Size, uncertainty: F64) -> Doubt {
+  claim if succeeds {
+    every other: Size {
+      result.effect(other) == if other == reading { uncertainty } else { 0.0 }
+    }
+  }
+
   if uncertainty == 0.0 { return exact() }
   Doubt { effects: [Effect { reading, amount: checked(uncertainty) }] }
 }
@@ -53,10 +100,20 @@ pub fn Doubt.uncertainty(self) -> F64 {
 
 // The doubt of something that responds to this quantity with the given slope.
 pub fn Doubt.scaled(self, slope: F64) -> Doubt {
+  claim if succeeds {
+    every reading: Size {
+      identical(result.effect(reading), carried(@effect(reading), slope))
+    }
+  }
+
   if slope == 0.0 { return exact() }
 
   var effects = List<Effect>()
-  for effect in @effects {
+  for at, effect in @effects {
+    invariant every reading: Size {
+      identical(effect_in(effects, reading), carried(effect_in(@effects[..at], reading), slope))
+    }
+
     effects.push(Effect { reading: effect.reading, amount: checked(effect.amount * slope) })
   }
 
@@ -69,40 +126,78 @@ pub fn Doubt.through_curve(self, slope: F64) -> Doubt {
   Doubt { effects: [], met_flat_spot: @is_any() }
 }
 
-pub fn Doubt.plus(self, other: Doubt) -> Doubt { @merged(other, is_subtracted: false) }
+pub fn Doubt.plus(self, other: Doubt) -> Doubt {
+  claim if succeeds {
+    every reading: Size {
+      identical(result.effect(reading), combined(@effect(reading), other.effect(reading)))
+    }
+  } else {
+    fails Problem.out_of_range and not can_merge(self, other, is_subtracted: false)
+  }
+
+  @merged(other, is_subtracted: false)
+}
 
 pub fn Doubt.minus(self, other: Doubt) -> Doubt {
   claim if identical(self, other) { succeeds and result.is_exact() }
+  claim if succeeds {
+    every reading: Size {
+      identical(result.effect(reading), combined(@effect(reading), -other.effect(reading)))
+    }
+  } else {
+    fails Problem.out_of_range and not can_merge(self, other, is_subtracted: true)
+  }
 
-  @merged(other, is_subtracted: true)
+  proof cancels_itself(self)
+  difference = @merged(other, is_subtracted: true)
+  prove if difference.effects.first() is some(first) { difference.effect(first.reading) != 0.0 }
+  difference
 }
 
 fn Doubt.merged(self, other: Doubt, is_subtracted: Bool) -> Doubt {
-  claim if is_subtracted and identical(self, other) { succeeds and result.is_exact() }
+  claim if succeeds {
+    is_merged(result.effects, @effects, other.effects, is_subtracted)
+      and result.met_flat_spot == (@met_flat_spot or other.met_flat_spot)
+  } else {
+    fails Problem.out_of_range and not can_merge(self, other, is_subtracted)
+  }
 
   var effects = List<Effect>(), next = 0
   for at, theirs in other.effects {
     invariant is_in_order(effects)
     invariant all_precede(effects, @effects[next..]) and all_precede(effects, other.effects[at..])
+    invariant all_precede(@effects[..next], other.effects[at..])
+    invariant all_precede(other.effects[..at], @effects[next..])
+    invariant is_merged(effects, @effects[..next], other.effects[..at], is_subtracted)
 
     while next < @effects.size and @effects[next].reading < theirs.reading {
-      invariant if is_subtracted and identical(self, other) { next == at and effects.is_empty() }
+      invariant all_precede(@effects[..next], other.effects[at..])
+      invariant is_merged(effects, @effects[..next], other.effects[..at], is_subtracted)
 
+      spec copied = @effects[next..next + 1]
+      proof keeps_ours(effects, @effects[..next], other.effects[..at], is_subtracted, copied)
       effects.push(@effects[next])
       next += 1
     }
 
-    var amount: F64 = if is_subtracted { -theirs.amount } else { theirs.amount }
+    spec (done, ours) = (effects, @effects[..next])
+    amount: F64 = if is_subtracted { -theirs.amount } else { theirs.amount }
     if next < @effects.size and @effects[next].reading == theirs.reading {
-      amount += @effects[next].amount
-      next += 1
-    }
+      sum = @effects[next].amount + amount
+      if sum.abs() > cancellation * amount.abs() {
+        effects.push(Effect { reading: theirs.reading, amount: checked(sum) })
+      }
 
-    if amount.abs() > cancellation * theirs.amount.abs() {
+      next += 1
+    } else {
       effects.push(Effect { reading: theirs.reading, amount: checked(amount) })
     }
+
+    spec (matched, joined) = (@effects[ours.size..next], effects[done.size..])
+    proof takes_theirs(done, ours, other.effects[..at], is_subtracted, matched, theirs, joined)
   }
 
+  proof keeps_ours(effects, @effects[..next], other.effects, is_subtracted, @effects[next..])
   effects.extend(@effects[next..])
   Doubt { effects, met_flat_spot: @met_flat_spot or other.met_flat_spot }
 }

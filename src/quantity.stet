@@ -1,11 +1,14 @@
 // A value with its doubt, and the arithmetic that carries the doubt along. Each operation scales
 // its operands' effects by its own slopes, which is the usual first-order estimate.
-import ./doubt { Doubt }
+import ./doubt { Doubt, combined }
 import ./fraction { Fraction }
 import ./problem { Problem }
 import ./unit { Unit }
 
 pub data Quantity { value: Fraction, doubt: Doubt, unit: Unit = unit.plain() }
+
+// How far this moves when the reading on a line moves up by its uncertainty.
+spec fn Quantity.effect(self, line: Size) -> F64 { @doubt.effect(line) }
 
 pub fn exact(value: Fraction) -> Quantity { Quantity { value, doubt: doubt.exact() } }
 
@@ -19,6 +22,10 @@ pub fn reading(
 }
 
 pub fn Quantity.negated(self) -> Quantity {
+  claim if succeeds {
+    every line: Size { result.effect(line) == -@effect(line) }
+  }
+
   Quantity { value: @value.negated(), doubt: @doubt.scaled(-1.0), unit: @unit }
 }
 
@@ -31,6 +38,12 @@ pub spec fn miscounts(number: Quantity, parts: Quantity) -> Bool {
 }
 
 pub fn Quantity.plus(self, other: Quantity) -> Quantity {
+  claim if succeeds {
+    every line: Size {
+      identical(result.effect(line), combined(@effect(line), other.effect(line)))
+    }
+  }
+
   claim if miscounts(self, other) or miscounts(other, self) { fails }
 
   unit = @shared_unit(other)
@@ -41,6 +54,12 @@ pub fn Quantity.minus(self, other: Quantity) -> Quantity {
   // Anything subtracted from itself is exactly zero, with no uncertainty.
   claim if identical(self, other) {
     succeeds and result.value.numerator.value() == 0 and result.doubt.uncertainty() == 0.0
+  }
+
+  claim if succeeds {
+    every line: Size {
+      identical(result.effect(line), combined(@effect(line), -other.effect(line)))
+    }
   }
 
   claim if miscounts(self, other) or miscounts(other, self) { fails }
