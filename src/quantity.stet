@@ -1,6 +1,6 @@
 // A value with its doubt, and the arithmetic that carries the doubt along. Each operation scales
 // its operands' effects by its own slopes, which is the usual first-order estimate.
-import ./doubt { Doubt, combined }
+import ./doubt { Doubt, can_merge, combined }
 import ./fraction { Fraction }
 import ./problem { Problem }
 import ./unit { Unit }
@@ -29,22 +29,47 @@ pub fn Quantity.negated(self) -> Quantity {
   Quantity { value: @value.negated(), doubt: @doubt.scaled(-1.0), unit: @unit }
 }
 
+spec fn is_bare_number(number: Quantity) -> Bool {
+  number.unit == unit.plain() and number.doubt.effects.size == 0
+}
+
 // Whether joining these in a sum would count a bare number as so many percent, ppm or ppb.
 pub spec fn miscounts(number: Quantity, parts: Quantity) -> Bool {
-  number.unit.is_plain()
-    and number.doubt.is_exact()
-    and not number.value.is_zero()
+  is_bare_number(number)
+    and number.value.numerator.value() != 0
     and (parts.unit == unit.of("%") or parts.unit == unit.of("ppm") or parts.unit == unit.of("ppb"))
 }
 
+spec fn takes_unit(number: Quantity, other: Quantity) -> Bool {
+  is_bare_number(number) and other.unit.is_one_symbol() and not miscounts(number, other)
+}
+
+// Whether the rules for units allow a sum of these.
+pub spec fn can_join(left: Quantity, right: Quantity) -> Bool {
+  left.unit == right.unit or takes_unit(left, right) or takes_unit(right, left)
+}
+
+spec fn joined_unit(left: Quantity, right: Quantity) -> Unit {
+  if left.unit == unit.plain() { right.unit } else { left.unit }
+}
+
 pub fn Quantity.plus(self, other: Quantity) -> Quantity {
+  claim if miscounts(self, other) or miscounts(other, self) { fails Problem.ambiguous_number(_, _) }
   claim if succeeds {
-    every line: Size {
-      identical(result.effect(line), combined(@effect(line), other.effect(line)))
-    }
+    can_join(self, other)
+      and result.unit == joined_unit(self, other)
+      and result.value == @value.plus(other.value)
+      and every line: Size {
+        identical(result.effect(line), combined(@effect(line), other.effect(line)))
+      }
   }
 
-  claim if miscounts(self, other) or miscounts(other, self) { fails }
+  // Only a number that's out of range can stop a sum whose units fit.
+  claim if fails and can_join(self, other) {
+    fails Problem.out_of_range
+      and (@value.plus(other.value) fails
+        or not can_merge(@doubt, other.doubt, is_subtracted: false))
+  }
 
   unit = @shared_unit(other)
   Quantity { value: @value.plus(other.value), doubt: @doubt.plus(other.doubt), unit }
@@ -56,13 +81,21 @@ pub fn Quantity.minus(self, other: Quantity) -> Quantity {
     succeeds and result.value.numerator.value() == 0 and result.doubt.uncertainty() == 0.0
   }
 
+  claim if miscounts(self, other) or miscounts(other, self) { fails Problem.ambiguous_number(_, _) }
   claim if succeeds {
-    every line: Size {
-      identical(result.effect(line), combined(@effect(line), -other.effect(line)))
-    }
+    can_join(self, other)
+      and result.unit == joined_unit(self, other)
+      and result.value == @value.minus(other.value)
+      and every line: Size {
+        identical(result.effect(line), combined(@effect(line), -other.effect(line)))
+      }
   }
 
-  claim if miscounts(self, other) or miscounts(other, self) { fails }
+  claim if fails and can_join(self, other) {
+    fails Problem.out_of_range
+      and (@value.minus(other.value) fails
+        or not can_merge(@doubt, other.doubt, is_subtracted: true))
+  }
 
   unit = @shared_unit(other)
   Quantity { value: @value.minus(other.value), doubt: @doubt.minus(other.doubt), unit }
@@ -70,6 +103,10 @@ pub fn Quantity.minus(self, other: Quantity) -> Quantity {
 
 // The unit of a sum or a difference.
 fn Quantity.shared_unit(self, other: Quantity) -> Unit {
+  claim succeeds == can_join(self, other)
+  claim if succeeds { result == joined_unit(self, other) }
+  claim if miscounts(self, other) or miscounts(other, self) { fails Problem.ambiguous_number(_, _) }
+
   @refuse_if_ambiguous(other.unit)
   other.refuse_if_ambiguous(@unit)
   if @unit == other.unit or other.can_take(@unit) { return @unit }

@@ -13,10 +13,16 @@ pub fn of(symbol: Str) -> Unit { Unit { powers: Map.of_pairs([(symbol, 1)]) } }
 
 pub fn Unit.is_plain(self) -> Bool { @powers.is_empty() }
 
-pub fn Unit.is_one_symbol(self) -> Bool { @powers.values() == [1] }
+pub fn Unit.is_one_symbol(self) -> Bool {
+  claim result == any symbol: Text { self == of(symbol) }
+
+  @powers.values() == [1]
+}
 
 // If this unit is a part of a whole, returns how large a part, as it would be typed.
 pub fn Unit.part_size(self) -> Text? {
+  claim (result is not none) == (self == of("%") or self == of("ppm") or self == of("ppb"))
+
   if not @is_one_symbol() { return none }
   match @powers.key_at(0) {
     "%" => "0.01"
