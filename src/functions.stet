@@ -86,16 +86,19 @@ fn mean(arguments: [Quantity]) -> Quantity {
     }
   }
 
-  var total = arguments[0]
-  for at in 1..arguments.size {
-    invariant every added in arguments[..at] { added.unit.is_plain() or added.unit == total.unit }
+  // Only a number that's out of range can stop a mean whose units fit.
+  claim if succeeds { quantity.can_join_all(arguments) }
+  claim if fails and quantity.can_join_all(arguments) { fails Problem.out_of_range }
 
-    total = total.plus(arguments[at])
+  unit = quantity.common_unit(arguments)
+  var total = arguments[0].value, spread = arguments[0].doubt
+  for argument in arguments[1..] {
+    total = total.plus(argument.value)
+    spread = spread.plus(argument.doubt)
   }
 
-  // Bare numbers can cancel before the total has a unit, as in mean(1, -1, drift).
-  for argument in arguments { argument.refuse_if_ambiguous(total.unit) }
-  total.divided_by(quantity.exact(fraction.whole(arguments.size)))
+  value = total.divided_by(fraction.whole(arguments.size))
+  Quantity { value, doubt: spread.scaled(1.0 / F64(arguments.size)), unit }
 }
 
 pub fn power(base: Quantity, exponent: Quantity) -> Quantity {

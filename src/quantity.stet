@@ -45,8 +45,16 @@ spec fn takes_unit(number: Quantity, other: Quantity) -> Bool {
 }
 
 // Whether the rules for units allow a sum of these.
-pub spec fn can_join(left: Quantity, right: Quantity) -> Bool {
+spec fn can_join(left: Quantity, right: Quantity) -> Bool {
+  opaque
+
   left.unit == right.unit or takes_unit(left, right) or takes_unit(right, left)
+}
+
+pub spec fn can_join_all(terms: [Quantity]) -> Bool {
+  every left in terms {
+    every right in terms { can_join(left, right) }
+  }
 }
 
 spec fn joined_unit(left: Quantity, right: Quantity) -> Unit {
@@ -114,6 +122,34 @@ fn Quantity.shared_unit(self, other: Quantity) -> Unit {
   fail Problem.units_differ(@unit.text(), other.unit.text())
 }
 
+// The unit of a mean. Each term counts by itself, because in a running total some could cancel
+// before they met a unit, as in mean(1, -1, drift).
+pub fn common_unit(terms: [Quantity]) -> Unit {
+  claim succeeds == can_join_all(terms)
+  claim if succeeds {
+    every term in terms { term.unit == unit.plain() or term.unit == result }
+  }
+
+  leader = terms.first_where(term => not term.unit.is_plain()) else return unit.plain()
+  for term in terms { _ = leader.shared_unit(term) }
+  prove every left in terms {
+    every right in terms { can_join(left, right) }
+  } by {
+    join_each_other(leader, left, right)
+  }
+
+  leader.unit
+}
+
+proof fn join_each_other(leader: Quantity, left: Quantity, right: Quantity) {
+  require leader.unit != unit.plain(), can_join(leader, left), can_join(leader, right)
+
+  claim can_join(left, right)
+
+  prove left.unit == leader.unit or takes_unit(left, leader)
+  prove right.unit == leader.unit or takes_unit(right, leader)
+}
+
 // A bare number, as in `mass - 100`, takes the other side's unit. It doesn't take a compound one,
 // because in `1 - air / steel` that would mean that the two densities' units had failed to cancel.
 fn Quantity.can_take(self, unit: Unit) -> Bool { @is_bare() and unit.is_one_symbol() }
@@ -122,7 +158,7 @@ fn Quantity.is_bare(self) -> Bool { @unit.is_plain() and @doubt.is_exact() }
 
 // Beside %, ppm or ppb, a bare number may be the whole, as in `1 + drift`, or a count of parts, as
 // in `100 - moisture`. Only zero is the same either way.
-pub fn Quantity.refuse_if_ambiguous(self, beside: Unit) {
+fn Quantity.refuse_if_ambiguous(self, beside: Unit) {
   if @is_bare() and not @value.is_zero() and beside.part_size() is some(part_size) {
     fail Problem.ambiguous_number(beside.text(), part_size)
   }

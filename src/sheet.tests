@@ -121,6 +121,11 @@ test "units that don't fit are refused" {
   expect with_x("1 ± 1 g^9223372036854775807", "x * x").contains("the range")
 }
 
+test "a mean is refused even if the readings that lack its unit cancel" {
+  formula = each("mean(x, -x, m)", "mean(x, 5 - x, m)", "mean(m, x, -x)", "mean(x, m, -x)")
+  expect answer(["x = 1 ± 1", "m = 3 ± 1 g", "y = {formula}"]).starts_with("the units differ")
+}
+
 test "a buoyancy correction is refused until its densities are in the same unit" {
   (air, correction) = ("air = 1.2 ± 0.01 kg/m^3", "k = 1 - air / steel")
   expect answer([air, "steel = 8 g/cm^3", correction]).starts_with("the units differ")
