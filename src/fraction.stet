@@ -4,6 +4,8 @@ import big { Integer, Nat }
 import decimal
 import ./problem { Problem }
 
+part proofs/fraction
+
 // A fraction is exact until both of its parts need more bits than this, which is 77 digits. It's
 // then shortened, so that a long chain of products can't make each key slower than the last.
 const exact_bits = 256
@@ -13,6 +15,42 @@ const range_bits = 1000
 
 pub type Fraction { pub readonly numerator: Integer, pub readonly denominator: Integer }
   claim @denominator.value() > 0
+
+// What arithmetic would give if it had no limits.
+pub spec data Ratio { top: Int, bottom: Int }
+
+spec fn Fraction.top(self) -> Int { @numerator.value() }
+
+spec fn Fraction.bottom(self) -> Int { @denominator.value() }
+
+pub spec fn sum(left: Fraction, right: Fraction) -> Ratio {
+  Ratio {
+    top: left.top() * right.bottom() + right.top() * left.bottom(),
+    bottom: left.bottom() * right.bottom(),
+  }
+}
+
+pub spec fn difference(left: Fraction, right: Fraction) -> Ratio {
+  Ratio {
+    top: left.top() * right.bottom() - right.top() * left.bottom(),
+    bottom: left.bottom() * right.bottom(),
+  }
+}
+
+// Whether this is zero, or has a size from 1e-300 to 1e300.
+pub spec fn Ratio.is_in_range(self) -> Bool {
+  opaque
+
+  (top, bottom) = (@top.abs(), @bottom.abs())
+  top == 0 or (top <= bottom * 10.power(300) and bottom <= top * 10.power(300))
+}
+
+// Whether a fraction is exactly this, as it has to be unless both parts have over 77 digits.
+pub spec fn Ratio.is_kept_by(self, kept: Fraction) -> Bool {
+  opaque
+
+  min(@top.abs(), @bottom.abs()) >= 10.power(77) or kept.top() * @bottom == @top * kept.bottom()
+}
 
 pub fn whole(number: Int) -> Fraction {
   Fraction { numerator: Integer.from_int(number), denominator: Integer.from_int(1) }
@@ -46,12 +84,19 @@ fn from_decimal(digits: Integer, exponent: Int) -> Fraction {
 fn power_of_ten(exponent: Size) -> Integer { Integer.from_int(10).pow(exponent) }
 
 fn reduced(numerator: Integer, denominator: Integer) -> Fraction {
+  spec exact = Ratio { top: numerator.value(), bottom: denominator.value() }
+  claim if succeeds { exact.is_kept_by(result) }
+  claim if fails and exact.bottom != 0 { fails Problem.out_of_range and not exact.is_in_range() }
+  claim if exact.top == 0 and exact.bottom != 0 { succeeds and result.top() == 0 }
+
   if denominator.is_zero() { fail Problem.division_by_zero }
   if numerator.is_zero() { return whole(0) }
 
   common = numerator.magnitude.gcd(denominator.magnitude)
   top = without_factor(numerator.magnitude, common)
   bottom = without_factor(denominator.magnitude, common)
+  proof bits_measure_size(top.value(), bottom.value(), common.value())
+  proof bits_measure_size(bottom.value(), top.value(), common.value())
   if (top.bit_length() - bottom.bit_length()).abs() > range_bits { fail Problem.out_of_range }
 
   excess = max(min(top.bit_length(), bottom.bit_length()) - exact_bits, 0)
@@ -66,7 +111,10 @@ fn reduced(numerator: Integer, denominator: Integer) -> Fraction {
 }
 
 fn without_factor(number: Nat, factor: Nat) -> Nat {
+  claim result.value() * factor.value() == number.value()
+
   division = number.div_rem(factor) else panic("a common factor isn't zero")
+  if not division.remainder.is_zero() { panic("a common factor leaves no remainder") }
   division.quotient
 }
 
@@ -88,22 +136,44 @@ pub fn Fraction.negated(self) -> Fraction {
 }
 
 pub fn Fraction.plus(self, other: Fraction) -> Fraction {
-  sum = @numerator.mul(other.denominator).add(other.numerator.mul(@denominator))
-  reduced(sum, @denominator.mul(other.denominator))
+  claim if succeeds {
+    sum(self, other).is_kept_by(result)
+  } else {
+    fails Problem.out_of_range and not sum(self, other).is_in_range()
+  }
+
+  top = @numerator.mul(other.denominator).add(other.numerator.mul(@denominator))
+  reduced(top, @denominator.mul(other.denominator))
 }
 
 pub fn Fraction.minus(self, other: Fraction) -> Fraction {
   claim if identical(self, other) { succeeds and result.is_zero() }
+  claim if succeeds {
+    difference(self, other).is_kept_by(result)
+  } else {
+    fails Problem.out_of_range and not difference(self, other).is_in_range()
+  }
 
-  difference = @numerator.mul(other.denominator).sub(other.numerator.mul(@denominator))
-  reduced(difference, @denominator.mul(other.denominator))
+  top = @numerator.mul(other.denominator).sub(other.numerator.mul(@denominator))
+  reduced(top, @denominator.mul(other.denominator))
 }
 
 pub fn Fraction.times(self, other: Fraction) -> Fraction {
+  spec exact = Ratio { top: @top() * other.top(), bottom: @bottom() * other.bottom() }
+  claim if succeeds {
+    exact.is_kept_by(result)
+  } else {
+    fails Problem.out_of_range and not exact.is_in_range()
+  }
+
   reduced(@numerator.mul(other.numerator), @denominator.mul(other.denominator))
 }
 
 pub fn Fraction.divided_by(self, other: Fraction) -> Fraction {
+  spec exact = Ratio { top: @top() * other.bottom(), bottom: @bottom() * other.top() }
+  claim if succeeds { other.top() != 0 and exact.is_kept_by(result) }
+  claim if fails and other.top() != 0 { fails Problem.out_of_range and not exact.is_in_range() }
+
   reduced(@numerator.mul(other.denominator), @denominator.mul(other.numerator))
 }
 

@@ -66,7 +66,7 @@ pub fn Quantity.plus(self, other: Quantity) -> Quantity {
   claim if succeeds {
     can_join(self, other)
       and result.unit == joined_unit(self, other)
-      and result.value == @value.plus(other.value)
+      and fraction.sum(@value, other.value).is_kept_by(result.value)
       and every line: Size {
         identical(result.effect(line), combined(@effect(line), other.effect(line)))
       }
@@ -75,8 +75,8 @@ pub fn Quantity.plus(self, other: Quantity) -> Quantity {
   // Only a number that's out of range can stop a sum whose units fit.
   claim if fails and can_join(self, other) {
     fails Problem.out_of_range
-      and (@value.plus(other.value) fails
-        or not can_merge(@doubt, other.doubt, is_subtracted: false))
+      and not (fraction.sum(@value, other.value).is_in_range()
+        and can_merge(@doubt, other.doubt, is_subtracted: false))
   }
 
   unit = @shared_unit(other)
@@ -93,7 +93,7 @@ pub fn Quantity.minus(self, other: Quantity) -> Quantity {
   claim if succeeds {
     can_join(self, other)
       and result.unit == joined_unit(self, other)
-      and result.value == @value.minus(other.value)
+      and fraction.difference(@value, other.value).is_kept_by(result.value)
       and every line: Size {
         identical(result.effect(line), combined(@effect(line), -other.effect(line)))
       }
@@ -101,8 +101,8 @@ pub fn Quantity.minus(self, other: Quantity) -> Quantity {
 
   claim if fails and can_join(self, other) {
     fails Problem.out_of_range
-      and (@value.minus(other.value) fails
-        or not can_merge(@doubt, other.doubt, is_subtracted: true))
+      and not (fraction.difference(@value, other.value).is_in_range()
+        and can_merge(@doubt, other.doubt, is_subtracted: true))
   }
 
   unit = @shared_unit(other)

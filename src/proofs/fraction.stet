@@ -1,0 +1,24 @@
+// Why limits that are tested in bits leave room for the ones that are promised in digits.
+part of fraction
+
+// `part` and `other` are a fraction's two parts, after `common` has been divided out.
+proof fn bits_measure_size(part: Int, other: Int, common: Int) {
+  require part > 0, other > 0, common > 0
+
+  spec (bits, other_bits) = (big.bit_size(part), big.bit_size(other))
+  claim if bits - other_bits > 1000 { part * common > other * common * 10.power(300) }
+  claim if part * common < 10.power(77) { bits <= 256 }
+
+  big.bit_size_upper_bound(other)
+  big.bit_size_lower_bound(part)
+  prove every n in 0..=bits + other_bits { big.power(2, n) == 2.power(n) }
+  prove other < 2.power(other_bits) and 2.power(bits - 1) <= part
+  prove 10.power(77) < 2.power(256)
+  if bits > 256 { power_grows_with_exponent(2, 256, bits - 1) }
+  if bits - other_bits > 1000 {
+    prove 10.power(300) <= 2.power(1000)
+    power_of_sum(2, other_bits, 1000)
+    power_grows_with_exponent(2, other_bits + 1000, bits - 1)
+    prove other * 2.power(1000) < part
+  }
+}
