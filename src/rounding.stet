@@ -3,6 +3,8 @@ import big { Integer }
 import ./fraction { Fraction }
 import ./quantity { Quantity }
 
+part proofs/rounding
+
 // A value with no uncertainty has nothing to be rounded to, so it gets at most this many digits.
 const exact_digits = 15
 
@@ -18,10 +20,13 @@ data Figures { value: Text, uncertainty: Text, exponent: Int }
 
 // Returns text such as "12.503 ± 0.020 g" or "(6.022 ± 0.012)e23".
 pub fn text(quantity: Quantity) -> Text {
+  claim has_matching_places(result.bytes)
+
   Figures { value, uncertainty, exponent } = figures(rounded(quantity))
-  pair = "{value} ± {uncertainty}"
-  scaled = if exponent == 0 { pair } else { "({pair})e{exponent}" }
-  if quantity.unit.is_plain() { scaled } else { "{scaled} {quantity.unit.text()}" }
+  (open, close) = if exponent == 0 { ("", Text("")) } else { ("(", ")e{exponent}") }
+  suffix = if quantity.unit.is_plain() { close } else { "{close} {quantity.unit.text()}" }
+  proof reads_back(open.bytes, value.bytes, uncertainty.bytes, suffix.bytes)
+  "{open}{value} ± {uncertainty}{suffix}"
 }
 
 fn rounded(quantity: Quantity) -> Rounded {
@@ -57,6 +62,7 @@ fn count_of(value: Fraction, place: Int) -> Integer {
 
 fn figures(pair: Rounded) -> Figures {
   claim decimal_places(result.value.bytes) == decimal_places(result.uncertainty.bytes)
+  claim is_number(result.value.bytes) and is_number(result.uncertainty.bytes)
 
   exponent = shared_exponent(pair)
   padding = Integer.from_int(10).pow(max(pair.place - exponent, 0))
@@ -77,11 +83,35 @@ fn shared_exponent(pair: Rounded) -> Int {
 
 fn with_point(count: Integer, places: Size) -> Text {
   claim decimal_places(result.bytes) == places
+  claim is_number(result.bytes)
 
   digits = count.magnitude.decimal().pad_start(places + 1, '0')
   point = digits.size - places
   sign = if count.negative { "-" } else { "" }
   if places == 0 { "{sign}{digits}" } else { "{sign}{digits[..point]}.{digits[point..]}" }
+}
+
+// Whether a text begins with two numbers around a ±, with equally many digits after their points.
+spec fn has_matching_places(printed: [u8]) -> Bool {
+  opaque
+
+  pair = if printed.first() == '(' { printed[1..] } else { printed }
+  value = leading_number(pair)
+  if not appears_at(pair, " ± ", value.size) { return false }
+  uncertainty = leading_number(pair[value.size + " ± ".size..])
+  is_number(value)
+    and is_number(uncertainty)
+    and decimal_places(value) == decimal_places(uncertainty)
+}
+
+spec fn leading_number(printed: [u8]) -> [u8] {
+  printed[..printed.find_where(byte => not is_in_number(byte)) else printed.size]
+}
+
+spec fn is_in_number(byte: u8) -> Bool { byte is '0'..='9' | '.' | '-' }
+
+spec fn is_number(printed: [u8]) -> Bool {
+  printed.size > 0 and every byte in printed { is_in_number(byte) }
 }
 
 // How many characters follow a number's decimal point.
