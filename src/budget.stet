@@ -33,6 +33,45 @@ pub fn percent(portion: F64) -> Text {
   }
 }
 
+// Whether no other reading's effect is larger, by more than a part in a billion.
+spec fn is_foremost(effect: Effect, doubt: Doubt) -> Bool {
+  every other in doubt.effects { other.amount.abs() <= effect.amount.abs() * 1.000_000_001 }
+}
+
+spec fn foremost(doubt: Doubt) -> [Effect] {
+  doubt.effects.filter(effect => is_foremost(effect, doubt))
+}
+
+spec fn name_of(sheet: Sheet, effect: Effect) -> [u8] {
+  if sheet.lines.get(effect.reading) is some(line) and line.entry is some(entry) {
+    entry.name.bytes
+  } else {
+    []
+  }
+}
+
+// The names of just these readings, or three of them and a count of the rest.
+spec fn naming(sheet: Sheet, readings: [Effect]) -> [u8] {
+  opaque
+
+  names = readings.map(effect => name_of(sheet, effect))
+  match names.size {
+    0 => []
+    1 => names[0]
+    2 => names[0] + ", " + names[1] + " (tied)"
+    3 => names[0] + ", " + names[1] + ", " + names[2] + " (tied)"
+    else => {
+      count = signed_decimal(names.size - 3)
+      names[0] + ", " + names[1] + ", " + names[2] + " and " + count + " more (tied)"
+    }
+  }
+}
+
+// Whether a text begins with a sentence that names what contributes most to a doubt.
+pub spec fn names_foremost(text: [u8], sheet: Sheet, doubt: Doubt) -> Bool {
+  (naming(sheet, foremost(doubt)) + ". ").is_prefix_of(text)
+}
+
 // The reading that contributes most, and any that tie with it, in the notebook's order.
 fn most_worth_improving(doubt: Doubt) -> List<Effect> {
   claim result.is_empty() == doubt.is_exact()
@@ -41,15 +80,24 @@ fn most_worth_improving(doubt: Doubt) -> List<Effect> {
       and every other in doubt.effects { other.amount.abs() <= named.amount.abs() * 1.000_000_001 }
   }
 
+  claim identical(result, foremost(doubt))
+
   largest = doubt.effects.max_by(effect => effect.amount.abs()) else return []
   prove every other in doubt.effects { other.amount.abs() <= largest.amount.abs() }
   prove largest.amount.abs() <= largest.amount.abs() * tie
+  prove every effect in doubt.effects {
+    is_foremost(effect, doubt) == (largest.amount.abs() <= effect.amount.abs() * tie)
+  }
+
   doubt.effects.filter(effect => largest.amount.abs() <= effect.amount.abs() * tie)
 }
 
 // Says which measurement is most worth improving, and what that would gain. It's none if nothing is
 // in doubt.
 pub fn advice(sheet: Sheet, doubt: Doubt) -> Text? {
+  claim (result is none) == doubt.effects.is_empty()
+  claim if result is some(text) { names_foremost(text.bytes, sheet, doubt) }
+
   best = most_worth_improving(doubt)
   first = try best.first()
 
@@ -57,11 +105,16 @@ pub fn advice(sheet: Sheet, doubt: Doubt) -> Text? {
   portion = (first.amount / doubt.uncertainty()).powi(2)
   gain = percent(1.0 - (1.0 - 0.75 * portion).sqrt())
 
+  whose = if best.size == 1 { "its" } else { "one's" }
+  "{listed(sheet, best)}. Halving {whose} doubt cuts the total by {gain}."
+}
+
+fn listed(sheet: Sheet, best: [Effect]) -> Text {
+  claim result.bytes == naming(sheet, best)
+
   names = best.first_items(max_named).map(effect => sheet.entry_at(effect.reading).name).join(", ")
-  if best.size == 1 {
-    return "{names}. Halving its doubt cuts the total by {gain}."
-  }
+  if best.size <= 1 { return names }
 
   others = if best.size > max_named { " and {best.size - max_named} more" } else { "" }
-  "{names}{others} (tied). Halving one's doubt cuts the total by {gain}."
+  "{names}{others} (tied)"
 }

@@ -60,6 +60,12 @@ fn help() -> (Run, List<Row>) {
 }
 
 fn verdict(sheet: Sheet, doubt: Doubt) -> List<Row> {
+  claim if not doubt.is_exact() {
+    result.last() is some([label, advice])
+      and label.text == "Most worth improving: "
+      and budget.names_foremost(advice.text.bytes, sheet, doubt)
+  }
+
   var paragraphs = List<Row>()
   if doubt.met_flat_spot {
     paragraphs.push([Run { text: budget.flat_spot_warning, style: Style { color: :yellow } }])

@@ -74,6 +74,12 @@ fn share_table(sheet: Sheet, doubt: Doubt) -> List<Text> {
 }
 
 fn verdict(sheet: Sheet, doubt: Doubt) -> List<Text> {
+  claim if not doubt.is_exact() {
+    result.size > 0
+      and result[0].bytes.strip_prefix("Most worth improving: ") is some(advice)
+      and budget.names_foremost(advice, sheet, doubt)
+  }
+
   var lines = List<Text>()
   if budget.advice(sheet, doubt) is some(advice) { lines.push("Most worth improving: {advice}") }
   if doubt.met_flat_spot { lines.push(budget.flat_spot_warning) }
