@@ -86,7 +86,10 @@ pub fn Quantity.plus(self, other: Quantity) -> Quantity {
 pub fn Quantity.minus(self, other: Quantity) -> Quantity {
   // Anything subtracted from itself is exactly zero, with no uncertainty.
   claim if identical(self, other) {
-    succeeds and result.value.numerator.value() == 0 and result.doubt.uncertainty() == 0.0
+    succeeds
+      and result.value.numerator.value() == 0
+      and result.doubt.effects.size == 0
+      and result.doubt.uncertainty() == 0.0
   }
 
   claim if miscounts(self, other) or miscounts(other, self) { fails Problem.ambiguous_number(_, _) }

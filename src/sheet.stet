@@ -4,6 +4,8 @@ import ./problem { Mistake, Problem }
 import ./quantity { Quantity }
 import ./syntax { Action, Definition, Operator, Reading, Step }
 
+part proofs/sheet
+
 pub type Outcome = reading(Quantity) | result(Quantity) | mistake(Mistake)
 
 pub data Entry { name: Text, definition: Definition, outcome: Outcome }
@@ -16,14 +18,53 @@ pub type Sheet {
   // The index of the last line that defines each name.
   defined_at: Map<Text, Size>,
 }
+  claim is_index(@defined_at, @lines)
+  claim every at, line in @lines { cancels_itself(line, above: @lines[..at]) }
+
+spec fn defines(line: Line, name: Text) -> Bool { line.entry is some(entry) and entry.name == name }
+
+spec fn is_refused(line: Line) -> Bool {
+  line.entry is some(entry) and entry.outcome is :mistake(_)
+}
+
+spec fn is_defined(name: Text, lines: [Line]) -> Bool {
+  any line in lines { defines(line, name) }
+}
+
+spec fn is_spoiled(name: Text, lines: [Line]) -> Bool {
+  any line in lines { defines(line, name) and is_refused(line) }
+}
+
+spec fn is_exactly_zero(found: Quantity) -> Bool {
+  found.value.numerator.value() == 0 and found.doubt.effects.size == 0
+}
+
+// A line such as `zero = a - a` is exactly zero, if its name is new and `a` has a number.
+spec fn cancels_itself(line: Line, above: [Line]) -> Bool {
+  opaque
+
+  every name: Text, operand: Text {
+    if syntax.is_self_subtraction(line.text.bytes, name.bytes, operand.bytes)
+        and not is_defined(name, above)
+        and is_defined(operand, above)
+        and not is_spoiled(operand, above) {
+      line.entry is some(entry) and entry.outcome is :result(found) and is_exactly_zero(found)
+    }
+  }
+}
 
 pub fn Sheet.new(text: Str) -> Sheet {
+  claim result.lines.map(line => line.text.bytes) == text.parts('\n')
+
   var sheet = Sheet { lines: [], defined_at: Map() }
   for line in text.split('\n') { sheet.add_line(line) }
   sheet
 }
 
 fn Sheet.add_line(edit self, text: Str) {
+  claim @lines.map(line => line.text.bytes)
+    == (old @lines).map(line => line.text.bytes) + [text.bytes]
+
   definition = syntax.find_definition(text) else return @lines.push(Line { text, entry: none })
   name = text[definition.name.start..definition.name.end]
   outcome = @work_out(text, name, definition) catch mistake { :mistake(mistake) }
@@ -50,8 +91,24 @@ fn Sheet.work_out(self, text: Str, name: Str, definition: Definition) -> Outcome
 }
 
 fn Sheet.evaluate(self, steps: [Step]) -> Quantity {
+  claim every name: Text {
+    if syntax.subtracts(steps, name.bytes, name.bytes) and @number_of(name) is not none {
+      succeeds and is_exactly_zero(result)
+    }
+  }
+
   var stack = List<Quantity>()
-  for step in steps {
+  for at, step in steps {
+    invariant every name: Text {
+      if syntax.subtracts(steps, name.bytes, name.bytes) and @number_of(name) is some(found) {
+        if at < 3 {
+          stack.size == at and every held in stack { identical(held, found) }
+        } else {
+          stack.size == 1 and is_exactly_zero(stack[0])
+        }
+      }
+    }
+
     answer = @perform(step.action, edit stack) catch problem {
       fail Mistake { problem, span: step.span }
     }

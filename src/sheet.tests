@@ -19,6 +19,13 @@ test "a reading subtracted from itself is exactly zero, by any route" {
   expect answer(readings + ["zero = {formula}"]) == "0 ± 0"
 }
 
+test "so is any reading, however its name and the line are written" (value: i32, power: i8) {
+  name = each("a", "Δt₁", "e3", "pi", "sqrt")
+  formula = each("{name}-{name}", "{name}\t−  {name}", "({name}) - {name}  # a = 1")
+  reading = "{name} = {value}e{power} ppm ± 1e{power}"
+  expect answer([reading, "Check: zero={formula}"]) == "0 ± 0 ppm"
+}
+
 test "two results that share a reading remember it" {
   weighings: List<Str> = ["tare = 5 ± 1", "a = 20 ± 0.03", "b = 12 ± 0.04"]
   nets: List<Str> = ["net_a = a - tare", "net_b = b - tare"]

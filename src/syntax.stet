@@ -5,6 +5,8 @@ import ./fraction { Fraction }
 import ./problem { Mistake, Problem, Span }
 import ./unit { Unit }
 
+part proofs/syntax
+
 // Where a line has its name, and what follows the equals sign, up to any remark.
 pub data Definition { name: Span, body: Span }
 
@@ -29,10 +31,53 @@ const digits = ascii_set("0123456789")
 const digits_and_point = ascii_set("0123456789.")
 const digits_and_minus = ascii_set("0123456789-")
 
+// This is only to protect the stack.
+const depth_limit = 500
+
 const plus_or_minus_signs: [Str] = ["±", "+/-", "+-"]
+
+// Whether this is a name in ASCII.
+spec fn is_word(word: [u8]) -> Bool {
+  word.size > 0 and starts_word(word[0]) and every byte in word { continues_word(byte) }
+}
+
+spec fn starts_word(byte: u8) -> Bool { byte is 'a'..='z' | 'A'..='Z' | '_' }
+
+spec fn continues_word(byte: u8) -> Bool { starts_word(byte) or byte is '0'..='9' }
+
+// Whether a line is like `zero = a - a`.
+pub spec fn is_self_subtraction(line: [u8], name: [u8], operand: [u8]) -> Bool {
+  opaque
+
+  is_word(name) and is_word(operand) and line == name + " = " + operand + " - " + operand
+}
+
+// Whether these are the steps of `left - right`.
+pub spec fn subtracts(steps: [Step], left: [u8], right: [u8]) -> Bool {
+  steps.size == 3
+    and steps[0].is_name(left)
+    and steps[1].is_name(right)
+    and steps[2].action is :operator(:subtract)
+}
+
+pub spec fn Step.is_name(self, name: [u8]) -> Bool {
+  @action is :name(found) and found.bytes == name
+}
+
+spec fn covers(span: Span, line: [u8], part: [u8]) -> Bool {
+  span.start <= span.end <= line.size and line[span.start..span.end] == part
+}
 
 // Returns none for a note. The name may come after a bullet, or after any words and a colon.
 pub fn find_definition(line: Str) -> Definition? {
+  claim every name: Text, operand: Text {
+    if is_self_subtraction(line.bytes, name.bytes, operand.bytes) {
+      result is some(found)
+        and covers(found.name, line.bytes, name.bytes)
+        and covers(found.body, line.bytes, operand.bytes + " - " + operand.bytes)
+    }
+  }
+
   if line.trim_start().starts_with("#") { return none }
   equals = try line.find('=')
   before = line[..equals].trim_end()
@@ -49,6 +94,8 @@ pub fn find_definition(line: Str) -> Definition? {
 }
 
 fn is_name(word: Str) -> Bool {
+  claim if is_word(word.bytes) { result }
+
   chars = word.char_list()
   chars.first() is some(first) and starts_name(first) and chars.all(continues_name)
 }
@@ -58,6 +105,14 @@ fn starts_name(char: Char) -> Bool { char == '_' or unicode.is_letter(char) }
 fn continues_name(char: Char) -> Bool { starts_name(char) or char is '0'..='9' | '₀'..='₉' }
 
 pub fn parse_body(line: Str, body: Span) -> Body {
+  claim every operand: Text {
+    if is_word(operand.bytes) and covers(body, line.bytes, operand.bytes + " - " + operand.bytes) {
+      succeeds and result is :formula(steps) and subtracts(steps, operand.bytes, operand.bytes)
+    }
+  } by {
+    words_of_difference(operand.bytes)
+  }
+
   found = parse_reading(scanner_for(line, body)) catch Problem(problem) {
     fail Mistake { problem, span: body }
   }
@@ -65,7 +120,7 @@ pub fn parse_body(line: Str, body: Span) -> Body {
   if found is some(reading) { return :reading(reading) }
 
   var input = scanner_for(line, body), steps = List<Step>()
-  parse_sum(edit input, edit steps) catch TooDeep(_) {
+  parse_sum(edit input, edit steps, depth: 0) catch TooDeep(_) {
     fail Mistake { problem: :too_deep, span: body }
   }
 
@@ -82,6 +137,8 @@ fn scanner_for(line: Str, body: Span) -> Scanner {
 
 // Reads 5 ± 0.1 g, 5 g ± 0.1 g, (5 ± 0.1) g, 5 g ± 2% or an exact 5 g. Returns none for a formula.
 fn parse_reading(take input: Scanner) -> Reading? {
+  claim if is_term(input.rest.bytes) { succeeds and result is none }
+
   is_bracketed = eat_any(edit input, ["("])
   value = try parse_signed_number(edit input)
   value_unit = parse_unit(edit input)
@@ -148,73 +205,115 @@ fn parse_unit_power(edit input: Scanner) -> Int {
   power
 }
 
-fn parse_sum(edit input: Scanner, edit steps: List<Step>) {
+fn parse_sum(edit input: Scanner, edit steps: List<Step>, depth: Size) {
+  spec is_wanted = is_difference(old input.rest.bytes) and (old steps).size == 0 and depth == 0
+  claim if is_wanted {
+    succeeds and input.rest.size == 0 and reads_difference(steps, old input.rest.bytes)
+  }
+
   start = token_start(edit input)
-  parse_product(edit input, edit steps)
+  parse_product(edit input, edit steps, depth)
   loop {
+    invariant if is_wanted {
+      reads_name(old input.rest.bytes, [], input.rest.bytes, steps)
+        or (input.rest.size == 0 and reads_difference(steps, old input.rest.bytes))
+    }
+
     sign = token_start(edit input)
     if eat_any(edit input, plus_or_minus_signs) {
       fail mistake_since(input, sign, :reading_in_formula)
     }
 
     operator = eat_operator(edit input, [:add, :subtract]) else return
-    parse_product(edit input, edit steps)
+    parse_product(edit input, edit steps, depth)
     steps.push(step_since(input, start, :operator(operator)))
   }
 }
 
-fn parse_product(edit input: Scanner, edit steps: List<Step>) {
+fn parse_product(edit input: Scanner, edit steps: List<Step>, depth: Size) {
+  claim if is_term(old input.rest.bytes) and depth == 0 {
+    succeeds and reads_name(old input.rest.bytes, old steps, input.rest.bytes, steps)
+  }
+
   start = token_start(edit input)
-  parse_factor(edit input, edit steps)
+  parse_factor(edit input, edit steps, depth)
   while eat_operator(edit input, [:multiply, :divide]) is some(operator) {
-    parse_factor(edit input, edit steps)
+    invariant if is_term(old input.rest.bytes) and depth == 0 {
+      reads_name(old input.rest.bytes, old steps, input.rest.bytes, steps)
+    }
+
+    parse_factor(edit input, edit steps, depth)
     steps.push(step_since(input, start, :operator(operator)))
   }
 }
 
-fn parse_factor(edit input: Scanner, edit steps: List<Step>) {
-  max_depth 500  // This is only to protect the stack.
+fn parse_factor(edit input: Scanner, edit steps: List<Step>, depth: Size) {
+  claim if is_term(old input.rest.bytes) and depth == 0 {
+    succeeds and reads_name(old input.rest.bytes, old steps, input.rest.bytes, steps)
+  }
 
+  if depth >= depth_limit { fail TooDeep {} }
   start = token_start(edit input)
   if eat_operator(edit input, [:add, :subtract]) is some(sign) {
-    parse_factor(edit input, edit steps)
+    parse_factor(edit input, edit steps, depth + 1)
     if sign is :subtract { steps.push(step_since(input, start, :negate)) }
     return
   }
 
-  parse_operand(edit input, edit steps)
+  parse_operand(edit input, edit steps, depth + 1)
   if eat_operator(edit input, [:power]) is some(operator) {
-    parse_factor(edit input, edit steps)
+    parse_factor(edit input, edit steps, depth + 1)
     steps.push(step_since(input, start, :operator(operator)))
   }
 }
 
-fn parse_operand(edit input: Scanner, edit steps: List<Step>) {
+fn parse_operand(edit input: Scanner, edit steps: List<Step>, depth: Size) {
+  claim if is_term(old input.rest.bytes) {
+    succeeds and reads_name(old input.rest.bytes, old steps, input.rest.bytes, steps)
+  }
+
   start = token_start(edit input)
   if parse_number(edit input) is some(number) {
     steps.push(step_since(input, start, :number(number)))
-  } else if input.peek() is some(first) and starts_name(first) {
-    name = input.eat_chars_while(continues_name)
+  } else if parse_name(edit input) is some(name) {
     action: Action = if eat_any(edit input, ["("]) {
-      :call(name, parse_arguments(edit input, edit steps))
+      :call(name, parse_arguments(edit input, edit steps, depth))
     } else {
       :name(name)
     }
 
     steps.push(step_since(input, start, action))
   } else if input.eat("(") {
-    parse_sum(edit input, edit steps)
+    parse_sum(edit input, edit steps, depth)
     if not eat_any(edit input, [")"]) { fail expected(input, "a closing )") }
   } else {
     fail expected(input, "a number or a name")
   }
 }
 
+fn parse_name(edit input: Scanner) -> Text? {
+  spec text = old input.rest.bytes
+  claim if is_term(text) and text == unblanked(text) {
+    result is some(name)
+      and name.bytes == first_word(text)
+      and unblanked(input.rest.bytes) == after_word(text)
+  }
+
+  if not starts_name(try input.peek()) { return none }
+  name = input.eat_chars_while(continues_name)
+  prove every size in 0..=text.size {
+    if is_word_end(text, size) { name.size == size }
+  }
+
+  proof term_has_word(text)
+  name
+}
+
 // Returns how many arguments there are.
-fn parse_arguments(edit input: Scanner, edit steps: List<Step>) -> Size {
+fn parse_arguments(edit input: Scanner, edit steps: List<Step>, depth: Size) -> Size {
   var count: Size = 0
   loop {
-    parse_sum(edit input, edit steps)
+    parse_sum(edit input, edit steps, depth)
     count += 1
     if eat_any(edit input, [")"]) { return count }
     if not eat_any(edit input, [","]) { fail expected(input, "a comma or a closing )") }
@@ -228,6 +327,11 @@ fn parse_signed_number(edit input: Scanner) -> Fraction? {
 }
 
 fn parse_number(edit input: Scanner) -> Fraction? {
+  spec next = unblanked(old input.rest.bytes)
+  claim if next.size > 0 and starts_word(next[0]) {
+    succeeds and result is none and input.rest.bytes == next
+  }
+
   start = token_start(edit input)
   if input.eat_while(digits_and_point).is_empty() { return none }
 
@@ -245,7 +349,22 @@ fn parse_number(edit input: Scanner) -> Fraction? {
 }
 
 fn eat_operator(edit input: Scanner, choices: [Operator]) -> Operator? {
-  for operator in choices {
+  spec next = unblanked(old input.rest.bytes)
+  claim if choices.size > 0
+      and (next.size == 0
+        or starts_word(next[0])
+        or (next[0] == '-' and not choices.has(:subtract))) {
+    result is none and input.rest.bytes == next
+  }
+
+  claim if next.size > 0 and next[0] == '-' and choices.has(:subtract) {
+    result == :subtract and input.rest.bytes == next[1..]
+  }
+
+  for at, operator in choices {
+    invariant input.rest.bytes == if at == 0 { old input.rest.bytes } else { next }
+    invariant if next.size > 0 and next[0] == '-' { not choices[..at].has(:subtract) }
+
     is_found = match operator {
       :add => eat_any(edit input, ["+"])
       :subtract => eat_any(edit input, ["-", "−"])
@@ -261,6 +380,13 @@ fn eat_operator(edit input: Scanner, choices: [Operator]) -> Operator? {
 }
 
 fn eat_any(edit input: Scanner, spellings: [Str]) -> Bool {
+  spec next = unblanked(old input.rest.bytes)
+  claim if result {
+    any spelling in spellings { next == spelling.bytes + input.rest.bytes }
+  } else {
+    input.rest.bytes == next and every spelling in spellings { not next.starts_with(spelling) }
+  }
+
   input.skip_while(blanks)
   for spelling in spellings {
     if input.eat(spelling) { return true }

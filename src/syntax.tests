@@ -66,6 +66,12 @@ test "deep nesting is refused, and a long sum isn't" {
   expect read_as("y = 1" + " + 1".repeat(10_000)).ends_with("1 add 1 add")
 }
 
+test "a formula can be nested 499 deep, by any means" {
+  (open, close) = each(("(", ")"), ("abs(", ")"), ("-", ""), ("a^", ""))
+  expect read_as("y = {open.repeat(499)}a{close.repeat(499)}").starts_with("y: a")
+  expect read_as("y = {open.repeat(500)}a{close.repeat(500)}").ends_with("nested too deeply")
+}
+
 test "any text is read without a panic" (before: Text, after: Text) {
   _ = read_as(before + "=" + after)
   _ = read_as("a = " + before + "±" + after)
