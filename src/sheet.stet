@@ -20,6 +20,8 @@ pub type Sheet {
 }
   claim is_index(@defined_at, @lines)
   claim every at, line in @lines { cancels_itself(line, above: @lines[..at]) }
+  claim every at, line in @lines { heeds_refusals(line, above: @lines[..at]) }
+  claim every at, line in @lines { is_own_source(line, at) }
 
 spec fn defines(line: Line, name: Text) -> Bool { line.entry is some(entry) and entry.name == name }
 
@@ -50,6 +52,30 @@ spec fn cancels_itself(line: Line, above: [Line]) -> Bool {
         and not is_spoiled(operand, above) {
       line.entry is some(entry) and entry.outcome is :result(found) and is_exactly_zero(found)
     }
+  }
+}
+
+// A line has no number if it can't be read, repeats a name, or uses one whose line was refused.
+spec fn heeds_refusals(line: Line, above: [Line]) -> Bool {
+  opaque
+
+  entry = line.entry else return true
+  if is_refused(line) { return true }
+  not is_defined(entry.name, above)
+    and syntax.parse_body(line.text, entry.definition.body) returns body
+    and if body is :formula(steps) {
+      every step in steps {
+        if step.action is :name(name) { not is_spoiled(name, above) }
+      }
+    }
+}
+
+// A reading's doubt is all its own, so two readings are never taken for one.
+spec fn is_own_source(line: Line, at: Int) -> Bool {
+  opaque
+
+  if line.entry is some(entry) and entry.outcome is :reading(found) {
+    every effect in found.doubt.effects { effect.reading == at }
   }
 }
 
@@ -91,6 +117,10 @@ fn Sheet.work_out(self, text: Str, name: Str, definition: Definition) -> Outcome
 }
 
 fn Sheet.evaluate(self, steps: [Step]) -> Quantity {
+  claim if succeeds {
+    every step in steps { @can_perform(step) }
+  }
+
   claim every name: Text {
     if syntax.subtracts(steps, name.bytes, name.bytes) and @number_of(name) is not none {
       succeeds and is_exactly_zero(result)
@@ -99,6 +129,7 @@ fn Sheet.evaluate(self, steps: [Step]) -> Quantity {
 
   var stack = List<Quantity>()
   for at, step in steps {
+    invariant every done in steps[..at] { @can_perform(done) }
     invariant every name: Text {
       if syntax.subtracts(steps, name.bytes, name.bytes) and @number_of(name) is some(found) {
         if at < 3 {
@@ -150,6 +181,13 @@ fn apply(operator: Operator, left: Quantity, right: Quantity) -> Quantity {
 }
 
 fn Sheet.look_up(self, name: Str) -> Quantity {
+  // A name stands for all that its line worked out, and not for what's shown of it.
+  claim every line in @lines {
+    if line.entry is some(entry) and entry.name == name and not is_spoiled(entry.name, @lines) {
+      entry.outcome is :reading(found) | :result(found) and succeeds and identical(result, found)
+    }
+  }
+
   line = @defined_at.get(name) else {
     return functions.constant(name) else fail Problem.unknown_name(name)
   }

@@ -3,12 +3,21 @@ part of sheet
 
 spec fn is_index(defined_at: Map<Text, Size>, lines: [Line]) -> Bool {
   (every name, at in defined_at { at < lines.size and defines(lines[at], name) })
-    and every line in lines {
-      if line.entry is some(entry) { defined_at.has(entry.name) }
-    }
+    and every at in 0..lines.size { is_indexed(at, defined_at, lines) }
+}
+
+// A name leads to its only line, or else to a line that was refused.
+spec fn is_indexed(at: Int, defined_at: Map<Text, Size>, lines: [Line]) -> Bool {
+  entry = lines.get(at)?.entry else return true
+  last = defined_at.get(entry.name) else return false
+  last == at or (last < lines.size and is_refused(lines[last]))
 }
 
 spec fn Sheet.number_of(self, name: Text) -> Quantity? {
   entry = try (try @lines.get(try @defined_at.get(name))).entry
   if entry.outcome is :reading(found) | :result(found) { found } else { none }
+}
+
+spec fn Sheet.can_perform(self, step: Step) -> Bool {
+  if step.action is :name(name) { not is_spoiled(name, @lines) }
 }

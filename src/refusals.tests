@@ -1,0 +1,157 @@
+// Follows refused lines through drawn notebooks, as far as the screen and the saved report.
+import system { FakeDisk }
+import extra/term_ui as ui
+import ./app { App }
+import ./view
+
+with Fs, Disk, FileInfo, FileControl = FakeDisk.new()
+
+// With so few, names are often repeated or used too soon. Only pi has a value before it's defined.
+type Name = a | b | c | d | pi
+
+table Fault  | body: Str        | reason: Str {
+  division   | "1 / 0"          | "this divides by zero"
+  unfinished | "(2 +"           | "expected a number or a name"
+  misspelled | "1.2.3"          | "this isn't a number"
+  negative   | "7 +- -1"        | "an uncertainty can't be negative"
+  units      | "7 g +- 1 mg"    | "the units differ: g and mg"
+  domain     | "ln(0)"          | "only a positive number has a logarithm"
+  unknown    | "root(4)"        | "there's no function called root"
+  tiny_doubt | "7 +- 0.95e-301" | "a number here is outside the range 1e-300 to 1e300"
+}
+
+// Each keeps a positive number positive, so it can't fail by itself. Some don't need its value.
+table Use  | written: Str {
+  alias    | "_"
+  doubled  | "_ + _"
+  root     | "sqrt(_)"
+  averaged | "mean(1, _)"
+  zeroed   | "0 * _ + 1"
+  canceled | "_ - _ + 1"
+  base     | "_^0"
+  exponent | "1^_"
+}
+
+type Drawn =
+  | note
+  | reading(Name)
+  | broken(Name, Fault)
+  | formula(Name, first: (Use, Name), second: (Use, Name))
+
+type Notebook = List<Drawn> where it.size <= 8
+
+fn Drawn.written(self) -> Text {
+  match self {
+    :note => "Doors shut."
+    :reading(name) => "{name} = 7.1234 +- 0.25"
+    :broken(name, fault) => "{name} = {fault.body}"
+    :formula(name, first, second) => {
+      terms = [first, second].map(((use, used)) => use.written.replace("_", used.name))
+      "{name} = {terms.join(" + ")}"
+    }
+  }
+}
+
+fn Drawn.name(self) -> Name? {
+  if self is :reading(name) | :broken(name, _) | :formula(name, _, _) { name } else { none }
+}
+
+// Why a line should be refused, or none if it shouldn't.
+fn reason_at(lines: [Drawn], at: Size) -> Text? {
+  name = try lines[at].name()
+  if last_defined(lines[..at], name) is some(earlier) {
+    return "{name} is already defined on line {earlier + 1}"
+  }
+
+  if lines[at] is :broken(_, fault) { return fault.reason }
+  :formula(_, (_, first), (_, second)) = lines[at] else return none
+  for used in [first, second] {
+    if last_defined(lines[..at], used) is some(source) {
+      if reason_at(lines, source) is not none { return "{used} has a problem on line {source + 1}" }
+    } else if used is not :pi {
+      return "{used} isn't defined above this line"
+    }
+  }
+
+  none
+}
+
+fn last_defined(lines: [Drawn], name: Name) -> Size? {
+  lines.find_last_where(line => line.name() == name)
+}
+
+// Saves a notebook, and returns the rows of the screen with the caret on each of its lines.
+fn screens(lines: [Drawn]) -> List<List<Text>> {
+  var app = App.new(lines.map(line => line.written()).join("\n"))
+  var session = ui.Session.new((160, 18)), shown = List<List<Text>>()
+  for at in 0..max(lines.size, 1) {
+    session.send_keys(if at == 0 { "\x13" } else { "\x1b[B" })
+    frame = session.render((edit provider) => with ui.View = edit provider {
+      view.show(edit app, "lab.txt")
+    })
+
+    shown.push(frame.text().lines().map(row => Text(row)))
+  }
+
+  shown
+}
+
+const panel_row = 12
+
+fn check_screen(lines: [Drawn], at: Size, rows: [Text]) {
+  name = lines[at].name() else return
+  (_, some(beside)) = rows[at + 1].cut_text(lines[at].written()) else panic("the line isn't shown")
+  if reason_at(lines, at) is some(reason) {
+    expect beside.trim() == "! {reason}"
+    expect rows[panel_row].contains(" {name} can't be worked out ")
+    expect rows[panel_row + 1..rows.size - 1].join("").trim() == reason
+    expect not rows.any(row => row.contains("%"))
+  } else {
+    expect beside.contains(" ± ")
+  }
+}
+
+fn check_report(lines: [Drawn], report: Str) {
+  (summary, some(body)) = report.cut_text("---\n") else panic("the report has no rule")
+  paragraphs = body.trim().replace("\n    ", "\t").lines().map(line => Text(line))
+  var refused = 0
+  for at, line in lines {
+    if reason_at(lines, at) is some(reason) {
+      expect paragraphs[at] == "{line.written()}\tNot worked out: {reason}."
+      refused += 1
+    } else {
+      expect paragraphs[at].contains(" ± ") == (line is not :note)
+    }
+  }
+
+  expect summary.contains("\n{refused.with_noun("line", "lines")} couldn't be") == (refused > 0)
+
+  // The report may only lead with a result that it has below.
+  if summary.lines()[2].cut_text(" = ") is (name, some(number)) {
+    expect paragraphs.any(found => found.starts_with("{name} =") and found.contains("\t= {number}"))
+  }
+}
+
+fn check(lines: [Drawn]) {
+  Fs.files.clear()
+  shown = screens(lines)
+  for at in 0..lines.size { check_screen(lines, at, shown[at]) }
+  check_report(lines, Fs.files["lab.txt.report.txt"].utf8() else panic("the report isn't text"))
+}
+
+test "just the refused lines and those that use them show a reason in place of a number" (
+  lines: Notebook,
+) {
+  check(lines)
+}
+
+test "every kind of refusal spoils every kind of use, however far down" {
+  (fault, use) = (each(Fault.all), each(Use.all))
+  check([
+    :reading(:a),
+    :broken(:pi, fault),
+    :formula(:b, (:alias, :a), (use, :pi)),
+    :formula(:c, (use, :b), (:alias, :a)),
+    :formula(:d, (use, :a), (:alias, :a)),
+  ])
+}
