@@ -6,4 +6,7 @@ limits src/main.stet
   may edit anything
   only src/files may use files
   // Rounded numbers are only for showing, so nothing that calculates can ask for one.
-  only src/page, src/panel, src/report may use src/rounding.stet
+  only src/page, src/panel, src/report may use src/rounding.stet, src/budget.stet
+  // Nor can it get one through a module that shows them.
+  only src/app, src/panel, src/view may use src/page.stet, src/panel.stet, src/report.stet
+  only src/main, src/view may use src/app.stet, src/view.stet

@@ -1,0 +1,71 @@
+// Rounding is only for display. These readings are so doubtful that most of their digits are never
+// shown, so a rounded number that reached a calculation would change its answer.
+import system { FakeDisk }
+import extra/term_ui as ui
+import ./app { App }
+import ./files
+import ./fraction
+import ./sheet { Sheet }
+import ./view
+
+with Fs, Disk, FileInfo, FileControl = FakeDisk.new()
+
+type Digits = Int where 1 <= it <= 999_999_999
+
+// A step from the last result to the next, which stays positive. `a` and `b` are readings.
+table Step  | written: Str {
+  alias     | "_"
+  add       | "_ + a"
+  subtract  | "_ + 9 - b"
+  multiply  | "_ * b"
+  divide    | "a / _"
+  third     | "_ / 3"
+  square    | "_^2"
+  root      | "sqrt(_)"
+  logarithm | "ln(2 + _)"
+  mean      | "mean(_, a, b)"
+}
+
+type Steps = List<Step> where it.size <= 6
+
+// Types each line and saves it, so that every number has been shown before the next line uses it.
+fn typed(lines: [Text]) -> App {
+  var app = App.new(""), session = ui.Session.new((78, 24))
+  for line in lines {
+    for keys in [line[..], "\x13\r"] {
+      session.send_keys(keys)
+      _ = session.render((edit provider) => with ui.View = edit provider {
+        view.show(edit app, "lab.txt")
+      })
+    }
+  }
+
+  app
+}
+
+test "a result that's shown and saved at each step equals one that's worked out all at once" (
+  value: Digits,
+  doubt: Digits,
+  steps: Steps,
+) {
+  (a, a_doubt) = ("1.{value}37", "0.3{doubt}37")
+  readings: List<Text> = ["a = {a} +- {a_doubt}", "b = 2.{doubt}91 +- 0.7{value}91"]
+  var lines = readings + ["y0 = a"], at_once = "a"
+  for at, step in steps {
+    lines.push("y{at + 1} = {step.written.replace("_", "y{at}")}")
+    at_once = step.written.replace("_", "({at_once})")
+  }
+
+  unshown = Sheet.new((readings + ["y = {at_once}"]).join("\n"))
+  :result(expected) = unshown.entry_at(2).outcome else panic("{at_once} was refused")
+
+  app = typed(lines)
+  reopened = Sheet.new(files.load("lab.txt"))
+  expect files.load("lab.txt") == lines.join("\n")
+  for worked in [app.sheet.value, reopened] {
+    expect worked.entry_at(lines.size - 1).outcome == :result(expected)
+
+    :result(first) = worked.entry_at(2).outcome else panic("y0 was refused")
+    expect first.value == fraction.parse(a) and first.doubt.uncertainty() == a_doubt.to_float()
+  }
+}
