@@ -107,6 +107,12 @@ fn App.move_by_rows(edit self, distance: Int, columns: Size) {
 
 // Saves the notebook and its report, so that the two always agree. Returns whether both were saved.
 pub fn App.save(edit self, path: Path, may_overwrite: Bool = false) -> Bool {
+  // Work counts as saved only once it has been written, so that quitting still asks about it.
+  claim if result or @saved != old @saved { files.save_notebook returned _ }
+  claim before files.save_notebook(_, written, expected) {
+    written == (old self).text() and (may_overwrite or expected == old @saved.value[..])
+  }
+
   @question = none
   text = @text()
   files.save_notebook(path, text, if may_overwrite { none } else { @saved.value[..] }) catch e {
