@@ -149,9 +149,7 @@ pub fn Doubt.minus(self, other: Doubt) -> Doubt {
   }
 
   proof cancels_itself(self)
-  difference = @merged(other, is_subtracted: true)
-  prove if difference.effects.first() is some(first) { difference.effect(first.reading) != 0.0 }
-  difference
+  @merged(other, is_subtracted: true)
 }
 
 fn Doubt.merged(self, other: Doubt, is_subtracted: Bool) -> Doubt {

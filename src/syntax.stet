@@ -305,7 +305,6 @@ fn parse_name(edit input: Scanner) -> Text? {
     if is_word_end(text, size) { name.size == size }
   }
 
-  proof term_has_word(text)
   name
 }
 

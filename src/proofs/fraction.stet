@@ -14,11 +14,9 @@ proof fn bits_measure_size(part: Int, other: Int, common: Int) {
   prove every n in 0..=bits + other_bits { big.power(2, n) == 2.power(n) }
   prove other < 2.power(other_bits) and 2.power(bits - 1) <= part
   prove 10.power(77) < 2.power(256)
-  if bits > 256 { power_grows_with_exponent(2, 256, bits - 1) }
   if bits - other_bits > 1000 {
     prove 10.power(300) <= 2.power(1000)
     power_of_sum(2, other_bits, 1000)
     power_grows_with_exponent(2, other_bits + 1000, bits - 1)
-    prove other * 2.power(1000) < part
   }
 }

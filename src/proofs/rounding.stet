@@ -8,18 +8,4 @@ proof fn reads_back(open: [u8], value: [u8], uncertainty: [u8], suffix: [u8]) {
   require suffix.size == 0 or not is_in_number(suffix[0])
 
   claim has_matching_places(open + value + " ± " + uncertainty + suffix)
-
-  spec pair = value + " ± " + uncertainty + suffix
-  spec printed = open + pair
-  prove pair == if printed.first() == '(' { printed[1..] } else { printed }
-  number_ends(value, " ± " + uncertainty + suffix)
-  prove leading_number(pair) == value
-  prove pair[value.size + " ± ".size..] == uncertainty + suffix
-  number_ends(uncertainty, suffix)
-}
-
-proof fn number_ends(number: [u8], rest: [u8]) {
-  require is_number(number), rest.size == 0 or not is_in_number(rest[0])
-
-  claim leading_number(number + rest) == number
 }

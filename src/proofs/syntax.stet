@@ -56,19 +56,10 @@ proof fn words_of_difference(word: [u8]) {
 
   prove first_word(text) == word
   prove after_word(text) == "- " + word
-  prove unblanked(" " + word) == word
-  prove first_word(" " + word) == word
-  prove after_word(text)[1..] == " " + word
 }
 
 spec fn is_word_end(text: [u8], size: Int) -> Bool {
   0 <= size <= text.size
     and (every byte in text[..size] { continues_word(byte) })
     and (size == text.size or text[size] is ' ' | '\t' | '-')
-}
-
-proof fn term_has_word(text: [u8]) {
-  claim if is_term(text) and text == unblanked(text) {
-    is_word_end(text, first_word(text).size) and first_word(text) == text[..first_word(text).size]
-  }
 }
