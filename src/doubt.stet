@@ -78,6 +78,8 @@ pub fn of_reading(reading: Size, uncertainty: F64) -> Doubt {
     every other: Size {
       result.effect(other) == if other == reading { uncertainty } else { 0.0 }
     }
+  } else {
+    not is_in_range(uncertainty)
   }
 
   if uncertainty == 0.0 { return exact() }
@@ -104,6 +106,8 @@ pub fn Doubt.scaled(self, slope: F64) -> Doubt {
     every reading: Size {
       identical(result.effect(reading), carried(@effect(reading), slope))
     }
+  } else {
+    slope != 0.0 and any effect in @effects { not 1e-301 <= (effect.amount * slope).abs() <= 1e301 }
   }
 
   if slope == 0.0 { return exact() }

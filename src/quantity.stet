@@ -22,10 +22,9 @@ pub fn reading(
 }
 
 pub fn Quantity.negated(self) -> Quantity {
-  claim if succeeds {
-    every line: Size { result.effect(line) == -@effect(line) }
-  }
+  claim succeeds and every line: Size { result.effect(line) == -@effect(line) }
 
+  prove every effect in @doubt.effects { effect.amount * -1.0 == -effect.amount }
   Quantity { value: @value.negated(), doubt: @doubt.scaled(-1.0), unit: @unit }
 }
 

@@ -7,7 +7,11 @@ pub type Unit { powers: Map<Text, Int> }
 
 pub Unit is Equal
 
-pub fn plain() -> Unit { Unit { powers: Map() } }
+pub fn plain() -> Unit {
+  claim result.powers.size == 0
+
+  Unit { powers: Map() }
+}
 
 pub fn of(symbol: Str) -> Unit { Unit { powers: Map.of_pairs([(symbol, 1)]) } }
 
