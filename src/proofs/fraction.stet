@@ -17,6 +17,8 @@ proof fn bits_measure_size(part: Int, other: Int, common: Int) {
   if bits - other_bits > 1000 {
     prove 10.power(300) <= 2.power(1000)
     power_of_sum(2, other_bits, 1000)
+
+    // So `part` is over 2^1000 times `other`.
     power_grows_with_exponent(2, other_bits + 1000, bits - 1)
   }
 }
