@@ -181,3 +181,14 @@ test "a bare zero, a bare factor and a bare number beside grams have only one me
   expect with_drift(["error = m - 100"]) == "0.00000 ± 0.00020 g"
   expect with_drift(["r = 50 g ± 2%", "less = r - 1"]) == "49.0 ± 1.0 g"
 }
+
+test "a reading still cancels exactly after most of it has canceled already" {
+  lines: List<Str> = [
+    "per_ppm = 1e-6 ppm^-1",
+    "corrected = m * (1 + drift * per_ppm)",
+    "correction = corrected - m",
+  ]
+  formula = each("correction / (drift * per_ppm) - m", "correction - m * drift * per_ppm")
+  expect with_drift(lines + ["check = {formula}"]) == "0 ± 0 g"
+  expect with_drift(["check = m + m * 1e6 - m * 1e6 - m"]) == "0 ± 0 g"
+}
