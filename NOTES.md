@@ -19,7 +19,7 @@
 - An uncertainty is shown to two significant digits, and ties round away from zero. A value with no uncertainty is shown to at most 15, as in `2.5 ± 0.0`.
 - Very large or small numbers share an exponent, as in `(6.022 ± 0.012)e23`. One outside about 1e-300 to 1e300 is refused, unless it's zero.
 - Sums, products, quotients and whole powers of values are exact to 77 digits. Roots, logarithms, angles and `pi` keep about 15, both of what goes in and of what comes out. So the logarithm of a number very near 1 has fewer.
-- When a reading's effects cancel to within a part in 10^13, they count as having canceled exactly.
+- When a reading's effects on the two sides of a sum cancel to within a part in 10^13, they count as having canceled exactly. Effects keep about 30 digits through sums, products, quotients and powers, so they can also cancel a part at a time.
 - A name is one word of letters, digits and underscores, and its case matters. A line such as `empty pan = 1 ± 2` is a note.
 - A name is defined once. A second definition is a problem, and so is any use of the name after that.
 - A plus-or-minus amount can't be inside a formula, since a reading needs a name for the report to give.

@@ -1,16 +1,30 @@
 // Where a quantity's uncertainty comes from. Keeping each reading's effect apart, with its sign, is
 // what lets a reading that reaches a result by two routes add up or cancel.
+import ./fraction { Fraction }
 import ./problem { Problem }
 
 part proofs/doubt
 
 // How far a quantity moves when one reading moves up by its uncertainty. A reading is known by the
 // index of its line.
-pub data Effect { reading: Size, amount: Amount }
+//
+// `remainder` is what rounding has left out of `amount`. When most of an effect cancels, as in
+// m * 1.000003 - m, it supplies the lost digits, so that the rest can still cancel exactly.
+pub data Effect { reading: Size, amount: Amount, remainder: F64 = 0.0 }
+  // It would take hundreds of millions of products in a row to come near this.
+  where remainder.abs() <= 1e-7 * amount.abs()
 
 pub type Amount = F64 where 1e-301 <= it.abs() <= 1e301
 
-// When two effects cancel to within this part of their size, what's left is only float rounding.
+// How strongly one quantity responds to another, and what rounding has left out of that.
+pub data Slope { amount: F64, remainder: F64 = 0.0 }
+
+pub fn exact_slope(slope: Fraction) -> Slope {
+  Slope { amount: slope.to_float(), remainder: slope.float_remainder() }
+}
+
+// When two effects cancel to within this part of their size, what's left may be only the rounding
+// of a slope that was worked out in floats, such as a sine's.
 const cancellation = 1e-13
 
 pub type Doubt {
@@ -44,13 +58,40 @@ spec fn effect_in(effects: [Effect], reading: Int) -> F64 {
   effect_in(effects[..effects.size - 1], reading)
 }
 
-// What one reading's effects on two terms come to in their sum.
-pub spec fn combined(left: F64, right: F64) -> F64 {
+spec fn remainder_in(effects: [Effect], reading: Int) -> F64 {
+  claim if every effect in effects { effect.reading != reading } { identical(result, 0.0) }
+  claim if is_in_order(effects) {
+    every effect in effects {
+      effect.reading != reading or identical(result, effect.remainder)
+    }
+  }
+
+  last = effects.last() else return 0.0
+  if last.reading == reading { return last.remainder }
+  remainder_in(effects[..effects.size - 1], reading)
+}
+
+// A reading's effect on the sum or the difference of two terms.
+pub spec fn joint_effect(
+  left: [Effect],
+  right: [Effect],
+  reading: Int,
+  is_subtracted: Bool,
+) -> F64 {
+  combined(
+    effect_in(left, reading),
+    signed(effect_in(right, reading), is_subtracted),
+    remainder_in(left, reading) + signed(remainder_in(right, reading), is_subtracted),
+  )
+}
+
+spec fn combined(left: F64, right: F64, remainders: F64) -> F64 {
   opaque
 
   if right == 0.0 { return left }
   if left == 0.0 { return right }
-  if (left + right).abs() > 1e-13 * right.abs() { left + right } else { 0.0 }
+  sum = left + right + remainders
+  if sum.abs() > 1e-13 * right.abs() { sum } else { 0.0 }
 }
 
 // What an effect comes to through a slope.
@@ -61,7 +102,7 @@ spec fn carried(effect: F64, slope: F64) -> F64 {
 // Whether every reading's combined effect is in range, in a sum or a difference.
 pub spec fn can_merge(left: Doubt, right: Doubt, is_subtracted: Bool) -> Bool {
   every effect in right.effects {
-    is_in_range(combined(left.effect(effect.reading), signed(effect.amount, is_subtracted)))
+    is_in_range(joint_effect(left.effects, right.effects, effect.reading, is_subtracted))
   }
 }
 
@@ -101,39 +142,53 @@ pub fn Doubt.uncertainty(self) -> F64 {
 }
 
 // The doubt of something that responds to this quantity with the given slope.
-pub fn Doubt.scaled(self, slope: F64) -> Doubt {
+pub fn Doubt.scaled(self, slope: Slope) -> Doubt {
   claim if succeeds {
     every reading: Size {
-      identical(result.effect(reading), carried(@effect(reading), slope))
+      identical(result.effect(reading), carried(@effect(reading), slope.amount))
     }
   } else {
-    slope != 0.0 and any effect in @effects { not 1e-301 <= (effect.amount * slope).abs() <= 1e301 }
+    slope.amount != 0.0
+      and any effect in @effects { not 1e-301 <= (effect.amount * slope.amount).abs() <= 1e301 }
   }
 
-  if slope == 0.0 { return exact() }
+  if slope.amount == 0.0 { return exact() }
 
   var effects = List<Effect>()
   for at, effect in @effects {
     invariant every reading: Size {
-      identical(effect_in(effects, reading), carried(effect_in(@effects[..at], reading), slope))
+      identical(
+        effect_in(effects, reading),
+        carried(effect_in(@effects[..at], reading), slope.amount),
+      )
     }
 
-    effects.push(Effect { reading: effect.reading, amount: checked(effect.amount * slope) })
+    effects.push(effect.times(slope))
   }
 
   Doubt { effects, met_flat_spot: @met_flat_spot }
 }
 
+fn Effect.times(self, slope: Slope) -> Effect {
+  amount = checked(@amount * slope.amount)
+  lost = @amount.mul_add(slope.amount, -amount)
+  remainder = lost + @amount * slope.remainder + @remainder * (slope.amount + slope.remainder)
+  Effect { reading: @reading, amount, remainder }
+}
+
 // The same for a curve, where a slope of zero doesn't mean that the input makes no difference.
-pub fn Doubt.through_curve(self, slope: F64) -> Doubt {
-  if slope != 0.0 { return @scaled(slope) }
+pub fn Doubt.through_curve(self, slope: Slope) -> Doubt {
+  if slope.amount != 0.0 { return @scaled(slope) }
   Doubt { effects: [], met_flat_spot: @is_any() }
 }
 
 pub fn Doubt.plus(self, other: Doubt) -> Doubt {
   claim if succeeds {
     every reading: Size {
-      identical(result.effect(reading), combined(@effect(reading), other.effect(reading)))
+      identical(
+        result.effect(reading),
+        joint_effect(@effects, other.effects, reading, is_subtracted: false),
+      )
     }
   } else {
     fails Problem.out_of_range and not can_merge(self, other, is_subtracted: false)
@@ -146,7 +201,10 @@ pub fn Doubt.minus(self, other: Doubt) -> Doubt {
   claim if identical(self, other) { succeeds and result.is_exact() }
   claim if succeeds {
     every reading: Size {
-      identical(result.effect(reading), combined(@effect(reading), -other.effect(reading)))
+      identical(
+        result.effect(reading),
+        joint_effect(@effects, other.effects, reading, is_subtracted: true),
+      )
     }
   } else {
     fails Problem.out_of_range and not can_merge(self, other, is_subtracted: true)
@@ -183,16 +241,12 @@ fn Doubt.merged(self, other: Doubt, is_subtracted: Bool) -> Doubt {
     }
 
     spec (done, ours) = (effects, @effects[..next])
-    amount: F64 = if is_subtracted { -theirs.amount } else { theirs.amount }
+    added = if is_subtracted { theirs.negated() } else { theirs }
     if next < @effects.size and @effects[next].reading == theirs.reading {
-      sum = @effects[next].amount + amount
-      if sum.abs() > cancellation * amount.abs() {
-        effects.push(Effect { reading: theirs.reading, amount: checked(sum) })
-      }
-
+      if @effects[next].plus(added) is some(sum) { effects.push(sum) }
       next += 1
     } else {
-      effects.push(Effect { reading: theirs.reading, amount: checked(amount) })
+      effects.push(added)
     }
 
     spec (matched, joined) = (@effects[ours.size..next], effects[done.size..])
@@ -202,4 +256,26 @@ fn Doubt.merged(self, other: Doubt, is_subtracted: Bool) -> Doubt {
   proof keeps_ours(effects, @effects[..next], other.effects, is_subtracted, @effects[next..])
   effects.extend(@effects[next..])
   Doubt { effects, met_flat_spot: @met_flat_spot or other.met_flat_spot }
+}
+
+fn Effect.negated(self) -> Effect {
+  Effect { reading: @reading, amount: -@amount, remainder: -@remainder }
+}
+
+// Adds two effects of one reading. Returns none if they cancel.
+fn Effect.plus(self, other: Effect) -> Effect? {
+  (rough, lost) = split_sum(@amount, other.amount)
+  (amount, remainder) = split_sum(rough, @remainder + other.remainder)
+  if amount.abs() > cancellation * other.amount.abs() {
+    Effect { reading: @reading, amount: checked(amount), remainder: remainder + lost }
+  } else {
+    none
+  }
+}
+
+// Returns a sum of floats, and exactly what rounding has left out of it. This is Knuth's TwoSum.
+fn split_sum(left: F64, right: F64) -> (F64, F64) {
+  sum = left + right
+  from_right = sum - left
+  (sum, (left - (sum - from_right)) + (right - from_right))
 }

@@ -13,6 +13,9 @@ const exact_bits = 256
 // Sensitivities are floats, so every value has to fit in one. This is a little over 1e300.
 const range_bits = 1000
 
+// How many significant bits a float has.
+const float_bits = 53
+
 pub type Fraction { pub readonly numerator: Integer, pub readonly denominator: Integer }
   claim @denominator.value() > 0
 
@@ -131,6 +134,17 @@ pub fn Fraction.to_float(self) -> F64 {
   @numerator.divide_to_float(@denominator) else panic("a fraction is within a float's range")
 }
 
+// What `to_float` leaves out.
+pub fn Fraction.float_remainder(self) -> F64 {
+  // The float is digits / 2^shift.
+  (mantissa, exponent) = @to_float().frexp()
+  shift = max(float_bits - exponent, 0)
+  digits = Integer.from_float(mantissa.ldexp(exponent + shift)) else panic("a value is finite")
+
+  top = @numerator.shl(shift).sub(digits.mul(@denominator))
+  top.divide_to_float(@denominator.shl(shift)) else panic("a remainder is less than its value")
+}
+
 pub fn Fraction.negated(self) -> Fraction {
   Fraction { numerator: @numerator.neg(), denominator: @denominator }
 }
@@ -177,9 +191,11 @@ pub fn Fraction.divided_by(self, other: Fraction) -> Fraction {
   reduced(@numerator.mul(other.denominator), @denominator.mul(other.numerator))
 }
 
+pub fn Fraction.inverse(self) -> Fraction { whole(1).divided_by(self) }
+
 pub fn Fraction.raised_to(self, exponent: Int) -> Fraction {
   var product = whole(1), remaining = exponent
-  var square = if exponent < 0 { whole(1).divided_by(self) } else { self }
+  var square = if exponent < 0 { @inverse() } else { self }
   while remaining != 0 {
     if remaining % 2 != 0 { product = product.times(square) }
     remaining /= 2

@@ -49,3 +49,16 @@ test "a fraction that outgrows its digits stays accurate" {
   expect nearly_e.to_float() == 2.718281828459045
   expect nearly_e.denominator.magnitude.bit_length() <= exact_bits
 }
+
+test "a float's remainder is what it leaves out, at any size" (power: i16) {
+  // A float holds 2^53 + 1 as 2^53, and any power of two exactly.
+  scale = whole(2).raised_to(power % 940)
+  expect whole((1 << 53) + 1).times(scale).float_remainder() == scale.to_float()
+  expect whole(-3).times(scale).float_remainder() == 0.0
+  expect whole(-3).inverse().float_remainder() == (-1.0 / 3.0).ldexp(-54)
+
+  // These remainders are too small for a float.
+  tiny = whole(2).raised_to(-999)
+  expect tiny.times(number("1." + "0".repeat(70) + "1")).float_remainder() == 0.0
+  expect whole(0).float_remainder() == 0.0
+}

@@ -1,6 +1,7 @@
 // Powers, and the functions that a formula can call. Apart from whole powers, abs and mean, these
 // go through floats, so they're good to about 15 digits.
 import math
+import ./doubt { Slope, exact_slope }
 import ./fraction { Fraction }
 import ./problem { Problem }
 import ./quantity { Quantity }
@@ -56,7 +57,8 @@ fn in_radians(angle: Quantity) -> Quantity {
 }
 
 fn on_curve(input: Quantity, value: F64, slope: F64) -> Quantity {
-  Quantity { value: fraction.from_float(value), doubt: input.doubt.through_curve(slope) }
+  doubt = input.doubt.through_curve(Slope { amount: slope })
+  Quantity { value: fraction.from_float(value), doubt }
 }
 
 // For an answer that can only be zero because it was too small for a float.
@@ -97,8 +99,12 @@ fn mean(arguments: [Quantity]) -> Quantity {
     spread = spread.plus(argument.doubt)
   }
 
-  value = total.divided_by(fraction.whole(arguments.size))
-  Quantity { value, doubt: spread.scaled(1.0 / F64(arguments.size)), unit }
+  count = fraction.whole(arguments.size)
+  Quantity {
+    value: total.divided_by(count),
+    doubt: spread.scaled(exact_slope(count.inverse())),
+    unit,
+  }
 }
 
 pub fn power(base: Quantity, exponent: Quantity) -> Quantity {
@@ -106,7 +112,7 @@ pub fn power(base: Quantity, exponent: Quantity) -> Quantity {
 
   var spread = base.doubt
   if not base.doubt.is_exact() {
-    spread = base.doubt.through_curve(slope_by_base(base.value, exponent.value, value))
+    spread = base.doubt.through_curve(exact_slope(slope_by_base(base.value, exponent.value, value)))
   }
 
   var slope_by_exponent = 0.0
@@ -115,7 +121,7 @@ pub fn power(base: Quantity, exponent: Quantity) -> Quantity {
     slope_by_exponent = value.to_float() * base.value.to_float().ln()
   }
 
-  doubt = spread.plus(exponent.doubt.through_curve(slope_by_exponent))
+  doubt = spread.plus(exponent.doubt.through_curve(Slope { amount: slope_by_exponent }))
   Quantity { value, doubt, unit: base.unit.raised_to(exponent.value) }
 }
 
@@ -129,8 +135,8 @@ fn raised(base: Fraction, exponent: Fraction) -> Fraction {
   fraction.from_float(nonzero(base.to_float().pow(exponent.to_float())))
 }
 
-fn slope_by_base(base: Fraction, exponent: Fraction, value: Fraction) -> F64 {
-  if not base.is_zero() { return value.divided_by(base).times(exponent).to_float() }
+fn slope_by_base(base: Fraction, exponent: Fraction, value: Fraction) -> Fraction {
+  if not base.is_zero() { return value.divided_by(base).times(exponent) }
   if 0.0 < exponent.to_float() < 1.0 { fail Problem.no_slope }
-  if exponent.to_int() == 1 { 1.0 } else { 0.0 }
+  fraction.whole(if exponent.to_int() == 1 { 1 } else { 0 })
 }

@@ -1,6 +1,6 @@
 // A value with its doubt, and the arithmetic that carries the doubt along. Each operation scales
 // its operands' effects by its own slopes, which is the usual first-order estimate.
-import ./doubt { Doubt, can_merge, combined }
+import ./doubt { Doubt, Slope, can_merge, exact_slope, joint_effect }
 import ./fraction { Fraction }
 import ./problem { Problem }
 import ./unit { Unit }
@@ -25,7 +25,7 @@ pub fn Quantity.negated(self) -> Quantity {
   claim succeeds and every line: Size { result.effect(line) == -@effect(line) }
 
   prove every effect in @doubt.effects { effect.amount * -1.0 == -effect.amount }
-  Quantity { value: @value.negated(), doubt: @doubt.scaled(-1.0), unit: @unit }
+  Quantity { value: @value.negated(), doubt: @doubt.scaled(Slope { amount: -1.0 }), unit: @unit }
 }
 
 spec fn is_bare_number(number: Quantity) -> Bool {
@@ -67,7 +67,10 @@ pub fn Quantity.plus(self, other: Quantity) -> Quantity {
       and result.unit == joined_unit(self, other)
       and fraction.sum(@value, other.value).is_kept_by(result.value)
       and every line: Size {
-        identical(result.effect(line), combined(@effect(line), other.effect(line)))
+        identical(
+          result.effect(line),
+          joint_effect(@doubt.effects, other.doubt.effects, line, is_subtracted: false),
+        )
       }
   }
 
@@ -97,7 +100,10 @@ pub fn Quantity.minus(self, other: Quantity) -> Quantity {
       and result.unit == joined_unit(self, other)
       and fraction.difference(@value, other.value).is_kept_by(result.value)
       and every line: Size {
-        identical(result.effect(line), combined(@effect(line), -other.effect(line)))
+        identical(
+          result.effect(line),
+          joint_effect(@doubt.effects, other.doubt.effects, line, is_subtracted: true),
+        )
       }
   }
 
@@ -170,12 +176,12 @@ pub fn Quantity.times(self, other: Quantity) -> Quantity {
   // A product of two uncertain zeros is flat in both directions.
   is_flat = @value.is_zero() and other.value.is_zero() and other.doubt.is_any()
   through_left = if is_flat {
-    @doubt.through_curve(0.0)
+    @doubt.through_curve(Slope { amount: 0.0 })
   } else {
-    @doubt.scaled(other.value.to_float())
+    @doubt.scaled(exact_slope(other.value))
   }
 
-  through_right = other.doubt.scaled(@value.to_float())
+  through_right = other.doubt.scaled(exact_slope(@value))
   unit = @unit.times(other.unit)
   Quantity { value: @value.times(other.value), doubt: through_left.plus(through_right), unit }
 }
@@ -184,7 +190,7 @@ pub fn Quantity.divided_by(self, other: Quantity) -> Quantity {
   value = @value.divided_by(other.value)
 
   // d(a/b) = (da - (a/b) db) / b
-  spread = @doubt.minus(other.doubt.scaled(value.to_float()))
+  spread = @doubt.minus(other.doubt.scaled(exact_slope(value)))
   unit = @unit.times(other.unit.inverse())
-  Quantity { value, doubt: spread.scaled(1.0 / other.value.to_float()), unit }
+  Quantity { value, doubt: spread.scaled(exact_slope(other.value.inverse())), unit }
 }

@@ -9,10 +9,7 @@ spec fn is_merged(effects: [Effect], left: [Effect], right: [Effect], is_subtrac
   opaque
 
   every reading: Size {
-    identical(
-      effect_in(effects, reading),
-      combined(effect_in(left, reading), signed(effect_in(right, reading), is_subtracted)),
-    )
+    identical(effect_in(effects, reading), joint_effect(left, right, reading, is_subtracted))
   }
 }
 
@@ -52,7 +49,7 @@ proof fn takes_theirs(
   require every effect in ours + joined { effect.reading == theirs.reading }
   require identical(
     effect_in(joined, theirs.reading),
-    combined(effect_in(ours, theirs.reading), signed(theirs.amount, is_subtracted)),
+    joint_effect(ours, [theirs], theirs.reading, is_subtracted),
   )
 
   claim is_merged(effects + joined, left + ours, right + [theirs], is_subtracted)
@@ -60,7 +57,7 @@ proof fn takes_theirs(
 
 proof fn cancels_itself(doubt: Doubt) {
   claim every reading: Size {
-    combined(doubt.effect(reading), -doubt.effect(reading)) == 0.0
+    joint_effect(doubt.effects, doubt.effects, reading, is_subtracted: true) == 0.0
   }
 
   claim can_merge(doubt, doubt, is_subtracted: true)
