@@ -68,3 +68,10 @@ test "a correction whose ppm are converted blames the weighing" {
         Most worth improving: m.
     """)
 }
+
+test "100% is said of all of a result's doubt, and of nothing less" {
+  names = List.filled_by(300, at => "r{at}")
+  readings = names.map(name => "{name} = 1 ± 0.3\n").join("")
+  expect report_on([readings, "y = mean({names.join(", ")})"]).contains("100% from 300 minor")
+  expect report_on(["a = 1 ± 1", "b = 1 ± 1e-9", "y = a + b"]).contains(">99% from a\n")
+}

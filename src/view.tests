@@ -258,3 +258,8 @@ test "whatever is typed at any size, the caret is in view and results are fresh"
     }
   }
 }
+
+test "readings with equal shares are shaded alike, and half of the doubt is shaded strongly" {
+  var bench = Bench("a = 1 ± 0.3\nb = 1 ± 0.1\ny = a + 3 * b")
+  expect bench.press(to_end).text().lines()[1..3].all(line => line.starts_with(" 50%█"))
+}
