@@ -1,3 +1,5 @@
+import ./shading
+
 fn doubt_of_last(worked: Sheet) -> Doubt {
   :result(found) = worked.entry_at(worked.lines.size - 1).outcome else panic("there's no result")
   found.doubt
@@ -58,6 +60,41 @@ test "improving any other reading would gain no more" (drawn: List<(i8, u8)>) {
     improved = weighted_sum(terms, best.reading).uncertainty()
     expect every other in 0..terms.size {
       improved <= weighted_sum(terms, other).uncertainty() + 1e-9
+    }
+  }
+}
+
+// Readings' effects, as whole multiples of one doubt. With few and small ones, a share is often
+// exactly on a boundary, such as 50% or 12.5%.
+type Weight = Int where 1 <= it <= 3
+type Weights = List<Weight> where 1 <= it.size <= 12
+
+// Checks what's shown for some readings against their exact share, which is `part` of `whole`.
+fn check_shown(portion: F64, part: Int, whole: Int) {
+  nearest = (200 * part + whole) / (2 * whole)
+  expect percent(portion) == if nearest == 0 { "<1%" } else { "{nearest}%" }
+  expect Int(shading.for_portion(portion)) == [5, 20, 50].count(step => 100 * part >= step * whole)
+}
+
+test "a share is shown and shaded as its exact fraction would be, alone or in a group" (
+  drawn: Weights,
+  doubt: u16,
+) {
+  // Equal readings are the commonest case.
+  weights = each(drawn.map(weight => Int(weight)), List.filled(drawn.size, 1))
+  var text = "", formula = "y = 0"
+  for at, weight in weights {
+    // Each effect is reached by a different product, so that each is rounded differently.
+    text.add("r{at} = 1 ± {(Int(doubt) + 1) * (at + 1)}e-4\n")
+    formula.add(" + r{at} * {weight} / {at + 1}")
+  }
+
+  found = shares(doubt_of_last(Sheet.new(text + formula)))
+  whole = weights.sum(weight => weight * weight)
+  for start in 0..found.size {
+    for group in [found[start..start + 1], found[start..]] {
+      part = group.sum(share => weights[share.reading] * weights[share.reading])
+      check_shown(group.sum(share => share.portion), part, whole)
     }
   }
 }
