@@ -5,6 +5,10 @@ import ./sheet { Sheet }
 // Effects within this ratio are tied, since only float rounding could tell them apart.
 const tie = 1.000_000_001
 
+// A share is a float, so one that's exactly on a boundary, such as a half, may arrive just short of
+// it. This is enough to take it over.
+const boundary_nudge = 1.0 + 1e-13
+
 // A longer list of tied readings is summed up by a count.
 const max_named = 3
 
@@ -18,7 +22,19 @@ pub data Share { reading: Size, portion: F64 }
 pub fn shares(doubt: Doubt) -> List<Share> {
   total = doubt.uncertainty()
   ranked = doubt.effects.sorted_by(effect => -effect.amount.abs())
-  ranked.map(effect => Share { reading: effect.reading, portion: (effect.amount / total).powi(2) })
+
+  // However small the others are, only a lone reading has the whole.
+  most = if ranked.size == 1 { 1.0 } else { 1.0 - F64.epsilon() }
+  ranked.map(effect => {
+    portion = (effect.amount / total).powi(2) * boundary_nudge
+    Share { reading: effect.reading, portion: min(portion, most) }
+  })
+}
+
+// What's left of a result's shares after the first few have been listed.
+pub fn unlisted_portion(shares: [Share], listed: Size) -> F64 {
+  // Thousands of floats needn't add up to exactly 1.
+  if listed == 0 { 1.0 } else { shares[listed..].sum(share => share.portion) }
 }
 
 // Only a whole share is shown as 100%, and none as 0%.

@@ -91,10 +91,9 @@ test "a share is shown and shaded as its exact fraction would be, alone or in a 
 
   found = shares(doubt_of_last(Sheet.new(text + formula)))
   whole = weights.sum(weight => weight * weight)
-  for start in 0..found.size {
-    for group in [found[start..start + 1], found[start..]] {
-      part = group.sum(share => weights[share.reading] * weights[share.reading])
-      check_shown(group.sum(share => share.portion), part, whole)
-    }
+  parts = found.map(share => weights[share.reading] * weights[share.reading])
+  for at, share in found {
+    check_shown(share.portion, parts[at], whole)
+    check_shown(unlisted_portion(found, at), parts[at..].sum(), whole)
   }
 }

@@ -91,8 +91,8 @@ fn bars(sheet: Sheet, shares: [Share], room: Int) -> List<Row> {
   })
 
   if listed < shares.size {
-    rest = shares[listed..]
-    rows.push(bar(rest.sum(share => share.portion), "", "{rest.size} other readings"))
+    rest = budget.unlisted_portion(shares, listed)
+    rows.push(bar(rest, "", "{shares.size - listed} other readings"))
   }
 
   rows

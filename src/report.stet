@@ -66,8 +66,7 @@ fn share_table(sheet: Sheet, doubt: Doubt) -> List<Text> {
 
   var rows = shares[..listed].map(share => (share.portion, sheet.entry_at(share.reading).name))
   if listed < shares.size {
-    rest = shares[listed..]
-    rows.push((rest.sum(share => share.portion), "{rest.size} minor readings"))
+    rows.push((budget.unlisted_portion(shares, listed), "{shares.size - listed} minor readings"))
   }
 
   rows.map(((portion, source)) => "{unicode.pad_start(budget.percent(portion), 6)} from {source}")

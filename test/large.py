@@ -61,6 +61,7 @@ def one_long_formula():
     lines = [f"{name} = 2 ± 1" for name in names] + [f"average = mean({', '.join(names)})"]
     report = report_after("mean.txt", lines, TO_END + " * 3")
     assert "\naverage = 6.000 ± 0.030\n" in report, report[:300]
+    assert "100% from 10000 minor readings" in report, report[-300:]
 
 
 def long_chain_of_products():
