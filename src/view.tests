@@ -1,4 +1,6 @@
 // A Session runs the view with no terminal.
+import file_details
+import io
 import system { FakeDisk }
 import unicode
 import extra/tui { Frame }
@@ -168,6 +170,19 @@ test "a report that can't be saved doesn't stop the notebook from being saved" {
   Fs.files["lab.txt.report.txt/in the way"] = []
   expect bench.press("notes" + save).text().contains("but its report isn't")
   expect file("lab.txt") == "notes"
+}
+
+test "the report never replaces the notebook, even if a link makes them one file" {
+  if each(true, false) {
+    file_details.make_symlink("lab.txt", at: "lab.txt.report.txt")
+  } else {
+    file_details.make_symlink("lab.txt.report.txt", at: "lab.txt")
+  }
+
+  var bench = Bench("")
+  screen = bench.press("a = 1.23456 +- 0.1" + save).text()
+  expect io.read_text("lab.txt") == "a = 1.23456 +- 0.1"
+  expect screen.contains("but its report isn't")
 }
 
 test "changes that someone else made are overwritten only when she says so" {
