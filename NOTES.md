@@ -31,5 +31,5 @@
 - Readings that tie as most worth improving are all named, or three of them and a count. The report lists readings with under 0.5% of a result together.
 - Shading gets stronger at shares of 5%, 20% and 50%. A reading that cancels isn't shaded.
 - A notebook has to be UTF-8. It's saved with LF line endings and no byte-order mark.
-- If something else has changed the file, saving asks whether to overwrite it or to save a copy. The report is always replaced without asking.
+- If something else has changed the file, saving asks whether to overwrite it or to save a copy. The report is replaced without asking, unless a link makes it the same file as the notebook. It then isn't saved.
 - Ctrl-C asks as Ctrl-Q does. After a second Ctrl-C, a signal or a lost terminal, unsaved work goes to a new file, FILE.unsaved-N, or is printed if that fails.

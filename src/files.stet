@@ -4,6 +4,13 @@ import io
 // The file holds something that this program didn't read or write.
 pub data ChangedElsewhere {}
 
+// A link makes the notebook and its report one file.
+pub data ReportIsNotebook {}
+
+pub ReportIsNotebook is Shown {
+  fn text(self) -> LogLine { "a link makes them the same file" }
+}
+
 // A file that isn't there yet is an empty notebook.
 pub fn load(path: Path) -> Text {
   normalized(io.read_text(path) catch io.Error { reason: :missing, .. } { "" })
@@ -28,6 +35,7 @@ pub fn save_notebook(path: Path, text: Str, expected: Str?) {
 // Returns the report's name.
 pub fn save_report(notebook: Path, text: Str) -> Text {
   path: Path = "{notebook}.report.txt"
+  if io.is_same_file(notebook, path) { fail ReportIsNotebook {} }
   io.save(path, text)
   path.display()
 }
