@@ -278,3 +278,10 @@ test "readings with equal shares are shaded alike, and half of the doubt is shad
   var bench = Bench("a = 1 ± 0.3\nb = 1 ± 0.1\ny = a + 3 * b")
   expect bench.press(to_end).text().lines()[1..3].all(line => line.starts_with(" 50%█"))
 }
+
+test "a pasted byte-order mark isn't saved, or taken for someone else's change" {
+  var bench = Bench("")
+  _ = bench.press("\x1b[200~\u{feff}notes\x1b[201~" + save)
+  expect not bench.press("!" + save).text().contains("The file has changed")
+  expect file("lab.txt") == "notes!"
+}
