@@ -22,3 +22,32 @@ test "a save that meets a failing disk leaves one whole version" {
   simulate(() => is_saved = try_saving("revised"))
   expect Fs.files["lab.txt"] == "revised" or (not is_saved and Fs.files["lab.txt"] == "original")
 }
+
+// Ordinary text, and all that's tidied away when a notebook is opened.
+table Piece | written: Str {
+  word      | "m"
+  mark      | "\u{feff}"
+  line_feed | "\n"
+  carriage  | "\r"
+}
+
+fn spelled(pieces: [Piece]) -> Text { pieces.map(piece => piece.written).join("") }
+
+test "a file that nobody else touches can be saved over and over, in its tidy form" (
+  original: List<Piece>,
+  edits: List<List<Piece>>,
+) {
+  Fs.files["lab.txt"] = spelled(original).into_bytes()
+  var saved = load("lab.txt")
+  for pieces in edits.first_items(4) {
+    text = spelled(pieces)
+    save_notebook("lab.txt", text, saved)
+    saved = text
+
+    written = io.read_text("lab.txt")
+    expect not written.starts_with("\u{feff}") and not written.contains("\r")
+    expect written.count("m") == text.count("m")
+    if not pieces.any(piece => piece is :mark | :carriage) { expect written == text }
+    expect load("lab.txt") == written
+  }
+}
