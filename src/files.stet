@@ -16,19 +16,23 @@ pub fn load(path: Path) -> Text {
   normalized(io.read_text(path) catch io.Error { reason: :missing, .. } { "" })
 }
 
+// The form in which a notebook is opened, compared and saved.
 fn normalized(text: Str) -> Text {
-  text.trim_prefix("\u{feff}").replace("\r\n", "\n").replace("\r", "\n")
+  var unmarked = text
+  while unmarked.strip_prefix("\u{feff}") is some(rest) { unmarked = rest }
+  unmarked.replace("\r\n", "\n").replace("\r", "\n")
 }
 
 // `expected` is what was last loaded or saved. With none, whatever is there is overwritten.
 pub fn save_notebook(path: Path, text: Str, expected: Str?) {
+  written = normalized(text)
   io.update(path, wait: 2s, had => {
     if had is some(current) and expected is some(known) {
       on_disk = normalized(current.utf8() else fail ChangedElsewhere {})
-      if on_disk != known and on_disk != text { fail ChangedElsewhere {} }
+      if on_disk != normalized(known) and on_disk != written { fail ChangedElsewhere {} }
     }
 
-    copy text.bytes
+    copy written.bytes
   })
 }
 
