@@ -46,6 +46,12 @@ test "a name has to be defined once, above its use" {
   expect answer(["a = 1 ± 1", "a = 2 ± 1", "b = a"]) == "a has a problem on line 2"
 }
 
+test "a reading in a note's remark isn't used" {
+  remark = "Door opened  # rejected: m = 5.3 ± 0.1 g"
+  expect answer([remark, "y = 2 * m"]) == "m isn't defined above this line"
+  expect answer([remark, "m = 5 ± 0.1 g", "y = 2 * m"]) == "10.00 ± 0.20 g"
+}
+
 test "a mistake spoils just the lines that use it" {
   lines: List<Str> = ["a = 2 ± 1", "b = 1 / (a - a)"]
   expect answer(lines) == "this divides by zero"
