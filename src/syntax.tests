@@ -40,6 +40,26 @@ test "a definition can sit among words" {
   expect read_as(each("  - m = 1 ± 2", "* m = 1 ± 2", "\tm\t=\t1\t±\t2\t")) == "m: 1 ± 2"
 }
 
+table Word   | written: Str {
+  name       | "m"
+  colon      | ":"
+  equals     | "="
+  bullet     | "- "
+  blank      | " "
+  numbered   | "#2"
+  reading    | "5 ± 1"
+  lead_in    | "Trial: "
+  definition | "m = 5 ± 1"
+}
+
+fn spelled(words: [Word]) -> Text { words.map(word => word.written).join("") }
+
+test "a remark never changes how its line is read" (line: List<Word>, remark: List<Word>) {
+  written = spelled(line.first_items(6))
+  remarked = "{written}{each(" # ", "\t#\t")}{spelled(remark)}"
+  expect read_as(remarked) == read_as(written)
+}
+
 test "operators have their usual precedence" {
   expect read_as("y = a - b - c") == "y: a b subtract c subtract"
   expect read_as("y = a + b × c ÷ 2") == "y: a b c multiply 2 divide add"
