@@ -21,6 +21,7 @@
 - Sums, products, quotients and whole powers of values are exact to 77 digits. Roots, logarithms, angles and `pi` keep about 15, both of what goes in and of what comes out. So the logarithm of a number very near 1 has fewer.
 - When a reading's effects on the two sides of a sum cancel to within a part in 10^13, they count as having canceled exactly. Effects keep about 30 digits through sums, products, quotients and powers, so they can also cancel a part at a time.
 - A name is one word of letters, digits and underscores, and its case matters. A line such as `empty pan = 1 ± 2` is a note.
+- Before a line's name, a `#` begins a remark if it starts the line or stands alone. So `Trial #2: m = 5 ± 1` is a reading, and `Trial # 2: m = 5 ± 1` is a note.
 - A name is defined once. A second definition is a problem, and so is any use of the name after that.
 - A plus-or-minus amount can't be inside a formula, since a reading needs a name for the report to give.
 - A unit has no spaces, and comes only after a reading or a constant. So `y = 2 x` is a constant whose unit is x, and not a product.

@@ -81,6 +81,10 @@ pub fn find_definition(line: Str) -> Definition? {
   if line.trim_start().starts_with("#") { return none }
   equals = try line.find('=')
   before = line[..equals].trim_end()
+
+  // Among the words before a name, a # that stands alone begins a remark, unlike that in
+  // `Trial #2`.
+  if before.words().has("#") { return none }
   lead_in = if before.find_last(':') is some(colon) { colon + 1 } else { 0 }
   name = before[lead_in..].trim_start().trim_prefix("- ").trim_prefix("* ").trim_start()
   if not is_name(name) { return none }
