@@ -1,8 +1,15 @@
 # Notes
 
 ## Open questions
-- Should a formula that's flat only because its slopes cancel have a warning? With x = 1 ± 0.1, `x * (2 - x)` shows `1 ± 0` with no `(?)`, although it does vary with x. Slopes alone can't tell it from `x / x`, so a warning would need second derivatives.
-- Should other parts of a whole, such as `ppt`, `wt%` or `percent`, be refused beside a bare number too? Only `%`, `ppm` and `ppb` were asked for, so the rest are units like any other, and `1 + x` counts the 1 in that unit.
+The first six can give a wrong number with no warning.
+- Should `pi` be refused beside an angle in degrees? With theta = 30 ± 1 deg, `sin(theta * pi / 180)` is 0.00914 and not 0.5, since the product is still in deg and is converted again. `pi / 2 - theta` counts pi / 2 as degrees. Refusing would stop both, and also some sound formulas, such as `arc / (2 * pi * r) * turn` with a turn of 360 deg.
+- Should other parts of a whole, such as `ppt`, `wt%` or `percent`, be refused beside a bare number too? Only `%`, `ppm` and `ppb` were asked for, so the rest are units like any other. With w = 2 ± 0.1 wt%, `m * (1 - w)` turns 100 g into -100 g·wt%.
+- Should a formula that's flat only because its slopes cancel have a warning? With t = 45 ± 5 deg, `sin(t) * cos(t)` shows `0.5 ± 0.0` with no `(?)`, and the panel says that no doubt reaches it. So does `x * (2 - x)` at 1 ± 0.1. Slopes alone can't tell these from `x / x`, so a warning would need second derivatives.
+- Should a constant be refused if its unit is `pi` or a name from above? `c = 2π*r` is the constant `2 ± 0 π·r`, without r's value or doubt. Refusing would also stop `length = 2 m` in a notebook that has a mass called m.
+- Should a percentage be printed as `(87.70 ± 0.20) %`? It's printed as `87.70 ± 0.20 %`, and that, typed back in, is a relative uncertainty: 87.70 ± 0.18, with no unit.
+- Should a result be marked where it needs more digits than were kept? With tilt = 1e-8 ± 1e-10, `1 - cos(tilt)` is (0.0 ± 1.0)e-18 and not 5.0e-17, and a logarithm within 1e-16 of 1 is 0. `m + m * 1e14 - m * 1e14` loses m's doubt. A zero can have a residue: about 1e-16 ± 0 for `sqrt(q)^2 - q`, or 1e-77 ± 0 for `(q + x) - x - q` where x is the mean of 14 ratios. Marking these would need a bound on each value's error.
+- Should overwriting and discarding need a Ctrl key? They're plain `o` and `d`. So if I press Ctrl-S, and type "Door" without seeing that it has asked, someone else's changes are overwritten.
+- Should a report that I've written in be kept? It's replaced at the next save, as an exception to rule 7. The alternative is to ask, as for the notebook.
 
 ## Rules that must always hold
 1. A reading subtracted from itself gives exactly zero, with no uncertainty.
@@ -19,8 +26,8 @@
 - An uncertainty is shown to two significant digits, and ties round away from zero. A value with no uncertainty is shown to at most 15, as in `2.5 ± 0.0`.
 - Very large or small numbers share an exponent, as in `(6.022 ± 0.012)e23`. One outside about 1e-300 to 1e300 is refused, unless it's zero.
 - Sums, products, quotients and whole powers of values are exact to 77 digits. Roots, logarithms, angles and `pi` keep about 15, both of what goes in and of what comes out. So the logarithm of a number very near 1 has fewer.
-- When a reading's effects on the two sides of a sum cancel to within a part in 10^13, they count as having canceled exactly. Effects keep about 30 digits through sums, products, quotients and powers, so they can also cancel a part at a time.
-- A name is one word of letters, digits and underscores, and its case matters. A line such as `empty pan = 1 ± 2` is a note.
+- When a reading's effects on the two sides of a sum cancel to within a part in 10^13, they count as having canceled exactly. Effects keep about 30 digits through sums, products, quotients and whole powers, so they can also cancel a part at a time.
+- A name is one word of letters, digits and underscores, and its case matters. Only a line's first `=` counts, so `empty pan = 1 ± 2` and `Run at T=20: m = 5 ± 1` are notes.
 - Before a line's name, a `#` begins a remark if it starts the line or stands alone. So `Trial #2: m = 5 ± 1` is a reading, and `Trial # 2: m = 5 ± 1` is a note.
 - A name is defined once. A second definition is a problem, and so is any use of the name after that.
 - A plus-or-minus amount can't be inside a formula, since a reading needs a name for the report to give.
@@ -28,7 +35,7 @@
 - A bare number in a sum takes the other side's unit if that's a single symbol, as in `mass - 100`, but only zero takes `%`, `ppm` or `ppb`. Any other sum of different units is refused, even of grams and milligrams.
 - Each argument of a mean counts by itself, so `mean(1, -1, drift)` is refused if drift is in ppm, and so is `mean(x, -x, mass)` if x is a reading with no unit. A value whose only doubt is hidden by a flat spot, such as the cosine of 0 ± 1, counts as a bare number.
 - An angle is in radians unless its unit is `deg` or `°`, and one beyond a billion radians is refused. `exp`, `ln`, `log10` and exponents need plain numbers.
-- Where a formula has no slope, as with `sqrt` or `abs` of 0 ± 1, it's refused. Where one of its operations is flat, as with the square of 0 ± 1, the result is marked `(?)` and has a warning.
+- Where a formula has no slope, as with `sqrt` or `abs` of 0 ± 1, it's refused. Where one of its operations is flat, as with the square of 0 ± 1, the result is marked `(?)` beside its line, and has a warning in the panel and the report.
 - Readings that tie as most worth improving are all named, or three of them and a count. The report lists readings with under 0.5% of a result together.
 - Shading gets stronger at shares of 5%, 20% and 50%. A reading that cancels isn't shaded.
 - A notebook has to be UTF-8. It's saved with LF line endings and no byte-order mark.
