@@ -198,3 +198,23 @@ test "a reading still cancels exactly after most of it has canceled already" {
   expect with_drift(lines + ["check = {formula}"]) == "0 ± 0 g"
   expect with_drift(["check = m + m * 1e6 - m * 1e6 - m"]) == "0 ± 0 g"
 }
+
+fn is_pi_with_degrees(reason: Str) -> Bool { reason.starts_with("pi doesn't go with degrees") }
+
+test "a number made from pi isn't joined with degrees" {
+  lines: List<Str> = ["theta = {each("30 ± 1 deg", "30° ± 1°")}", "k = pi / 180"]
+  formula =
+    each("sin(theta * pi / 180)", "pi / 2 - theta", "k * theta", "theta / π", "mean(theta, pi)")
+  expect is_pi_with_degrees(answer(lines + ["y = {formula}"]))
+  expect answer(lines + ["y = {formula}", "z = 2 * y"]) == "y has a problem on line 3"
+}
+
+test "degrees still go with other numbers, and pi with what isn't in degrees" {
+  theta = "theta = 30 ± 1 deg"
+  expect answer([theta, "y = sin(theta)"]) == "0.500 ± 0.015"
+  expect answer([theta, "y = 90 - theta"]) == "60.0 ± 1.0 deg"
+  expect answer([theta, "half_turn = 180 deg", "y = theta / half_turn * pi"]) == "0.524 ± 0.017"
+
+  circle: List<Str> = ["arc = 1.000 ± 0.001 cm", "r = 2.00 ± 0.01 cm", "turn = 360 deg"]
+  expect answer(circle + ["y = arc / (2 * pi * r) * turn"]) == "28.65 ± 0.15 deg"
+}
