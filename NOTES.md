@@ -2,7 +2,7 @@
 
 ## Open questions
 The first six can give a wrong number with no warning.
-- Should `pi` be refused beside an angle in degrees? With theta = 30 ± 1 deg, `sin(theta * pi / 180)` is 0.00914 and not 0.5, since the product is still in deg and is converted again. `pi / 2 - theta` counts pi / 2 as degrees. Refusing would stop both, and also some sound formulas, such as `arc / (2 * pi * r) * turn` with a turn of 360 deg.
+- Should pi be refused beside a compound unit with degrees in it? Only `deg` and `°` were asked for. With a rate in deg/s and a time in s, `sin(rate * pi / 180 * time)` still converts twice.
 - Should other parts of a whole, such as `ppt`, `wt%` or `percent`, be refused beside a bare number too? Only `%`, `ppm` and `ppb` were asked for, so the rest are units like any other. With w = 2 ± 0.1 wt%, `m * (1 - w)` turns 100 g into -100 g·wt%.
 - Should a formula that's flat only because its slopes cancel have a warning? With t = 45 ± 5 deg, `sin(t) * cos(t)` shows `0.5 ± 0.0` with no `(?)`, and the panel says that no doubt reaches it. So does `x * (2 - x)` at 1 ± 0.1. Slopes alone can't tell these from `x / x`, so a warning would need second derivatives.
 - Should a constant be refused if its unit is `pi` or a name from above? `c = 2π*r` is the constant `2 ± 0 π·r`, without r's value or doubt. Refusing would also stop `length = 2 m` in a notebook that has a mass called m.
@@ -20,6 +20,7 @@ The first six can give a wrong number with no warning.
 6. A line that can't be worked out says why, and neither it nor anything that uses it shows a number, on the screen or in the report.
 7. What I wrote is never lost or overwritten without my being asked.
 8. A bare number other than zero is never silently counted as so many percent, ppm or ppb.
+9. A bare number made from pi is never silently joined with degrees.
 
 ## Other rules
 - The report names the measurement that's most worth improving for every result, and leads with the last result that has any uncertainty.
@@ -35,6 +36,7 @@ The first six can give a wrong number with no warning.
 - A bare number in a sum takes the other side's unit if that's a single symbol, as in `mass - 100`, but only zero takes `%`, `ppm` or `ppb`. Any other sum of different units is refused, even of grams and milligrams.
 - Each argument of a mean counts by itself, so `mean(1, -1, drift)` is refused if drift is in ppm, and so is `mean(x, -x, mass)` if x is a reading with no unit. A value whose only doubt is hidden by a flat spot, such as the cosine of 0 ± 1, counts as a bare number.
 - An angle is in radians unless its unit is `deg` or `°`, and one beyond a billion radians is refused. `exp`, `ln`, `log10` and exponents need plain numbers.
+- Pi counts as having gone into a number even where it cancels or passes through a function, so `pi / pi`, `0 * pi` and `sin(pi / 6)` are all refused beside degrees. The sine of an angle in degrees has no pi in it, and nor does a `pi` that I define myself.
 - Where a formula has no slope, as with `sqrt` or `abs` of 0 ± 1, it's refused. Where one of its operations is flat, as with the square of 0 ± 1, the result is marked `(?)` beside its line, and has a warning in the panel and the report.
 - Readings that tie as most worth improving are all named, or three of them and a count. The report lists readings with under 0.5% of a result together.
 - Shading gets stronger at shares of 5%, 20% and 50%. A reading that cancels isn't shaded.

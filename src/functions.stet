@@ -5,17 +5,20 @@ import ./doubt { Slope, exact_slope }
 import ./fraction { Fraction }
 import ./problem { Problem }
 import ./quantity { Quantity }
+import ./unit
 
 pub type Function = sqrt | abs | exp | ln | log10 | sin | cos | tan | mean
 
 pub fn constant(name: Str) -> Quantity? {
-  if name is "pi" | "π" { pi() } else { none }
+  if name is "pi" | "π" { Quantity { ..digits_of_pi(), has_pi: true } } else { none }
 }
 
-fn pi() -> Quantity { quantity.exact(fraction.from_float(math.pi)) }
+fn digits_of_pi() -> Quantity { quantity.exact(fraction.from_float(math.pi)) }
 
 pub fn call(function: Function, arguments: [Quantity]) -> Quantity {
   require not arguments.is_empty()
+
+  claim if succeeds { result.has_pi == arguments.any(argument => argument.has_pi) }
 
   if function is not :mean and arguments.size > 1 { fail Problem.one_argument(function.name) }
   input = match function {
@@ -48,17 +51,17 @@ fn plain_number(input: Quantity) -> Quantity {
 }
 
 fn in_radians(angle: Quantity) -> Quantity {
-  number = Quantity { value: angle.value, doubt: angle.doubt }
-  match angle.unit.text() {
-    "rad" => number
-    "deg" | "°" => number.times(pi()).divided_by(quantity.exact(fraction.whole(180)))
-    else => plain_number(angle)
+  number = Quantity { ..angle, unit: unit.plain() }
+  if angle.unit.is_degrees() {
+    return number.times(digits_of_pi()).divided_by(quantity.exact(fraction.whole(180)))
   }
+
+  if angle.unit.text() == "rad" { number } else { plain_number(angle) }
 }
 
 fn on_curve(input: Quantity, value: F64, slope: F64) -> Quantity {
   doubt = input.doubt.through_curve(Slope { amount: slope })
-  Quantity { value: fraction.from_float(value), doubt }
+  Quantity { value: fraction.from_float(value), doubt, has_pi: input.has_pi }
 }
 
 // For an answer that can only be zero because it was too small for a float.
@@ -84,7 +87,9 @@ fn absolute(input: Quantity) -> Quantity {
 fn mean(arguments: [Quantity]) -> Quantity {
   claim if succeeds {
     every number in arguments {
-      every parts in arguments { not quantity.miscounts(number, parts) }
+      every other in arguments {
+        not quantity.miscounts(number, other) and not quantity.mixes_angles(number, other)
+      }
     }
   }
 
@@ -104,10 +109,13 @@ fn mean(arguments: [Quantity]) -> Quantity {
     value: total.divided_by(count),
     doubt: spread.scaled(exact_slope(count.inverse())),
     unit,
+    has_pi: arguments.any(argument => argument.has_pi),
   }
 }
 
 pub fn power(base: Quantity, exponent: Quantity) -> Quantity {
+  claim if succeeds { result.has_pi == (base.has_pi or exponent.has_pi) }
+
   value = raised(base.value, plain_number(exponent).value)
 
   var spread = base.doubt
@@ -122,7 +130,8 @@ pub fn power(base: Quantity, exponent: Quantity) -> Quantity {
   }
 
   doubt = spread.plus(exponent.doubt.through_curve(Slope { amount: slope_by_exponent }))
-  Quantity { value, doubt, unit: base.unit.raised_to(exponent.value) }
+  has_pi = base.has_pi or exponent.has_pi
+  Quantity { value, doubt, unit: base.unit.raised_to(exponent.value), has_pi }
 }
 
 fn raised(base: Fraction, exponent: Fraction) -> Fraction {

@@ -19,6 +19,7 @@ pub type Problem =
   | no_slope
   | units_differ(Text, Text)
   | ambiguous_number(unit: Text, part_size: Text)
+  | pi_with_degrees(unit: Text)
   | unit_power(Text)
   | needs_plain_number(Text)
 
@@ -50,6 +51,9 @@ pub fn Problem.message(self) -> Text {
     :ambiguous_number(unit, part_size) =>
       "{unit} with a bare number is ambiguous: if it means {unit}, define it with that unit; "
         + "if not, multiply the {unit} by a constant defined as {part_size} {unit}^-1"
+    :pi_with_degrees(unit) =>
+      "pi doesn't go with degrees: write sin(angle) or 90 - angle, or for radians, "
+        + "define half_turn = 180 {unit} and write angle / half_turn * pi"
     :unit_power(unit) => "{unit} can't be raised to this power"
     :needs_plain_number(unit) => "this needs a plain number, not one in {unit}"
   }

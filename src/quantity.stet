@@ -5,12 +5,20 @@ import ./fraction { Fraction }
 import ./problem { Problem }
 import ./unit { Unit }
 
-pub data Quantity { value: Fraction, doubt: Doubt, unit: Unit = unit.plain() }
+pub data Quantity {
+  value: Fraction,
+  doubt: Doubt,
+  unit: Unit = unit.plain(),
+  // Whether a formula's `pi` went into this. It has no default, so that no operation can forget it.
+  has_pi: Bool,
+}
 
 // How far this moves when the reading on a line moves up by its uncertainty.
 spec fn Quantity.effect(self, line: Size) -> F64 { @doubt.effect(line) }
 
-pub fn exact(value: Fraction) -> Quantity { Quantity { value, doubt: doubt.exact() } }
+pub fn exact(value: Fraction) -> Quantity {
+  Quantity { value, doubt: doubt.exact(), has_pi: false }
+}
 
 pub fn reading(
   line: Size,
@@ -18,14 +26,15 @@ pub fn reading(
   uncertainty: Fraction,
   take unit: Unit = unit.plain(),
 ) -> Quantity {
-  Quantity { value, doubt: doubt.of_reading(line, uncertainty.to_float()), unit }
+  Quantity { value, doubt: doubt.of_reading(line, uncertainty.to_float()), unit, has_pi: false }
 }
 
 pub fn Quantity.negated(self) -> Quantity {
   claim succeeds and every line: Size { result.effect(line) == -@effect(line) }
+  claim succeeds and result.has_pi == @has_pi
 
   prove every effect in @doubt.effects { effect.amount * -1.0 == -effect.amount }
-  Quantity { value: @value.negated(), doubt: @doubt.scaled(Slope { amount: -1.0 }), unit: @unit }
+  Quantity { ..self, value: @value.negated(), doubt: @doubt.scaled(Slope { amount: -1.0 }) }
 }
 
 spec fn is_bare_number(number: Quantity) -> Bool {
@@ -39,8 +48,25 @@ pub spec fn miscounts(number: Quantity, parts: Quantity) -> Bool {
     and (parts.unit == unit.of("%") or parts.unit == unit.of("ppm") or parts.unit == unit.of("ppb"))
 }
 
+// Whether joining these would take a bare number that pi went into for one that suits degrees.
+pub spec fn mixes_angles(number: Quantity, angle: Quantity) -> Bool {
+  is_bare_number(number)
+    and number.has_pi
+    and (angle.unit == unit.of("deg") or angle.unit == unit.of("°"))
+}
+
+// Whether an operation was right to join these, and has passed on any pi in them.
+spec fn heeds_pi(left: Quantity, right: Quantity, joined: Quantity) -> Bool {
+  not mixes_angles(left, right)
+    and not mixes_angles(right, left)
+    and joined.has_pi == (left.has_pi or right.has_pi)
+}
+
 spec fn takes_unit(number: Quantity, other: Quantity) -> Bool {
-  is_bare_number(number) and other.unit.is_one_symbol() and not miscounts(number, other)
+  is_bare_number(number)
+    and other.unit.is_one_symbol()
+    and not miscounts(number, other)
+    and not mixes_angles(number, other)
 }
 
 // Whether the rules for units allow a sum of these.
@@ -61,6 +87,7 @@ spec fn joined_unit(left: Quantity, right: Quantity) -> Unit {
 }
 
 pub fn Quantity.plus(self, other: Quantity) -> Quantity {
+  claim if succeeds { heeds_pi(self, other, result) }
   claim if miscounts(self, other) or miscounts(other, self) { fails Problem.ambiguous_number(_, _) }
   claim if succeeds {
     can_join(self, other)
@@ -82,7 +109,8 @@ pub fn Quantity.plus(self, other: Quantity) -> Quantity {
   }
 
   unit = @shared_unit(other)
-  Quantity { value: @value.plus(other.value), doubt: @doubt.plus(other.doubt), unit }
+  has_pi = @has_pi or other.has_pi
+  Quantity { value: @value.plus(other.value), doubt: @doubt.plus(other.doubt), unit, has_pi }
 }
 
 pub fn Quantity.minus(self, other: Quantity) -> Quantity {
@@ -94,6 +122,7 @@ pub fn Quantity.minus(self, other: Quantity) -> Quantity {
       and result.doubt.uncertainty() == 0.0
   }
 
+  claim if succeeds { heeds_pi(self, other, result) }
   claim if miscounts(self, other) or miscounts(other, self) { fails Problem.ambiguous_number(_, _) }
   claim if succeeds {
     can_join(self, other)
@@ -114,7 +143,8 @@ pub fn Quantity.minus(self, other: Quantity) -> Quantity {
   }
 
   unit = @shared_unit(other)
-  Quantity { value: @value.minus(other.value), doubt: @doubt.minus(other.doubt), unit }
+  has_pi = @has_pi or other.has_pi
+  Quantity { value: @value.minus(other.value), doubt: @doubt.minus(other.doubt), unit, has_pi }
 }
 
 // The unit of a sum or a difference.
@@ -125,6 +155,7 @@ fn Quantity.shared_unit(self, other: Quantity) -> Unit {
 
   @refuse_if_ambiguous(other.unit)
   other.refuse_if_ambiguous(@unit)
+  refuse_pi_with_degrees(self, other)
   if @unit == other.unit or other.can_take(@unit) { return @unit }
   if @can_take(other.unit) { return other.unit }
   fail Problem.units_differ(@unit.text(), other.unit.text())
@@ -172,7 +203,27 @@ fn Quantity.refuse_if_ambiguous(self, beside: Unit) {
   }
 }
 
+// Pi beside degrees means that the angle is being taken for radians, or turned into them. It would
+// still be in degrees afterward, so a sine would convert it again.
+fn refuse_pi_with_degrees(left: Quantity, right: Quantity) {
+  claim fails == (mixes_angles(left, right) or mixes_angles(right, left))
+
+  if left.is_bare_pi() and right.unit.is_degrees() {
+    fail Problem.pi_with_degrees(right.unit.text())
+  }
+
+  if right.is_bare_pi() and left.unit.is_degrees() {
+    fail Problem.pi_with_degrees(left.unit.text())
+  }
+}
+
+fn Quantity.is_bare_pi(self) -> Bool { @has_pi and @is_bare() }
+
 pub fn Quantity.times(self, other: Quantity) -> Quantity {
+  claim if succeeds { heeds_pi(self, other, result) }
+
+  refuse_pi_with_degrees(self, other)
+
   // A product of two uncertain zeros is flat in both directions.
   is_flat = @value.is_zero() and other.value.is_zero() and other.doubt.is_any()
   through_left = if is_flat {
@@ -183,14 +234,23 @@ pub fn Quantity.times(self, other: Quantity) -> Quantity {
 
   through_right = other.doubt.scaled(exact_slope(@value))
   unit = @unit.times(other.unit)
-  Quantity { value: @value.times(other.value), doubt: through_left.plus(through_right), unit }
+  Quantity {
+    value: @value.times(other.value),
+    doubt: through_left.plus(through_right),
+    unit,
+    has_pi: @has_pi or other.has_pi,
+  }
 }
 
 pub fn Quantity.divided_by(self, other: Quantity) -> Quantity {
+  claim if succeeds { heeds_pi(self, other, result) }
+
+  refuse_pi_with_degrees(self, other)
   value = @value.divided_by(other.value)
 
   // d(a/b) = (da - (a/b) db) / b
   spread = @doubt.minus(other.doubt.scaled(exact_slope(value)))
   unit = @unit.times(other.unit.inverse())
-  Quantity { value, doubt: spread.scaled(exact_slope(other.value.inverse())), unit }
+  has_pi = @has_pi or other.has_pi
+  Quantity { value, doubt: spread.scaled(exact_slope(other.value.inverse())), unit, has_pi }
 }

@@ -209,6 +209,13 @@ test "a number made from pi isn't joined with degrees" {
   expect answer(lines + ["y = {formula}", "z = 2 * y"]) == "y has a problem on line 3"
 }
 
+test "the way to radians that a refusal suggests works for either spelling of degrees" {
+  angle = "angle = 30 ± 1 {each("deg", "°")}"
+  (_, some(hint)) = answer([angle, "y = angle * pi"]).cut_text("define ") else panic("no hint")
+  (constant, some(formula)) = hint.cut_text(" and write ") else panic("no formula")
+  expect answer([angle, constant, "y = {formula}"]) == "0.524 ± 0.017"
+}
+
 test "degrees still go with other numbers, and pi with what isn't in degrees" {
   theta = "theta = 30 ± 1 deg"
   expect answer([theta, "y = sin(theta)"]) == "0.500 ± 0.015"

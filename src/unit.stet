@@ -36,6 +36,12 @@ pub fn Unit.part_size(self) -> Text? {
   }
 }
 
+pub fn Unit.is_degrees(self) -> Bool {
+  claim result == (self == of("deg") or self == of("°"))
+
+  @is_one_symbol() and @powers.key_at(0) is "deg" | "°"
+}
+
 pub fn Unit.times(self, other: Unit) -> Unit {
   var powers = copy @powers
   for symbol, power in other.powers {
