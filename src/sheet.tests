@@ -114,6 +114,22 @@ test "a percentage is relative, unless the value is one too" {
   expect answer(["x = 1e300 ± 1e300%"]).contains("the range")
 }
 
+test "an amount in % is refused if the value has no unit, and the reason gives both meanings" {
+  expect answer(["a = 12.3 ± 0.2 %"])
+    == "this % is ambiguous: write (12.3 ± 0.2) % for a percentage, "
+      + "or 12.3 ± 0.2% rel for a relative uncertainty"
+  expect answer(["b = {each("2 ± 0.1%", "-2+-0%")}"]).starts_with("this % is ambiguous")
+}
+
+test "a percentage is printed in brackets, and is the same when it's typed back in" {
+  lines: List<Str> = ["moisture = (12.3 ± 0.2) %", "whole = 100 %"]
+  expect answer(lines) == "(100 ± 0) %"
+  expect answer(lines + ["solid = whole - moisture"]) == "(87.70 ± 0.20) %"
+  expect answer(["again = (87.70 ± 0.20) %"]) == "(87.70 ± 0.20) %"
+  expect answer(["tiny = 6.0e-9 % ± 0.1e-9 %"]) == "(6.00 ± 0.10)e-9 %"
+  expect answer(["h = 45 ± 2 %RH"]) == "45.0 ± 2.0 %RH"
+}
+
 test "units are carried through formulas" {
   expect with_x("4 ± 0.2 g", "x - x") == "0 ± 0 g"
   expect with_x("4 ± 0.2 g", "x / x") == "1 ± 0"

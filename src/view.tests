@@ -158,6 +158,16 @@ test "Ctrl-S saves the notebook as it was typed, and its report" {
   expect not bench.press(up).text().contains("Saved")
 }
 
+test "a percentage is in brackets beside its line, in the panel and in the report" {
+  var bench = Bench("moisture = 12.3% ± 0.2%\nwhole = 100 %\nsolid = whole - moisture")
+  frame = bench.press(to_end + save)
+  expect caret_row(frame).ends_with(" = (87.70 ± 0.20) %")
+  expect frame.text().contains("── solid = (87.70 ± 0.20) % ──")
+  expect file("lab.txt.report.txt") is some(report)
+    and report.contains("\nmoisture = (12.30 ± 0.20) %\nwhole = (100 ± 0) %\n")
+    and report.contains("\n    = (87.70 ± 0.20) %\n")
+}
+
 test "a save that fails says so, and the notebook still counts as unsaved" {
   var bench = Bench("")
   Fs.free_bytes = 0
