@@ -96,7 +96,9 @@ fn check_joined(formula: Str, terms: [Term]) {
     if is_mixed {
       expect found.starts_with("refused: {part.symbol} with a bare number")
     } else {
-      expect found == in_grams.replace("g", part.symbol)
+      is_bracketed = part is :percent and in_grams.ends_with(" g")
+      expected = if is_bracketed { "({in_grams.replace(" g", ") g")}" } else { in_grams }
+      expect found == expected.replace("g", part.symbol)
     }
   }
 }

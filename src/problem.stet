@@ -7,6 +7,7 @@ pub type Problem =
   | bad_number
   | too_deep
   | negative_uncertainty
+  | ambiguous_percent(value: Text, amount: Text)
   | reading_in_formula
   | unknown_name(Text)
   | defined_twice(name: Text, line: Size)
@@ -37,6 +38,9 @@ pub fn Problem.message(self) -> Text {
     :bad_number => "this isn't a number"
     :too_deep => "this formula is nested too deeply"
     :negative_uncertainty => "an uncertainty can't be negative"
+    :ambiguous_percent(value, amount) =>
+      "this % is ambiguous: write ({value} ± {amount}) % for a percentage, "
+        + "or {value} ± {amount}% rel for a relative uncertainty"
     :reading_in_formula => "a reading needs its own line, as in a = 1.5 ± 0.1"
     :unknown_name(name) => "{name} isn't defined above this line"
     :defined_twice(name, line) => "{name} is already defined on line {line + 1}"

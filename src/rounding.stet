@@ -18,13 +18,23 @@ data Rounded { value: Integer, uncertainty: Integer, place: Int }
 // The two numbers as they're printed. Both are to be multiplied by 10^exponent.
 data Figures { value: Text, uncertainty: Text, exponent: Int }
 
-// Returns text such as "12.503 ± 0.020 g" or "(6.022 ± 0.012)e23".
+// Returns text such as "12.503 ± 0.020 g", "(87.70 ± 0.20) %" or "(6.022 ± 0.012)e23".
 pub fn text(quantity: Quantity) -> Text {
   claim has_matching_places(result.bytes)
 
   Figures { value, uncertainty, exponent } = figures(rounded(quantity))
-  (open, close) = if exponent == 0 { ("", Text("")) } else { ("(", ")e{exponent}") }
-  suffix = if quantity.unit.is_plain() { close } else { "{close} {quantity.unit.text()}" }
+  unit = quantity.unit.text()
+
+  // Without brackets, a percentage would look like a relative uncertainty.
+  (open, close): (Str, Text) = if exponent != 0 {
+    ("(", ")e{exponent}")
+  } else if unit is "%" | "%rel" {
+    ("(", ")")
+  } else {
+    ("", "")
+  }
+
+  suffix = if quantity.unit.is_plain() { close } else { "{close} {unit}" }
   proof reads_back(open.bytes, value.bytes, uncertainty.bytes, suffix.bytes)
   "{open}{value} ± {uncertainty}{suffix}"
 }

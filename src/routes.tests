@@ -47,7 +47,7 @@ test "what two routes share cancels exactly, and any other doubt is kept" (
   lines: List<Text> = [
     "a = 100.{value} ± 0.000{doubt}",
     "b = 5.{doubt} ± 0.00{value}",
-    "k = {1 + value % 9}.{doubt % 7}e-{places} ± {if is_correction_exact { 0 } else { 7 }}%",
+    "k = {1 + value % 9}.{doubt % 7}e-{places} ± {if is_correction_exact { 0 } else { 7 }}% rel",
     "other = 0 ± 1e-40",
     "long = {route.long_way.replace("X", load.written)}",
     "short = {route.short_way.replace("X", load.written)}",

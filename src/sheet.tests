@@ -108,10 +108,25 @@ test "a reading's unit can be written in the usual ways" {
   expect answer(["nominal = 100 g"]) == "100 ± 0 g"
 }
 
-test "a percentage is relative, unless the value is one too" {
-  expect answer(["x = -200 ± 5%"]) == "-200 ± 10"
-  expect answer(["humidity = {each("45% ± 2%", "(45 ± 2) %")}"]) == "45.0 ± 2.0 %"
-  expect answer(["x = 1e300 ± 1e300%"]).contains("the range")
+test "an amount in % is relative if the value has some other unit" {
+  expect answer(["d = 50 g ± 2%"]) == "50.0 ± 1.0 g"
+  expect answer(["humidity = {each("45% ± 2%", "(45 ± 2) %")}"]) == "(45.0 ± 2.0) %"
+}
+
+test "rel makes any amount in % relative" {
+  rel = each("% rel", " %\trel  # of the value", "%rel")
+  expect answer(["c = 2 ± 0.1{rel}"]) == "2.0000 ± 0.0020"
+  expect answer(["e = 50 g ± 2{rel}"]) == "50.0 ± 1.0 g"
+  expect answer(["g = 45% ± 2{rel}"]) == "(45.00 ± 0.90) %"
+  expect answer(["x = -200 ± 5{rel}"]) == "-200 ± 10"
+  expect answer(["x = 1e300 ± 1e300{rel}"]).contains("the range")
+}
+
+test "rel is only a keyword after an amount in % that's outside brackets" {
+  written = each("(2 ± 0.1) % rel", "2 ± 0.1 g rel", "2 ± 0.1% relative", "2 ± 0.1% rel g")
+  expect answer(["x = {written}"]) == "expected # before a remark"
+  expect answer(["x = 2 ± 0.1 rel"]) == "2.00 ± 0.10 rel"
+  expect answer(["x = {each("(45 ± 2) %rel", "45 %rel ± 2 %rel")}"]) == "(45.0 ± 2.0) %rel"
 }
 
 test "an amount in % is refused if the value has no unit, and the reason gives both meanings" {
@@ -193,7 +208,7 @@ test "a constant says whether a number is the whole or a count of parts" {
   expect with_drift(["per_ppm = 1e-6 ppm^-1", "corrected = m * (1 + drift * per_ppm)"])
     == "100.00030 ± 0.00022 g"
   expect with_drift(["moisture = 12.3% ± 0.2%", "whole = 100 %", "solid = whole - moisture"])
-    == "87.70 ± 0.20 %"
+    == "(87.70 ± 0.20) %"
 }
 
 test "a bare zero, a bare factor and a bare number beside grams have only one meaning" {

@@ -139,12 +139,15 @@ fn scanner_for(line: Str, body: Span) -> Scanner {
   input
 }
 
-// Reads 5 ± 0.1 g, 5 g ± 0.1 g, (5 ± 0.1) g, 5 g ± 2% or an exact 5 g. Returns none for a formula.
+// Reads 5 ± 0.1 g, 5 g ± 0.1 g, (5 ± 0.1) g, 5 g ± 2%, 5 ± 2% rel or an exact 5 g. Returns none for
+// a formula.
 fn parse_reading(take input: Scanner) -> Reading? {
   claim if is_term(input.rest.bytes) { succeeds and result is none }
 
   is_bracketed = eat_any(edit input, ["("])
+  value_start = token_start(edit input)
   value = try parse_signed_number(edit input)
+  written_value = input.text_since(value_start)
   value_unit = parse_unit(edit input)
   if not eat_any(edit input, plus_or_minus_signs) {
     if is_bracketed or not input.is_at_end() { return none }
@@ -153,12 +156,21 @@ fn parse_reading(take input: Scanner) -> Reading? {
 
   start = token_start(edit input)
   amount = parse_signed_number(edit input) else fail expected(input, "the uncertainty")
+  written_amount = input.text_since(start)
   if amount.is_negative() { fail mistake_since(input, start, :negative_uncertainty) }
   if is_bracketed and not eat_any(edit input, [")"]) { fail expected(input, "a closing )") }
   amount_unit = parse_unit(edit input)
+  is_percent = amount_unit == unit.of("%") and not is_bracketed
+  says_relative = is_percent and eat_name(edit input, "rel")
   expect_end(edit input, "# before a remark")
 
-  if amount_unit == unit.of("%") and value_unit != amount_unit and not is_bracketed {
+  if is_percent and not says_relative and value_unit is none {
+    fail mistake_since(input, start, :ambiguous_percent(written_value, written_amount))
+  }
+
+  // Without its space, `% rel` has been read as one symbol.
+  may_be_relative = is_percent or (amount_unit == unit.of("%rel") and not is_bracketed)
+  if says_relative or (may_be_relative and value_unit != amount_unit) {
     return Reading {
       value,
       uncertainty: percent_of(amount, value),
@@ -310,6 +322,14 @@ fn parse_name(edit input: Scanner) -> Text? {
   }
 
   name
+}
+
+fn eat_name(edit input: Scanner, name: Str) -> Bool {
+  input.skip_while(blanks)
+  var ahead = copy input
+  if parse_name(edit ahead) != name { return false }
+  input = ahead
+  true
 }
 
 // Returns how many arguments there are.
