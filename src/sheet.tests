@@ -256,3 +256,12 @@ test "degrees still go with other numbers, and pi with what isn't in degrees" {
   circle: List<Str> = ["arc = 1.000 ± 0.001 cm", "r = 2.00 ± 0.01 cm", "turn = 360 deg"]
   expect answer(circle + ["y = arc / (2 * pi * r) * turn"]) == "28.65 ± 0.15 deg"
 }
+
+test "pi isn't taken for a unit" {
+  r = "r = 2.00 ± 0.01 cm"
+  expect answer([r, "c = {each("2π*r", "2pi*r", "2 pi", "2 ± 0.1 pi", "2πr")}"])
+    == "pi isn't a unit: to multiply by it, write the *, as in 2 * pi * r"
+  expect answer([r, "c = 2 * π * r"]) == "12.566 ± 0.063 cm"
+  expect answer(["jug = 2 pint"]) == "2 ± 0 pint"
+  expect answer(["m = 5 ± 0.1 g", "length = 2 m"]) == "2 ± 0 m"
+}
