@@ -60,6 +60,33 @@ test "a remark never changes how its line is read" (line: List<Word>, remark: Li
   expect read_as(remarked) == read_as(written)
 }
 
+table Symbol | written: Str | is_pi: Bool {
+  gram       | "g"          | false
+  pint       | "pint"       | false
+  dots       | "dpi"        | false
+  micro      | "μm"         | false
+  latin      | "pi"         | true
+  greek      | "π"          | true
+  run_on     | "πr"         | true
+}
+
+table Joint | written: Str {
+  star      | "*"
+  dot       | "·"
+  slash     | "/"
+  squared   | "²*"
+  inverted  | "^-1/"
+}
+
+test "a unit is refused just if pi is anywhere in it" (first: Symbol, rest: List<(Joint, Symbol)>) {
+  unit = first.written + rest.map(((joint, symbol)) => joint.written + symbol.written).join("")
+  has_pi = first.is_pi or rest.any(((_, symbol)) => symbol.is_pi)
+  for form in ["2_", "-2 _", "2 ± 1 _", "2_ ± 1", "2 _ ± 1 _", "(2 ± 1) _", "2 _ ± 1% rel"] {
+    found = read_as("x = {form.replace("_", unit)}")
+    expect if has_pi { found.contains("] pi isn't a unit") } else { found.starts_with("x: ") }
+  }
+}
+
 test "operators have their usual precedence" {
   expect read_as("y = a - b - c") == "y: a b subtract c subtract"
   expect read_as("y = a + b × c ÷ 2") == "y: a b c multiply 2 divide add"
