@@ -1,11 +1,10 @@
 # Notes
 
 ## Open questions
-The first five can give a wrong number with no warning.
+The first four can give a wrong number with no warning.
 - Should pi be refused beside a compound unit with degrees in it? Only `deg` and `°` were asked for. With a rate in deg/s and a time in s, `sin(rate * pi / 180 * time)` still converts twice.
 - Should other parts of a whole, such as `ppt`, `wt%` or `percent`, be refused beside a bare number too? Only `%`, `ppm` and `ppb` were asked for, so the rest are units like any other. With w = 2 ± 0.1 wt%, `m * (1 - w)` turns 100 g into -100 g·wt%.
 - Should a formula that's flat only because its slopes cancel have a warning? With t = 45 ± 5 deg, `sin(t) * cos(t)` shows `0.5 ± 0.0` with no `(?)`, and the panel says that no doubt reaches it. So does `x * (2 - x)` at 1 ± 0.1. Slopes alone can't tell these from `x / x`, so a warning would need second derivatives.
-- Should a constant be refused if its unit is `pi` or a name from above? `c = 2π*r` is the constant `2 ± 0 π·r`, without r's value or doubt. Refusing would also stop `length = 2 m` in a notebook that has a mass called m.
 - Should a result be marked where it needs more digits than were kept? With tilt = 1e-8 ± 1e-10, `1 - cos(tilt)` is (0.0 ± 1.0)e-18 and not 5.0e-17, and a logarithm within 1e-16 of 1 is 0. `m + m * 1e14 - m * 1e14` loses m's doubt. A zero can have a residue: about 1e-16 ± 0 for `sqrt(q)^2 - q`, or 1e-77 ± 0 for `(q + x) - x - q` where x is the mean of 14 ratios. Marking these would need a bound on each value's error.
 - Should overwriting and discarding need a Ctrl key? They're plain `o` and `d`. So if I press Ctrl-S, and type "Door" without seeing that it has asked, someone else's changes are overwritten.
 - Should a report that I've written in be kept? It's replaced at the next save, as an exception to rule 7. The alternative is to ask, as for the notebook.
@@ -33,7 +32,7 @@ The first five can give a wrong number with no warning.
 - A name is defined once. A second definition is a problem, and so is any use of the name after that.
 - A plus-or-minus amount can't be inside a formula, since a reading needs a name for the report to give.
 - `rel` needs no space before it, so `2 ± 0.1%rel` is relative. `%rel` is a unit only after brackets or if the value has it too, and it's then printed in brackets as `%` is.
-- A unit has no spaces, and comes only after a reading or a constant. So `y = 2 x` is a constant whose unit is x, and not a product.
+- A unit has no spaces, and comes only after a reading or a constant. It's refused if `pi` is one of its symbols, or `π` is anywhere in it. So `2πr` is refused, but `2pir` is a constant, as `2 pint` is.
 - A bare number in a sum takes the other side's unit if that's a single symbol, as in `mass - 100`, but only zero takes `%`, `ppm` or `ppb`. Any other sum of different units is refused, even of grams and milligrams.
 - Each argument of a mean counts by itself, so `mean(1, -1, drift)` is refused if drift is in ppm, and so is `mean(x, -x, mass)` if x is a reading with no unit. A value whose only doubt is hidden by a flat spot, such as the cosine of 0 ± 1, counts as a bare number.
 - An angle is in radians unless its unit is `deg` or `°`, and one beyond a billion radians is refused. `exp`, `ln`, `log10` and exponents need plain numbers.

@@ -21,6 +21,7 @@ pub type Problem =
   | units_differ(Text, Text)
   | ambiguous_number(unit: Text, part_size: Text)
   | pi_with_degrees(unit: Text)
+  | pi_as_unit
   | unit_power(Text)
   | needs_plain_number(Text)
 
@@ -58,6 +59,7 @@ pub fn Problem.message(self) -> Text {
     :pi_with_degrees(unit) =>
       "pi doesn't go with degrees: write sin(angle) or 90 - angle, or for radians, "
         + "define half_turn = 180 {unit} and write angle / half_turn * pi"
+    :pi_as_unit => "pi isn't a unit: to multiply by it, write the *, as in 2 * pi * r"
     :unit_power(unit) => "{unit} can't be raised to this power"
     :needs_plain_number(unit) => "this needs a plain number, not one in {unit}"
   }

@@ -205,8 +205,12 @@ fn parse_unit(edit input: Scanner) -> Unit? {
 }
 
 fn parse_unit_factor(edit input: Scanner) -> Unit? {
+  start = input.offset()
   symbol = input.eat_chars_while(char => unicode.is_letter(char) or char is '°' | '%')
   if symbol.is_empty() { return none }
+
+  // The letters pi are in real units, such as pint, but π isn't.
+  if symbol == "pi" or symbol.contains("π") { fail mistake_since(input, start, :pi_as_unit) }
   unit.of(symbol).raised_to(fraction.whole(parse_unit_power(edit input)))
 }
 
