@@ -141,6 +141,8 @@ test "Ctrl-Z undoes and Ctrl-R redoes" {
 }
 
 const save = "\x13"
+const overwrite = "\x0f"
+const discard = "\x18"
 
 fn file(name: Str) -> Text? { Text(try (try Fs.files.get(name)).utf8()) }
 
@@ -230,6 +232,31 @@ test "at quitting, changes are saved or discarded as she chooses" {
   choice = each("s", "d")
   _ = bench.press("notes" + quit + choice)
   expect bench.session.has_quit() and (file("lab.txt") == "notes") == (choice == "s")
+}
+
+test "typing on doesn't answer a question, and Ctrl-O and Ctrl-X do" {
+  var bench = Bench("")
+  Fs.files["lab.txt"] = copy "theirs".bytes
+  screen = bench.press("mine" + save + "Door").text()
+  expect file("lab.txt") == "theirs"
+  expect screen.contains("The file has changed") and screen.contains("ctrl+o overwrite")
+  _ = bench.press(overwrite)
+  expect file("lab.txt") == "mine"
+
+  expect bench.press("!" + quit + "d").text().contains("ctrl+x discard")
+  expect not bench.session.has_quit()
+  _ = bench.press(discard)
+  expect bench.session.has_quit() and file("lab.txt") == "mine"
+}
+
+test "with no question showing, Ctrl-O and Ctrl-X do nothing" {
+  var bench = Bench("")
+  Fs.files["lab.txt"] = copy "theirs".bytes
+  screen = bench.press("mine").text()
+  expect bench.press(each(overwrite, discard)).text() == screen
+  expect not bench.session.has_quit() and file("lab.txt") == "theirs"
+  _ = bench.press("!")
+  expect bench.app.text() == "mine!"
 }
 
 test "the program stays open if that save fails" {
