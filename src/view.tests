@@ -259,6 +259,31 @@ test "with no question showing, Ctrl-O and Ctrl-X do nothing" {
   expect bench.app.text() == "mine!"
 }
 
+// Types on after a key that may have asked a question, with and without someone else's changes.
+fn check_nothing_is_lost(keys: Str) {
+  for is_changed in [true, false] {
+    for asking in [save, quit, quit + "s"] {
+      Fs.files.clear()
+      if is_changed { Fs.files["lab.txt"] = copy "theirs".bytes }
+      var bench = Bench("")
+      _ = bench.press("mine" + asking + keys)
+      if is_changed { expect file("lab.txt") == "theirs" }
+      if bench.session.has_quit() { expect file("lab.txt") == "mine" }
+    }
+  }
+}
+
+test "no letter overwrites someone's changes or discards hers, even with Alt" {
+  alt = each("", "\x1b")
+  for letter in 32..127 { check_nothing_is_lost("{alt}{Char(u8(letter))}") }
+  check_nothing_is_lost(alt + each("\r", "\t\r", "\t ", "ö"))
+}
+
+test "nor does a paste, whatever keys are in it" (text: Text) {
+  pasted = text.replace("\x1b", "") + each("", "o", "d", overwrite, discard)
+  check_nothing_is_lost("\x1b[200~{pasted}\x1b[201~")
+}
+
 test "the program stays open if that save fails" {
   var bench = Bench("")
   Fs.free_bytes = 0
