@@ -6,7 +6,6 @@ The first four can give a wrong number with no warning.
 - Should other parts of a whole, such as `ppt`, `wt%` or `percent`, be refused beside a bare number too? Only `%`, `ppm` and `ppb` were asked for, so the rest are units like any other. With w = 2 ± 0.1 wt%, `m * (1 - w)` turns 100 g into -100 g·wt%.
 - Should a formula that's flat only because its slopes cancel have a warning? With t = 45 ± 5 deg, `sin(t) * cos(t)` shows `0.5 ± 0.0` with no `(?)`, and the panel says that no doubt reaches it. So does `x * (2 - x)` at 1 ± 0.1. Slopes alone can't tell these from `x / x`, so a warning would need second derivatives.
 - Should a result be marked where it needs more digits than were kept? With tilt = 1e-8 ± 1e-10, `1 - cos(tilt)` is (0.0 ± 1.0)e-18 and not 5.0e-17, and a logarithm within 1e-16 of 1 is 0. `m + m * 1e14 - m * 1e14` loses m's doubt. A zero can have a residue: about 1e-16 ± 0 for `sqrt(q)^2 - q`, or 1e-77 ± 0 for `(q + x) - x - q` where x is the mean of 14 ratios. Marking these would need a bound on each value's error.
-- Should overwriting and discarding need a Ctrl key? They're plain `o` and `d`. So if I press Ctrl-S, and type "Door" without seeing that it has asked, someone else's changes are overwritten.
 - Should a report that I've written in be kept? It's replaced at the next save, as an exception to rule 7. The alternative is to ask, as for the notebook.
 
 ## Rules that must always hold
@@ -20,6 +19,7 @@ The first four can give a wrong number with no warning.
 8. A bare number other than zero is never silently counted as so many percent, ppm or ppb.
 9. A bare number made from pi is never silently joined with degrees.
 10. A percentage that I copy from the screen or the report is read back as that percentage, or refused.
+11. No letter or paste ever overwrites someone's changes or discards mine.
 
 ## Other rules
 - The report names the measurement that's most worth improving for every result, and leads with the last result that has any uncertainty.

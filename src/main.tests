@@ -15,7 +15,7 @@ test "Ctrl-Q quits, and the terminal is put back" {
   // If the key were lost, the program would rightly keep running.
   run_as_written()
   Stdin.after(1s, "Level")
-  Stdin.after(2s, "\x11d")
+  Stdin.after(2s, "\x11\x18")
   expect main() == 0 and Terminal.mode is :normal
   expect Stdout.out.contains("Level")
 }

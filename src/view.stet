@@ -66,11 +66,15 @@ fn status_line(app: App) {
   }
 }
 
+// She may type on without seeing a question, so an answer that loses work always takes Ctrl.
 fn ask_to_overwrite(edit app: App, path: Path) {
   ui.dialog("overwrite", "The file has changed", () => {
     ui.text("Something else has changed this notebook's file. Saving would lose those changes.")
     if ui.is_pressed(:char('c'), help: "save a copy") { app.save_copy(path) }
-    if ui.is_pressed(:char('o'), help: "overwrite") { _ = app.save(path, may_overwrite: true) }
+    if ui.is_pressed(:char('o'), mods: :ctrl, help: "overwrite") {
+      _ = app.save(path, may_overwrite: true)
+    }
+
     if ui.is_pressed(:escape, help: "go back") { app.question = none }
     ui.key_help()
   })
@@ -90,7 +94,7 @@ fn ask_to_discard(edit app: App, path: Path) {
   ui.dialog("discard", "Save before quitting?", () => {
     ui.text("This notebook has changes that aren't saved.")
     if ui.is_pressed(:char('s'), help: "save") and app.save(path) { ui.quit() }
-    if ui.is_pressed(:char('d'), help: "discard") { ui.quit() }
+    if ui.is_pressed(:char('x'), mods: :ctrl, help: "discard") { ui.quit() }
     if ui.is_pressed(:escape, help: "go back") { app.question = none }
     ui.key_help()
   })

@@ -204,7 +204,7 @@ test "changes that someone else made are overwritten only when she says so" {
   expect bench.press("!" + save).text().contains("The file has changed")
   expect not bench.press("x\x1b").text().contains("The file has changed")
   expect file("lab.txt") == "theirs"
-  _ = bench.press(save + "o")
+  _ = bench.press(save + overwrite)
   expect file("lab.txt") == "mine!"
 }
 
@@ -229,7 +229,7 @@ test "quitting asks first, but only if there are unsaved changes" {
 
 test "at quitting, changes are saved or discarded as she chooses" {
   var bench = Bench("")
-  choice = each("s", "d")
+  choice = each("s", discard)
   _ = bench.press("notes" + quit + choice)
   expect bench.session.has_quit() and (file("lab.txt") == "notes") == (choice == "s")
 }

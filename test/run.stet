@@ -31,7 +31,7 @@ fn main() {
   wait_for(terminal, edit screen, "quit")
   terminal.add("Level".bytes)
   wait_for(terminal, edit screen, "Level")
-  terminal.add("\x11d".bytes)
+  terminal.add("\x11\x18".bytes)
 
   // Read to the end, since it can't end while the terminal's buffer is full.
   while tasks.limit_waits(10s, () => terminal.next()) is not none {}
