@@ -101,6 +101,36 @@ test "a flat spot is remembered, and isn't confused with a reading that cancels"
   expect not meets_flat_spot(each("x - x", "0 * x", "x * 0", "cos(0)", "sin(x)", "(x + 1) * w"))
 }
 
+// What the last of these lines comes to, with its mark if it has one.
+fn marked(lines: [Str]) -> Text {
+  readings: List<Str> = ["p = 0.5 ± 0.01", "q = 3 ± 0.1", "t = 45 ± 5 deg", "s = 0.4 ± 0.01"]
+  all = readings + lines
+  :result(found) = Sheet.new(all.join("\n")).entry_at(all.size - 1).outcome else panic("refused")
+  "{rounding.text(found)}{if found.doubt.met_flat_spot { " (?)" } else { "" }}"
+}
+
+test "a formula whose slopes cancel is marked if it still curves, and so is what uses it" {
+  v = "v = p * (1 - p)"
+  expect marked([v]) == "0.25 ± 0.00 (?)"
+  expect marked([v, "y = {each("v + q", "p * (1 - p) + q")}"]) == "3.25 ± 0.10 (?)"
+  expect marked([v, "w = 2 * v", "y = w + p"]) == "1.000 ± 0.010 (?)"
+  expect marked(["y = sin(t) * cos(t)"]) == "0.5 ± 0.0 (?)"
+}
+
+test "a true cancellation isn't marked, and nor is a formula with a slope" {
+  formula = each(
+    "p - p",
+    "p / p",
+    "(p + q) - q",
+    "p * q / p",
+    "(p + 1)^2 - p^2 - 2 * p",
+    "sin(t)^2 + cos(t)^2",
+    "ln(exp(q)) - q",
+  )
+  expect not marked(["y = {formula}"]).contains("(?)")
+  expect marked(["y = s * (1 - s)"]) == "0.2400 ± 0.0020"
+}
+
 test "a reading's unit can be written in the usual ways" {
   written = each("5 ± 0.1 g", "5g +- 0.1g", "5 g ± 0.1", "(5 ± 0.1) g", "5 g ± 2%", "5 g ± 2 %")
   expect answer(["m = {written}"]) == "5.00 ± 0.10 g"

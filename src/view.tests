@@ -170,6 +170,14 @@ test "a percentage is in brackets beside its line, in the panel and in the repor
     and report.contains("\n    = (87.70 ± 0.20) %\n")
 }
 
+test "a formula whose slopes cancel has its mark, and a warning in the panel and the report" {
+  var bench = Bench("p = 0.5 ± 0.01\nv = p * (1 - p)")
+  frame = bench.press(to_end + save)
+  expect caret_row(frame).ends_with(" = 0.25 ± 0.00 (?)")
+  expect frame.text().contains("Careful: a formula is flat")
+  expect file("lab.txt.report.txt") is some(report) and report.contains("0.00\n    Careful: ")
+}
+
 test "a save that fails says so, and the notebook still counts as unsaved" {
   var bench = Bench("")
   Fs.free_bytes = 0
