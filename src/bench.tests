@@ -17,14 +17,14 @@ table Symbol | written: Str {
 }
 
 // A unit, as the power of each symbol.
-type Powers = List<Int>
+pub type Powers = List<Int>
 
 fn powers_of(symbol: Symbol?) -> Powers {
   Symbol.all.map(each => if symbol == each { 1 } else { 0 })
 }
 
 // Whether an operation works in floats, and so may be off in its 16th digit.
-table Operation | written: Str    | is_float: Bool {
+pub table Operation | written: Str    | is_float: Bool {
   add           | "X + Y"         | false
   subtract      | "X - Y"         | false
   mean          | "mean(X, Y, X)" | false
@@ -61,7 +61,7 @@ fn Operation.unit(self, left: Powers, right: Powers) -> Powers? {
   }
 }
 
-fn Operation.is_defined(self, x: F64, y: F64) -> Bool {
+pub fn Operation.is_defined(self, x: F64, y: F64) -> Bool {
   match self {
     :power => x > 0.0 and (y * x.ln()).abs() < 50.0 and y.abs() < 1e6
     :sqrt | :ln | :log10 => x > 0.0
@@ -72,7 +72,7 @@ fn Operation.is_defined(self, x: F64, y: F64) -> Bool {
   }
 }
 
-fn Operation.on(self, x: Real, y: Real, unit_of_x: Powers) -> Real {
+pub fn Operation.on(self, x: Real, y: Real, unit_of_x: Powers = powers_of(none)) -> Real {
   is_degrees = unit_of_x == powers_of(:degree) or unit_of_x == powers_of(:ring)
   angle = if is_degrees { x.times(reals.pi).over(reals.whole(180)) } else { x }
   match self {

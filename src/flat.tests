@@ -1,0 +1,105 @@
+// Where a reading's slopes cancel, the result is marked just if it still curves with that reading.
+import random { Rng }
+import ./bench { Operation }
+import ./doubt { Doubt }
+import ./reals { Real }
+import ./sheet { Sheet }
+
+fn last_doubt(lines: [Text]) -> Doubt {
+  match Sheet.new(lines.join("\n")).entry_at(lines.size - 1).outcome {
+    :reading(found) | :result(found) => found.doubt
+    :mistake(mistake) => panic("{lines.join("; ")} was refused: {mistake.problem.message()}")
+  }
+}
+
+const nudge: Real = reals.decimal(1, -40)
+
+// A formula in `@`, and the model's values for it: a nudge below a point, at it, and above it.
+data Curve { written: Text, values: List<Real> }
+
+fn Curve.value(self) -> F64 { @values[1].to_float() }
+
+fn Curve.slope(self) -> F64 { @values[2].minus(@values[0]).over(nudge).to_float() / 2.0 }
+
+fn Curve.second_derivative(self) -> F64 {
+  second_difference = @values[2].minus(@values[1]).minus(@values[1]).plus(@values[0])
+  found = second_difference.over(nudge).over(nudge).to_float()
+  if found.abs() < 1e-50 { 0.0 } else { found }
+}
+
+// Each curve has a slope and a moderate size, so that none of its own operations is flat.
+fn draw_curve(edit rng: Rng, point: Real) -> Curve {
+  var curves: List<Curve> = [
+    Curve { written: "q", values: List.filled(3, reals.decimal(13, -1)) },
+    Curve { written: "(-0.7)", values: List.filled(3, reals.decimal(-7, -1)) },
+    Curve { written: "@", values: [point.minus(nudge), point, point.plus(nudge)] },
+  ]
+  for _ in 0..1 + rng.below(5) {
+    operation = Operation.all[rng.below(Operation.all.size)]
+    (last, other) = (curves[curves.size - 1], curves[rng.below(curves.size)])
+    (x, y) = if rng.below(3) == 0 { (other, last) } else { (last, other) }
+    if not operation.is_defined(x.value(), y.value()) { continue }
+    curve = Curve {
+      written: "({operation.written.replace("X", x.written).replace("Y", y.written)})",
+      values: List.filled_by(3, at => operation.on(x.values[at], y.values[at])),
+    }
+
+    if 0.01 < curve.value().abs() < 100.0 and 0.01 < curve.slope().abs() < 100.0 {
+      curves.push(curve)
+    }
+  }
+
+  curves[curves.size - 1]
+}
+
+// A curve plus its mirror image has no slope where they meet, and twice the second derivative.
+// Adding the right parabola straightens it, and adding any other doesn't.
+test "a result with no slope is marked just if a model finds that it curves" (seed: Int) {
+  var rng = random.new(seed)
+  digits = 101 + 2 * rng.below(1500)
+  curve = draw_curve(edit rng, reals.decimal(digits, -3))
+  lines: List<Text> = [
+    "q = 1.3 ± 0.1",
+    "x = {digits}e-3 ± 3e-{1 + rng.below(12)}",
+    "mirror = {2 * digits}e-3 - x",
+    "forward = {curve.written.replace("@", "x")}",
+    "backward = {curve.written.replace("@", "mirror")}",
+  ]
+
+  exact = curve.second_derivative()
+  for parabola in [0.0, exact, exact + 1e-4 * (1.0 + exact.abs())] {
+    found = last_doubt(lines + ["y = forward + backward + {parabola} * x * mirror"])
+    expect found.effects.all(effect => effect.reading == 0)
+    expect found.met_flat_spot == (parabola != exact)
+  }
+}
+
+// Both sides are the same for any positive x, though floats round them differently.
+table Identity | left: Str               | right: Str {
+  expanded     | "(x + q)^2"             | "x^2 + 2 * x * q + q * q"
+  inverted     | "1 / (1 / x + 1 / q)"   | "x * q / (x + q)"
+  averaged     | "mean(x^2, q, -x * x)"  | "q / 3"
+  rooted       | "sqrt(x) * sqrt(x * q)" | "x * q^0.5"
+  nearly_one   | "x^1.000000001"         | "x * x^1e-9"
+  self_power   | "x^x"                   | "exp(x * ln(x))"
+  logarithm    | "log10(x * q) * ln(10)" | "ln(x) + ln(q)"
+  undone       | "ln(exp(x))"            | "abs(-x)"
+  circle       | "sin(x)^2 + cos(x)^2"   | "1"
+  tangent      | "tan(x) * cos(x)"       | "sin(x)"
+  shifted      | "sin(x + 1000 * pi)"    | "sin(x)"
+  quarter      | "cos(pi / 2 - x)"       | "sin(x)"
+  half         | "tan(x + pi)"           | "tan(x)"
+}
+
+type Digits = Int where 1 <= it <= 999_999
+
+test "a true cancellation is never marked, at any size" (digits: Digits, size: u8, doubt: u8) {
+  // Some doubts are so small that their squares are at the end of a float's range.
+  exponent = -5 - Int(size) % 5
+  readings: List<Text> = ["x = {digits}.3e{exponent} ± 1e{exponent - doubt % 170}", "q = 3 ± 0.1"]
+  for identity in Identity.all {
+    (left, right) = (identity.left, identity.right)
+    expect not last_doubt(readings + ["y = {left} - ({right})"]).met_flat_spot
+    expect not last_doubt(readings + ["a = {left}", "b = {right}", "y = a / b"]).met_flat_spot
+  }
+}
