@@ -3,8 +3,8 @@
 ## Open questions
 The first four can give a wrong number with no warning.
 - Should pi be refused beside a compound unit with degrees in it? Only `deg` and `°` were asked for. With a rate in deg/s and a time in s, `sin(rate * pi / 180 * time)` still converts twice.
+- Should a formula have a warning if it only curves when two readings move together? With a and b both 0.5 ± 0.01, `a + b - 2 * a * b` shows `0.5 ± 0.0` and no `(?)`, since it's straight in each reading alone. Seeing that would take work for every pair of readings.
 - Should other parts of a whole, such as `ppt`, `wt%` or `percent`, be refused beside a bare number too? Only `%`, `ppm` and `ppb` were asked for, so the rest are units like any other. With w = 2 ± 0.1 wt%, `m * (1 - w)` turns 100 g into -100 g·wt%.
-- Should a formula that's flat only because its slopes cancel have a warning? With t = 45 ± 5 deg, `sin(t) * cos(t)` shows `0.5 ± 0.0` with no `(?)`, and the panel says that no doubt reaches it. So does `x * (2 - x)` at 1 ± 0.1. Slopes alone can't tell these from `x / x`, so a warning would need second derivatives.
 - Should a result be marked where it needs more digits than were kept? With tilt = 1e-8 ± 1e-10, `1 - cos(tilt)` is (0.0 ± 1.0)e-18 and not 5.0e-17, and a logarithm within 1e-16 of 1 is 0. `m + m * 1e14 - m * 1e14` loses m's doubt. A zero can have a residue: about 1e-16 ± 0 for `sqrt(q)^2 - q`, or 1e-77 ± 0 for `(q + x) - x - q` where x is the mean of 14 ratios. Marking these would need a bound on each value's error.
 - Should a report that I've written in be kept? It's replaced at the next save, as an exception to rule 7. The alternative is to ask, as for the notebook.
 
@@ -37,7 +37,8 @@ The first four can give a wrong number with no warning.
 - Each argument of a mean counts by itself, so `mean(1, -1, drift)` is refused if drift is in ppm, and so is `mean(x, -x, mass)` if x is a reading with no unit. A value whose only doubt is hidden by a flat spot, such as the cosine of 0 ± 1, counts as a bare number.
 - An angle is in radians unless its unit is `deg` or `°`, and one beyond a billion radians is refused. `exp`, `ln`, `log10` and exponents need plain numbers.
 - Pi counts as having gone into a number even where it cancels or passes through a function, so `pi / pi`, `0 * pi` and `sin(pi / 6)` are all refused beside degrees. The sine of an angle in degrees has no pi in it, and nor does a `pi` that I define myself.
-- Where a formula has no slope, as with `sqrt` or `abs` of 0 ± 1, it's refused. Where one of its operations is flat, as with the square of 0 ± 1, the result is marked `(?)` beside its line, and has a warning in the panel and the report.
+- Where a formula has no slope, as with `sqrt` or `abs` of 0 ± 1, it's refused.
+- Slopes that cancel are judged on a line's whole formula, so `p * (1 - p) + p` at 0.5 isn't marked `(?)`. Once a line is marked, so is any that uses it, even `v + p` or `v - v`, unless it's multiplied by zero.
 - Readings that tie as most worth improving are all named, or three of them and a count. The report lists readings with under 0.5% of a result together.
 - Shading gets stronger at shares of 5%, 20% and 50%. A reading that cancels isn't shaded.
 - A notebook has to be UTF-8. It's saved with LF line endings and no byte-order mark.

@@ -25,22 +25,22 @@ fn powers_of(symbol: Symbol?) -> Powers {
 
 // Whether an operation works in floats, and so may be off in its 16th digit.
 pub table Operation | written: Str    | is_float: Bool {
-  add           | "X + Y"         | false
-  subtract      | "X - Y"         | false
-  mean          | "mean(X, Y, X)" | false
-  multiply      | "X * Y"         | false
-  divide        | "X / Y"         | false
-  negate        | "-X"            | false
-  abs           | "abs(X)"        | false
-  inverse_cube  | "X ^ -3"        | false
-  power         | "X ^ Y"         | true
-  sqrt          | "sqrt(X)"       | true
-  exp           | "exp(X)"        | true
-  ln            | "ln(X)"         | true
-  log10         | "log10(X)"      | true
-  sin           | "sin(X)"        | true
-  cos           | "cos(X)"        | true
-  tan           | "tan(X)"        | true
+  add               | "X + Y"         | false
+  subtract          | "X - Y"         | false
+  mean              | "mean(X, Y, X)" | false
+  multiply          | "X * Y"         | false
+  divide            | "X / Y"         | false
+  negate            | "-X"            | false
+  abs               | "abs(X)"        | false
+  inverse_cube      | "X ^ -3"        | false
+  power             | "X ^ Y"         | true
+  sqrt              | "sqrt(X)"       | true
+  exp               | "exp(X)"        | true
+  ln                | "ln(X)"         | true
+  log10             | "log10(X)"      | true
+  sin               | "sin(X)"        | true
+  cos               | "cos(X)"        | true
+  tan               | "tan(X)"        | true
 }
 
 // Returns none if the operands' units don't suit the operation.

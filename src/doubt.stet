@@ -1,5 +1,6 @@
 // Where a quantity's uncertainty comes from. Keeping each reading's effect apart, with its sign, is
 // what lets a reading that reaches a result by two routes add up or cancel.
+import ./bends { Bends }
 import ./fraction { Fraction }
 import ./problem { Problem }
 
@@ -29,6 +30,7 @@ const cancellation = 1e-13
 
 pub type Doubt {
   pub readonly effects: List<Effect>,
+  bends: Bends,
   // Whether an uncertain input met a flat spot, as in x^2 where x is 0 ± 1. The result does depend
   // on that input, but an estimate from slopes can't see it, so the user is warned.
   pub readonly met_flat_spot: Bool = false,
@@ -112,7 +114,7 @@ spec fn signed(amount: F64, is_subtracted: Bool) -> F64 {
   if is_subtracted { -amount } else { amount }
 }
 
-pub fn exact() -> Doubt { Doubt { effects: [] } }
+pub fn exact() -> Doubt { Doubt { effects: [], bends: bends.straight() } }
 
 pub fn of_reading(reading: Size, uncertainty: F64) -> Doubt {
   claim if succeeds {
@@ -124,7 +126,7 @@ pub fn of_reading(reading: Size, uncertainty: F64) -> Doubt {
   }
 
   if uncertainty == 0.0 { return exact() }
-  Doubt { effects: [Effect { reading, amount: checked(uncertainty) }] }
+  Doubt { ..exact(), effects: [Effect { reading, amount: checked(uncertainty) }] }
 }
 
 fn checked(amount: F64) -> Amount { Amount.of(amount) else fail Problem.out_of_range }
@@ -132,7 +134,7 @@ fn checked(amount: F64) -> Amount { Amount.of(amount) else fail Problem.out_of_r
 pub fn Doubt.is_exact(self) -> Bool { @effects.is_empty() }
 
 // Whether there's any doubt at all, even doubt that a flat spot hides.
-pub fn Doubt.is_any(self) -> Bool { @met_flat_spot or not @is_exact() }
+pub fn Doubt.is_any(self) -> Bool { @met_flat_spot or not @is_exact() or @bends.is_any() }
 
 // The readings are independent, so their effects add in quadrature.
 pub fn Doubt.uncertainty(self) -> F64 {
@@ -166,7 +168,7 @@ pub fn Doubt.scaled(self, slope: Slope) -> Doubt {
     effects.push(effect.times(slope))
   }
 
-  Doubt { effects, met_flat_spot: @met_flat_spot }
+  Doubt { effects, bends: @bends.scaled(slope.amount), met_flat_spot: @met_flat_spot }
 }
 
 fn Effect.times(self, slope: Slope) -> Effect {
@@ -179,7 +181,25 @@ fn Effect.times(self, slope: Slope) -> Effect {
 // The same for a curve, where a slope of zero doesn't mean that the input makes no difference.
 pub fn Doubt.through_curve(self, slope: Slope) -> Doubt {
   if slope.amount != 0.0 { return @scaled(slope) }
-  Doubt { effects: [], met_flat_spot: @is_any() }
+  Doubt { ..exact(), met_flat_spot: @is_any() }
+}
+
+// Adds the bends that an operation makes itself, to those that it carried from its operands.
+pub fn Doubt.bent(take self, added: Bends) -> Doubt {
+  claim identical(result.effects, old @effects) and result.met_flat_spot == old @met_flat_spot
+
+  if not added.is_empty() { @bends = @bends.plus(added) }
+  self
+}
+
+// Notes a flat spot if any reading bends this quantity but has no effect on it. That waits for the
+// end of a formula, since the rest may straighten it, as in p * (1 - p) + p^2.
+pub fn Doubt.settled(take self) -> Doubt {
+  claim identical(result.effects, old @effects)
+  claim if old @met_flat_spot { result.met_flat_spot }
+
+  if @bends.remove_unsloped(@effects).is_any() { @met_flat_spot = true }
+  self
 }
 
 pub fn Doubt.plus(self, other: Doubt) -> Doubt {
@@ -255,7 +275,11 @@ fn Doubt.merged(self, other: Doubt, is_subtracted: Bool) -> Doubt {
 
   proof keeps_ours(effects, @effects[..next], other.effects, is_subtracted, @effects[next..])
   effects.extend(@effects[next..])
-  Doubt { effects, met_flat_spot: @met_flat_spot or other.met_flat_spot }
+  Doubt {
+    effects,
+    bends: @bends.plus(other.bends, is_subtracted),
+    met_flat_spot: @met_flat_spot or other.met_flat_spot,
+  }
 }
 
 fn Effect.negated(self) -> Effect {

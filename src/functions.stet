@@ -1,7 +1,8 @@
 // Powers, and the functions that a formula can call. Apart from whole powers, abs and mean, these
 // go through floats, so they're good to about 15 digits.
 import math
-import ./doubt { Slope, exact_slope }
+import ./bends
+import ./doubt { Doubt, Slope, exact_slope }
 import ./fraction { Fraction }
 import ./problem { Problem }
 import ./quantity { Quantity }
@@ -33,14 +34,15 @@ pub fn call(function: Function, arguments: [Quantity]) -> Quantity {
   match function {
     :sqrt => power(input, quantity.exact(fraction.from_float(0.5)))
     :abs => absolute(input)
-    :exp => on_curve(input, nonzero(x.exp()), slope: x.exp())
-    :ln => on_curve(input, x.ln(), slope: 1.0 / x)
-    :log10 => on_curve(input, x.log10(), slope: 1.0 / (x * 10.0.ln()))
-    :sin => on_curve(input, sine(x), slope: cosine(x))
-    :cos => on_curve(input, cosine(x), slope: -sine(x))
+    :exp => on_curve(input, nonzero(x.exp()), slope: x.exp(), growth: 1.0)
+    :ln => on_curve(input, x.ln(), slope: 1.0 / x, growth: -1.0 / x)
+    :log10 => on_curve(input, x.log10(), slope: 1.0 / (x * 10.0.ln()), growth: -1.0 / x)
+    :sin => on_curve(input, sine(x), slope: cosine(x), growth: -tangent(x), margin: x.abs())
+    :cos => on_curve(input, cosine(x), slope: -sine(x), growth: 1.0 / tangent(x), margin: x.abs())
     :tan => {
       if cosine(x) == 0.0 { fail Problem.division_by_zero }
-      on_curve(input, sine(x) / cosine(x), slope: 1.0 / cosine(x).powi(2))
+      slope = 1.0 / cosine(x).powi(2)
+      on_curve(input, tangent(x), slope, growth: 2.0 * tangent(x), margin: x.abs())
     }
     :mean => mean(arguments)
   }
@@ -59,9 +61,17 @@ fn in_radians(angle: Quantity) -> Quantity {
   if angle.unit.text() == "rad" { number } else { plain_number(angle) }
 }
 
-fn on_curve(input: Quantity, value: F64, slope: F64) -> Quantity {
-  doubt = input.doubt.through_curve(Slope { amount: slope })
+// `growth` is the second derivative divided by the slope. Where it passes through zero, as a sine's
+// does, it's only as good as the angle, whose size is then the `margin`.
+fn on_curve(input: Quantity, value: F64, slope: F64, growth: F64, margin: F64 = 0.0) -> Quantity {
+  doubt = curved(input.doubt, Slope { amount: slope }, growth, margin)
   Quantity { value: fraction.from_float(value), doubt, has_pi: input.has_pi }
+}
+
+fn curved(input: Doubt, slope: Slope, growth: F64, margin: F64 = 0.0) -> Doubt {
+  output = input.through_curve(slope)
+  added = bends.of_product(output.effects, input.effects, growth / 2.0, margin)
+  output.bent(added)
 }
 
 // For an answer that can only be zero because it was too small for a float.
@@ -73,6 +83,8 @@ fn sine(angle: F64) -> F64 { without_residue(angle.sin_full_range(), angle) }
 
 fn cosine(angle: F64) -> F64 { without_residue(angle.cos_full_range(), angle) }
 
+fn tangent(angle: F64) -> F64 { sine(angle) / cosine(angle) }
+
 // No float is exactly a right angle, so cos(pi / 2) comes out as 6e-17, which isn't a real slope.
 fn without_residue(ratio: F64, angle: F64) -> F64 {
   if angle.abs() > 1e9 { fail Problem.angle_too_large }
@@ -81,6 +93,9 @@ fn without_residue(ratio: F64, angle: F64) -> F64 {
 
 fn absolute(input: Quantity) -> Quantity {
   if input.value.is_zero() and not input.doubt.is_exact() { fail Problem.no_slope }
+
+  // At zero, a bend may or may not be turned over, so it can't be left for something to cancel.
+  if input.value.is_zero() { return input.settled() }
   if input.value.is_negative() { input.negated() } else { input }
 }
 
@@ -117,19 +132,27 @@ pub fn power(base: Quantity, exponent: Quantity) -> Quantity {
   claim if succeeds { result.has_pi == (base.has_pi or exponent.has_pi) }
 
   value = raised(base.value, plain_number(exponent).value)
+  (x, y, z) = (base.value.to_float(), exponent.value.to_float(), value.to_float())
+  per_x = if x == 0.0 { 0.0 } else { 1.0 / x }
+  log_x = if x > 0.0 { x.ln() } else { 0.0 }
 
-  var spread = base.doubt
-  if not base.doubt.is_exact() {
-    spread = base.doubt.through_curve(exact_slope(slope_by_base(base.value, exponent.value, value)))
+  // An operand with no effects may still bend, but it's never refused for want of a slope.
+  slope = if base.doubt.is_exact() {
+    Slope { amount: y * z * per_x }
+  } else {
+    exact_slope(slope_by_base(base.value, exponent.value, value))
   }
 
-  var slope_by_exponent = 0.0
-  if not exponent.doubt.is_exact() {
-    if plain_number(base).value.to_float() <= 0.0 { fail Problem.no_slope }
-    slope_by_exponent = value.to_float() * base.value.to_float().ln()
+  // The margin is for an exponent so near 1 that y - 1 has lost its digits.
+  by_base = curved(base.doubt, slope, growth: (y - 1.0) * per_x, margin: per_x.abs())
+  if not exponent.doubt.is_exact() and plain_number(base).value.to_float() <= 0.0 {
+    fail Problem.no_slope
   }
 
-  doubt = spread.plus(exponent.doubt.through_curve(Slope { amount: slope_by_exponent }))
+  by_exponent = curved(exponent.doubt, Slope { amount: z * log_x }, growth: log_x)
+  by_both =
+    bends.of_product(base.doubt.effects, exponent.doubt.effects, z * per_x * (1.0 + y * log_x))
+  doubt = by_base.plus(by_exponent).bent(by_both)
   has_pi = base.has_pi or exponent.has_pi
   Quantity { value, doubt, unit: base.unit.raised_to(exponent.value), has_pi }
 }

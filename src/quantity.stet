@@ -1,5 +1,6 @@
 // A value with its doubt, and the arithmetic that carries the doubt along. Each operation scales
 // its operands' effects by its own slopes, which is the usual first-order estimate.
+import ./bends
 import ./doubt { Doubt, Slope, can_merge, exact_slope, joint_effect }
 import ./fraction { Fraction }
 import ./problem { Problem }
@@ -36,6 +37,8 @@ pub fn Quantity.negated(self) -> Quantity {
   prove every effect in @doubt.effects { effect.amount * -1.0 == -effect.amount }
   Quantity { ..self, value: @value.negated(), doubt: @doubt.scaled(Slope { amount: -1.0 }) }
 }
+
+pub fn Quantity.settled(take self) -> Quantity { Quantity { ..self, doubt: @doubt.settled() } }
 
 spec fn is_bare_number(number: Quantity) -> Bool {
   number.unit == unit.plain() and number.doubt.effects.size == 0
@@ -233,10 +236,11 @@ pub fn Quantity.times(self, other: Quantity) -> Quantity {
   }
 
   through_right = other.doubt.scaled(exact_slope(@value))
+  added = bends.of_product(@doubt.effects, other.doubt.effects)
   unit = @unit.times(other.unit)
   Quantity {
     value: @value.times(other.value),
-    doubt: through_left.plus(through_right),
+    doubt: through_left.plus(through_right).bent(added),
     unit,
     has_pi: @has_pi or other.has_pi,
   }
@@ -251,6 +255,10 @@ pub fn Quantity.divided_by(self, other: Quantity) -> Quantity {
   // d(a/b) = (da - (a/b) db) / b
   spread = @doubt.minus(other.doubt.scaled(exact_slope(value)))
   unit = @unit.times(other.unit.inverse())
-  has_pi = @has_pi or other.has_pi
-  Quantity { value, doubt: spread.scaled(exact_slope(other.value.inverse())), unit, has_pi }
+  slope = exact_slope(other.value.inverse())
+  doubt = spread.scaled(slope)
+
+  // To second order, there's also -d(a/b) db / b.
+  added = bends.of_product(doubt.effects, other.doubt.effects, -slope.amount)
+  Quantity { value, doubt: doubt.bent(added), unit, has_pi: @has_pi or other.has_pi }
 }

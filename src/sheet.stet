@@ -147,7 +147,7 @@ fn Sheet.evaluate(self, steps: [Step]) -> Quantity {
     stack.push(answer)
   }
 
-  pop(edit stack)
+  pop(edit stack).settled()
 }
 
 fn Sheet.perform(self, action: Action, edit stack: List<Quantity>) -> Quantity {

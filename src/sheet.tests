@@ -117,6 +117,33 @@ test "a formula whose slopes cancel is marked if it still curves, and so is what
   expect marked(["y = sin(t) * cos(t)"]) == "0.5 ± 0.0 (?)"
 }
 
+test "a flat formula stays marked through anything that's flat or has no slope there too" {
+  outer = each("_^2", "sqrt(-_)", "abs(_) - _", "cos(_)", "_ * _", "2^_", "(-2)^_", "(_ + 1)^3")
+  formula = outer.replace("_", "(p * (1 - p) - 0.25)")
+  expect marked(["y = {formula}"]).ends_with(" ± 0 (?)")
+}
+
+test "a flat part of a formula isn't marked if the rest gives it a slope or straightens it" {
+  formula = each(
+    "p * (1 - p) + p",
+    "p * (1 - p) - p + p^2",
+    "(p * (1 - p))^2 - p^2 * (1 - p)^2",
+    "2^(p * (1 - p)) * 2^(p^2) / 2^p",
+    "0 * (p * (1 - p))",
+  )
+  expect not marked(["y = {formula}"]).contains("(?)")
+}
+
+test "what's flatter than a parabola in any one reading isn't seen, as README.md says" {
+  readings: List<Str> = ["x = 0 ± 0.1", "a = 0.5 ± 0.01", "near = 0.501 ± 0.01"]
+  formula = each("sin(x) - x", "a + p - 2 * a * p", "near * (1 - near)")
+  expect not marked(readings + ["y = {formula}"]).contains("(?)")
+}
+
+test "a bend that's too large for a float doesn't have its line refused" {
+  expect with_x("1 ± 1e200", "x * x") == with_x("1 ± 2e200", "x")
+}
+
 test "a true cancellation isn't marked, and nor is a formula with a slope" {
   formula = each(
     "p - p",

@@ -71,7 +71,17 @@ def long_chain_of_products():
     assert "\nx10000 = 27.18 ± 0.27\n" in report, report[:300]
 
 
+def flat_among_many_squares():
+    lines = ["p = 0.5 ± 0.01", "total0 = p"]
+    for n in range(1, 2_501):
+        lines += [f"part{n} = 1.5 ± 0.01", f"total{n} = total{n - 1} + part{n}^2"]
+    report = report_after("squares.txt", lines, TO_END + " - p^2")
+    assert "\ntotal2500 = 5625.3 ± 1.5\n" in report, report[:300]
+    assert report.count("Careful") == 2, report[:300]
+
+
 many_weighings()
 running_total()
 one_long_formula()
 long_chain_of_products()
+flat_among_many_squares()
