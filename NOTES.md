@@ -1,12 +1,9 @@
 # Notes
 
 ## Open questions
-The first four can give a wrong number with no warning.
+Both can mislead with no warning.
 - Should pi be refused beside a compound unit with degrees in it? Only `deg` and `°` were asked for. With a rate in deg/s and a time in s, `sin(rate * pi / 180 * time)` still converts twice.
 - Should a formula have a warning if it only curves when two readings move together? With a and b both 0.5 ± 0.01, `a + b - 2 * a * b` shows `0.5 ± 0.0` and no `(?)`, since it's straight in each reading alone. Seeing that would take work for every pair of readings.
-- Should other parts of a whole, such as `ppt`, `wt%` or `percent`, be refused beside a bare number too? Only `%`, `ppm` and `ppb` were asked for, so the rest are units like any other. With w = 2 ± 0.1 wt%, `m * (1 - w)` turns 100 g into -100 g·wt%.
-- Should a result be marked where it needs more digits than were kept? With tilt = 1e-8 ± 1e-10, `1 - cos(tilt)` is (0.0 ± 1.0)e-18 and not 5.0e-17, and a logarithm within 1e-16 of 1 is 0. `m + m * 1e14 - m * 1e14` loses m's doubt. A zero can have a residue: about 1e-16 ± 0 for `sqrt(q)^2 - q`, or 1e-77 ± 0 for `(q + x) - x - q` where x is the mean of 14 ratios. Marking these would need a bound on each value's error.
-- Should a report that I've written in be kept? It's replaced at the next save, as an exception to rule 7. The alternative is to ask, as for the notebook.
 
 ## Rules that must always hold
 1. A reading subtracted from itself gives exactly zero, with no uncertainty.
@@ -15,7 +12,7 @@ The first four can give a wrong number with no warning.
 4. Rounding for display never feeds into a later calculation.
 5. The measurement that I'm told to improve is the one that contributes most to the result's doubt.
 6. A line that can't be worked out says why, and neither it nor anything that uses it shows a number, on the screen or in the report.
-7. What I wrote is never lost or overwritten without my being asked.
+7. What I wrote is never lost or overwritten without my being asked, except in the report.
 8. A bare number other than zero is never silently counted as so many percent, ppm or ppb.
 9. A bare number made from pi is never silently joined with degrees.
 10. A percentage that I copy from the screen or the report is read back as that percentage, or refused.
