@@ -195,9 +195,6 @@ pub fn Doubt.bent(take self, added: Bends) -> Doubt {
 // Notes a flat spot if any reading bends this quantity but has no effect on it. That waits for the
 // end of a formula, since the rest may straighten it, as in p * (1 - p) + p^2.
 pub fn Doubt.settled(take self) -> Doubt {
-  claim identical(result.effects, old @effects)
-  claim if old @met_flat_spot { result.met_flat_spot }
-
   if @bends.remove_unsloped(@effects).is_any() { @met_flat_spot = true }
   self
 }

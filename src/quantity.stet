@@ -38,7 +38,14 @@ pub fn Quantity.negated(self) -> Quantity {
   Quantity { ..self, value: @value.negated(), doubt: @doubt.scaled(Slope { amount: -1.0 }) }
 }
 
-pub fn Quantity.settled(take self) -> Quantity { Quantity { ..self, doubt: @doubt.settled() } }
+// Notes any flat spot that's left at the end of a formula, and changes nothing else.
+pub fn Quantity.settled(take self) -> Quantity {
+  claim identical(result, Quantity { ..old self, doubt: result.doubt })
+  claim identical(result.doubt.effects, old @doubt.effects)
+  claim if old @doubt.met_flat_spot { result.doubt.met_flat_spot }
+
+  Quantity { ..self, doubt: @doubt.settled() }
+}
 
 spec fn is_bare_number(number: Quantity) -> Bool {
   number.unit == unit.plain() and number.doubt.effects.size == 0
