@@ -5,6 +5,7 @@ import extra/term_ui as ui
 import ./app { App }
 import ./files
 import ./fraction
+import ./quantity { Quantity }
 import ./sheet { Sheet }
 import ./view
 
@@ -43,11 +44,7 @@ fn typed(lines: [Text]) -> App {
   app
 }
 
-test "a result that's shown and saved at each step equals one that's worked out all at once" (
-  value: Digits,
-  doubt: Digits,
-  steps: Steps,
-) {
+fn check_chain(value: Digits, doubt: Digits, steps: [Step]) {
   (a, a_doubt) = ("1.{value}37", "0.3{doubt}37")
   readings: List<Text> = ["a = {a} +- {a_doubt}", "b = 2.{doubt}91 +- 0.7{value}91"]
   var lines = readings + ["y0 = a"], at_once = "a"
@@ -63,9 +60,25 @@ test "a result that's shown and saved at each step equals one that's worked out 
   reopened = Sheet.new(files.load("lab.txt"))
   expect files.load("lab.txt") == lines.join("\n")
   for worked in [app.sheet.value, reopened] {
-    expect worked.entry_at(lines.size - 1).outcome == :result(expected)
+    // Bends aren't compared, since a line forgets those of a reading that has dropped out of it.
+    :result(last) = worked.entry_at(lines.size - 1).outcome else panic("the last was refused")
+    expect Quantity { ..last, doubt: expected.doubt } == expected
+    expect last.doubt.effects == expected.doubt.effects
+    expect last.doubt.met_flat_spot == expected.doubt.met_flat_spot
 
     :result(first) = worked.entry_at(2).outcome else panic("y0 was refused")
     expect first.value == fraction.parse(a) and first.doubt.uncertainty() == a_doubt.to_float()
   }
+}
+
+test "a result that's shown and saved at each step equals one that's worked out all at once" (
+  value: Digits,
+  doubt: Digits,
+  steps: Steps,
+) {
+  check_chain(value, doubt, steps)
+}
+
+test "so does one whose reading drops out on the way, and comes back" {
+  check_chain(1, 1, [:root, :square, :divide, :divide])
 }
