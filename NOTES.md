@@ -1,9 +1,8 @@
 # Notes
 
 ## Open questions
-Both can mislead with no warning.
-- Should pi be refused beside a compound unit with degrees in it? Only `deg` and `°` were asked for. With a rate in deg/s and a time in s, `sin(rate * pi / 180 * time)` still converts twice.
-- Should a formula have a warning if it only curves when two readings move together? With a and b both 0.5 ± 0.01, `a + b - 2 * a * b` shows `0.5 ± 0.0` and no `(?)`, since it's straight in each reading alone. Seeing that would take work for every pair of readings.
+- Should `sd` of a series whose repeats all agree be allowed to pass? It's exactly 0, as the ticket defines it, so `sd(same) within 0.0001 g` is PASS even on a display whose step is 0.001 g, which couldn't have shown that much scatter.
+- Should a value with no doubt have a part in a billion of the limit to spare? The two sides that are compared are then 0 and limit − |value|, so it has none, and `sqrt(2)^2 within 2` is FAIL by the root's residue. `sd` is exact where s is, so it passes a limit that it equals.
 
 ## Rules that must always hold
 1. A reading subtracted from itself gives exactly zero, with no uncertainty.
@@ -17,9 +16,12 @@ Both can mislead with no warning.
 9. A bare number made from pi is never silently joined with degrees.
 10. A percentage that I copy from the screen or the report is read back as that percentage, or refused.
 11. No letter or paste ever overwrites someone's changes or discards mine.
+12. A verdict says PASS only if the value and its whole expanded uncertainty are within the limit, judged before any rounding for display. The uncertainty may pass it by a part in a billion of itself, which counts as equal.
+13. A series is one source of doubt, and never counts as exact because its repeats happened to agree.
 
 ## Other rules
-- The report names the measurement that's most worth improving for every result, and leads with the last result that has any uncertainty.
+- The report names the measurement that's most worth improving for every result, and leads with the last result that has any uncertainty. A verdict never leads it.
+- If there are verdicts, the report's head counts all three kinds, and names each that failed or is undecided. A refused verdict only counts as a line that couldn't be worked out.
 - An uncertainty is shown to two significant digits, and ties round away from zero. A value with no uncertainty is shown to at most 15, as in `2.5 ± 0.0`.
 - Very large or small numbers share an exponent, as in `(6.022 ± 0.012)e23`. One outside about 1e-300 to 1e300 is refused, unless it's zero.
 - Sums, products, quotients and whole powers of values are exact to 77 digits. Roots, logarithms, angles and `pi` keep about 15, both of what goes in and of what comes out. So the logarithm of a number very near 1 has fewer.
@@ -29,7 +31,14 @@ Both can mislead with no warning.
 - A name is defined once. A second definition is a problem, and so is any use of the name after that.
 - A plus-or-minus amount can't be inside a formula, since a reading needs a name for the report to give.
 - `rel` needs no space before it, so `2 ± 0.1%rel` is relative. `%rel` is a unit only after brackets or if the value has it too, and it's then printed in brackets as `%` is.
-- A unit has no spaces, and comes only after a reading or a constant. It's refused if `pi` is one of its symbols, or `π` is anywhere in it. So `2πr` is refused, but `2pir` is a constant, as `2 pint` is.
+- A series' mean is exact, and so is its s if that's a fraction. Any other s keeps at least 19 digits. It's shown as an uncertainty would be by itself, as in `s = 1.4e-7 g`, or as `s = 0 g`.
+- A tab after a comma in a series counts as a space. A tag may have spaces in it, as in `(k = 2)`, and its case matters.
+- A d with no unit is in its reading's unit, even if that's `%`, just as a ± amount is. A value before `(like loads)` has to have the series' unit written out.
+- `sd` takes just a name, so `sd((loads))` is refused, and so is another name for the series or a reading that's like it.
+- A series or a tagged reading gets a row for its value and uncertainty, if they don't fit beside it. Another reading doesn't.
+- A verdict needs a name, so `error within 1 g` alone is a note. `within` is only a keyword between a whole formula and a limit, and `sd` only before a `(`.
+- A verdict on a flat formula that has no other doubt shows `UNDECIDED (?)`, without numbers. As for a result, the panel and the report have the warning in place of the mark.
+- A unit has no spaces, and comes only after a reading, a constant, a d or a limit. It's refused if `pi` is one of its symbols, or `π` is anywhere in it. So `2πr` is refused, but `2pir` is a constant, as `2 pint` is.
 - A bare number in a sum takes the other side's unit if that's a single symbol, as in `mass - 100`, but only zero takes `%`, `ppm` or `ppb`. Any other sum of different units is refused, even of grams and milligrams.
 - Each argument of a mean counts by itself, so `mean(1, -1, drift)` is refused if drift is in ppm, and so is `mean(x, -x, mass)` if x is a reading with no unit. A value whose only doubt is hidden by a flat spot, such as the cosine of 0 ± 1, counts as a bare number.
 - An angle is in radians unless its unit is `deg` or `°`, and one beyond a billion radians is refused. `exp`, `ln`, `log10` and exponents need plain numbers.
