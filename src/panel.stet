@@ -38,7 +38,7 @@ fn contents(sheet: Sheet, line: Size, columns: Size, room: Int) -> (Run, List<Ro
     }
     :result(found) => {
       heading = Run { text: "{entry.name} = {rounding.text(found)}", style: page.result_style }
-      rows = verdict(sheet, found.doubt).flat_map(paragraph => tui.wrap(paragraph, width))
+      rows = remarks(sheet, found.doubt).flat_map(paragraph => tui.wrap(paragraph, width))
       (heading, rows + bars(sheet, budget.shares(found.doubt), room - rows.size))
     }
   }
@@ -59,7 +59,7 @@ fn help() -> (Run, List<Row>) {
   (Run { text: "How to write", style: page.muted_style }, rows)
 }
 
-fn verdict(sheet: Sheet, doubt: Doubt) -> List<Row> {
+fn remarks(sheet: Sheet, doubt: Doubt) -> List<Row> {
   claim if not doubt.is_exact() {
     result.last() is some([label, advice])
       and label.text == "Most worth improving: "

@@ -35,7 +35,7 @@ fn conclusion(sheet: Sheet) -> List<Text> {
   for line in reverse sheet.lines {
     entry = line.entry else continue
     if entry.outcome is :result(found) and not found.doubt.is_exact() {
-      return ["{entry.name} = {rounding.text(found)}"] + verdict(sheet, found.doubt)
+      return ["{entry.name} = {rounding.text(found)}"] + remarks(sheet, found.doubt)
     }
   }
 
@@ -56,7 +56,7 @@ fn describe(sheet: Sheet, line: Line) -> List<Text> {
 }
 
 fn workings(sheet: Sheet, found: Quantity) -> List<Text> {
-  ["= {rounding.text(found)}"] + share_table(sheet, found.doubt) + verdict(sheet, found.doubt)
+  ["= {rounding.text(found)}"] + share_table(sheet, found.doubt) + remarks(sheet, found.doubt)
 }
 
 fn share_table(sheet: Sheet, doubt: Doubt) -> List<Text> {
@@ -72,7 +72,7 @@ fn share_table(sheet: Sheet, doubt: Doubt) -> List<Text> {
   rows.map(((portion, source)) => "{unicode.pad_start(budget.percent(portion), 6)} from {source}")
 }
 
-fn verdict(sheet: Sheet, doubt: Doubt) -> List<Text> {
+fn remarks(sheet: Sheet, doubt: Doubt) -> List<Text> {
   claim if not doubt.is_exact() {
     result.size > 0
       and result[0].bytes.strip_prefix("Most worth improving: ") is some(advice)
