@@ -236,7 +236,7 @@ test "values, units, effects and the advice in the report are those that nudges 
   paragraphs = body.trim().replace("\n    ", "\t").lines().map(paragraph => Text(paragraph))
   for at, line in lines {
     match worked.entry_at(at).outcome {
-      :reading(found) => line.check(found)
+      :reading(found, _) => line.check(found)
       :result(found) => {
         line.check(found)
         if line.clear_leader() is some(leader) {

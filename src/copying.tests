@@ -6,7 +6,7 @@ import ./sheet { Sheet }
 const units: [Str] = ["", "g", "%", "%RH", "%rel", "rel", "%/s", "%^2", "%^-1", "g·%", "ppm", "°"]
 
 fn read_as(body: Str) -> Quantity? {
-  if Sheet.new("x = {body}").entry_at(0).outcome is :reading(found) { found } else { none }
+  if Sheet.new("x = {body}").entry_at(0).outcome is :reading(found, _) { found } else { none }
 }
 
 test "what's printed is read back as the same quantity, unless its exponent has it refused" (

@@ -40,7 +40,7 @@ fn written(lines: [Line]) -> Text {
 
 fn answer(worked: Sheet, line: Size) -> Text {
   match worked.entry_at(line).outcome {
-    :reading(found) | :result(found) => rounding.text(found)
+    :reading(found, _) | :result(found) => rounding.text(found)
     :mistake(mistake) => "refused: {mistake.problem.message()}"
   }
 }
@@ -60,7 +60,7 @@ fn add_checked(edit lines: List<Line>, operation: Operation, operands: [Size]) {
 
   var has_degrees = false, has_bare_pi = false
   for at in used {
-    :reading(term) | :result(term) = worked.entry_at(at).outcome else panic("v{at} was refused")
+    :reading(term, _) | :result(term) = worked.entry_at(at).outcome else panic("v{at} was refused")
     if term.unit.text() is "deg" | "°" { has_degrees = true }
     if lines[at].mentions_pi and term.unit.text() == "" and term.doubt.uncertainty() == 0.0 {
       has_bare_pi = true

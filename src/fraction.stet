@@ -13,6 +13,9 @@ const exact_bits = 256
 // Sensitivities are floats, so every value has to fit in one. This is a little over 1e300.
 const range_bits = 1000
 
+// A root that isn't a fraction is kept to at least this many bits, which is 19 digits.
+const root_bits = 64
+
 // How many significant bits a float has.
 const float_bits = 53
 
@@ -86,7 +89,7 @@ fn from_decimal(digits: Integer, exponent: Int) -> Fraction {
 
 fn power_of_ten(exponent: Size) -> Integer { Integer.from_int(10).pow(exponent) }
 
-fn reduced(numerator: Integer, denominator: Integer) -> Fraction {
+pub fn reduced(numerator: Integer, denominator: Integer) -> Fraction {
   spec exact = Ratio { top: numerator.value(), bottom: denominator.value() }
   claim if succeeds { exact.is_kept_by(result) }
   claim if fails and exact.bottom != 0 { fails Problem.out_of_range and not exact.is_in_range() }
@@ -111,6 +114,20 @@ fn reduced(numerator: Integer, denominator: Integer) -> Fraction {
     numerator: Integer.from_sign_and_magnitude(is_negative, top.shr(excess)),
     denominator: short_bottom.to_integer(),
   }
+}
+
+// Returns the square root of a ratio, which needn't be in range itself. It's exact if it can be.
+pub fn root(numerator: Integer, denominator: Integer) -> Fraction {
+  require not numerator.negative, not denominator.negative, not denominator.is_zero()
+
+  // In lowest terms, equal ratios lose the same digits.
+  common = numerator.magnitude.gcd(denominator.magnitude)
+  top = without_factor(numerator.magnitude, common)
+  bottom = without_factor(denominator.magnitude, common)
+  reduced(
+    top.mul(bottom).shl(2 * root_bits).sqrt().to_integer(),
+    bottom.shl(root_bits).to_integer(),
+  )
 }
 
 fn without_factor(number: Nat, factor: Nat) -> Nat {

@@ -103,8 +103,9 @@ fn fill(edit runs: List<Run>, columns: Size, style: Style) {
   for edit run in runs { run.style = Style { ..style, bold: run.style.bold } }
 }
 
-// A result goes beside the end of its line if it fits there, and otherwise below. A reading's
-// rounded form mostly repeats its line, so it isn't worth a row of its own.
+// A result goes beside the end of its line if it fits there, and otherwise below. If a reading
+// states its uncertainty, its rounded form mostly repeats its line, and isn't worth a row of its
+// own.
 fn Page.rows(self, line: Line) -> List<List<Run>> {
   text = layout.shown(line.text)
   ranges = highlights(line)
@@ -121,7 +122,7 @@ fn Page.rows(self, line: Line) -> List<List<Run>> {
   used = tui.row_width(rows[rows.size - 1])
   if used + 2 <= last_column {
     rows[rows.size - 1].append([spaces(max(column - used, 2)), label])
-  } else if entry.outcome is not :reading(_) {
+  } else if entry.outcome is not :reading(_, :stated) {
     rows.append(tui.wrap([spaces(column), label], @text_columns))
   }
 
@@ -133,7 +134,7 @@ fn spaces(count: Int) -> Run { Run { text: " ".repeat(count) } }
 // A message may be cut to fit the room, but a number never is.
 fn annotation(entry: Entry, room: Size) -> Run {
   match entry.outcome {
-    :reading(found) => Run { text: "  {rounding.text(found)}", style: muted_style }
+    :reading(found, _) => Run { text: "  {rounding.text(found)}", style: muted_style }
     :result(found) => {
       caution = if found.doubt.met_flat_spot { " (?)" } else { "" }
       Run { text: "= {rounding.text(found)}{caution}", style: result_style }

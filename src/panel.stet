@@ -31,7 +31,11 @@ fn contents(sheet: Sheet, line: Size, columns: Size, room: Int) -> (Run, List<Ro
   width = max(columns - 1, 1)
   entry = sheet.lines[line].entry else return help()
   match entry.outcome {
-    :reading(_) => help()
+    :reading(found, :series(series)) => {
+      heading = Run { text: "{entry.name} = {rounding.text(found)}", style: page.result_style }
+      (heading, tui.wrap([Run { text: rounding.scatter_text(series, found.unit) }], width))
+    }
+    :reading(_, _) => help()
     :mistake(mistake) => {
       heading = Run { text: "{entry.name} can't be worked out", style: page.mistake_style }
       (heading, tui.wrap([Run { text: mistake.problem.message() }], width))

@@ -81,7 +81,7 @@ fn answer(formula: Str, symbol: Str) -> Text {
     y = {formula}
     """)
   match worked.entry_at(worked.lines.size - 1).outcome {
-    :reading(found) | :result(found) => rounding.text(found)
+    :reading(found, _) | :result(found) => rounding.text(found)
     :mistake(mistake) => "refused: {mistake.problem.message()}"
   }
 }

@@ -9,6 +9,9 @@ pub type Problem =
   | negative_uncertainty
   | ambiguous_percent(value: Text, amount: Text)
   | reading_in_formula
+  | tight_comma
+  | short_series
+  | no_scatter
   | unknown_name(Text)
   | defined_twice(name: Text, line: Size)
   | needs_mending(name: Text, line: Size)
@@ -43,6 +46,10 @@ pub fn Problem.message(self) -> Text {
       "this % is ambiguous: write ({value} ± {amount}) % for a percentage, "
         + "or {value} ± {amount}% rel for a relative uncertainty"
     :reading_in_formula => "a reading needs its own line, as in a = 1.5 ± 0.1"
+    :tight_comma =>
+      "this could be a decimal comma: put a space after it, or use a point, as in [1.5, 1.7]"
+    :short_series => "a series needs two or more numbers, as in [1.5, 1.7]"
+    :no_scatter => "these values all agree, but that doesn't make them exact"
     :unknown_name(name) => "{name} isn't defined above this line"
     :defined_twice(name, line) => "{name} is already defined on line {line + 1}"
     :needs_mending(name, line) => "{name} has a problem on line {line + 1}"

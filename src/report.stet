@@ -46,8 +46,12 @@ fn describe(sheet: Sheet, line: Line) -> List<Text> {
   entry = line.entry else return [line.text]
   body = entry.definition.body
   details: List<Text> = match entry.outcome {
-    :reading(found) =>
+    :reading(found, :stated) =>
       return [line.text[..body.start] + rounding.text(found) + line.text[body.end..]]
+    :reading(found, :series(series)) => [
+      "= {rounding.text(found)}",
+      rounding.scatter_text(series, found.unit),
+    ]
     :result(found) => workings(sheet, found)
     :mistake(mistake) => ["Not worked out: {mistake.problem.message()}."]
   }

@@ -75,3 +75,20 @@ test "100% is said of all of a result's doubt, and of nothing less" {
   expect report_on([readings, "y = mean({names.join(", ")})"]).contains("100% from 300 minor")
   expect report_on(["a = 1 ± 1", "b = 1 ± 1e-9", "y = a + b"]).contains(">99% from a\n")
 }
+
+test "a series is kept as it's written, with its value and its scatter beneath" {
+  raw = "Five: raw = [100.0003, 100.0005, 100.0001, 100.0006, 100.0002] g  # steady"
+  expect report_on([raw])
+    .ends_with("\n{raw}\n    = 100.000340 ± 0.000093 g\n    5 values, s = 0.00021 g\n")
+}
+
+test "s has two significant digits at any size" {
+  (values, shown) = each(
+    ("[100.0003, 100.0005, 100.0001] g", "0.00020 g"),
+    ("[-0.125, 0, 0.125] %", "0.13 %"),
+    ("[-996, 0, 996]", "1000"),
+    ("[1e-7, 2e-7, 3e-7] g", "1.0e-7 g"),
+    ("[0, 25e20, 5e21]", "2.5e21"),
+  )
+  expect report_on(["m = {values}"]).ends_with("\n    3 values, s = {shown}\n")
+}

@@ -2,6 +2,8 @@
 import big { Integer }
 import ./fraction { Fraction }
 import ./quantity { Quantity }
+import ./series { Series }
+import ./unit { Unit }
 
 part proofs/rounding
 
@@ -37,6 +39,20 @@ pub fn text(quantity: Quantity) -> Text {
   suffix = if quantity.unit.is_plain() { close } else { "{close} {unit}" }
   proof reads_back(open.bytes, value.bytes, uncertainty.bytes, suffix.bytes)
   "{open}{value} ± {uncertainty}{suffix}"
+}
+
+// Returns text such as "3 values, s = 0.00020 g".
+pub fn scatter_text(series: Series, unit: Unit) -> Text {
+  (digits, place) = if series.deviation.is_zero() {
+    (0, 0)
+  } else {
+    two_digits(series.deviation.to_float())
+  }
+
+  count = Integer.from_int(digits)
+  Figures { value, exponent, .. } = figures(Rounded { value: count, uncertainty: count, place })
+  power = if exponent == 0 { "" } else { "e{exponent}" }
+  "{series.count} values, s = {value}{power} {unit.text()}".trim_end()
 }
 
 fn rounded(quantity: Quantity) -> Rounded {

@@ -31,7 +31,7 @@ type Places = Int where 2 <= it <= 11
 
 fn last_result(lines: [Str]) -> Quantity {
   match Sheet.new(lines.join("\n")).entry_at(lines.size - 1).outcome {
-    :reading(found) | :result(found) => found
+    :reading(found, _) | :result(found) => found
     :mistake(mistake) => panic("{lines.join("; ")} was refused: {mistake.problem.message()}")
   }
 }

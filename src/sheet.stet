@@ -2,11 +2,15 @@
 import ./functions { Function }
 import ./problem { Mistake, Problem }
 import ./quantity { Quantity }
-import ./syntax { Action, Definition, Operator, Reading, Step }
+import ./series { Series }
+import ./syntax { Action, Definition, Operator, Reading, Repeats, Step }
 
 part proofs/sheet
 
-pub type Outcome = reading(Quantity) | result(Quantity) | mistake(Mistake)
+pub type Outcome = reading(Quantity, Origin) | result(Quantity) | mistake(Mistake)
+
+// Where a reading's uncertainty came from.
+pub type Origin = stated | series(Frozen<Series>)
 
 pub data Entry { name: Text, definition: Definition, outcome: Outcome }
 
@@ -74,7 +78,7 @@ spec fn heeds_refusals(line: Line, above: [Line]) -> Bool {
 spec fn is_own_source(line: Line, at: Int) -> Bool {
   opaque
 
-  if line.entry is some(entry) and entry.outcome is :reading(found) {
+  if line.entry is some(entry) and entry.outcome is :reading(found, _) {
     every effect in found.doubt.effects { effect.reading == at }
   }
 }
@@ -105,15 +109,24 @@ fn Sheet.work_out(self, text: Str, name: Str, definition: Definition) -> Outcome
 
   match syntax.parse_body(text, definition.body) {
     :formula(steps) => :result(@evaluate(steps))
-    :reading(reading) => {
-      Reading { value, uncertainty, unit } = reading
-      measured = quantity.reading(@lines.size, value, uncertainty, unit) catch problem {
-        fail Mistake { problem, span: definition.body }
-      }
-
-      :reading(measured)
+    :reading(reading) => @measure(reading) catch problem {
+      fail Mistake { problem, span: definition.body }
+    }
+    :series(repeats) => @average(repeats) catch problem {
+      fail Mistake { problem, span: definition.body }
     }
   }
+}
+
+fn Sheet.measure(self, reading: Reading) -> Outcome {
+  Reading { value, uncertainty, unit } = reading
+  :reading(quantity.reading(@lines.size, value, uncertainty, unit), :stated)
+}
+
+fn Sheet.average(self, repeats: Repeats) -> Outcome {
+  found = Series.new(repeats.values)
+  measured = quantity.reading(@lines.size, found.mean, found.uncertainty(), repeats.unit)
+  :reading(measured, :series(Frozen.of(found)))
 }
 
 fn Sheet.evaluate(self, steps: [Step]) -> Quantity {
@@ -184,7 +197,7 @@ fn Sheet.look_up(self, name: Str) -> Quantity {
   // A name stands for all that its line worked out, and not for what's shown of it.
   claim every line in @lines {
     if line.entry is some(entry) and entry.name == name and not is_spoiled(entry.name, @lines) {
-      entry.outcome is :reading(found) | :result(found) and succeeds and identical(result, found)
+      entry.outcome is :reading(found, _) | :result(found) and succeeds and identical(result, found)
     }
   }
 
@@ -193,7 +206,7 @@ fn Sheet.look_up(self, name: Str) -> Quantity {
   }
 
   match @entry_at(line).outcome {
-    :reading(found) | :result(found) => found
+    :reading(found, _) | :result(found) => found
     :mistake(_) => fail Problem.needs_mending(name, line)
   }
 }

@@ -3,7 +3,7 @@ import ./rounding
 // What the last of these lines comes to.
 fn answer(lines: [Str]) -> Text {
   match Sheet.new(lines.join("\n")).entry_at(lines.size - 1).outcome {
-    :reading(found) | :result(found) => rounding.text(found)
+    :reading(found, _) | :result(found) => rounding.text(found)
     :mistake(mistake) => mistake.problem.message()
   }
 }
@@ -321,4 +321,25 @@ test "pi isn't taken for a unit" {
   expect answer([r, "c = 2 * π * r"]) == "12.566 ± 0.063 cm"
   expect answer(["jug = 2 pint"]) == "2 ± 0 pint"
   expect answer(["m = 5 ± 0.1 g", "length = 2 m"]) == "2 ± 0 m"
+}
+
+const raw = "raw = [100.0003, 100.0005, 100.0001, 100.0006, 100.0002] g"
+
+test "a series is one reading, whose doubt comes from its scatter" {
+  expect answer([raw]) == "100.000340 ± 0.000093 g"
+  expect answer([raw, "zero = raw - raw"]) == "0 ± 0 g"
+  expect answer([raw, "y = mean(raw, raw)"]) == "100.000340 ± 0.000093 g"
+  expect answer(["fine = [1000000000.0000001, 1000000000.0000003]"])
+    == "1000000000.00000020 ± 0.00000010"
+  expect answer(["w = [12.1, 12.3, 12.5] %"]) == "(12.30 ± 0.12) %"
+}
+
+test "a series whose values agree isn't taken for exact" {
+  expect answer(["m = [5.0, 5.00] g"]).starts_with("these values all agree")
+  expect answer(["m = [1e-300, 1.000001e-300]"]).contains("the range")
+}
+
+test "a mean still ignores scatter" {
+  expect answer(["a = 100.1 ± 0.001", "b = 100.9 ± 0.001", "y = mean(a, b)"])
+    == "100.50000 ± 0.00071"
 }

@@ -10,9 +10,12 @@ part proofs/syntax
 // Where a line has its name, and what follows the equals sign, up to any remark.
 pub data Definition { name: Span, body: Span }
 
-pub type Body = reading(Reading) | formula(List<Step>)
+pub type Body = reading(Reading) | series(Repeats) | formula(List<Step>)
 
 pub data Reading { value: Fraction, uncertainty: Fraction, unit: Unit }
+
+// A series, as it's written.
+pub data Repeats { values: List<Fraction>, unit: Unit }
 
 // A formula is a list of steps in postfix order, so a long one needs no recursion to work out.
 pub data Step { action: Action, span: Span }
@@ -124,6 +127,12 @@ pub fn parse_body(line: Str, body: Span) -> Body {
   if found is some(reading) { return :reading(reading) }
 
   var input = scanner_for(line, body), steps = List<Step>()
+  if eat_any(edit input, ["["]) {
+    return :series(parse_series(edit input) catch Problem(problem) {
+      fail Mistake { problem, span: body }
+    })
+  }
+
   parse_sum(edit input, edit steps, depth: 0) catch TooDeep(_) {
     fail Mistake { problem: :too_deep, span: body }
   }
@@ -183,6 +192,28 @@ fn parse_reading(take input: Scanner) -> Reading? {
   }
 
   Reading { value, uncertainty: amount, unit: value_unit else amount_unit else unit.plain() }
+}
+
+// Reads what follows the [ in [1.5, 1.7] g.
+fn parse_series(edit input: Scanner) -> Repeats {
+  var values = List<Fraction>()
+  loop {
+    values.push(parse_signed_number(edit input) else fail expected(input, "a number"))
+    if eat_any(edit input, ["]"]) { break }
+    comma = input.offset()
+    if not input.eat(",") {
+      fail expected(input, "a comma, or a closing ] and then any unit")
+    }
+
+    if input.eat_while(blanks).is_empty() and not input.is_at_end() {
+      fail mistake_since(input, comma, :tight_comma)
+    }
+  }
+
+  if values.size < 2 { fail Problem.short_series }
+  unit = parse_unit(edit input) else unit.plain()
+  expect_end(edit input, "# before a remark")
+  Repeats { values, unit }
 }
 
 fn percent_of(percent: Fraction, value: Fraction) -> Fraction {

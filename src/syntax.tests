@@ -7,6 +7,7 @@ fn read_as(line: Str) -> Text {
 
   described = match body {
     :reading(reading) => "{reading.value.to_float()} ± {reading.uncertainty.to_float()}"
+    :series(repeats) => "{repeats.values.map(value => value.to_float())}"
     :formula(steps) => steps.map(step => step.action.describe()).join(" ")
   }
 
@@ -87,6 +88,22 @@ test "a unit is refused just if pi is anywhere in it" (first: Symbol, rest: List
   }
 }
 
+test "a series is two or more numbers in square brackets" {
+  expect read_as("m = {each("[1.5, -2, 3e2]", "[ 1.5 ,\t−2,  +300 ]g  # a, b")}")
+    == "m: [1.5, -2, 300]"
+  expect read_as("m = [5.0] g").starts_with("[[5.0] g] a series needs two or more")
+  expect read_as(each("m = [", "m = [1,")) == "[] expected a number"
+  expect read_as("m = []") == "[]] expected a number"
+  expect read_as("m = [1, 2{each("", " 3]", " g]", " ± 1]", "; 3]")}")
+    .contains("expected a comma, or")
+  expect read_as("m = [1, 2] g ± 1") == "[± 1] expected # before a remark"
+}
+
+test "a comma with no space after it could be a decimal comma" {
+  values = each("100,3, 100,5", "1,2", "1 ,2", "1, 2,3", "1, 2,", "1,-2")
+  expect read_as("m = [{values}] g").starts_with("[,] this could be a decimal comma")
+}
+
 test "operators have their usual precedence" {
   expect read_as("y = a - b - c") == "y: a b subtract c subtract"
   expect read_as("y = a + b × c ÷ 2") == "y: a b c multiply 2 divide add"
@@ -122,4 +139,5 @@ test "a formula can be nested 499 deep, by any means" {
 test "any text is read without a panic" (before: Text, after: Text) {
   _ = read_as(before + "=" + after)
   _ = read_as("a = " + before + "±" + after)
+  _ = read_as("a = [1, " + before + "]" + after)
 }

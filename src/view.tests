@@ -134,6 +134,14 @@ test "an ambiguous sum shows its reason in place of a number, and the panel has 
   ]
 }
 
+test "a series has its value even if that needs a row, and its scatter is in the panel" {
+  var bench = Bench("raw = [100.0003, 100.0005, 100.0001, 100.0006, 100.0002] g")
+  lines = bench.press("").text().lines()
+  expect lines[2].trim() == "100.000340 ± 0.000093 g"
+  expect lines[16].starts_with("── raw = 100.000340 ± 0.000093 g ──")
+  expect lines[17] == " 5 values, s = 0.00021 g"
+}
+
 test "Ctrl-Z undoes and Ctrl-R redoes" {
   var bench = Bench("")
   expect not bench.press("oops\x1a").text().contains("oops")

@@ -15,7 +15,7 @@ spec fn is_indexed(at: Int, defined_at: Map<Text, Size>, lines: [Line]) -> Bool 
 
 spec fn Sheet.number_of(self, name: Text) -> Quantity? {
   entry = try (try @lines.get(try @defined_at.get(name))).entry
-  if entry.outcome is :reading(found) | :result(found) { found } else { none }
+  if entry.outcome is :reading(found, _) | :result(found) { found } else { none }
 }
 
 spec fn Sheet.can_perform(self, step: Step) -> Bool {

@@ -1,0 +1,39 @@
+// Repeats of one measurement, and the doubt that their scatter gives.
+import big { Integer }
+import ./fraction { Fraction }
+import ./problem { Problem }
+
+pub type Series {
+  pub readonly count: Size,
+  pub readonly mean: Fraction,
+  // This is s, the standard deviation of one value.
+  pub readonly deviation: Fraction,
+}
+
+// The sums are of whole numbers, since in floats the scatter of large values would be lost.
+pub fn Series.new(values: [Fraction]) -> Series {
+  require values.size >= 2
+
+  // A decimal number has no more places than its denominator has bits.
+  places = values.map(value => value.denominator.magnitude.bit_length()).max() else 0
+  scale = Integer.from_int(10).pow(places)
+  var sum = Integer.from_int(0), squares = Integer.from_int(0)
+  for value in values {
+    scaled = value.numerator.mul(scale).div_rounded(value.denominator, :half_up)
+    whole = scaled else panic("a denominator isn't zero")
+    sum = sum.add(whole)
+    squares = squares.add(whole.mul(whole))
+  }
+
+  // s² = (n Σx² - (Σx)²) / (n (n - 1))
+  count = values.size
+  spread = squares.mul_int(count).sub(sum.mul(sum))
+  deviation = fraction.root(spread, scale.mul(scale).mul_int(count).mul_int(count - 1))
+  if deviation.is_zero() { fail Problem.no_scatter }
+  Series { count, mean: fraction.reduced(sum, scale.mul_int(count)), deviation }
+}
+
+// The uncertainty of the mean.
+pub fn Series.uncertainty(self) -> Fraction {
+  fraction.from_float(@deviation.to_float() / F64(@count).sqrt())
+}
