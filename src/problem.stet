@@ -12,6 +12,9 @@ pub type Problem =
   | tight_comma
   | short_series
   | no_scatter
+  | misplaced_tag
+  | not_above_zero(Text)
+  | step_unit(Text)
   | unknown_name(Text)
   | defined_twice(name: Text, line: Size)
   | needs_mending(name: Text, line: Size)
@@ -49,7 +52,11 @@ pub fn Problem.message(self) -> Text {
     :tight_comma =>
       "this could be a decimal comma: put a space after it, or use a point, as in [1.5, 1.7]"
     :short_series => "a series needs two or more numbers, as in [1.5, 1.7]"
-    :no_scatter => "these values all agree, but that doesn't make them exact"
+    :no_scatter => "these values all agree, so add the display's step, as in (d=0.01)"
+    :misplaced_tag => "this tag doesn't go here: write (k=2) or (max) after a ± amount, "
+      + "or (d=0.01) after a lone value or a series"
+    :not_above_zero(letter) => "{letter} has to be above zero, as in ({letter}=2)"
+    :step_unit(unit) => "write d in the reading's own unit: {unit_name(unit)}"
     :unknown_name(name) => "{name} isn't defined above this line"
     :defined_twice(name, line) => "{name} is already defined on line {line + 1}"
     :needs_mending(name, line) => "{name} has a problem on line {line + 1}"

@@ -86,9 +86,15 @@ test "s has two significant digits at any size" {
   (values, shown) = each(
     ("[100.0003, 100.0005, 100.0001] g", "0.00020 g"),
     ("[-0.125, 0, 0.125] %", "0.13 %"),
+    ("[5, 5, 5] g (d=1)", "0 g"),
     ("[-996, 0, 996]", "1000"),
     ("[1e-7, 2e-7, 3e-7] g", "1.0e-7 g"),
     ("[0, 25e20, 5e21]", "2.5e21"),
   )
   expect report_on(["m = {values}"]).ends_with("\n    3 values, s = {shown}\n")
+}
+
+test "a tagged reading is kept as it's written, with its value beneath" {
+  ref = "ref = 100.00012 +- 0.00010 g (k=2)  # certificate"
+  expect report_on([ref]).ends_with("\n{ref}\n    = 100.000120 ± 0.000050 g\n")
 }

@@ -8,10 +8,12 @@ pub type Series {
   pub readonly mean: Fraction,
   // This is s, the standard deviation of one value.
   pub readonly deviation: Fraction,
+  // This is d, the display's step, or zero if none was given.
+  step: Fraction,
 }
 
 // The sums are of whole numbers, since in floats the scatter of large values would be lost.
-pub fn Series.new(values: [Fraction]) -> Series {
+pub fn Series.new(values: [Fraction], step: Fraction? = none) -> Series {
   require values.size >= 2
 
   // A decimal number has no more places than its denominator has bits.
@@ -29,11 +31,17 @@ pub fn Series.new(values: [Fraction]) -> Series {
   count = values.size
   spread = squares.mul_int(count).sub(sum.mul(sum))
   deviation = fraction.root(spread, scale.mul(scale).mul_int(count).mul_int(count - 1))
-  if deviation.is_zero() { fail Problem.no_scatter }
-  Series { count, mean: fraction.reduced(sum, scale.mul_int(count)), deviation }
+  if deviation.is_zero() and step is none { fail Problem.no_scatter }
+  mean = fraction.reduced(sum, scale.mul_int(count))
+  Series { count, mean, deviation, step: step else fraction.whole(0) }
 }
 
 // The uncertainty of the mean.
 pub fn Series.uncertainty(self) -> Fraction {
-  fraction.from_float(@deviation.to_float() / F64(@count).sqrt())
+  with_step(@deviation.to_float() / F64(@count).sqrt(), @step)
+}
+
+// Adds the doubt of a display, which may have rounded by anything up to half a step either way.
+pub fn with_step(uncertainty: F64, step: Fraction) -> Fraction {
+  fraction.from_float(uncertainty.hypot(step.to_float() / 12.0.sqrt()))
 }

@@ -1,4 +1,5 @@
 // Works out a whole notebook, from top to bottom.
+import ./fraction { Fraction }
 import ./functions { Function }
 import ./problem { Mistake, Problem }
 import ./quantity { Quantity }
@@ -10,7 +11,7 @@ part proofs/sheet
 pub type Outcome = reading(Quantity, Origin) | result(Quantity) | mistake(Mistake)
 
 // Where a reading's uncertainty came from.
-pub type Origin = stated | series(Frozen<Series>)
+pub type Origin = stated | tagged | series(Frozen<Series>)
 
 pub data Entry { name: Text, definition: Definition, outcome: Outcome }
 
@@ -119,12 +120,19 @@ fn Sheet.work_out(self, text: Str, name: Str, definition: Definition) -> Outcome
 }
 
 fn Sheet.measure(self, reading: Reading) -> Outcome {
-  Reading { value, uncertainty, unit } = reading
-  :reading(quantity.reading(@lines.size, value, uncertainty, unit), :stated)
+  Reading { value, amount, unit, tag } = reading
+  (uncertainty, origin): (Fraction, Origin) = match tag {
+    none => (copy amount, :stated)
+    some(:coverage(factor)) => (amount.divided_by(factor), :tagged)
+    some(:tolerance) => (fraction.from_float(amount.to_float() / 3.0.sqrt()), :tagged)
+    some(:step(step)) => (series.with_step(0.0, step), :tagged)
+  }
+
+  :reading(quantity.reading(@lines.size, value, uncertainty, unit), origin)
 }
 
 fn Sheet.average(self, repeats: Repeats) -> Outcome {
-  found = Series.new(repeats.values)
+  found = Series.new(repeats.values, repeats.step)
   measured = quantity.reading(@lines.size, found.mean, found.uncertainty(), repeats.unit)
   :reading(measured, :series(Frozen.of(found)))
 }

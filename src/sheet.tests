@@ -323,6 +323,7 @@ test "pi isn't taken for a unit" {
   expect answer(["m = 5 ± 0.1 g", "length = 2 m"]) == "2 ± 0 m"
 }
 
+const same = "same = [5.000, 5.000, 5.000] g (d=0.001 g)"
 const raw = "raw = [100.0003, 100.0005, 100.0001, 100.0006, 100.0002] g"
 
 test "a series is one reading, whose doubt comes from its scatter" {
@@ -336,10 +337,32 @@ test "a series is one reading, whose doubt comes from its scatter" {
 
 test "a series whose values agree isn't taken for exact" {
   expect answer(["m = [5.0, 5.00] g"]).starts_with("these values all agree")
-  expect answer(["m = [1e-300, 1.000001e-300]"]).contains("the range")
+  expect answer([same]) == "5.00000 ± 0.00029 g"
+  expect answer(["m = {each("[1e-300, 1.000001e-300]", "[1, 1] (d=1.5e-301)")}"])
+    .contains("the range")
 }
 
 test "a mean still ignores scatter" {
   expect answer(["a = 100.1 ± 0.001", "b = 100.9 ± 0.001", "y = mean(a, b)"])
     == "100.50000 ± 0.00071"
+}
+
+test "a tag says how a reading's uncertainty is found" {
+  expect answer(["ref = 100.00012 ± 0.00010 g (k=2)"]) == "100.000120 ± 0.000050 g"
+  expect answer(["drift = 0 ± 0.00005 g (max)"]) == "0.000000 ± 0.000029 g"
+  expect answer(["zero = 0.0000 g (d=0.0001)"]) == "0.000000 ± 0.000029 g"
+  expect answer(["r = 50 g ± 2% (k=2)"]) == "50.00 ± 0.50 g"
+  expect answer(["again = (12.30 ± 0.52) % (k=4.53)"]) == "(12.30 ± 0.11) %"
+  expect answer(["w = 12.3 % (d=0.1{each("", " %")})"]) == "(12.300 ± 0.029) %"
+  expect answer(["{raw} (d=0.0001)"]) == "100.000340 ± 0.000097 g"
+  expect answer(["x = 5 ± 1 max"]) == "5.0 ± 1.0 max"
+}
+
+test "a doubt that a tag takes out of range is refused, and isn't taken for none" {
+  written = each("5 ± 1e-300 (k=1e300)", "5 ± 1e300 (k=1e-300)", "5 (d=1.5e-301)")
+  expect answer(["x = {written}"]).contains("the range")
+}
+
+test "readings with the same tag are still separate sources" {
+  expect answer(["a = 1 (d=1)", "b = 1 (d=1)", "y = a - b"]) == "0.00 ± 0.41"
 }

@@ -5,17 +5,18 @@ import ./fraction { Fraction }
 import ./problem { Mistake, Problem, Span }
 import ./unit { Unit }
 
-part proofs/syntax
+part tags, proofs/syntax
 
 // Where a line has its name, and what follows the equals sign, up to any remark.
 pub data Definition { name: Span, body: Span }
 
 pub type Body = reading(Reading) | series(Repeats) | formula(List<Step>)
 
-pub data Reading { value: Fraction, uncertainty: Fraction, unit: Unit }
+// `amount` is what follows the ±, or zero for a lone value.
+pub data Reading { value: Fraction, amount: Fraction, unit: Unit, tag: Tag? }
 
 // A series, as it's written.
-pub data Repeats { values: List<Fraction>, unit: Unit }
+pub data Repeats { values: List<Fraction>, step: Fraction?, unit: Unit }
 
 // A formula is a list of steps in postfix order, so a long one needs no recursion to work out.
 pub data Step { action: Action, span: Span }
@@ -148,8 +149,8 @@ fn scanner_for(line: Str, body: Span) -> Scanner {
   input
 }
 
-// Reads 5 ± 0.1 g, 5 g ± 0.1 g, (5 ± 0.1) g, 5 g ± 2%, 5 ± 2% rel or an exact 5 g. Returns none for
-// a formula.
+// Reads 5 ± 0.1 g, 5 g ± 0.1 g, (5 ± 0.1) g, 5 g ± 2%, 5 ± 2% rel or a lone 5 g, and any tag.
+// Returns none for a formula.
 fn parse_reading(take input: Scanner) -> Reading? {
   claim if is_term(input.rest.bytes) { succeeds and result is none }
 
@@ -159,8 +160,13 @@ fn parse_reading(take input: Scanner) -> Reading? {
   written_value = input.text_since(value_start)
   value_unit = parse_unit(edit input)
   if not eat_any(edit input, plus_or_minus_signs) {
-    if is_bracketed or not input.is_at_end() { return none }
-    return Reading { value, uncertainty: fraction.whole(0), unit: try value_unit }
+    if is_bracketed or not (is_at_tag(input) or (input.is_at_end() and value_unit is not none)) {
+      return none
+    }
+
+    lone_unit = value_unit else unit.plain()
+    tag = parse_ending(edit input, :lone_value, lone_unit)
+    return Reading { value, amount: fraction.whole(0), unit: lone_unit, tag }
   }
 
   start = token_start(edit input)
@@ -171,7 +177,8 @@ fn parse_reading(take input: Scanner) -> Reading? {
   amount_unit = parse_unit(edit input)
   is_percent = amount_unit == unit.of("%") and not is_bracketed
   says_relative = is_percent and eat_name(edit input, "rel")
-  expect_end(edit input, "# before a remark")
+  shared_unit = value_unit else amount_unit else unit.plain()
+  tag = parse_ending(edit input, :amount, shared_unit)
 
   if is_percent and not says_relative and value_unit is none {
     fail mistake_since(input, start, :ambiguous_percent(written_value, written_amount))
@@ -182,8 +189,9 @@ fn parse_reading(take input: Scanner) -> Reading? {
   if says_relative or (may_be_relative and value_unit != amount_unit) {
     return Reading {
       value,
-      uncertainty: percent_of(amount, value),
+      amount: percent_of(amount, value),
       unit: value_unit else unit.plain(),
+      tag,
     }
   }
 
@@ -191,7 +199,7 @@ fn parse_reading(take input: Scanner) -> Reading? {
     fail mistake_since(input, start, :units_differ(first.text(), second.text()))
   }
 
-  Reading { value, uncertainty: amount, unit: value_unit else amount_unit else unit.plain() }
+  Reading { value, amount, unit: shared_unit, tag }
 }
 
 // Reads what follows the [ in [1.5, 1.7] g.
@@ -212,8 +220,8 @@ fn parse_series(edit input: Scanner) -> Repeats {
 
   if values.size < 2 { fail Problem.short_series }
   unit = parse_unit(edit input) else unit.plain()
-  expect_end(edit input, "# before a remark")
-  Repeats { values, unit }
+  tag = parse_ending(edit input, :series, unit)
+  Repeats { values, step: if tag is some(:step(step)) { step } else { none }, unit }
 }
 
 fn percent_of(percent: Fraction, value: Fraction) -> Fraction {

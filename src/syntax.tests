@@ -6,7 +6,7 @@ fn read_as(line: Str) -> Text {
   }
 
   described = match body {
-    :reading(reading) => "{reading.value.to_float()} ± {reading.uncertainty.to_float()}"
+    :reading(reading) => "{reading.value.to_float()} ± {reading.amount.to_float()}"
     :series(repeats) => "{repeats.values.map(value => value.to_float())}"
     :formula(steps) => steps.map(step => step.action.describe()).join(" ")
   }
@@ -104,6 +104,46 @@ test "a comma with no space after it could be a decimal comma" {
   expect read_as("m = [{values}] g").starts_with("[,] this could be a decimal comma")
 }
 
+test "each tag follows just what it's meant for" {
+  (before, has_amount) = each(
+    ("5 ± 1", true),
+    ("(5 ± 1) g", true),
+    ("5 g ± 2%", true),
+    ("5 ± 2% rel", true),
+    ("5", false),
+    ("-5 g", false),
+    ("[1, 2]", false),
+    ("[1, 2] g", false),
+  )
+  tag = each("(k=2)", "( k = 2 )", "(max)", "(d=0.1)")
+  found = read_as("x = {before}{each("", " ")}{tag}")
+  if has_amount == (tag != "(d=0.1)") {
+    expect found.starts_with("x: ")
+    expect read_as("x = {before} {tag} {tag}").starts_with("[{tag}] expected just one tag")
+  } else {
+    expect found.starts_with("[{tag}] this tag doesn't go here: write ")
+  }
+}
+
+test "a mistake in a tag says what to write" {
+  expect read_as("x = 5 ± 1 (k=0)") == "[0] k has to be above zero, as in (k=2)"
+  expect read_as("x = 5 (d=-1)") == "[-1] d has to be above zero, as in (d=2)"
+  expect read_as("x = 5 g (d=0.1 mg)") == "[mg] write d in the reading's own unit: g"
+  expect read_as("x = [1, 2] (d=0.1 g)") == "[g] write d in the reading's own unit: no unit"
+  expect read_as("x = 5 ± 1 (k 2)") == "[2)] expected = and a number after k"
+  expect read_as("x = 5 ± 1 (k=two)") == "[two)] expected a number after k="
+  expect read_as("x = 5 ± 1 (k=2,5)") == "[,5)] expected a closing )"
+  expect read_as("x = 5 ± 1 (K=2)").starts_with("[K=2)] expected a tag, such as (k=2)")
+  expect read_as("x = 5 ± 1 (k=2) g") == "[g] expected # before a remark"
+  expect read_as("x = 5 ± 1 % (k=2)").starts_with("[1 % (k=2)] this % is ambiguous")
+}
+
+test "other brackets aren't taken for a tag" {
+  expect read_as("x = 2 (k + 1)") == "[(k + 1)] expected an operator, or # and a remark"
+  expect read_as("x = 5 ± 1 (drafty)") == "[(drafty)] expected # before a remark"
+  expect read_as("x = 2 * (max)") == "x: 2 max multiply"
+}
+
 test "operators have their usual precedence" {
   expect read_as("y = a - b - c") == "y: a b subtract c subtract"
   expect read_as("y = a + b × c ÷ 2") == "y: a b c multiply 2 divide add"
@@ -140,4 +180,5 @@ test "any text is read without a panic" (before: Text, after: Text) {
   _ = read_as(before + "=" + after)
   _ = read_as("a = " + before + "±" + after)
   _ = read_as("a = [1, " + before + "]" + after)
+  _ = read_as("a = 1 " + before + "(d=" + after)
 }

@@ -54,6 +54,11 @@ test "a long reading isn't repeated on a second row" {
   expect bench.press("").text().contains("0.001 g\n       2 next")
 }
 
+test "a tagged reading gets that row, since its uncertainty isn't the one that's written" {
+  var bench = Bench("weight = 123456.789 ± 0.002 g (k=2)", (48, 20))
+  expect bench.press("").text().lines()[2].trim() == "123456.7890 ± 0.0010 g"
+}
+
 test "the page scrolls only as far as the caret needs" {
   var bench = Bench(List.filled_by(100, at => "note {at + 1}").join("\n"))
   bottom = bench.press(to_end)
