@@ -15,6 +15,8 @@ pub type Problem =
   | misplaced_tag
   | not_above_zero(Text)
   | step_unit(Text)
+  | not_a_series(Text)
+  | series_unit(name: Text, unit: Text)
   | unknown_name(Text)
   | defined_twice(name: Text, line: Size)
   | needs_mending(name: Text, line: Size)
@@ -54,9 +56,12 @@ pub fn Problem.message(self) -> Text {
     :short_series => "a series needs two or more numbers, as in [1.5, 1.7]"
     :no_scatter => "these values all agree, so add the display's step, as in (d=0.01)"
     :misplaced_tag => "this tag doesn't go here: write (k=2) or (max) after a ± amount, "
-      + "or (d=0.01) after a lone value or a series"
+      + "(d=0.01) after a lone value or a series, or (like loads) after a lone value"
     :not_above_zero(letter) => "{letter} has to be above zero, as in ({letter}=2)"
     :step_unit(unit) => "write d in the reading's own unit: {unit_name(unit)}"
+    :not_a_series(name) =>
+      "{name} isn't a series: write the name of a line such as loads = [1.5, 1.7]"
+    :series_unit(name, unit) => "write this value in the same unit as {name}: {unit_name(unit)}"
     :unknown_name(name) => "{name} isn't defined above this line"
     :defined_twice(name, line) => "{name} is already defined on line {line + 1}"
     :needs_mending(name, line) => "{name} has a problem on line {line + 1}"

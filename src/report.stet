@@ -48,7 +48,7 @@ fn describe(sheet: Sheet, line: Line) -> List<Text> {
   details: List<Text> = match entry.outcome {
     :reading(found, :stated) =>
       return [line.text[..body.start] + rounding.text(found) + line.text[body.end..]]
-    :reading(found, :tagged) => ["= {rounding.text(found)}"]
+    :reading(found, :tagged | :like(_)) => ["= {rounding.text(found)}"]
     :reading(found, :series(series)) => [
       "= {rounding.text(found)}",
       rounding.scatter_text(series, found.unit),

@@ -97,4 +97,5 @@ test "s has two significant digits at any size" {
 test "a tagged reading is kept as it's written, with its value beneath" {
   ref = "ref = 100.00012 +- 0.00010 g (k=2)  # certificate"
   expect report_on([ref]).ends_with("\n{ref}\n    = 100.000120 ± 0.000050 g\n")
+  expect report_on(["a = [1, 2]", "b = 7 (like a)"]).ends_with("(like a)\n    = 7.00 ± 0.71\n")
 }

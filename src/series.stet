@@ -36,9 +36,9 @@ pub fn Series.new(values: [Fraction], step: Fraction? = none) -> Series {
   Series { count, mean, deviation, step: step else fraction.whole(0) }
 }
 
-// The uncertainty of the mean.
-pub fn Series.uncertainty(self) -> Fraction {
-  with_step(@deviation.to_float() / F64(@count).sqrt(), @step)
+// The uncertainty of a mean of so many values, which is one for a single weighing.
+pub fn Series.uncertainty(self, averaged: Size) -> Fraction {
+  with_step(@deviation.to_float() / F64(averaged).sqrt(), @step)
 }
 
 // Adds the doubt of a display, which may have rounded by anything up to half a step either way.

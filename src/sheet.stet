@@ -5,13 +5,14 @@ import ./problem { Mistake, Problem }
 import ./quantity { Quantity }
 import ./series { Series }
 import ./syntax { Action, Definition, Operator, Reading, Repeats, Step }
+import ./unit { Unit }
 
 part proofs/sheet
 
 pub type Outcome = reading(Quantity, Origin) | result(Quantity) | mistake(Mistake)
 
-// Where a reading's uncertainty came from.
-pub type Origin = stated | tagged | series(Frozen<Series>)
+// Where a reading's uncertainty came from. `like` has the line of a series.
+pub type Origin = stated | tagged | series(Frozen<Series>) | like(line: Size)
 
 pub data Entry { name: Text, definition: Definition, outcome: Outcome }
 
@@ -126,6 +127,11 @@ fn Sheet.measure(self, reading: Reading) -> Outcome {
     some(:coverage(factor)) => (amount.divided_by(factor), :tagged)
     some(:tolerance) => (fraction.from_float(amount.to_float() / 3.0.sqrt()), :tagged)
     some(:step(step)) => (series.with_step(0.0, step), :tagged)
+    some(:like(name)) => {
+      (line, found, series_unit) = @series_named(name)
+      if unit != series_unit { fail Problem.series_unit(name, series_unit.text()) }
+      (found.uncertainty(averaged: 1), :like(line))
+    }
   }
 
   :reading(quantity.reading(@lines.size, value, uncertainty, unit), origin)
@@ -133,7 +139,7 @@ fn Sheet.measure(self, reading: Reading) -> Outcome {
 
 fn Sheet.average(self, repeats: Repeats) -> Outcome {
   found = Series.new(repeats.values, repeats.step)
-  measured = quantity.reading(@lines.size, found.mean, found.uncertainty(), repeats.unit)
+  measured = quantity.reading(@lines.size, found.mean, found.uncertainty(found.count), repeats.unit)
   :reading(measured, :series(Frozen.of(found)))
 }
 
@@ -175,6 +181,10 @@ fn Sheet.perform(self, action: Action, edit stack: List<Quantity>) -> Quantity {
   match action {
     :number(number) => quantity.exact(number)
     :name(name) => @look_up(name)
+    :deviation(name) => {
+      (_, found, unit) = @series_named(name)
+      Quantity { ..quantity.exact(found.deviation), unit }
+    }
     :negate => pop(edit stack).negated()
     :operator(operator) => {
       right = pop(edit stack)
@@ -216,6 +226,16 @@ fn Sheet.look_up(self, name: Str) -> Quantity {
   match @entry_at(line).outcome {
     :reading(found, _) | :result(found) => found
     :mistake(_) => fail Problem.needs_mending(name, line)
+  }
+}
+
+// Returns the line that defines a series, the series and its unit.
+fn Sheet.series_named(self, name: Str) -> (Size, Frozen<Series>, Unit) {
+  line = @defined_at.get(name) else fail Problem.unknown_name(name)
+  match @entry_at(line).outcome {
+    :reading(measured, :series(found)) => (line, found, measured.unit)
+    :mistake(_) => fail Problem.needs_mending(name, line)
+    else => fail Problem.not_a_series(name)
   }
 }
 

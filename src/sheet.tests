@@ -366,3 +366,44 @@ test "a doubt that a tag takes out of range is refused, and isn't taken for none
 test "readings with the same tag are still separate sources" {
   expect answer(["a = 1 (d=1)", "b = 1 (d=1)", "y = a - b"]) == "0.00 ± 0.41"
 }
+
+const balance: List<Str> = [
+  "ref = 100.00012 ± 0.00010 g (k=2)",
+  "drift = 0 ± 0.00005 g (max)",
+  "zero = 0.0000 g (d=0.0001)",
+  "loads = [100.0003, 100.0005, 100.0001, 100.0006, 100.0002] g (d=0.0001)",
+  "error = loads - zero - ref - drift",
+]
+
+const single_weighings: List<Str> = ["one = 50.0012 g (like loads)", "two = 50.0001 g (like loads)"]
+
+test "a single weighing has the scatter and the step of its series, and is its own source" {
+  expect answer(balance) == "0.00022 ± 0.00012 g"
+  expect answer([same, "small = 2.000 g (like same)"]) == "2.00000 ± 0.00029 g"
+  expect answer(balance + single_weighings[..1]) == "50.00120 ± 0.00021 g"
+  expect answer(balance + single_weighings + ["gap = one - two"]) == "0.00110 ± 0.00030 g"
+  expect answer(["pair = [1, 2]", "y = 7 (like pair)"]) == "7.00 ± 0.71"
+}
+
+test "a single weighing has to be in its series' unit" {
+  expect answer(balance + ["y = 5 {each("mg", "")} (like loads)"])
+    == "write this value in the same unit as loads: g"
+}
+
+test "sd gives a series' s, without its step and with no doubt" {
+  expect answer(balance + ["s = sd(loads)"]) == "0.000207364413533277 ± 0.000000000000000000 g"
+  expect answer([same, "s = sd(same)"]) == "0 ± 0 g"
+  expect answer(["w = [12.1, 12.4, 12.7] %", "most = 0.3 %", "y = sd(w) - most"]) == "(0 ± 0) %"
+  expect answer(["within = 2", "sd = 3", "y = within * sd"]) == "6 ± 0"
+}
+
+test "sd and like take only a series' own name" {
+  lines = balance + single_weighings + ["alias = loads", "broken = [1]"]
+  use = each("y = sd(_)", "y = 5 g (like _)")
+  name = each("ref", "error", "one", "alias")
+  expect answer(lines + [use.replace("_", name)]).starts_with("{name} isn't a series: write")
+  expect answer(lines + [use.replace("_", "broken")]) == "broken has a problem on line 9"
+  expect answer(lines + [use.replace("_", "y")]) == "y isn't defined above this line"
+  expect answer(lines + ["loads = [1, 2] g", use.replace("_", "loads")])
+    == "loads has a problem on line 10"
+}

@@ -24,6 +24,8 @@ pub data Step { action: Action, span: Span }
 pub type Action =
   | number(Fraction)
   | name(Text)
+  // The standard deviation of the series with this name.
+  | deviation(Text)
   | negate
   | operator(Operator)
   | call(function: Text, argument_count: Size)
@@ -335,10 +337,12 @@ fn parse_operand(edit input: Scanner, edit steps: List<Step>, depth: Size) {
   if parse_number(edit input) is some(number) {
     steps.push(step_since(input, start, :number(number)))
   } else if parse_name(edit input) is some(name) {
-    action: Action = if eat_any(edit input, ["("]) {
-      :call(name, parse_arguments(edit input, edit steps, depth))
-    } else {
+    action: Action = if not eat_any(edit input, ["("]) {
       :name(name)
+    } else if name == "sd" {
+      parse_deviation(edit input)
+    } else {
+      :call(name, parse_arguments(edit input, edit steps, depth))
     }
 
     steps.push(step_since(input, start, action))
@@ -373,6 +377,21 @@ fn eat_name(edit input: Scanner, name: Str) -> Bool {
   if parse_name(edit ahead) != name { return false }
   input = ahead
   true
+}
+
+// Reads what follows the ( in sd(loads).
+fn parse_deviation(edit input: Scanner) -> Action {
+  name = parse_series_name(edit input)
+  if not eat_any(edit input, [")"]) {
+    fail expected(input, "a closing ) straight after a series' name")
+  }
+
+  :deviation(name)
+}
+
+fn parse_series_name(edit input: Scanner) -> Text {
+  input.skip_while(blanks)
+  parse_name(edit input) else fail expected(input, "the name of a series")
 }
 
 // Returns how many arguments there are.

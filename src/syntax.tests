@@ -18,6 +18,7 @@ fn Action.describe(self) -> Text {
   match self {
     :number(number) => "{number.to_float()}"
     :name(name) => name
+    :deviation(name) => "sd({name})"
     :negate => "negate"
     :operator(operator) => operator.name
     :call(function, count) => "{function}/{count}"
@@ -136,6 +137,15 @@ test "a mistake in a tag says what to write" {
   expect read_as("x = 5 ± 1 (K=2)").starts_with("[K=2)] expected a tag, such as (k=2)")
   expect read_as("x = 5 ± 1 (k=2) g") == "[g] expected # before a remark"
   expect read_as("x = 5 ± 1 % (k=2)").starts_with("[1 % (k=2)] this % is ambiguous")
+}
+
+test "like follows only a lone value, and both it and sd take just a name" {
+  expect read_as("x = 5 g ( like  loads )") == "x: 5 ± 0"
+  expect read_as("x = {each("5 ± 1", "[1, 2]")} (like loads)").contains("doesn't go here")
+  expect read_as("x = 5 (like{each("", " 2", " (a)", "=a")})").ends_with("the name of a series")
+  expect read_as("x = 2 * sd ( a )^2") == "x: 2 sd(a) 2 power multiply"
+  expect read_as("x = sd({each("", "(a)", "+a", "[1, 2]")})").ends_with("the name of a series")
+  expect read_as("x = sd(a{each(" * 2", ", b")})").ends_with("straight after a series' name")
 }
 
 test "other brackets aren't taken for a tag" {

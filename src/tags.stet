@@ -8,6 +8,8 @@ pub type Tag =
   | tolerance
   // The display goes up in steps of this size.
   | step(Fraction)
+  // The value is a single weighing, which scatters as the named series does.
+  | like(Text)
 
 // What comes before a tag.
 type Tagged = amount | lone_value | series
@@ -16,6 +18,7 @@ fn Tag.may_follow(self, tagged: Tagged) -> Bool {
   match self {
     :coverage(_) | :tolerance => tagged is :amount
     :step(_) => tagged is not :amount
+    :like(_) => tagged is :lone_value
   }
 }
 
@@ -40,7 +43,7 @@ fn is_at_tag(input: Scanner) -> Bool {
   ahead.skip_while(blanks)
   word = parse_name(edit ahead) else return false
   eat_any(edit ahead, ["="])
-    or (word is "k" | "max" | "d" and eat_operator(edit ahead, Operator.all) is none)
+    or (word is "k" | "max" | "d" | "like" and eat_operator(edit ahead, Operator.all) is none)
 }
 
 fn parse_tag(edit input: Scanner, unit: Unit) -> Tag {
@@ -51,8 +54,10 @@ fn parse_tag(edit input: Scanner, unit: Unit) -> Tag {
     :tolerance
   } else if eat_name(edit input, "d") {
     :step(parse_step(edit input, unit))
+  } else if eat_name(edit input, "like") {
+    :like(parse_series_name(edit input))
   } else {
-    fail expected(input, "a tag, such as (k=2), (max) or (d=0.01)")
+    fail expected(input, "a tag, such as (k=2), (max), (d=0.01) or (like loads)")
   }
 
   if not eat_any(edit input, [")"]) { fail expected(input, "a closing )") }
