@@ -17,6 +17,8 @@ pub type Problem =
   | step_unit(Text)
   | not_a_series(Text)
   | series_unit(name: Text, unit: Text)
+  | doubtful_limit
+  | negative_limit
   | unknown_name(Text)
   | defined_twice(name: Text, line: Size)
   | needs_mending(name: Text, line: Size)
@@ -62,6 +64,8 @@ pub fn Problem.message(self) -> Text {
     :not_a_series(name) =>
       "{name} isn't a series: write the name of a line such as loads = [1.5, 1.7]"
     :series_unit(name, unit) => "write this value in the same unit as {name}: {unit_name(unit)}"
+    :doubtful_limit => "a limit can't have any doubt: write a constant, or the name of one"
+    :negative_limit => "a limit is on both sides of zero, so it can't be negative"
     :unknown_name(name) => "{name} isn't defined above this line"
     :defined_twice(name, line) => "{name} is already defined on line {line + 1}"
     :needs_mending(name, line) => "{name} has a problem on line {line + 1}"

@@ -158,7 +158,7 @@ pub fn Quantity.minus(self, other: Quantity) -> Quantity {
 }
 
 // The unit of a sum or a difference.
-fn Quantity.shared_unit(self, other: Quantity) -> Unit {
+pub fn Quantity.shared_unit(self, other: Quantity) -> Unit {
   claim succeeds == can_join(self, other)
   claim if succeeds { result == joined_unit(self, other) }
   claim if miscounts(self, other) or miscounts(other, self) { fails Problem.ambiguous_number(_, _) }
