@@ -243,6 +243,7 @@ test "values, units, effects and the advice in the report are those that nudges 
           expect paragraphs[at].contains("\tMost worth improving: v{leader}. ")
         }
       }
+      :verdict(_) => panic("no verdict was drawn")
       :mistake(mistake) => panic("{line.body} was refused: {mistake.problem.message()}")
     }
   }

@@ -41,6 +41,7 @@ fn written(lines: [Line]) -> Text {
 fn answer(worked: Sheet, line: Size) -> Text {
   match worked.entry_at(line).outcome {
     :reading(found, _) | :result(found) => rounding.text(found)
+    :verdict(verdict) => rounding.verdict_text(verdict)
     :mistake(mistake) => "refused: {mistake.problem.message()}"
   }
 }

@@ -8,6 +8,7 @@ import ./sheet { Sheet }
 fn last_doubt(lines: [Text]) -> Doubt {
   match Sheet.new(lines.join("\n")).entry_at(lines.size - 1).outcome {
     :reading(found, _) | :result(found) => found.doubt
+    :verdict(_) => panic("these lines have no verdict")
     :mistake(mistake) => panic("{lines.join("; ")} was refused: {mistake.problem.message()}")
   }
 }

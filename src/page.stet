@@ -1,15 +1,23 @@
 // Draws the notebook's lines with their results beside them, and scrolls to follow the caret.
 import extra/tui { Frame, Run, Style, StyledRange }
 import ./budget
+import ./doubt { Doubt }
 import ./layout { Caret }
 import ./problem { Span }
 import ./rounding
 import ./shading
 import ./sheet { Entry, Line, Sheet }
+import ./verdict { Word }
 
 pub const result_style = Style { color: :cyan, bold: true }
 pub const mistake_style = Style { color: :red }
 pub const muted_style = Style { dim: true }
+
+pub table verdict_style(word: Word) -> Style {
+  :passed    => Style { color: :green, bold: true }
+  :failed    => Style { color: :red, bold: true }
+  :undecided => Style { color: :yellow, bold: true }
+}
 
 // Results line up in a column, which is never further right than this.
 const max_result_column = 48
@@ -94,8 +102,13 @@ pub fn Page.draw(self, edit frame: Frame, top: Place, caret: Caret) {
 
 // Each reading's share of the result on this line, by the reading's line.
 fn portions_at(line: Line) -> Map<Size, F64> {
-  some(:result(found)) = line.entry?.outcome else return Map()
-  Map.of(budget.shares(found.doubt), share => (share.reading, share.portion))
+  shares = match line.entry?.outcome {
+    some(:result(found)) => budget.shares(found.doubt)
+    some(:verdict(verdict)) => budget.shares(verdict.judged.doubt)
+    else => return Map()
+  }
+
+  Map.of(shares, share => (share.reading, share.portion))
 }
 
 fn fill(edit runs: List<Run>, columns: Size, style: Style) {
@@ -135,15 +148,23 @@ fn spaces(count: Int) -> Run { Run { text: " ".repeat(count) } }
 fn annotation(entry: Entry, room: Size) -> Run {
   match entry.outcome {
     :reading(found, _) => Run { text: "  {rounding.text(found)}", style: muted_style }
-    :result(found) => {
-      caution = if found.doubt.met_flat_spot { " (?)" } else { "" }
-      Run { text: "= {rounding.text(found)}{caution}", style: result_style }
+    :result(found) => Run {
+      text: "= {rounding.text(found)}{caution(found.doubt)}",
+      style: result_style,
+    }
+    :verdict(verdict) => Run {
+      text: "{rounding.verdict_text(verdict)}{caution(verdict.judged.doubt)}",
+      style: verdict_style(verdict.word),
     }
     :mistake(mistake) => Run {
       text: tui.truncate("! {mistake.problem.message()}", room),
       style: mistake_style,
     }
   }
+}
+
+fn caution(doubt: Doubt) -> Str {
+  if doubt.met_flat_spot { " (?)" } else { "" }
 }
 
 fn highlights(line: Line) -> List<StyledRange> {

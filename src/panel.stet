@@ -42,10 +42,19 @@ fn contents(sheet: Sheet, line: Size, columns: Size, room: Int) -> (Run, List<Ro
     }
     :result(found) => {
       heading = Run { text: "{entry.name} = {rounding.text(found)}", style: page.result_style }
-      rows = remarks(sheet, found.doubt).flat_map(paragraph => tui.wrap(paragraph, width))
-      (heading, rows + bars(sheet, budget.shares(found.doubt), room - rows.size))
+      (heading, explanation(sheet, found.doubt, width, room))
+    }
+    :verdict(verdict) => {
+      text = "{entry.name} = {rounding.verdict_text(verdict)}"
+      heading = Run { text, style: page.verdict_style(verdict.word) }
+      (heading, explanation(sheet, verdict.judged.doubt, width, room))
     }
   }
+}
+
+fn explanation(sheet: Sheet, doubt: Doubt, width: Size, room: Int) -> List<Row> {
+  rows = remarks(sheet, doubt).flat_map(paragraph => tui.wrap(paragraph, width))
+  rows + bars(sheet, budget.shares(doubt), room - rows.size)
 }
 
 fn help() -> (Run, List<Row>) {

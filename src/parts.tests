@@ -82,6 +82,7 @@ fn answer(formula: Str, symbol: Str) -> Text {
     """)
   match worked.entry_at(worked.lines.size - 1).outcome {
     :reading(found, _) | :result(found) => rounding.text(found)
+    :verdict(verdict) => rounding.verdict_text(verdict)
     :mistake(mistake) => "refused: {mistake.problem.message()}"
   }
 }

@@ -3,7 +3,6 @@
 import unicode
 import ./budget
 import ./doubt { Doubt }
-import ./quantity { Quantity }
 import ./rounding
 import ./sheet { Line, Sheet }
 
@@ -48,20 +47,21 @@ fn describe(sheet: Sheet, line: Line) -> List<Text> {
   details: List<Text> = match entry.outcome {
     :reading(found, :stated) =>
       return [line.text[..body.start] + rounding.text(found) + line.text[body.end..]]
-    :reading(found, :tagged | :like(_)) => ["= {rounding.text(found)}"]
+    :reading(found, :tagged | :like(_, _)) => ["= {rounding.text(found)}"]
     :reading(found, :series(series)) => [
       "= {rounding.text(found)}",
       rounding.scatter_text(series, found.unit),
     ]
-    :result(found) => workings(sheet, found)
+    :result(found) => workings(sheet, "= {rounding.text(found)}", found.doubt)
+    :verdict(verdict) => workings(sheet, rounding.verdict_text(verdict), verdict.judged.doubt)
     :mistake(mistake) => ["Not worked out: {mistake.problem.message()}."]
   }
 
   [line.text] + details.map(detail => "{indent}{detail}")
 }
 
-fn workings(sheet: Sheet, found: Quantity) -> List<Text> {
-  ["= {rounding.text(found)}"] + share_table(sheet, found.doubt) + remarks(sheet, found.doubt)
+fn workings(sheet: Sheet, take answer: Text, doubt: Doubt) -> List<Text> {
+  [answer] + share_table(sheet, doubt) + remarks(sheet, doubt)
 }
 
 fn share_table(sheet: Sheet, doubt: Doubt) -> List<Text> {

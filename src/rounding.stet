@@ -4,6 +4,7 @@ import ./fraction { Fraction }
 import ./quantity { Quantity }
 import ./series { Series }
 import ./unit { Unit }
+import ./verdict { Verdict }
 
 part proofs/rounding
 
@@ -20,11 +21,12 @@ data Rounded { value: Integer, uncertainty: Integer, place: Int }
 // The two numbers as they're printed. Both are to be multiplied by 10^exponent.
 data Figures { value: Text, uncertainty: Text, exponent: Int }
 
-// Returns text such as "12.503 ± 0.020 g", "(87.70 ± 0.20) %" or "(6.022 ± 0.012)e23".
-pub fn text(quantity: Quantity) -> Text {
+// Returns text such as "12.503 ± 0.020 g", "(87.70 ± 0.20) %" or "(6.022 ± 0.012)e23". The
+// uncertainty is multiplied by `coverage` before it's rounded.
+pub fn text(quantity: Quantity, coverage: F64 = 1.0) -> Text {
   claim has_matching_places(result.bytes)
 
-  Figures { value, uncertainty, exponent } = figures(rounded(quantity))
+  Figures { value, uncertainty, exponent } = figures(rounded(quantity, coverage))
   unit = quantity.unit.text()
 
   // Without brackets, a percentage would look like a relative uncertainty.
@@ -41,6 +43,12 @@ pub fn text(quantity: Quantity) -> Text {
   "{open}{value} ± {uncertainty}{suffix}"
 }
 
+// Returns text such as "PASS: 0.00022 ± 0.00027 g (k=2.28)", or just the word if there's no doubt.
+pub fn verdict_text(verdict: Verdict) -> Text {
+  if verdict.judged.doubt.is_exact() { return verdict.word.text }
+  "{verdict.word.text}: {text(verdict.judged, verdict.coverage)} (k={verdict.coverage})"
+}
+
 // Returns text such as "3 values, s = 0.00020 g".
 pub fn scatter_text(series: Series, unit: Unit) -> Text {
   (digits, place) = if series.deviation.is_zero() {
@@ -55,10 +63,10 @@ pub fn scatter_text(series: Series, unit: Unit) -> Text {
   "{series.count} values, s = {value}{power} {unit.text()}".trim_end()
 }
 
-fn rounded(quantity: Quantity) -> Rounded {
+fn rounded(quantity: Quantity, coverage: F64) -> Rounded {
   if quantity.doubt.is_exact() { return rounded_exact(quantity.value) }
 
-  (digits, place) = two_digits(quantity.doubt.uncertainty())
+  (digits, place) = two_digits(coverage * quantity.doubt.uncertainty())
   Rounded { value: count_of(quantity.value, place), uncertainty: Integer.from_int(digits), place }
 }
 

@@ -32,6 +32,7 @@ type Places = Int where 2 <= it <= 11
 fn last_result(lines: [Str]) -> Quantity {
   match Sheet.new(lines.join("\n")).entry_at(lines.size - 1).outcome {
     :reading(found, _) | :result(found) => found
+    :verdict(_) => panic("these lines have no verdict")
     :mistake(mistake) => panic("{lines.join("; ")} was refused: {mistake.problem.message()}")
   }
 }

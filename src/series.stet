@@ -37,9 +37,14 @@ pub fn Series.new(values: [Fraction], step: Fraction? = none) -> Series {
 }
 
 // The uncertainty of a mean of so many values, which is one for a single weighing.
-pub fn Series.uncertainty(self, averaged: Size) -> Fraction {
-  with_step(@deviation.to_float() / F64(averaged).sqrt(), @step)
+pub fn Series.uncertainty(self, averaged: Size) -> Fraction { with_step(@scatter(averaged), @step) }
+
+// How much of that uncertainty's variance comes from s, and not from d.
+pub fn Series.scatter_portion(self, averaged: Size) -> F64 {
+  (@scatter(averaged) / @uncertainty(averaged).to_float()).powi(2)
 }
+
+fn Series.scatter(self, averaged: Size) -> F64 { @deviation.to_float() / F64(averaged).sqrt() }
 
 // Adds the doubt of a display, which may have rounded by anything up to half a step either way.
 pub fn with_step(uncertainty: F64, step: Fraction) -> Fraction {

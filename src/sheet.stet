@@ -1,18 +1,25 @@
 // Works out a whole notebook, from top to bottom.
+import ./coverage { Scatter }
+import ./doubt { Doubt }
 import ./fraction { Fraction }
 import ./functions { Function }
 import ./problem { Mistake, Problem }
 import ./quantity { Quantity }
 import ./series { Series }
-import ./syntax { Action, Definition, Operator, Reading, Repeats, Step }
+import ./syntax { Action, Definition, Limit, Operator, Reading, Repeats, Step }
 import ./unit { Unit }
+import ./verdict { Verdict }
 
 part proofs/sheet
 
-pub type Outcome = reading(Quantity, Origin) | result(Quantity) | mistake(Mistake)
+pub type Outcome =
+  | reading(Quantity, Origin)
+  | result(Quantity)
+  | verdict(Verdict)
+  | mistake(Mistake)
 
 // Where a reading's uncertainty came from. `like` has the line of a series.
-pub type Origin = stated | tagged | series(Frozen<Series>) | like(line: Size)
+pub type Origin = stated | tagged | series(Frozen<Series>) | like(line: Size, Frozen<Series>)
 
 pub data Entry { name: Text, definition: Definition, outcome: Outcome }
 
@@ -111,6 +118,10 @@ fn Sheet.work_out(self, text: Str, name: Str, definition: Definition) -> Outcome
 
   match syntax.parse_body(text, definition.body) {
     :formula(steps) => :result(@evaluate(steps))
+    :verdict(steps, limit, span) => {
+      found = @evaluate(steps)
+      :verdict(@judge(found, limit) catch problem { fail Mistake { problem, span } })
+    }
     :reading(reading) => @measure(reading) catch problem {
       fail Mistake { problem, span: definition.body }
     }
@@ -130,7 +141,7 @@ fn Sheet.measure(self, reading: Reading) -> Outcome {
     some(:like(name)) => {
       (line, found, series_unit) = @series_named(name)
       if unit != series_unit { fail Problem.series_unit(name, series_unit.text()) }
-      (found.uncertainty(averaged: 1), :like(line))
+      (found.uncertainty(averaged: 1), :like(line, found))
     }
   }
 
@@ -141,6 +152,34 @@ fn Sheet.average(self, repeats: Repeats) -> Outcome {
   found = Series.new(repeats.values, repeats.step)
   measured = quantity.reading(@lines.size, found.mean, found.uncertainty(found.count), repeats.unit)
   :reading(measured, :series(Frozen.of(found)))
+}
+
+fn Sheet.judge(self, take found: Quantity, limit: Limit) -> Verdict {
+  bound = match limit {
+    :constant(value, unit) => Quantity { ..quantity.exact(value), unit }
+    :name(name) => @look_up(name)
+  }
+
+  factor = coverage.factor(@scatters(found.doubt))
+  Verdict.new(found, factor, bound)
+}
+
+// A series and the readings that are like it all rest on one s, so they have one share.
+fn Sheet.scatters(self, doubt: Doubt) -> List<Scatter> {
+  total = doubt.uncertainty()
+  var by_line = Map<Size, Scatter>()
+  for effect in doubt.effects {
+    (line, found, averaged) = match @entry_at(effect.reading).outcome {
+      :reading(_, :series(found)) => (effect.reading, found, found.count)
+      :reading(_, :like(line, found)) => (line, found, 1)
+      else => continue
+    }
+
+    edit scatter = by_line.get_or_insert(line, Scatter { portion: 0.0, count: found.count })
+    scatter.portion += (effect.amount / total).powi(2) * found.scatter_portion(averaged)
+  }
+
+  by_line.values()
 }
 
 fn Sheet.evaluate(self, steps: [Step]) -> Quantity {
@@ -225,6 +264,7 @@ fn Sheet.look_up(self, name: Str) -> Quantity {
 
   match @entry_at(line).outcome {
     :reading(found, _) | :result(found) => found
+    :verdict(_) => fail Problem.verdict_as_value(name)
     :mistake(_) => fail Problem.needs_mending(name, line)
   }
 }

@@ -4,6 +4,7 @@ import ./rounding
 fn answer(lines: [Str]) -> Text {
   match Sheet.new(lines.join("\n")).entry_at(lines.size - 1).outcome {
     :reading(found, _) | :result(found) => rounding.text(found)
+    :verdict(verdict) => rounding.verdict_text(verdict)
     :mistake(mistake) => mistake.problem.message()
   }
 }
@@ -406,4 +407,64 @@ test "sd and like take only a series' own name" {
   expect answer(lines + [use.replace("_", "y")]) == "y isn't defined above this line"
   expect answer(lines + ["loads = [1, 2] g", use.replace("_", "loads")])
     == "loads has a problem on line 10"
+}
+
+// What a verdict comes to, below these lines.
+fn judged(lines: [Str], verdict: Str) -> Text {
+  line = "ok = {verdict}"
+  answer(lines + [line])
+}
+
+test "a verdict has the value and its expanded uncertainty" {
+  expect judged([raw], "raw - 100 within 0.001 g") == "PASS: 0.00034 ± 0.00027 g (k=2.87)"
+  expect judged(balance, "error within 0.0005 g") == "PASS: 0.00022 ± 0.00027 g (k=2.28)"
+  expect judged(balance, "error within 0.00048 g") == "UNDECIDED: 0.00022 ± 0.00027 g (k=2.28)"
+  expect judged(["pair = [1, 2]"], "pair within 8") == "UNDECIDED: 1.5 ± 7.0 (k=13.97)"
+}
+
+test "a verdict is judged before it's rounded" {
+  (limit, word) =
+    each(("0.5", "PASS"), ("0.4999", "UNDECIDED"), ("0.1", "UNDECIDED"), ("0.0999", "FAIL"))
+  expect judged(["x = -0.3 ± 0.1"], "x within {limit}") == "{word}: -0.30 ± 0.20 (k=2)"
+  expect judged(["y = 0.304 ± 0.1"], "y within 0.5") == "UNDECIDED: 0.30 ± 0.20 (k=2)"
+}
+
+test "a verdict with no doubt is just a word" {
+  expect judged([raw], "sd(raw) within 0.000208 g") == "PASS"
+  expect judged([raw], "sd(raw) within 0.000207 g") == "FAIL"
+  expect judged(["m = [1.0001, 1.0004, 1.0007] g"], "sd(m) within 0.0003 g") == "PASS"
+  expect judged([raw], "raw - raw within 0") == "PASS"
+}
+
+test "weighings that are like one series rest on one s, and those like two series don't" {
+  expect judged(balance + single_weighings, "one - two within 0.0002 g")
+    == "FAIL: 0.00110 ± 0.00085 g (k=2.87)"
+
+  lines: List<Str> = [
+    "a = [1, 2]", "b = [1, 2]", "x = 0 (like a)", "y = 0 (like a)", "z = 0 (like b)",
+  ]
+  expect judged(lines, "{each("x - y", "a - x")} within 1").ends_with("(k=13.97)")
+  expect judged(lines, "{each("x - z", "a - b")} within 1").ends_with("(k=4.53)")
+  expect judged([same], "same within 6").ends_with("(k=2)")
+}
+
+test "a flat formula is undecided, whichever side of the limit it seems to be" {
+  lines: List<Str> = ["p = 0.5 ± 0.01", "q = 3 ± 0.1", "v = p * (1 - p)"]
+  expect judged(lines, "{each("p * (1 - p)", "v")} within {each("1", "0")}") == "UNDECIDED"
+  expect judged(lines, "v + q within {each("9", "1")}") == "UNDECIDED: 3.25 ± 0.20 (k=2)"
+  expect judged(lines, "q within v").starts_with("a limit can't have any doubt")
+}
+
+test "a limit's unit has to fit as it would in a difference" {
+  lines: List<Str> = ["w = [12.1, 12.3, 12.5] %", "most = 13 %", "t = 1 ± 1 deg", "v = 1 ± 1 m/s"]
+  expect judged(lines, "w within {each("13 %", "most")}") == "PASS: (12.30 ± 0.52) % (k=4.53)"
+  expect is_ambiguous(judged(lines, each("w within 13", "5 within most")), "%")
+  expect is_pi_with_degrees(judged(lines, "t within pi"))
+  expect judged(lines, "v within 5") == "the units differ: m/s and no unit"
+  expect judged(lines, "t within 3") == "PASS: 1.0 ± 2.0 deg (k=2)"
+}
+
+test "a verdict can't be used in a formula, or as a limit" {
+  use = each("ok + 1", "ok - ok", "0 * ok", "ok within 1", "1 within ok")
+  expect answer(["ok = 1 within 2", "y = {use}"]) == "ok is a verdict, so it has no value to use"
 }

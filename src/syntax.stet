@@ -1,4 +1,4 @@
-// Reads one line of a notebook, which is a note, a reading or a formula.
+// Reads one line of a notebook, which is a note, a reading, a formula or a verdict.
 import scan { Scanner }
 import unicode
 import ./fraction { Fraction }
@@ -10,13 +10,19 @@ part tags, proofs/syntax
 // Where a line has its name, and what follows the equals sign, up to any remark.
 pub data Definition { name: Span, body: Span }
 
-pub type Body = reading(Reading) | series(Repeats) | formula(List<Step>)
+pub type Body =
+  | reading(Reading)
+  | series(Repeats)
+  | formula(List<Step>)
+  | verdict(List<Step>, Limit, limit_span: Span)
 
 // `amount` is what follows the ±, or zero for a lone value.
 pub data Reading { value: Fraction, amount: Fraction, unit: Unit, tag: Tag? }
 
 // A series, as it's written.
 pub data Repeats { values: List<Fraction>, step: Fraction?, unit: Unit }
+
+pub type Limit = constant(Fraction, Unit) | name(Text)
 
 // A formula is a list of steps in postfix order, so a long one needs no recursion to work out.
 pub data Step { action: Action, span: Span }
@@ -140,6 +146,13 @@ pub fn parse_body(line: Str, body: Span) -> Body {
     fail Mistake { problem: :too_deep, span: body }
   }
 
+  if eat_name(edit input, "within") {
+    start = token_start(edit input)
+    limit = parse_limit(edit input) catch Problem(problem) { fail Mistake { problem, span: body } }
+
+    return :verdict(steps, limit, span_since(input, start))
+  }
+
   expect_end(edit input, "an operator, or # and a remark")
   :formula(steps)
 }
@@ -224,6 +237,24 @@ fn parse_series(edit input: Scanner) -> Repeats {
   unit = parse_unit(edit input) else unit.plain()
   tag = parse_ending(edit input, :series, unit)
   Repeats { values, step: if tag is some(:step(step)) { step } else { none }, unit }
+}
+
+// Reads the rest of a verdict, after `within`.
+fn parse_limit(edit input: Scanner) -> Limit {
+  refusal = expected(input, "a constant or a name for the limit, as in within 0.5 g")
+  limit: Limit = if parse_name(edit input) is some(name) {
+    :name(name)
+  } else {
+    value = parse_signed_number(edit input) else fail refusal
+    :constant(value, parse_unit(edit input) else unit.plain())
+  }
+
+  if eat_any(edit input, plus_or_minus_signs) {
+    fail Mistake { ..refusal, problem: :doubtful_limit }
+  }
+
+  if not input.is_at_end() { fail refusal }
+  limit
 }
 
 fn percent_of(percent: Fraction, value: Fraction) -> Fraction {

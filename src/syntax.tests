@@ -9,6 +9,7 @@ fn read_as(line: Str) -> Text {
     :reading(reading) => "{reading.value.to_float()} ± {reading.amount.to_float()}"
     :series(repeats) => "{repeats.values.map(value => value.to_float())}"
     :formula(steps) => steps.map(step => step.action.describe()).join(" ")
+    :verdict(steps, _, limit) => "{steps.map(step => step.action.describe()).join(" ")} within [{line[limit.start..limit.end]}]"
   }
 
   "{line[found.name.start..found.name.end]}: {described}"
@@ -154,6 +155,18 @@ test "other brackets aren't taken for a tag" {
   expect read_as("x = 2 * (max)") == "x: 2 max multiply"
 }
 
+test "within comes between a whole formula and a constant or a name" {
+  expect read_as("ok = a - 100 within 0.5 g/s  # why") == "ok: a 100 subtract within [0.5 g/s]"
+  expect read_as("ok = 5 within most") == "ok: 5 within [most]"
+  expect read_as("within = within within within") == "within: within within [within]"
+  expect read_as("x = 5 within") == "x: 5 ± 0"
+  expect read_as("a within 1") == "note"
+
+  limit = each("", "2 * b", "-b", "(b)", "sd(b)", "± 1", "1 g (max)", "1 within 2")
+  expect read_as("ok = a within {limit}").starts_with("[{limit}] expected a constant or a name")
+  expect read_as("ok = a within 1 ± 0.1 g").starts_with("[1 ± 0.1 g] a limit can't have any doubt")
+}
+
 test "operators have their usual precedence" {
   expect read_as("y = a - b - c") == "y: a b subtract c subtract"
   expect read_as("y = a + b × c ÷ 2") == "y: a b c multiply 2 divide add"
@@ -191,4 +204,5 @@ test "any text is read without a panic" (before: Text, after: Text) {
   _ = read_as("a = " + before + "±" + after)
   _ = read_as("a = [1, " + before + "]" + after)
   _ = read_as("a = 1 " + before + "(d=" + after)
+  _ = read_as("a = b " + before + " within " + after)
 }

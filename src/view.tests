@@ -191,6 +191,43 @@ test "a formula whose slopes cancel has its mark, and a warning in the panel and
   expect file("lab.txt.report.txt") is some(report) and report.contains("0.00\n    Careful: ")
 }
 
+const balance = """
+  ref = 100.00012 ± 0.00010 g (k=2)
+  drift = 0 ± 0.00005 g (max)
+  zero = 0.0000 g (d=0.0001)
+  loads = [100.0003, 100.0005, 100.0001, 100.0006, 100.0002] g (d=0.0001)
+  error = loads - zero - ref - drift
+  """
+
+test "a verdict is beside its line and in the panel, with its formula's shading and advice" {
+  (limit, word) = each(("0.0005", "PASS"), ("0.00048", "UNDECIDED"))
+  shown = "{word}: 0.00022 ± 0.00027 g (k=2.28)"
+  var bench = Bench("{balance}\nok = error within {limit} g", (120, 24))
+  frame = bench.press(to_end)
+  lines = frame.text().lines()
+  expect caret_row(frame).ends_with("  {shown}")
+  expect lines[1..5].map(line => unicode.first_graphemes(line, 12))
+    == [" 18%▒  1 ref", "  6%▒  2 dri", "  6%▒  3 zer", " 69%█  4 loa"]
+  expect lines[16].starts_with("── ok = {shown} ──")
+  expect lines[17].starts_with(" Most worth improving: loads. ")
+  expect lines[18].starts_with("  69% █") and lines[18].ends_with(" loads, line 4")
+}
+
+test "two weighings that are like one series have half of their difference's doubt each" {
+  weighings = "one = 50.0012 g (like loads)\ntwo = 50.0001 g (like loads)"
+  var bench = Bench("{balance}\n{weighings}\ngap = one - two", (120, 24))
+  expect bench.press(to_end).text().lines()[4..8].map(line => line.starts_with(" 50%█"))
+    == [false, false, true, true]
+}
+
+test "a verdict on a flat formula has its mark and its warning" {
+  var bench = Bench("p = 0.5 ± 0.01\nok = p * (1 - p) within 1")
+  frame = bench.press(to_end + save)
+  expect caret_row(frame).ends_with("  UNDECIDED (?)")
+  expect frame.text().contains("Careful: a formula is flat")
+  expect file("lab.txt.report.txt") is some(report) and report.contains("UNDECIDED\n    Careful: ")
+}
+
 test "a save that fails says so, and the notebook still counts as unsaved" {
   var bench = Bench("")
   Fs.free_bytes = 0
