@@ -5,6 +5,7 @@ import ./budget
 import ./doubt { Doubt }
 import ./rounding
 import ./sheet { Line, Sheet }
+import ./verdict { Word }
 
 // Readings with less than this share of a result are listed together.
 const minor_portion = 0.005
@@ -21,7 +22,7 @@ pub fn text(title: Str, sheet: Sheet) -> Text {
 
 fn summary(sheet: Sheet) -> List<Text> {
   problems = sheet.problem_count()
-  var lines = conclusion(sheet)
+  var lines = conclusion(sheet) + tally(sheet)
   if problems > 0 {
     lines.push("{problems.with_noun("line", "lines")} couldn't be worked out.")
   }
@@ -39,6 +40,28 @@ fn conclusion(sheet: Sheet) -> List<Text> {
   }
 
   ["No result has an uncertainty to reduce."]
+}
+
+// Counts the verdicts of each kind, and names those that didn't pass.
+fn tally(sheet: Sheet) -> List<Text> {
+  passed = names_judged(sheet, :passed)
+  failed = names_judged(sheet, :failed)
+  undecided = names_judged(sheet, :undecided)
+  if passed.is_empty() and failed.is_empty() and undecided.is_empty() { return [] }
+
+  var lines: List<Text> = [
+    "Verdicts: {passed.size} passed, {failed.size} failed, {undecided.size} undecided.",
+  ]
+  if not failed.is_empty() { lines.push("Failed: {failed.join(", ")}.") }
+  if not undecided.is_empty() { lines.push("Undecided: {undecided.join(", ")}.") }
+  lines
+}
+
+fn names_judged(sheet: Sheet, word: Word) -> List<Text> {
+  sheet.lines.filter_map(line => {
+    entry = try line.entry
+    if entry.outcome is :verdict(verdict) and verdict.word == word { entry.name } else { none }
+  })
 }
 
 fn describe(sheet: Sheet, line: Line) -> List<Text> {

@@ -99,3 +99,56 @@ test "a tagged reading is kept as it's written, with its value beneath" {
   expect report_on([ref]).ends_with("\n{ref}\n    = 100.000120 ± 0.000050 g\n")
   expect report_on(["a = [1, 2]", "b = 7 (like a)"]).ends_with("(like a)\n    = 7.00 ± 0.71\n")
 }
+
+const balance: List<Str> = [
+  "ref = 100.00012 ± 0.00010 g (k=2)",
+  "drift = 0 ± 0.00005 g (max)",
+  "zero = 0.0000 g (d=0.0001)",
+  "loads = [100.0003, 100.0005, 100.0001, 100.0006, 100.0002] g (d=0.0001)",
+  "error = loads - zero - ref - drift",
+]
+
+test "the report leads with a result, then counts the verdicts, and gives each its budget" {
+  verdicts: List<Str> = ["ok = error within 0.0005 g", "tight = error within 0.00048 g"]
+  report = report_on(balance + verdicts)
+  expect report.starts_with("""
+    Report on trial.txt
+
+    error = 0.00022 ± 0.00012 g
+    Most worth improving: loads. Halving its doubt cuts the total by 31%.
+    Verdicts: 1 passed, 0 failed, 1 undecided.
+    Undecided: tight.
+
+    ---
+    """)
+  expect report.contains("""
+    ok = error within 0.0005 g
+        PASS: 0.00022 ± 0.00027 g (k=2.28)
+           69% from loads
+           18% from ref
+            6% from drift
+            6% from zero
+        Most worth improving: loads. Halving its doubt cuts the total by 31%.
+    tight = error within 0.00048 g
+        UNDECIDED: 0.00022 ± 0.00027 g (k=2.28)
+    """)
+}
+
+test "every verdict that didn't pass is named, and a refused one is only counted as refused" {
+  report = report_on([
+    "x = 1 ± 1",
+    "a = 2 within 1",
+    "b = x within 1",
+    "c = x within 9",
+    "d = x + 9 within 1",
+    "e = x within -1",
+  ])
+  expect report.contains("""
+    No result has an uncertainty to reduce.
+    Verdicts: 1 passed, 2 failed, 1 undecided.
+    Failed: a, d.
+    Undecided: b.
+    1 line couldn't be worked out.
+    """)
+  expect report.contains("\na = 2 within 1\n    FAIL\nb = ")
+}
