@@ -24,6 +24,11 @@ pub fn Real.to_float(self) -> F64 {
   @count.divide_to_float(whole(1).count) else panic("it's too large for a float")
 }
 
+// Returns text such as "1250e-3", rounded down.
+pub fn Real.written(self, places: Size) -> Text {
+  "{@count.mul(Integer.from_int(10).pow(places)).shr(point).decimal()}e-{places}"
+}
+
 pub fn Real.plus(self, other: Real) -> Real { Real { count: @count.add(other.count) } }
 
 pub fn Real.minus(self, other: Real) -> Real { Real { count: @count.sub(other.count) } }
