@@ -152,3 +152,9 @@ test "every verdict that didn't pass is named, and a refused one is only counted
     """)
   expect report.contains("\na = 2 within 1\n    FAIL\nb = ")
 }
+
+const example: Str = embed "../examples/balance.txt"
+
+test "all of the example notebook is worked out" {
+  expect report_on([example]).contains("2 passed, 1 failed, 0 undecided.\nFailed: even.\n\n---")
+}

@@ -126,6 +126,18 @@ test "the panel explains a note, a mistake, an exact result and a flat spot" {
   expect flat.contains("= 0 ± 0 (?)") and flat.contains("Careful: a formula is flat")
 }
 
+test "the help has room for series, tags, sd and verdicts" {
+  var bench = Bench("")
+  expect bench.press("").text().lines()[17..23] == [
+    " A reading     gross = 100.0213 +- 0.0004 g   A series: loads = [5.2, 5.4] g",
+    " Its tag       +- 0.2 (k=2), +- 0.2 (max), 5.2 (d=0.1), 5.2 g (like loads)",
+    " A formula     net = gross - tare             A verdict: ok = net within 1 g",
+    " Formulas use  + - * / ^ ( ) pi sqrt abs exp ln log10 sin cos tan mean sd",
+    " A note        any other line, or whatever follows #",
+    " Shading       put the caret on a result to see where its doubt comes from",
+  ]
+}
+
 test "an ambiguous sum shows its reason in place of a number, and the panel has all of it" {
   var bench = Bench("m = 100 ± 1 g\ndrift = 3 ± 1 ppm\nfixed = m * (1 + drift)\ntwice = 2 * fixed")
   lines = bench.press(down + down).text().lines()
