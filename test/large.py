@@ -80,8 +80,32 @@ def flat_among_many_squares():
     assert report.count("Careful") == 2, report[:300]
 
 
+def one_long_series():
+    values = ", ".join(["100.0001", "100.0003"] * 10_000)
+    lines = [f"loads = [{values}] g", "ok = loads - 100 within 0.0003"]
+    report = report_after("series.txt", lines, TO_END + " g")
+    assert "\n    20000 values, s = 0.00010 g\n" in report, report[-300:]
+    assert "\n    PASS: 0.0002000 ± 0.0000014 g (k=2)\n" in report, report[-300:]
+
+
+def many_verdicts():
+    lines = []
+    for n in range(5_000):
+        lines += [
+            f"loads{n} = [{n}.0003, {n}.0005, {n}.0001, {n}.0006, {n}.0002] g (d=0.0001)",
+            f"one{n} = {n}.0012 g (like loads{n})",
+            f"ok{n} = one{n} - loads{n} within 0.002 g",
+        ]
+    lines += [f"all = mean({', '.join(f'one{n}' for n in range(5_000))}) within 1"]
+    report = report_after("verdicts.txt", lines, TO_END + " g")
+    assert "\nVerdicts: 5000 passed, 1 failed, 0 undecided.\nFailed: all.\n" in report, report[:300]
+    assert report.count("PASS: 0.00086 ± 0.00066 g (k=2.87)") == 5_000
+
+
 many_weighings()
 running_total()
 one_long_formula()
 long_chain_of_products()
 flat_among_many_squares()
+one_long_series()
+many_verdicts()
