@@ -8,6 +8,8 @@ pub data Scatter { portion: F64, count: Size }
 const tolerance = 1e-9
 
 pub fn factor(scatters: [Scatter]) -> F64 {
+  claim 2.0 <= result <= 13.97
+
   // This is the Welch-Satterthwaite formula. With no scatter, it's infinite.
   freedom = 1.0 / scatters.sum(scatter => scatter.portion.powi(2) / F64(scatter.count - 1))
   for_freedom(freedom)

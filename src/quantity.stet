@@ -80,7 +80,7 @@ spec fn takes_unit(number: Quantity, other: Quantity) -> Bool {
 }
 
 // Whether the rules for units allow a sum of these.
-spec fn can_join(left: Quantity, right: Quantity) -> Bool {
+pub spec fn can_join(left: Quantity, right: Quantity) -> Bool {
   opaque
 
   left.unit == right.unit or takes_unit(left, right) or takes_unit(right, left)

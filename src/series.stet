@@ -1,7 +1,6 @@
 // Repeats of one measurement, and the doubt that their scatter gives.
 import big { Integer }
 import ./fraction { Fraction }
-import ./problem { Problem }
 
 pub type Series {
   pub readonly count: Size,
@@ -31,7 +30,6 @@ pub fn Series.new(values: [Fraction], step: Fraction? = none) -> Series {
   count = values.size
   spread = squares.mul_int(count).sub(sum.mul(sum))
   deviation = fraction.root(spread, scale.mul(scale).mul_int(count).mul_int(count - 1))
-  if deviation.is_zero() and step is none { fail Problem.no_scatter }
   mean = fraction.reduced(sum, scale.mul_int(count))
   Series { count, mean, deviation, step: step else fraction.whole(0) }
 }

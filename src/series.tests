@@ -18,7 +18,7 @@ test "series that scatter alike have just the same s, wherever they are" {
 
 test "values that agree have no scatter, even if they have too many digits to keep" {
   value = each("0", "-5.0", "1e300", "0.{"1234567".repeat(20)}")
-  expect series_of([value, value, value]) fails Problem.no_scatter
+  expect series_of([value, value, value]).deviation.is_zero()
 }
 
 test "values of very different sizes can be in one series" {

@@ -6,7 +6,7 @@ import ./functions { Function }
 import ./problem { Mistake, Problem }
 import ./quantity { Quantity }
 import ./series { Series }
-import ./syntax { Action, Definition, Limit, Operator, Reading, Repeats, Step }
+import ./syntax { Action, Body, Definition, Limit, Operator, Reading, Repeats, Step }
 import ./unit { Unit }
 import ./verdict { Verdict }
 
@@ -46,8 +46,15 @@ spec fn is_defined(name: Text, lines: [Line]) -> Bool {
   any line in lines { defines(line, name) }
 }
 
+spec fn is_verdict(line: Line) -> Bool {
+  line.entry is some(entry) and entry.outcome is :verdict(_)
+}
+
+// Whether a name is defined, but has no number.
 spec fn is_spoiled(name: Text, lines: [Line]) -> Bool {
-  any line in lines { defines(line, name) and is_refused(line) }
+  any line in lines {
+    defines(line, name) and (is_refused(line) or is_verdict(line))
+  }
 }
 
 spec fn is_exactly_zero(found: Quantity) -> Bool {
@@ -68,7 +75,7 @@ spec fn cancels_itself(line: Line, above: [Line]) -> Bool {
   }
 }
 
-// A line has no number if it can't be read, repeats a name, or uses one whose line was refused.
+// A line is refused if it can't be read, repeats a name, or uses a verdict or a refused line.
 spec fn heeds_refusals(line: Line, above: [Line]) -> Bool {
   opaque
 
@@ -76,19 +83,31 @@ spec fn heeds_refusals(line: Line, above: [Line]) -> Bool {
   if is_refused(line) { return true }
   not is_defined(entry.name, above)
     and syntax.parse_body(line.text, entry.definition.body) returns body
-    and if body is :formula(steps) {
-      every step in steps {
-        if step.action is :name(name) { not is_spoiled(name, above) }
-      }
-    }
+    and can_use(body, above)
 }
 
-// A reading's doubt is all its own, so two readings are never taken for one.
+spec fn can_use(body: Body, above: [Line]) -> Bool {
+  match body {
+    :reading(reading) => if reading.tag is some(:like(name)) { not is_spoiled(name, above) }
+    :series(_) => true
+    :formula(steps) => every step in steps { can_perform(step, above) }
+    :verdict(steps, limit, _) => (every step in steps { can_perform(step, above) })
+      and if limit is :name(name) { not is_spoiled(name, above) }
+  }
+}
+
+spec fn can_perform(step: Step, above: [Line]) -> Bool {
+  if step.action is :name(name) | :deviation(name) { not is_spoiled(name, above) }
+}
+
+// A reading's doubt is all its own, so two readings are never taken for one. A series is just one
+// source, and is never exact.
 spec fn is_own_source(line: Line, at: Int) -> Bool {
   opaque
 
-  if line.entry is some(entry) and entry.outcome is :reading(found, _) {
-    every effect in found.doubt.effects { effect.reading == at }
+  if line.entry is some(entry) and entry.outcome is :reading(found, origin) {
+    (every effect in found.doubt.effects { effect.reading == at })
+      and if origin is :series(_) { found.doubt.effects.size == 1 }
   }
 }
 
@@ -151,6 +170,7 @@ fn Sheet.measure(self, reading: Reading) -> Outcome {
 fn Sheet.average(self, repeats: Repeats) -> Outcome {
   found = Series.new(repeats.values, repeats.step)
   measured = quantity.reading(@lines.size, found.mean, found.uncertainty(found.count), repeats.unit)
+  if measured.doubt.is_exact() { fail Problem.no_scatter }
   :reading(measured, :series(Frozen.of(found)))
 }
 
@@ -184,7 +204,7 @@ fn Sheet.scatters(self, doubt: Doubt) -> List<Scatter> {
 
 fn Sheet.evaluate(self, steps: [Step]) -> Quantity {
   claim if succeeds {
-    every step in steps { @can_perform(step) }
+    every step in steps { can_perform(step, @lines) }
   }
 
   claim every name: Text {
@@ -195,7 +215,7 @@ fn Sheet.evaluate(self, steps: [Step]) -> Quantity {
 
   var stack = List<Quantity>()
   for at, step in steps {
-    invariant every done in steps[..at] { @can_perform(done) }
+    invariant every done in steps[..at] { can_perform(done, @lines) }
     invariant every name: Text {
       if syntax.subtracts(steps, name.bytes, name.bytes) and @number_of(name) is some(found) {
         if at < 3 {

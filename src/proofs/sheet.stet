@@ -17,7 +17,3 @@ spec fn Sheet.number_of(self, name: Text) -> Quantity? {
   entry = try (try @lines.get(try @defined_at.get(name))).entry
   if entry.outcome is :reading(found, _) | :result(found) { found } else { none }
 }
-
-spec fn Sheet.can_perform(self, step: Step) -> Bool {
-  if step.action is :name(name) { not is_spoiled(name, @lines) }
-}
