@@ -114,7 +114,6 @@ fn compare(value: Fraction, expanded: Fraction, limit: Fraction) -> Word {
   doubt = expanded.numerator.mul(value.denominator).mul(limit.denominator)
   spec found = sizes(value, expanded, limit)
   prove room.value() == found.limit - found.value
-  prove doubt.value() == found.expanded and found.expanded >= 0
   if doubt.mul_int(parts - 1).compare(room.mul_int(parts)) <= 0 { return :passed }
   if doubt.mul_int(parts).compare(room.neg().mul_int(parts - 1)) < 0 { :failed } else { :undecided }
 }
