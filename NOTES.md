@@ -31,7 +31,7 @@
 - A name is defined once. A second definition is a problem, and so is any use of the name after that.
 - A plus-or-minus amount can't be inside a formula, since a reading needs a name for the report to give.
 - `rel` needs no space before it, so `2 ± 0.1%rel` is relative. `%rel` is a unit only after brackets or if the value has it too, and it's then printed in brackets as `%` is.
-- A series' mean is exact, and so is its s if that's a fraction. Any other s keeps at least 19 digits. It's shown as an uncertainty would be by itself, as in `s = 1.4e-7 g`, or as `s = 0 g`.
+- A series' mean is exact to 77 digits, and so is its s if that's a fraction. Any other s keeps at least 19 digits. It's shown as an uncertainty would be by itself, as in `s = 1.4e-7 g`, or as `s = 0 g`.
 - A tab after a comma in a series counts as a space. A tag may have spaces in it, as in `(k = 2)`, and its case matters.
 - A d with no unit is in its reading's unit, even if that's `%`, just as a ± amount is. A value before `(like loads)` has to have the series' unit written out.
 - `sd` takes just a name, so `sd((loads))` is refused, and so is another name for the series or a reading that's like it.
