@@ -1,8 +1,7 @@
 # Notes
 
 ## Open questions
-- Should `sd` of a series whose repeats all agree be allowed to pass? It's exactly 0, as the ticket defines it, so `sd(same) within 0.0001 g` is PASS even on a display whose step is 0.001 g, which couldn't have shown that much scatter.
-- Should a value with no doubt have a part in a billion of the limit to spare? The two sides that are compared are then 0 and limit − |value|, so it has none, and `sqrt(2)^2 within 2` is FAIL by the root's residue. `sd` is exact where s is, so it passes a limit that it equals.
+- Should `error / ref in ppm within 5` mean 5 ppm? The ticket puts a limit with no unit in the unit after `in`, but rule 8 says that a bare number is never silently counted as so many percent, ppm or ppb, and the 0.5 in `part in % within 0.5` could as well be a half. The rule is kept, so after `in %`, `in ppm` or `in ppb`, a limit other than zero is refused until it has its unit, as in `within 5 ppm`.
 
 ## Rules that must always hold
 1. A reading subtracted from itself gives exactly zero, with no uncertainty.
@@ -18,6 +17,8 @@
 11. No letter or paste ever overwrites someone's changes or discards mine.
 12. A verdict says PASS only if the value and its whole expanded uncertainty are within the limit, judged before any rounding for display. The uncertainty may pass it by a part in a billion of itself, which counts as equal.
 13. A series is one source of doubt, and never counts as exact because its repeats happened to agree.
+14. Converting changes only the unit. The readings behind a result, their shares and a verdict's word stay the same.
+15. A result that's converted and converted back, less the original, is exactly zero with no uncertainty.
 
 ## Other rules
 - The report names the measurement that's most worth improving for every result, and leads with the last result that has any uncertainty. A verdict never leads it.
@@ -36,10 +37,14 @@
 - A d with no unit is in its reading's unit, even if that's `%`, just as a ± amount is. A value before `(like loads)` has to have the series' unit written out.
 - `sd` takes just a name, so `sd((loads))` is refused, and so is another name for the series or a reading that's like it.
 - A series or a tagged reading gets a row for its value and uncertainty, if they don't fit beside it. Another reading doesn't.
-- A verdict needs a name, so `error within 1 g` alone is a note. `within` is only a keyword between a whole formula and a limit, and `sd` only before a `(`.
+- A verdict needs a name, so `error within 1 g` alone is a note. `within` is only a keyword between a whole formula and a limit, `in` only between a whole formula and a unit, and `sd` only before a `(`.
 - A verdict on a flat formula that has no other doubt shows `UNDECIDED (?)`, without numbers. As for a result, the panel and the report have the warning in place of the mark.
-- A unit has no spaces, and comes only after a reading, a constant, a d or a limit. It's refused if `pi` is one of its symbols, or `π` is anywhere in it. So `2πr` is refused, but `2pir` is a constant, as `2 pint` is.
-- A bare number in a sum takes the other side's unit if that's a single symbol, as in `mass - 100`, but only zero takes `%`, `ppm` or `ppb`. Any other sum of different units is refused, even of grams and milligrams.
+- A unit has no spaces, and comes only after a reading, a constant, a d, a limit or `in`. It's refused if `pi` is one of its symbols, or `π` is anywhere in it. So `2πr` is refused, but `2pir` is a constant, as `2 pint` is.
+- A bare number in a sum takes the other side's unit if that's a single symbol, as in `mass - 100`, but only zero takes `%`, `ppm` or `ppb`. Any other sum of different units is refused, even of grams and milligrams, or of `ug` and `µg`. The reason suggests `in` if one of the two converts to the other.
+- `in` converts a mass to kg, g, mg or µg, a ratio to `%`, `ppm` or `ppb`, and any unit to itself. It comes last, so the 100 in `loads - 100 in mg` is in the unit of loads. It can't follow a reading or a constant that has a unit, so `5 g in mg` is refused.
+- A mass's ± amount, d or limit may be in another mass unit, but a ratio's has to be in the ratio's own. A unit after brackets is the value's too, so `(5 g ± 1) mg` is refused.
+- After `in`, a limit with no unit takes that unit, even if the limit is a name or the unit is compound. Rules 8 and 9 come first, so `theta in deg within pi` is refused too.
+- Converting keeps every digit of a value, even past 77. It's refused if it takes a value, a limit or a reading's effect out of range.
 - Each argument of a mean counts by itself, so `mean(1, -1, drift)` is refused if drift is in ppm, and so is `mean(x, -x, mass)` if x is a reading with no unit. A value whose only doubt is hidden by a flat spot, such as the cosine of 0 ± 1, counts as a bare number.
 - An angle is in radians unless its unit is `deg` or `°`, and one beyond a billion radians is refused. `exp`, `ln`, `log10` and exponents need plain numbers.
 - Pi counts as having gone into a number even where it cancels or passes through a function, so `pi / pi`, `0 * pi` and `sin(pi / 6)` are all refused beside degrees. The sine of an angle in degrees has no pi in it, and nor does a `pi` that I define myself.
