@@ -3,6 +3,7 @@
 import big { Integer, Nat }
 import decimal
 import ./problem { Problem }
+import ./unit { Scale }
 
 part proofs/fraction
 
@@ -95,6 +96,21 @@ pub fn reduced(numerator: Integer, denominator: Integer) -> Fraction {
   claim if fails and exact.bottom != 0 { fails Problem.out_of_range and not exact.is_in_range() }
   claim if exact.top == 0 and exact.bottom != 0 { succeeds and result.top() == 0 }
 
+  lowest = in_lowest_terms(numerator, denominator)
+  (top, bottom) = (lowest.numerator.magnitude, lowest.denominator.magnitude)
+  excess = min(top.bit_length(), bottom.bit_length()) - exact_bits
+  if excess <= 0 { return lowest }
+
+  short_bottom = bottom.shr(excess)
+  if short_bottom.is_zero() { panic("shortening keeps a denominator's leading bits") }
+
+  Fraction {
+    numerator: Integer.from_sign_and_magnitude(lowest.is_negative(), top.shr(excess)),
+    denominator: short_bottom.to_integer(),
+  }
+}
+
+fn in_lowest_terms(numerator: Integer, denominator: Integer) -> Fraction {
   if denominator.is_zero() { fail Problem.division_by_zero }
   if numerator.is_zero() { return whole(0) }
 
@@ -105,14 +121,10 @@ pub fn reduced(numerator: Integer, denominator: Integer) -> Fraction {
   proof bits_measure_size(bottom.value(), top.value(), common.value())
   if (top.bit_length() - bottom.bit_length()).abs() > range_bits { fail Problem.out_of_range }
 
-  excess = max(min(top.bit_length(), bottom.bit_length()) - exact_bits, 0)
-  short_bottom = bottom.shr(excess)
-  if short_bottom.is_zero() { panic("shortening keeps a denominator's leading bits") }
-
   is_negative = numerator.negative != denominator.negative
   Fraction {
-    numerator: Integer.from_sign_and_magnitude(is_negative, top.shr(excess)),
-    denominator: short_bottom.to_integer(),
+    numerator: Integer.from_sign_and_magnitude(is_negative, top),
+    denominator: bottom.to_integer(),
   }
 }
 
@@ -206,6 +218,11 @@ pub fn Fraction.divided_by(self, other: Fraction) -> Fraction {
   claim if fails and other.top() != 0 { fails Problem.out_of_range and not exact.is_in_range() }
 
   reduced(@numerator.mul(other.denominator), @denominator.mul(other.numerator))
+}
+
+// The same amount in another unit. It's never shortened, so converting it back gives just this.
+pub fn Fraction.rescaled(self, scale: Scale) -> Fraction {
+  in_lowest_terms(@numerator.mul_int(scale.from), @denominator.mul_int(scale.to))
 }
 
 pub fn Fraction.inverse(self) -> Fraction { whole(1).divided_by(self) }

@@ -30,6 +30,7 @@ pub type Problem =
   | angle_too_large
   | no_slope
   | units_differ(Text, Text)
+  | no_conversion(from: Text, to: Text)
   | ambiguous_number(unit: Text, part_size: Text)
   | pi_with_degrees(unit: Text)
   | pi_as_unit
@@ -78,6 +79,8 @@ pub fn Problem.message(self) -> Text {
     :angle_too_large => "this angle is too large to be accurate"
     :no_slope => "this has no slope here, so its uncertainty can't be estimated"
     :units_differ(left, right) => "the units differ: {unit_name(left)} and {unit_name(right)}"
+    :no_conversion(from, to) => "can't convert {unit_name(from)} to {unit_name(to)}: "
+      + "a mass converts to kg, g, mg or µg, and a ratio to %, ppm or ppb"
     :ambiguous_number(unit, part_size) =>
       "{unit} with a bare number is ambiguous: if it means {unit}, define it with that unit; "
         + "if not, multiply the {unit} by a constant defined as {part_size} {unit}^-1"

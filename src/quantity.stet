@@ -4,7 +4,7 @@ import ./bends
 import ./doubt { Doubt, Slope, can_merge, exact_slope, joint_effect }
 import ./fraction { Fraction }
 import ./problem { Problem }
-import ./unit { Unit }
+import ./unit { Scale, Unit }
 
 pub data Quantity {
   value: Fraction,
@@ -45,6 +45,16 @@ pub fn Quantity.settled(take self) -> Quantity {
   claim if old @doubt.met_flat_spot { result.doubt.met_flat_spot }
 
   Quantity { ..self, doubt: @doubt.settled() }
+}
+
+pub fn Quantity.converted(self, target: Unit) -> Quantity {
+  scale = @unit.scale_to(target) else fail Problem.no_conversion(@unit.text(), target.text())
+  @rescaled(scale, target)
+}
+
+fn Quantity.rescaled(self, scale: Scale, unit: Unit) -> Quantity {
+  slope = exact_slope(fraction.whole(1).rescaled(scale))
+  Quantity { value: @value.rescaled(scale), doubt: @doubt.scaled(slope), unit, has_pi: @has_pi }
 }
 
 spec fn is_bare_number(number: Quantity) -> Bool {

@@ -90,7 +90,7 @@ spec fn can_use(body: Body, above: [Line]) -> Bool {
   match body {
     :reading(reading) => if reading.tag is some(:like(name)) { not is_spoiled(name, above) }
     :series(_) => true
-    :formula(steps) => every step in steps { can_perform(step, above) }
+    :formula(steps, _) => every step in steps { can_perform(step, above) }
     :verdict(steps, limit, _) => (every step in steps { can_perform(step, above) })
       and if limit is :name(name) { not is_spoiled(name, above) }
   }
@@ -136,7 +136,13 @@ fn Sheet.work_out(self, text: Str, name: Str, definition: Definition) -> Outcome
   }
 
   match syntax.parse_body(text, definition.body) {
-    :formula(steps) => :result(@evaluate(steps))
+    :formula(steps, none) => :result(@evaluate(steps))
+    :formula(steps, some(target)) => {
+      found = @evaluate(steps)
+      :result(found.converted(target.unit) catch problem {
+        fail Mistake { problem, span: target.span }
+      })
+    }
     :verdict(steps, limit, span) => {
       found = @evaluate(steps)
       :verdict(@judge(found, limit) catch problem { fail Mistake { problem, span } })

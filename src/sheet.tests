@@ -468,3 +468,66 @@ test "a verdict can't be used in a formula, or as a limit" {
   use = each("ok + 1", "ok - ok", "0 * ok", "ok within 1", "1 within ok")
   expect answer(["ok = 1 within 2", "y = {use}"]) == "ok is a verdict, so it has no value to use"
 }
+
+const converted: List<Str> =
+  balance[..4] + ["error = loads - zero - ref - drift in mg", "back = error in g"]
+
+// What a formula comes to, below a balance's error in mg and in g.
+fn after_converting(formula: Str) -> Text {
+  line = "y = {formula}"
+  answer(converted + [line])
+}
+
+test "in converts a whole formula's mass, and later lines get the name in its new unit" {
+  expect answer(converted[..5]) == "0.22 ± 0.12 mg"
+  expect answer(converted) == "0.00022 ± 0.00012 g"
+  expect after_converting("2 * error") == "0.44 ± 0.23 mg"
+  expect after_converting("back - (loads - zero - ref - drift)") == "0 ± 0 g"
+  expect after_converting("loads - 100 in mg") == "0.340 ± 0.097 mg"
+
+  micrograms = each("ug", "\u{b5}g", "\u{3bc}g")
+  expect after_converting("error in {micrograms}") == "220 ± 120 {micrograms}"
+}
+
+test "in converts a ratio to parts of a whole" {
+  expect after_converting("{each("back", "error")} / ref in ppm") == "2.2 ± 1.2 ppm"
+  expect after_converting("1 / ref * error in ppm") == "2.2 ± 1.2 ppm"
+  expect with_x("0.123 ± 0.002", "x in %") == "(12.30 ± 0.20) %"
+  expect with_x("3 ± 1 ppm", "x in ppb") == "3000 ± 1000 ppb"
+  expect answer(["y = 0.5 in %"]) == "(50 ± 0) %"
+}
+
+test "any other unit converts only to itself, and the reason names both" {
+  expect with_x("20 ± 1 s", "x in s") == "20.0 ± 1.0 s"
+  expect with_x("20 ± 1 s", "x in ms").starts_with("can't convert s to ms: ")
+  expect with_x("0.123 ± 0.002", "x in mg").starts_with("can't convert no unit to mg: ")
+  target = each("ppm", "lb", "Mg", "g^2")
+  expect after_converting("error in {target}").starts_with("can't convert mg to {target}: ")
+}
+
+test "in is still a unit and a name" {
+  expect answer(["len = 5 ± 0.1 in"]) == "5.00 ± 0.10 in"
+  expect judged(["len = 5 ± 0.1 in"], "len within 6 in") == "PASS: 5.00 ± 0.20 in (k=2)"
+  expect answer(["in = 2", "y = in * 3"]) == "6 ± 0"
+}
+
+test "converting keeps the mark of a flat formula, and doesn't hide pi from degrees" {
+  expect marked(["y = p * (1 - p) in %"]) == "(25 ± 0) % (?)"
+  expect is_pi_with_degrees(answer(["t = 30 ± 1 deg", "k = pi in g/g", "y = k * t"]))
+}
+
+test "a conversion that takes a value or its doubt out of range is refused" {
+  expect with_x(each("1e299 kg", "1 ± 1e299 kg"), "x in ug").contains("the range")
+  expect with_x(each("1e-299 ug", "1 ± 1e-299 ug"), "x in kg").contains("the range")
+}
+
+test "a value with more digits than a product keeps still comes back exactly" {
+  lines: List<Text> = [
+    "m = 3 ± 0.1 g",
+    "x = m * {each("0.9", "1.0001", "(3 / 7)")}^{each(100, 333)}",
+    "there = x in {each("kg", "mg", "ug")}",
+    "back = there in g",
+    "y = back - x",
+  ]
+  expect answer(lines.map(line => line[..])) == "0 ± 0 g"
+}

@@ -13,7 +13,7 @@ pub data Definition { name: Span, body: Span }
 pub type Body =
   | reading(Reading)
   | series(Repeats)
-  | formula(List<Step>)
+  | formula(List<Step>, Target?)
   | verdict(List<Step>, Limit, limit_span: Span)
 
 // `amount` is what follows the ±, or zero for a lone value.
@@ -21,6 +21,9 @@ pub data Reading { value: Fraction, amount: Fraction, unit: Unit, tag: Tag? }
 
 // A series, as it's written.
 pub data Repeats { values: List<Fraction>, step: Fraction?, unit: Unit }
+
+// The unit after `in`.
+pub data Target { unit: Unit, span: Span }
 
 pub type Limit = constant(Fraction, Unit) | name(Text)
 
@@ -123,7 +126,9 @@ fn continues_name(char: Char) -> Bool { starts_name(char) or char is '0'..='9' |
 pub fn parse_body(line: Str, body: Span) -> Body {
   claim every operand: Text {
     if is_word(operand.bytes) and covers(body, line.bytes, operand.bytes + " - " + operand.bytes) {
-      succeeds and result is :formula(steps) and subtracts(steps, operand.bytes, operand.bytes)
+      succeeds
+        and result is :formula(steps, none)
+        and subtracts(steps, operand.bytes, operand.bytes)
     }
   } by {
     words_of_difference(operand.bytes)
@@ -153,8 +158,18 @@ pub fn parse_body(line: Str, body: Span) -> Body {
     return :verdict(steps, limit, span_since(input, start))
   }
 
-  expect_end(edit input, "an operator, or # and a remark")
-  :formula(steps)
+  target = parse_target(edit input) catch Problem(problem) { fail Mistake { problem, span: body } }
+  wanted = if target is none { "an operator, or # and a remark" } else { "nothing after the unit" }
+  expect_end(edit input, wanted)
+  :formula(steps, target)
+}
+
+// Reads any `in` and its unit, after a whole formula.
+fn parse_target(edit input: Scanner) -> Target? {
+  start = token_start(edit input)
+  if not eat_name(edit input, "in") { return none }
+  unit = parse_unit(edit input) else fail expected(input, "a unit to convert to, such as mg or ppm")
+  Target { unit, span: span_since(input, start) }
 }
 
 // The scanner's offsets count from the start of the line.

@@ -8,11 +8,16 @@ fn read_as(line: Str) -> Text {
   described = match body {
     :reading(reading) => "{reading.value.to_float()} ± {reading.amount.to_float()}"
     :series(repeats) => "{repeats.values.map(value => value.to_float())}"
-    :formula(steps) => steps.map(step => step.action.describe()).join(" ")
+    :formula(steps, target) => describe_formula(steps, target)
     :verdict(steps, _, limit) => "{steps.map(step => step.action.describe()).join(" ")} within [{line[limit.start..limit.end]}]"
   }
 
   "{line[found.name.start..found.name.end]}: {described}"
+}
+
+fn describe_formula(steps: [Step], target: Target?) -> Text {
+  conversion = if target is some(found) { " in [{found.unit.text()}]" } else { "" }
+  steps.map(step => step.action.describe()).join(" ") + conversion
 }
 
 fn Action.describe(self) -> Text {
@@ -167,6 +172,21 @@ test "within comes between a whole formula and a constant or a name" {
   expect read_as("ok = a within 1 ± 0.1 g").starts_with("[1 ± 0.1 g] a limit can't have any doubt")
 }
 
+test "in comes between a whole formula and a unit" {
+  expect read_as("y = a - 100 in mg  # why") == "y: a 100 subtract in [mg]"
+  expect read_as("y = {each("0.5 in %", "(0.5)in%")}") == "y: 0.5 in [%]"
+  expect read_as("in = in in in") == "in: in in [in]"
+  expect read_as("y = 5 in") == "y: 5 ± 0"
+
+  unit = each("", "5", "(mg)")
+  expect read_as("y = a in {unit}").starts_with("[{unit}] expected a unit to convert to")
+  rest = each("* 2", "+ b", "in g", "(k=2)")
+  expect read_as("y = a in mg {rest}") == "[{rest}] expected nothing after the unit"
+  expect read_as("y = (a in g) * 2") == "[in g) * 2] expected a closing )"
+  expect read_as("y = a inch") == "[inch] expected an operator, or # and a remark"
+  expect read_as("y = {each("5 g", "5 ± 1 g", "[1, 2] g")} in mg").contains("in mg] expected ")
+}
+
 test "operators have their usual precedence" {
   expect read_as("y = a - b - c") == "y: a b subtract c subtract"
   expect read_as("y = a + b × c ÷ 2") == "y: a b c multiply 2 divide add"
@@ -205,4 +225,5 @@ test "any text is read without a panic" (before: Text, after: Text) {
   _ = read_as("a = [1, " + before + "]" + after)
   _ = read_as("a = 1 " + before + "(d=" + after)
   _ = read_as("a = b " + before + " within " + after)
+  _ = read_as("a = b " + before + " in " + after)
 }

@@ -1,4 +1,4 @@
-// Units, as symbols with powers. Any symbol will do, and none is ever converted to another.
+// Units, as symbols with powers. Any symbol will do, but only masses and ratios can be converted.
 import ./fraction { Fraction }
 import ./problem { Problem }
 
@@ -40,6 +40,61 @@ pub fn Unit.is_degrees(self) -> Bool {
   claim result == (self == of("deg") or self == of("°"))
 
   @is_one_symbol() and @powers.key_at(0) is "deg" | "°"
+}
+
+// How large two units are, as counts of a smaller one.
+pub data Scale { from: Count, to: Count }
+
+pub type Count = Int where it > 0
+
+// The first µ is the micro sign, and the second is the Greek letter.
+table micrograms_in(symbol: Str) -> Count? {
+  "kg"                 => 1_000_000_000
+  "g"                  => 1_000_000
+  "mg"                 => 1_000
+  "µg" or "μg" or "ug" => 1
+  else                 => none
+}
+
+table billionths_in(symbol: Str) -> Count? {
+  "%"   => 10_000_000
+  "ppm" => 1_000
+  "ppb" => 1
+  else  => none
+}
+
+const billionths_in_whole = 1_000_000_000
+
+// Returns none unless `in` can convert this unit to the target.
+pub fn Unit.scale_to(self, target: Unit) -> Scale? {
+  if self == target { return Scale { from: 1, to: 1 } }
+  if not target.is_one_symbol() { return none }
+  to = billionths_in(target.powers.key_at(0)) else return @mass_scale_to(target)
+  Scale { from: try @billionths(), to }
+}
+
+// Returns none unless both are masses.
+pub fn Unit.mass_scale_to(self, target: Unit) -> Scale? {
+  Scale { from: try @micrograms(), to: try target.micrograms() }
+}
+
+fn Unit.micrograms(self) -> Count? {
+  if @is_one_symbol() { micrograms_in(@powers.key_at(0)) } else { none }
+}
+
+// Returns none unless this is a ratio.
+fn Unit.billionths(self) -> Count? {
+  if @is_plain() { return billionths_in_whole }
+  if @is_one_symbol() { return billionths_in(@powers.key_at(0)) }
+  (above, below) = match @powers.values() {
+    [1, -1] => (0, 1)
+    [-1, 1] => (1, 0)
+    else => return none
+  }
+
+  top = try micrograms_in(@powers.key_at(above))
+  bottom = try micrograms_in(@powers.key_at(below))
+  billionths_in_whole * top / bottom
 }
 
 pub fn Unit.times(self, other: Unit) -> Unit {
