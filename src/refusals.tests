@@ -14,7 +14,7 @@ table Fault  | body: Str        | reason: Str {
   unfinished | "(2 +"           | "expected a number or a name"
   misspelled | "1.2.3"          | "this isn't a number"
   negative   | "7 +- -1"        | "an uncertainty can't be negative"
-  units      | "7 g +- 1 mg"    | "the units differ: g and mg"
+  units      | "7 g +- 1 mL"    | "the units differ: g and mL"
   domain     | "ln(0)"          | "only a positive number has a logarithm"
   unknown    | "root(4)"        | "there's no function called root"
   tiny_doubt | "7 +- 0.95e-301" | "a number here is outside the range 1e-300 to 1e300"
@@ -173,7 +173,7 @@ table Misuse     | body: Str             | reason: Str {
   d_on_amount    | "5 ± 1 g (d=0.1)"     | "this tag doesn't go here"
   two_tags       | "5 ± 1 g (k=2) (max)" | "expected just one tag"
   zero_d         | "5 g (d=0)"           | "d has to be above zero"
-  unit_of_d      | "5 g (d=0.1 mg)"      | "write d in the reading's own unit"
+  unit_of_d      | "5 g (d=0.1 mL)"      | "write d in the reading's own unit"
   unit_of_like   | "5 mg (like loads)"   | "write this value in the same unit"
   like_reading   | "5 g (like ref)"      | "ref isn't a series"
   sd_of_reading  | "sd(ref)"             | "ref isn't a series"

@@ -214,7 +214,7 @@ test "units are carried through formulas" {
 }
 
 test "units that don't fit are refused" {
-  expect answer(["m = 100 g ± 0.1 mg"]) == "the units differ: g and mg"
+  expect answer(["m = 100 g ± 0.1 mL"]) == "the units differ: g and mL"
   formula = each("a + b", "a - b", "mean(a, b)")
   expect answer(["a = 1 ± 1 g", "b = 1 mg", "y = {formula}"]) == "the units differ: g and mg"
   expect answer(["a = 1 ± 1 g", "b = 1 ± 1", "y = {formula}"]).ends_with("g and no unit")
@@ -469,8 +469,31 @@ test "a verdict can't be used in a formula, or as a limit" {
   expect answer(["ok = 1 within 2", "y = {use}"]) == "ok is a verdict, so it has no value to use"
 }
 
-const converted: List<Str> =
-  balance[..4] + ["error = loads - zero - ref - drift in mg", "back = error in g"]
+const converted: List<Str> = [
+  "ref = 100.00012 g ± 0.10 mg (k=2)",
+  "drift = 0 g ± 50 µg (max)",
+  "zero = 0.0000 g (d=0.1 mg)",
+  "loads = [100.0003, 100.0005, 100.0001, 100.0006, 100.0002] g (d=0.1 mg)",
+  "error = loads - zero - ref - drift in mg",
+  "back = error in g",
+]
+
+test "a mass's amount or d may be in another mass unit, and is shown in the value's" {
+  expect answer(converted[..1]) == "100.000120 ± 0.000050 g"
+  expect answer(converted[..each(2, 3)]) == "0.000000 ± 0.000029 g"
+  expect answer(converted[..4]) == "100.000340 ± 0.000097 g"
+  expect answer(["big = 2 kg ± 3 g"]) == "2.0000 ± 0.0030 kg"
+  expect with_x("2 kg ± 3 g", "x in g") == "2000.0 ± 3.0 g"
+  expect answer(["m = 100 ± 0.1 mg"]) == "100.00 ± 0.10 mg"
+  expect answer(["m = {each("1 kg ± 1e-299 ug", "1 ug (d=1e299 kg)")}"]).contains("the range")
+}
+
+test "no other amount or d is converted" {
+  expect answer(["m = (5 g ± 1) mg"]) == "the units differ: g and mg"
+  expect answer(["x = 5 ppm ± 1 ppb"]) == "the units differ: ppm and ppb"
+  expect answer(["x = 5 g/s ± 1 mg/s"]) == "the units differ: g/s and mg/s"
+  expect answer(["x = 5 ppm (d=1 ppb)"]) == "write d in the reading's own unit: ppm"
+}
 
 // What a formula comes to, below a balance's error in mg and in g.
 fn after_converting(formula: Str) -> Text {

@@ -16,7 +16,7 @@ pub type Body =
   | formula(List<Step>, Target?)
   | verdict(List<Step>, Limit, limit_span: Span)
 
-// `amount` is what follows the ±, or zero for a lone value.
+// `amount` is what follows the ±, or zero for a lone value. It and any d are in the value's unit.
 pub data Reading { value: Fraction, amount: Fraction, unit: Unit, tag: Tag? }
 
 // A series, as it's written.
@@ -179,7 +179,7 @@ fn scanner_for(line: Str, body: Span) -> Scanner {
   input
 }
 
-// Reads 5 ± 0.1 g, 5 g ± 0.1 g, (5 ± 0.1) g, 5 g ± 2%, 5 ± 2% rel or a lone 5 g, and any tag.
+// Reads 5 ± 0.1 g, 5 g ± 1 mg, (5 ± 0.1) g, 5 g ± 2%, 5 ± 2% rel or a lone 5 g, and any tag.
 // Returns none for a formula.
 fn parse_reading(take input: Scanner) -> Reading? {
   claim if is_term(input.rest.bytes) { succeeds and result is none }
@@ -226,6 +226,11 @@ fn parse_reading(take input: Scanner) -> Reading? {
   }
 
   if value_unit is some(first) and amount_unit is some(second) and first != second {
+    // A unit after brackets is the value's too, so it can't be another one.
+    if not is_bracketed and second.mass_scale_to(first) is some(scale) {
+      return Reading { value, amount: amount.rescaled(scale), unit: first, tag }
+    }
+
     fail mistake_since(input, start, :units_differ(first.text(), second.text()))
   }
 

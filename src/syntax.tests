@@ -135,7 +135,7 @@ test "each tag follows just what it's meant for" {
 test "a mistake in a tag says what to write" {
   expect read_as("x = 5 ± 1 (k=0)") == "[0] k has to be above zero, as in (k=2)"
   expect read_as("x = 5 (d=-1)") == "[-1] d has to be above zero, as in (d=2)"
-  expect read_as("x = 5 g (d=0.1 mg)") == "[mg] write d in the reading's own unit: g"
+  expect read_as("x = 5 g (d=0.1 mL)") == "[mL] write d in the reading's own unit: g"
   expect read_as("x = [1, 2] (d=0.1 g)") == "[g] write d in the reading's own unit: no unit"
   expect read_as("x = 5 ± 1 (k 2)") == "[2)] expected = and a number after k"
   expect read_as("x = 5 ± 1 (k=two)") == "[two)] expected a number after k="

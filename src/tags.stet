@@ -79,9 +79,8 @@ fn parse_setting(edit input: Scanner, letter: Str) -> Fraction {
 fn parse_step(edit input: Scanner, unit: Unit) -> Fraction {
   step = parse_setting(edit input, "d")
   start = token_start(edit input)
-  if parse_unit(edit input) is some(written) and written != unit {
-    fail mistake_since(input, start, :step_unit(unit.text()))
-  }
-
-  step
+  written = parse_unit(edit input) else return step
+  if written == unit { return step }
+  scale = written.mass_scale_to(unit) else fail mistake_since(input, start, :step_unit(unit.text()))
+  step.rescaled(scale)
 }
