@@ -42,7 +42,7 @@
 - A unit has no spaces, and comes only after a reading, a constant, a d, a limit or `in`. It's refused if `pi` is one of its symbols, or `π` is anywhere in it. So `2πr` is refused, but `2pir` is a constant, as `2 pint` is.
 - A bare number in a sum takes the other side's unit if that's a single symbol, as in `mass - 100`, but only zero takes `%`, `ppm` or `ppb`. Any other sum of different units is refused, even of grams and milligrams, or of `ug` and `µg`. The reason suggests `in` if one of the two converts to the other.
 - `in` converts a mass to kg, g, mg or µg, a ratio to `%`, `ppm` or `ppb`, and any unit to itself. It comes last, so the 100 in `loads - 100 in mg` is in the unit of loads. It can't follow a reading or a constant that has a unit, so `5 g in mg` is refused.
-- A mass's ± amount, d or limit may be in another mass unit, but a ratio's has to be in the ratio's own. A unit after brackets is the value's too, so `(5 g ± 1) mg` is refused.
+- A mass's ± amount, d or limit may be in another mass unit, but a ratio's has to be in the unit that's shown, so `creep in ppb within 5 ppm` is refused. A unit after brackets is the value's too, so `(5 g ± 1) mg` is refused.
 - After `in`, a limit with no unit takes that unit, even if the limit is a name or the unit is compound. Rules 8 and 9 come first, so `theta in deg within pi` is refused too.
 - Converting keeps every digit of a value, even past 77. It's refused if it takes a value, a limit or a reading's effect out of range.
 - Each argument of a mean counts by itself, so `mean(1, -1, drift)` is refused if drift is in ppm, and so is `mean(x, -x, mass)` if x is a reading with no unit. A value whose only doubt is hidden by a flat spot, such as the cosine of 0 ± 1, counts as a bare number.

@@ -19,6 +19,7 @@ pub type Problem =
   | series_unit(name: Text, unit: Text)
   | doubtful_limit
   | negative_limit
+  | bare_limit(unit: Text)
   | verdict_as_value(Text)
   | unknown_name(Text)
   | defined_twice(name: Text, line: Size)
@@ -68,6 +69,8 @@ pub fn Problem.message(self) -> Text {
     :series_unit(name, unit) => "write this value in the same unit as {name}: {unit_name(unit)}"
     :doubtful_limit => "a limit can't have any doubt: write a constant, or the name of one"
     :negative_limit => "a limit is on both sides of zero, so it can't be negative"
+    :bare_limit(unit) =>
+      "{unit} with a bare number is ambiguous: write the limit's unit too, as in within 5 {unit}"
     :verdict_as_value(name) => "{name} is a verdict, so it has no value to use"
     :unknown_name(name) => "{name} isn't defined above this line"
     :defined_twice(name, line) => "{name} is already defined on line {line + 1}"

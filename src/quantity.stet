@@ -52,6 +52,30 @@ pub fn Quantity.converted(self, target: Unit) -> Quantity {
   @rescaled(scale, target)
 }
 
+// A mass's limit may be in another mass unit. Any other limit is left as it is.
+pub fn Quantity.as_limit(take self, formula: Unit) -> Quantity {
+  if @unit == formula { return self }
+  scale = @unit.mass_scale_to(formula) else return self
+  @rescaled(scale, formula)
+}
+
+// The same for a formula that's shown in the target unit. The limit has to fit that, and takes it
+// if it has no unit, but it's returned in the formula's own.
+pub fn Quantity.as_limit_after_in(self, formula: Unit, target: Unit) -> Quantity {
+  if @is_bare() and not @value.is_zero() and target.part_size() is not none {
+    fail Problem.bare_limit(target.text())
+  }
+
+  if @is_bare_pi() and target.is_degrees() { fail Problem.pi_with_degrees(target.text()) }
+  written = if @unit.is_plain() { target } else { @unit }
+  if written != target and written.mass_scale_to(target) is none {
+    fail Problem.units_differ(target.text(), written.text())
+  }
+
+  scale = formula.scale_to(written) else fail Problem.no_conversion(formula.text(), target.text())
+  @rescaled(Scale { from: scale.to, to: scale.from }, formula)
+}
+
 fn Quantity.rescaled(self, scale: Scale, unit: Unit) -> Quantity {
   slope = exact_slope(fraction.whole(1).rescaled(scale))
   Quantity { value: @value.rescaled(scale), doubt: @doubt.scaled(slope), unit, has_pi: @has_pi }

@@ -180,7 +180,7 @@ table Misuse     | body: Str             | reason: Str {
   sd_of_formula  | "sd(loads * 2)"       | "expected a closing ) straight after"
   negative_limit | "error within -1 g"   | "a limit is on both sides of zero"
   doubtful_limit | "error within ref"    | "a limit can't have any doubt"
-  unit_of_limit  | "error within 0.5 mg" | "the units differ: g and mg"
+  unit_of_limit  | "error within 0.5 mL" | "the units differ: g and mL"
   used_verdict   | "ok + 1"              | "ok is a verdict"
 }
 

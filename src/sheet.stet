@@ -91,7 +91,7 @@ spec fn can_use(body: Body, above: [Line]) -> Bool {
     :reading(reading) => if reading.tag is some(:like(name)) { not is_spoiled(name, above) }
     :series(_) => true
     :formula(steps, _) => every step in steps { can_perform(step, above) }
-    :verdict(steps, limit, _) => (every step in steps { can_perform(step, above) })
+    :verdict(steps, _, limit, _) => (every step in steps { can_perform(step, above) })
       and if limit is :name(name) { not is_spoiled(name, above) }
   }
 }
@@ -143,9 +143,17 @@ fn Sheet.work_out(self, text: Str, name: Str, definition: Definition) -> Outcome
         fail Mistake { problem, span: target.span }
       })
     }
-    :verdict(steps, limit, span) => {
+    :verdict(steps, target, limit, limit_span) => {
       found = @evaluate(steps)
-      :verdict(@judge(found, limit) catch problem { fail Mistake { problem, span } })
+      :verdict(@judge(found, target?.unit, limit) catch problem {
+        span = if problem is :no_conversion(_, _) and target is some(to) {
+          to.span
+        } else {
+          limit_span
+        }
+
+        fail Mistake { problem, span }
+      })
     }
     :reading(reading) => @measure(reading) catch problem {
       fail Mistake { problem, span: definition.body }
@@ -180,14 +188,15 @@ fn Sheet.average(self, repeats: Repeats) -> Outcome {
   :reading(measured, :series(Frozen.of(found)))
 }
 
-fn Sheet.judge(self, take found: Quantity, limit: Limit) -> Verdict {
+fn Sheet.judge(self, take found: Quantity, target: Unit?, limit: Limit) -> Verdict {
   bound = match limit {
     :constant(value, unit) => Quantity { ..quantity.exact(value), unit }
     :name(name) => @look_up(name)
   }
 
   factor = coverage.factor(@scatters(found.doubt))
-  Verdict.new(found, factor, bound)
+  shown = target else return Verdict.new(found, factor, bound.as_limit(found.unit))
+  Verdict.new(found, factor, bound.as_limit_after_in(found.unit, shown)).converted(shown)
 }
 
 // A series and the readings that are like it all rest on one s, so they have one share.

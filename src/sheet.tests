@@ -554,3 +554,52 @@ test "a value with more digits than a product keeps still comes back exactly" {
   ]
   expect answer(lines.map(line => line[..])) == "0 ± 0 g"
 }
+
+test "in sets the unit that a verdict shows, and that of a limit with none" {
+  in_mg = "PASS: 0.22 ± 0.27 mg (k=2.28)"
+  expect judged(converted, "back in mg within 0.5") == in_mg
+  expect judged(converted, "loads - zero - ref - drift in mg within 0.0005 g") == in_mg
+  expect judged(converted + ["most = 0.5"], "back in mg within most") == in_mg
+  expect judged(converted, "error / ref in ppm within 5 ppm") == "PASS: 2.2 ± 2.7 ppm (k=2.28)"
+  expect judged(converted, "error / ref in ppm within 4 ppm").starts_with("UNDECIDED")
+  expect judged(converted, "sd(loads) in mg within 0.208") == "PASS"
+  expect judged(converted, "sd(loads) in mg within 0.207") == "FAIL"
+  expect judged(["x = 0.3 ± 0.1 g"], "x in mg within 500") == "PASS: 300 ± 200 mg (k=2)"
+  expect judged(["v = 1 ± 1 m/s"], "v in m/s within 3") == "PASS: 1.0 ± 2.0 m/s (k=2)"
+}
+
+test "a mass's limit may be in another mass unit" {
+  expect judged(converted, "error within 0.0005 g") == "PASS: 0.22 ± 0.27 mg (k=2.28)"
+  expect judged(converted + ["most = 0.48 mg"], "back within {each("0.48 mg", "most")}")
+    == "UNDECIDED: 0.00022 ± 0.00027 g (k=2.28)"
+  expect judged(["x = 0.3 ± 0.1 g"], "x within 500 mg") == "PASS: 0.30 ± 0.20 g (k=2)"
+  expect judged(["x = 0.3 ± 0.1 g"], "x within 499.9 mg") == "UNDECIDED: 0.30 ± 0.20 g (k=2)"
+}
+
+test "no other limit is converted, and one that's converted still can't have doubt or a sign" {
+  lines = converted + ["creep = 3 ± 1 ppm", "rough = 5 ± 1"]
+  expect judged(lines, "creep within 5000 ppb") == "the units differ: ppm and ppb"
+  expect judged(lines, "creep in ppb within 5 ppm") == "the units differ: ppb and ppm"
+  expect judged(lines, "back in mg within 1 mL") == "the units differ: mg and mL"
+  expect judged(lines, "creep in mg within {each("5", "5 g")}")
+    .starts_with("can't convert ppm to mg")
+
+  formula = each("error", "back in mg")
+  expect judged(lines, "{formula} within {each("ref", "rough")}").starts_with("a limit can't have")
+  expect judged(lines, "{formula} within -1 kg").ends_with("it can't be negative")
+}
+
+test "after in, a bare limit still isn't counted as parts of a whole, or pi as degrees" {
+  lines: List<Str> = ["part = 0.123 ± 0.002", "half = 0.5", "t = 1 ± 1 deg"]
+  parts = each("%", "ppm", "ppb")
+  expect judged(lines, "part in {parts} within {each("0.5", "half")}")
+    == "{parts} with a bare number is ambiguous: write the limit's unit too, as in within 5 {parts}"
+  expect judged(lines, "part in {parts} within 0").starts_with("FAIL")
+  expect is_pi_with_degrees(judged(lines, "t in deg within pi"))
+}
+
+test "in doesn't change a word, even for a limit at the very end of what counts as equal" {
+  lines: List<Str> = ["x = 0.3 ± 0.07 g"]
+  (limit, word) = each(("0.43999999986", "PASS"), ("0.43999999985999999999", "UNDECIDED"))
+  expect judged(lines, "x {each("", "in kg", "in mg", "in ug")} within {limit} g").starts_with(word)
+}

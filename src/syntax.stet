@@ -14,7 +14,7 @@ pub type Body =
   | reading(Reading)
   | series(Repeats)
   | formula(List<Step>, Target?)
-  | verdict(List<Step>, Limit, limit_span: Span)
+  | verdict(List<Step>, Target?, Limit, limit_span: Span)
 
 // `amount` is what follows the ±, or zero for a lone value. It and any d are in the value's unit.
 pub data Reading { value: Fraction, amount: Fraction, unit: Unit, tag: Tag? }
@@ -151,16 +151,19 @@ pub fn parse_body(line: Str, body: Span) -> Body {
     fail Mistake { problem: :too_deep, span: body }
   }
 
+  target = parse_target(edit input) catch Problem(problem) { fail Mistake { problem, span: body } }
   if eat_name(edit input, "within") {
     start = token_start(edit input)
     limit = parse_limit(edit input) catch Problem(problem) { fail Mistake { problem, span: body } }
 
-    return :verdict(steps, limit, span_since(input, start))
+    return :verdict(steps, target, limit, span_since(input, start))
   }
 
-  target = parse_target(edit input) catch Problem(problem) { fail Mistake { problem, span: body } }
-  wanted = if target is none { "an operator, or # and a remark" } else { "nothing after the unit" }
-  expect_end(edit input, wanted)
+  if target is not none {
+    expect_end(edit input, "within and a limit, or # and a remark")
+  }
+
+  expect_end(edit input, "an operator, or # and a remark")
   :formula(steps, target)
 }
 

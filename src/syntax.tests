@@ -9,7 +9,8 @@ fn read_as(line: Str) -> Text {
     :reading(reading) => "{reading.value.to_float()} ± {reading.amount.to_float()}"
     :series(repeats) => "{repeats.values.map(value => value.to_float())}"
     :formula(steps, target) => describe_formula(steps, target)
-    :verdict(steps, _, limit) => "{steps.map(step => step.action.describe()).join(" ")} within [{line[limit.start..limit.end]}]"
+    :verdict(steps, target, _, limit) =>
+      "{describe_formula(steps, target)} within [{line[limit.start..limit.end]}]"
   }
 
   "{line[found.name.start..found.name.end]}: {described}"
@@ -181,10 +182,16 @@ test "in comes between a whole formula and a unit" {
   unit = each("", "5", "(mg)")
   expect read_as("y = a in {unit}").starts_with("[{unit}] expected a unit to convert to")
   rest = each("* 2", "+ b", "in g", "(k=2)")
-  expect read_as("y = a in mg {rest}") == "[{rest}] expected nothing after the unit"
+  expect read_as("y = a in mg {rest}") == "[{rest}] expected within and a limit, or # and a remark"
   expect read_as("y = (a in g) * 2") == "[in g) * 2] expected a closing )"
   expect read_as("y = a inch") == "[inch] expected an operator, or # and a remark"
   expect read_as("y = {each("5 g", "5 ± 1 g", "[1, 2] g")} in mg").contains("in mg] expected ")
+}
+
+test "in goes before within" {
+  expect read_as("ok = a - b in mg within 0.5") == "ok: a b subtract in [mg] within [0.5]"
+  expect read_as("ok = in in in within 6 in") == "ok: in in [in] within [6 in]"
+  expect read_as("ok = a within {each("5", "5 g", "most")} in mg").contains("expected a constant")
 }
 
 test "operators have their usual precedence" {

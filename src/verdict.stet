@@ -2,6 +2,7 @@
 import ./fraction { Fraction }
 import ./problem { Problem }
 import ./quantity { Quantity }
+import ./unit { Unit }
 
 pub table Word | text: Str {
   passed       | "PASS"
@@ -101,6 +102,11 @@ pub fn Verdict.new(take judged: Quantity, coverage: F64, limit: Quantity) -> Ver
   }
 
   Verdict { word, judged, coverage }
+}
+
+// Converting rounds each effect, so it waits until the word has been chosen.
+pub fn Verdict.converted(self, target: Unit) -> Verdict {
+  Verdict { ..self, judged: @judged.converted(target) }
 }
 
 // This is in whole numbers, over one denominator, so that a value near its limit loses no digits.
