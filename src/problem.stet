@@ -31,6 +31,7 @@ pub type Problem =
   | angle_too_large
   | no_slope
   | units_differ(Text, Text)
+  | unconverted(left: Text, right: Text, target: Text)
   | no_conversion(from: Text, to: Text)
   | ambiguous_number(unit: Text, part_size: Text)
   | pi_with_degrees(unit: Text)
@@ -82,6 +83,9 @@ pub fn Problem.message(self) -> Text {
     :angle_too_large => "this angle is too large to be accurate"
     :no_slope => "this has no slope here, so its uncertainty can't be estimated"
     :units_differ(left, right) => "the units differ: {unit_name(left)} and {unit_name(right)}"
+    :unconverted(left, right, target) =>
+      "the units differ: {unit_name(left)} and {unit_name(right)}, "
+        + "so convert first, on a line such as y = x in {target}"
     :no_conversion(from, to) => "can't convert {unit_name(from)} to {unit_name(to)}: "
       + "a mass converts to kg, g, mg or µg, and a ratio to %, ppm or ppb"
     :ambiguous_number(unit, part_size) =>

@@ -202,7 +202,19 @@ pub fn Quantity.shared_unit(self, other: Quantity) -> Unit {
   refuse_pi_with_degrees(self, other)
   if @unit == other.unit or other.can_take(@unit) { return @unit }
   if @can_take(other.unit) { return other.unit }
-  fail Problem.units_differ(@unit.text(), other.unit.text())
+  fail mismatch(@unit, other.unit)
+}
+
+fn mismatch(left: Unit, right: Unit) -> Problem {
+  if right.scale_to(left) is not none {
+    return :unconverted(left.text(), right.text(), left.text())
+  }
+
+  if left.scale_to(right) is not none {
+    return :unconverted(left.text(), right.text(), right.text())
+  }
+
+  :units_differ(left.text(), right.text())
 }
 
 // The unit of a mean. Each term counts by itself, because in a running total some could cancel

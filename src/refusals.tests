@@ -81,9 +81,9 @@ fn last_defined(lines: [Drawn], name: Name) -> Size? {
 }
 
 // Saves a notebook, and returns the rows of the screen with the caret on each of its lines.
-fn screens(lines: [Text]) -> List<List<Text>> {
+fn screens(lines: [Text], rows: Int = 18) -> List<List<Text>> {
   var app = App.new(lines.join("\n"))
-  var session = ui.Session.new((160, 18)), shown = List<List<Text>>()
+  var session = ui.Session.new((160, rows)), shown = List<List<Text>>()
   for at in 0..max(lines.size, 1) {
     session.send_keys(if at == 0 { "\x13" } else { "\x1b[B" })
     frame = session.render((edit provider) => with ui.View = edit provider {
@@ -161,46 +161,60 @@ const balance: List<Text> = [
   "loads = [100.0003, 100.0005, 100.0001, 100.0006, 100.0002] g (d=0.0001)",
   "error = loads - ref",
   "ok = error within 0.0005 g",
+  "fine = error in mg",
+  "part = 0.123 ± 0.002",
+  "t = 20 ± 1 s",
 ]
 
-table Misuse     | body: Str             | reason: Str {
-  one_value      | "[5.0] g"             | "a series needs two or more"
-  no_scatter     | "[5.0, 5.0] g"        | "these values all agree, so add"
-  decimal_comma  | "[100,3, 100,5] g"    | "this could be a decimal comma"
-  k_on_series    | "[1, 2] (k=2)"        | "this tag doesn't go here"
-  max_on_value   | "5 g (max)"           | "this tag doesn't go here"
-  zero_k         | "5 ± 1 g (k=0)"       | "k has to be above zero"
-  d_on_amount    | "5 ± 1 g (d=0.1)"     | "this tag doesn't go here"
-  two_tags       | "5 ± 1 g (k=2) (max)" | "expected just one tag"
-  zero_d         | "5 g (d=0)"           | "d has to be above zero"
-  unit_of_d      | "5 g (d=0.1 mL)"      | "write d in the reading's own unit"
-  unit_of_like   | "5 mg (like loads)"   | "write this value in the same unit"
-  like_reading   | "5 g (like ref)"      | "ref isn't a series"
-  sd_of_reading  | "sd(ref)"             | "ref isn't a series"
-  sd_of_formula  | "sd(loads * 2)"       | "expected a closing ) straight after"
-  negative_limit | "error within -1 g"   | "a limit is on both sides of zero"
-  doubtful_limit | "error within ref"    | "a limit can't have any doubt"
-  unit_of_limit  | "error within 0.5 mL" | "the units differ: g and mL"
-  used_verdict   | "ok + 1"              | "ok is a verdict"
+table Misuse     | body: Str                     | reason: Str {
+  one_value      | "[5.0] g"                     | "a series needs two or more"
+  no_scatter     | "[5.0, 5.0] g"                | "these values all agree, so add"
+  decimal_comma  | "[100,3, 100,5] g"            | "this could be a decimal comma"
+  k_on_series    | "[1, 2] (k=2)"                | "this tag doesn't go here"
+  max_on_value   | "5 g (max)"                   | "this tag doesn't go here"
+  zero_k         | "5 ± 1 g (k=0)"               | "k has to be above zero"
+  d_on_amount    | "5 ± 1 g (d=0.1)"             | "this tag doesn't go here"
+  two_tags       | "5 ± 1 g (k=2) (max)"         | "expected just one tag"
+  zero_d         | "5 g (d=0)"                   | "d has to be above zero"
+  unit_of_d      | "5 g (d=0.1 mL)"              | "write d in the reading's own unit"
+  unit_of_like   | "5 mg (like loads)"           | "write this value in the same unit"
+  like_reading   | "5 g (like ref)"              | "ref isn't a series"
+  sd_of_reading  | "sd(ref)"                     | "ref isn't a series"
+  sd_of_formula  | "sd(loads * 2)"               | "expected a closing ) straight after"
+  negative_limit | "error within -1 g"           | "a limit is on both sides of zero"
+  doubtful_limit | "error within ref"            | "a limit can't have any doubt"
+  unit_of_limit  | "error within 0.5 mL"         | "the units differ: g and mL"
+  bare_limit     | "error / ref in ppm within 5" | "ppm with a bare number is ambiguous"
+  mass_to_ratio  | "error in ppm"                | "can't convert g to ppm"
+  ratio_to_mass  | "part in mg"                  | "can't convert no unit to mg"
+  other_unit     | "t in ms"                     | "can't convert s to ms"
+  unknown_mass   | "error in lb"                 | "can't convert g to lb"
+  inner_in       | "(error in g) * 2"            | "expected a closing )"
+  mixed_masses   | "fine + ref"                  | "the units differ: mg and g, so convert"
+  unit_of_amount | "5 g ± 1 mL"                  | "the units differ: g and mL"
+  used_verdict   | "ok + 1"                      | "ok is a verdict"
 }
 
-test "a series, a tag or a verdict that's misused shows only its reason, and spoils what uses it" {
+// Where the panel starts on a screen of 24 rows.
+const tall_panel_row = 16
+
+test "a misused series, tag, verdict or unit shows only its reason, and spoils what uses it" {
   misuse = each(Misuse.all)
   uses: List<Text> = [
-    "a = 2 * x", "b = sd(x)", "c = 5 g (like x)", "d = x within 1", "e = 1 within x",
+    "a = 2 * x", "b = sd(x)", "c = 5 g (like x)", "d = x within 1", "e = 1 within x", "f = x in g",
   ]
   own_line = "x = {misuse.body}"
   lines = balance + [own_line] + uses
   Fs.files.clear()
-  shown = screens(lines)
+  shown = screens(lines, rows: 24)
   report = Fs.files["lab.txt.report.txt"].utf8() else panic("the report isn't text")
-  expect report.contains("Verdicts: 1 passed, 0 failed, 0 undecided.\n6 lines couldn't be worked")
+  expect report.contains("Verdicts: 1 passed, 0 failed, 0 undecided.\n7 lines couldn't be worked")
 
   for at in balance.size..lines.size {
-    reason = if at == balance.size { misuse.reason } else { "x has a problem on line 5" }
+    reason = if at == balance.size { misuse.reason } else { "x has a problem on line 8" }
     (_, some(beside)) = shown[at][at + 1].cut_text(lines[at]) else panic("the line isn't shown")
     expect beside.trim().starts_with("! {reason}")
-    expect shown[at][panel_row + 1].trim().starts_with(reason)
+    expect shown[at][tall_panel_row + 1].trim().starts_with(reason)
     expect report.contains("\n{lines[at]}\n    Not worked out: {reason}")
 
     below = shown[at][balance.size + 1..].join("\n")

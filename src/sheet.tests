@@ -216,7 +216,9 @@ test "units are carried through formulas" {
 test "units that don't fit are refused" {
   expect answer(["m = 100 g ± 0.1 mL"]) == "the units differ: g and mL"
   formula = each("a + b", "a - b", "mean(a, b)")
-  expect answer(["a = 1 ± 1 g", "b = 1 mg", "y = {formula}"]) == "the units differ: g and mg"
+  expect answer(["a = 1 ± 1 g", "b = 1 mg", "y = {formula}"])
+    == "the units differ: g and mg, so convert first, on a line such as y = x in g"
+  expect answer(["a = 1 ± 1 g", "b = 1 mL", "y = {formula}"]) == "the units differ: g and mL"
   expect answer(["a = 1 ± 1 g", "b = 1 ± 1", "y = {formula}"]).ends_with("g and no unit")
   expect with_x("4 ± 1 g", "sqrt(x)") == "g can't be raised to this power"
   expect with_x("4 ± 1 g", each("ln(x)", "sin(x)", "2^x")).ends_with("not one in g")
@@ -578,7 +580,8 @@ test "a mass's limit may be in another mass unit" {
 
 test "no other limit is converted, and one that's converted still can't have doubt or a sign" {
   lines = converted + ["creep = 3 ± 1 ppm", "rough = 5 ± 1"]
-  expect judged(lines, "creep within 5000 ppb") == "the units differ: ppm and ppb"
+  expect judged(lines, "creep within 5000 ppb")
+    == "the units differ: ppm and ppb, so convert first, on a line such as y = x in ppm"
   expect judged(lines, "creep in ppb within 5 ppm") == "the units differ: ppb and ppm"
   expect judged(lines, "back in mg within 1 mL") == "the units differ: mg and mL"
   expect judged(lines, "creep in mg within {each("5", "5 g")}")
@@ -602,4 +605,12 @@ test "in doesn't change a word, even for a limit at the very end of what counts 
   lines: List<Str> = ["x = 0.3 ± 0.07 g"]
   (limit, word) = each(("0.43999999986", "PASS"), ("0.43999999985999999999", "UNDECIDED"))
   expect judged(lines, "x {each("", "in kg", "in mg", "in ug")} within {limit} g").starts_with(word)
+}
+
+test "the conversion that a refused sum suggests lets it be worked out" {
+  (a, b) = each(("g", "mg"), ("ug", "µg"), ("%", "ppm"), ("mg/g", "ppm"), ("ppb", ""))
+  lines: List<Text> = ["a = (1 ± 1) {a}", "b = (1 ± 1) {b}"]
+  reason = answer([lines[0], lines[1], "sum = a + b"])
+  (_, some(hint)) = reason.cut_text("such as y = x ") else panic("no hint")
+  expect answer([lines[0], lines[1], "c = a {hint}", "d = b {hint}", "sum = c + d"]).contains(" ± ")
 }
