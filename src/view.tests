@@ -225,6 +225,18 @@ test "a verdict is beside its line and in the panel, with its formula's shading 
   expect lines[18].starts_with("  69% █") and lines[18].ends_with(" loads, line 4")
 }
 
+test "a converted result has the shading and advice of its formula" {
+  var bench = Bench("{balance} in mg", (120, 24))
+  frame = bench.press(to_end + save)
+  lines = frame.text().lines()
+  expect caret_row(frame).ends_with(" = 0.22 ± 0.12 mg")
+  expect lines[1..5].map(line => unicode.first_graphemes(line, 12))
+    == [" 18%▒  1 ref", "  6%▒  2 dri", "  6%▒  3 zer", " 69%█  4 loa"]
+  expect lines[16].starts_with("── error = 0.22 ± 0.12 mg ──")
+  expect file("lab.txt.report.txt") is some(report)
+    and report.contains("\nerror = 0.22 ± 0.12 mg\nMost worth improving: loads. ")
+}
+
 test "two weighings that are like one series have half of their difference's doubt each" {
   weighings = "one = 50.0012 g (like loads)\ntwo = 50.0001 g (like loads)"
   var bench = Bench("{balance}\n{weighings}\ngap = one - two", (120, 24))

@@ -1,5 +1,5 @@
-// Compares drawn tests of a balance with a model that follows the rules for series, tags and
-// verdicts word for word, working to about 200 places.
+// Compares drawn tests of a balance with a model that follows the rules for series, tags, masses
+// and verdicts word for word, working to about 200 places.
 import random { Rng }
 import ./reals { Real }
 import ./sheet { Sheet }
@@ -30,6 +30,15 @@ fn total(terms: [Real]) -> Real {
 // Everything is written in tenths of a milligram.
 fn grams(digits: Int) -> Real { reals.decimal(digits, -4) }
 
+// Each has the number of places that a mass in grams moves by.
+const masses: [(Str, Int)] = [("kg", -3), ("g", 0), ("mg", 3), ("µg", 6), ("ug", 6)]
+
+// Writes so many tenths of a milligram in some mass unit.
+fn draw_mass(edit rng: Rng, digits: Int) -> Text {
+  (unit, places) = masses[rng.below(masses.size)]
+  "{digits}e{places - 4} {unit}"
+}
+
 fn draw_series(edit rng: Rng, line: Size, load: Int) -> Source {
   (count, width) = (2 + rng.below([3, 12, 120][rng.below(3)]), 1 + rng.below(30))
   digits = List.filled_by(count, _ => load + rng.below(width))
@@ -37,7 +46,8 @@ fn draw_series(edit rng: Rng, line: Size, load: Int) -> Source {
   s_squared = total(digits.map(each => grams(each).minus(mean).squared())).per(count - 1)
 
   step = if digits.min() == digits.max() { 1 + rng.below(3) } else { rng.below(3) }
-  tag = if step == 0 { "" } else { "(d={step}e-4)" }
+  written_step = if rng.below(2) == 0 { "{step}e-4" } else { draw_mass(edit rng, step) }
+  tag = if step == 0 { "" } else { "(d={written_step})" }
   d_squared = grams(step).squared()
   Source {
     body: "[{digits.map(each => "{each}e-4").join(", ")}] g {tag}",
@@ -50,13 +60,14 @@ fn draw_series(edit rng: Rng, line: Size, load: Int) -> Source {
 fn draw_source(edit rng: Rng, above: [Source]) -> Source {
   load = [0, 1_000_000, -500_000, 10_000_000_000_000_000][rng.below(4)] + rng.below(100)
   (value, amount, k) = (grams(load), 1 + rng.below(9), 1 + rng.below(3))
-  (square, stated) = (grams(amount).squared(), "{load}e-4 ± {amount}e-4 g")
+  (square, mass) = (grams(amount).squared(), draw_mass(edit rng, amount))
+  stated = if rng.below(2) == 0 { "{load}e-4 ± {amount}e-4 g" } else { "{load}e-4 g ± {mass}" }
   series = above.filter_map(source => source.scatter?.0)
   match rng.below(9) {
     0 => Source { body: stated, value, variance: square }
     1 => Source { body: "{stated} (k={k})", value, variance: square.per(k * k) }
     2 => Source { body: "{stated} (max)", value, variance: square.per(3) }
-    3 => Source { body: "{load}e-4 g (d={amount}e-4 g)", value, variance: square.per(12) }
+    3 => Source { body: "{load}e-4 g (d={mass})", value, variance: square.per(12) }
     4..=6 if not series.is_empty() => {
       like = series[rng.below(series.size)]
       Source {
@@ -96,6 +107,11 @@ fn doubt_of(sources: [Source], weights: [Int]) -> (F64, F64) {
   (variance.to_float(), F64(hundredths[column]) / 100.0)
 }
 
+// Writes a limit in grams to 50 places, and then moves its point.
+fn written(limit: Real, places: Int) -> Text {
+  limit.written(places: 50).replace("e-50", "e{places - 50}")
+}
+
 // Checks a drawn notebook, and returns the k of its verdicts.
 fn check(seed: Int) -> F64 {
   var rng = random.new(seed), sources = List<Source>()
@@ -124,22 +140,36 @@ fn check(seed: Int) -> F64 {
     (-1.0 - 1e-8, :failed),
   ]
   lines.push("sum = {terms.join(" + ")}")
-  var expected = List<Word>()
+  (shown, places) = masses[rng.below(masses.size)]
+  lines.push("converted = sum in {shown}")
+  var expected = List<(Word, Int)>()
   for (margin, word) in margins {
     beyond = reals.from_float(margin * expanded)
 
     // The last term makes up for the places that aren't written.
     limit = value.abs().plus(beyond).plus(reals.decimal(1, -45))
     if limit.to_float() < 0.0 { continue }
-    lines.push("ok{expected.size} = sum within {limit.written(places: 50)} g")
-    expected.push(if expanded == 0.0 { :passed } else { word })
+    (other, other_places) = masses[rng.below(masses.size)]
+    in_other = "{written(limit, other_places)} {other}"
+    verdicts: List<(Text, Int)> = [
+      ("sum within {written(limit, 0)} g", 0),
+      ("sum within {in_other}", 0),
+      ("converted within {in_other}", places),
+      ("sum in {shown} within {in_other}", places),
+      ("sum in {shown} within {written(limit, places)}", places),
+    ]
+    for (body, moved) in verdicts {
+      lines.push("ok{expected.size} = {body}")
+      expected.push((if expanded == 0.0 { :passed } else { word }, moved))
+    }
   }
 
   worked = Sheet.new(lines.join("\n"))
-  for at, word in expected {
-    line = sources.size + 1 + at
+  for at, (word, moved) in expected {
+    line = sources.size + 2 + at
     :verdict(found) = worked.entry_at(line).outcome else panic("{lines[line]} was refused")
-    expect found.judged.doubt.uncertainty().is_near(variance.sqrt(), 1e-13 * variance.sqrt())
+    uncertainty = variance.sqrt() * 10.0.powi(moved)
+    expect found.judged.doubt.uncertainty().is_near(uncertainty, 1e-13 * uncertainty)
     expect found.coverage == k and found.word == word
   }
 
