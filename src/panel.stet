@@ -60,12 +60,12 @@ fn explanation(sheet: Sheet, doubt: Doubt, width: Size, room: Int) -> List<Row> 
 fn help() -> (Run, List<Row>) {
   functions = Function.all.map(function => function.name).join(" ")
   topics: List<(Str, Text)> = [
-    ("A reading", "gross = 100.0213 +- 0.0004 g   A series: loads = [5.2, 5.4] g"),
-    ("Its tag", "+- 0.2 (k=2), +- 0.2 (max), 5.2 (d=0.1), 5.2 g (like loads)"),
+    ("A reading", "gross = 100.0213 g +- 0.4 mg   A series: loads = [5.2, 5.4] g"),
+    ("Its tag", "+- 0.2 (k=2), +- 0.2 (max), 5 g (d=1 mg), 5.2 g (like loads)"),
     ("A formula", "net = gross - tare             A verdict: ok = net within 1 g"),
     ("Formulas use", "+ - * / ^ ( ) pi {functions} sd"),
-    ("A note", "any other line, or whatever follows #"),
-    ("Shading", "put the caret on a result to see where its doubt comes from"),
+    ("Converting", "y = net in mg   r = net / tare in ppm   ok = net in mg within 5"),
+    ("A note", "any other line, or after #   Shading: put the caret on a result"),
   ]
   rows: List<Row> = topics.map(((topic, text)) => [
     Run { text: topic.pad_end(14), style: page.muted_style },

@@ -157,4 +157,5 @@ const example: Str = embed "../examples/balance.txt"
 
 test "all of the example notebook is worked out" {
   expect report_on([example]).contains("2 passed, 1 failed, 0 undecided.\nFailed: even.\n\n---")
+  expect report_on([example]).contains("\nrelative_error = 2.2 ± 1.2 ppm\n")
 }

@@ -126,15 +126,15 @@ test "the panel explains a note, a mistake, an exact result and a flat spot" {
   expect flat.contains("= 0 ± 0 (?)") and flat.contains("Careful: a formula is flat")
 }
 
-test "the help has room for series, tags, sd and verdicts" {
+test "the help has room for series, tags, sd, verdicts and converting" {
   var bench = Bench("")
   expect bench.press("").text().lines()[17..23] == [
-    " A reading     gross = 100.0213 +- 0.0004 g   A series: loads = [5.2, 5.4] g",
-    " Its tag       +- 0.2 (k=2), +- 0.2 (max), 5.2 (d=0.1), 5.2 g (like loads)",
+    " A reading     gross = 100.0213 g +- 0.4 mg   A series: loads = [5.2, 5.4] g",
+    " Its tag       +- 0.2 (k=2), +- 0.2 (max), 5 g (d=1 mg), 5.2 g (like loads)",
     " A formula     net = gross - tare             A verdict: ok = net within 1 g",
     " Formulas use  + - * / ^ ( ) pi sqrt abs exp ln log10 sin cos tan mean sd",
-    " A note        any other line, or whatever follows #",
-    " Shading       put the caret on a result to see where its doubt comes from",
+    " Converting    y = net in mg   r = net / tare in ppm   ok = net in mg within 5",
+    " A note        any other line, or after #   Shading: put the caret on a result",
   ]
 }
 

@@ -102,6 +102,17 @@ def many_verdicts():
     assert report.count("PASS: 0.00086 ± 0.00066 g (k=2.87)") == 5_000
 
 
+def many_conversions():
+    units = ["mg", "kg", "µg", "g"]
+    lines = ["m0 = 100.0003 g ± 0.2 mg"]
+    for n in range(1, 10_001):
+        lines += [f"m{n} = m{n - 1} in {units[n % 4]}", f"ok{n} = m{n} in mg within 0.2 kg"]
+    report = report_after("conversions.txt", lines, TO_END + "\rzero = m9999 - m0")
+    assert "\nm10000 = 100000.30 ± 0.20 mg\n" in report, report[:300]
+    assert report.count("PASS: 100000.30 ± 0.40 mg (k=2)") == 10_000
+    assert report.endswith("\nzero = m9999 - m0\n    = 0 ± 0 g\n"), report[-300:]
+
+
 many_weighings()
 running_total()
 one_long_formula()
@@ -109,3 +120,4 @@ long_chain_of_products()
 flat_among_many_squares()
 one_long_series()
 many_verdicts()
+many_conversions()
