@@ -111,6 +111,10 @@ pub fn reduced(numerator: Integer, denominator: Integer) -> Fraction {
 }
 
 fn in_lowest_terms(numerator: Integer, denominator: Integer) -> Fraction {
+  spec exact = Ratio { top: numerator.value(), bottom: denominator.value() }
+  claim if fails and exact.bottom != 0 { fails Problem.out_of_range and not exact.is_in_range() }
+  claim if succeeds { result.top() * exact.bottom == exact.top * result.bottom() }
+
   if denominator.is_zero() { fail Problem.division_by_zero }
   if numerator.is_zero() { return whole(0) }
 
@@ -220,8 +224,19 @@ pub fn Fraction.divided_by(self, other: Fraction) -> Fraction {
   reduced(@numerator.mul(other.denominator), @denominator.mul(other.numerator))
 }
 
+pub spec fn Fraction.is_rescaled(self, original: Fraction, scale: Scale) -> Bool {
+  @top() * (original.bottom() * scale.to) == original.top() * scale.from * @bottom()
+}
+
 // The same amount in another unit. It's never shortened, so converting it back gives just this.
 pub fn Fraction.rescaled(self, scale: Scale) -> Fraction {
+  claim if succeeds {
+    result.is_rescaled(self, scale)
+  } else {
+    fails Problem.out_of_range
+      and not Ratio { top: @top() * scale.from, bottom: @bottom() * scale.to }.is_in_range()
+  }
+
   in_lowest_terms(@numerator.mul_int(scale.from), @denominator.mul_int(scale.to))
 }
 

@@ -47,13 +47,48 @@ pub fn Quantity.settled(take self) -> Quantity {
   Quantity { ..self, doubt: @doubt.settled() }
 }
 
+// Whether this is the original in another unit: exactly the same amount, with every reading's
+// effect multiplied by one slope, and with the same marks.
+pub spec fn Quantity.is_rescaled(self, original: Quantity, scale: Scale) -> Bool {
+  @value.is_rescaled(original.value, scale)
+    and @has_pi == original.has_pi
+    and scale_slope(scale) returns slope
+    and original.doubt.scaled(slope) returns doubt
+    and identical(@doubt, doubt)
+}
+
 pub fn Quantity.converted(self, target: Unit) -> Quantity {
+  claim if succeeds {
+    result.unit == target
+      and @unit.scale_to(target) is some(scale)
+      and scale.converts(@unit, target)
+      and result.is_rescaled(self, scale)
+  }
+
+  claim if unit.can_convert(@unit, target) {
+    succeeds or fails Problem.out_of_range
+  } else {
+    fails Problem.no_conversion(_, _)
+  }
+
   scale = @unit.scale_to(target) else fail Problem.no_conversion(@unit.text(), target.text())
   @rescaled(scale, target)
 }
 
+spec fn is_same_mass(left: Quantity, right: Quantity) -> Bool {
+  left.value.numerator.value() * right.value.denominator.value() * right.unit.per_kilogram()
+    == right.value.numerator.value() * left.value.denominator.value() * left.unit.per_kilogram()
+}
+
 // A mass's limit may be in another mass unit. Any other limit is left as it is.
 pub fn Quantity.as_limit(take self, formula: Unit) -> Quantity {
+  spec limit = old self
+  claim if limit.unit.per_kilogram() > 0 and formula.per_kilogram() > 0 {
+    if succeeds { result.unit == formula and is_same_mass(result, limit) }
+  } else {
+    succeeds and identical(result, limit)
+  }
+
   if @unit == formula { return self }
   scale = @unit.mass_scale_to(formula) else return self
   @rescaled(scale, formula)
@@ -62,6 +97,18 @@ pub fn Quantity.as_limit(take self, formula: Unit) -> Quantity {
 // The same for a formula that's shown in the target unit. The limit has to fit that, and takes it
 // if it has no unit, but it's returned in the formula's own.
 pub fn Quantity.as_limit_after_in(self, formula: Unit, target: Unit) -> Quantity {
+  spec beside = Quantity { ..self, unit: target }
+  claim if miscounts(self, beside) or mixes_angles(self, beside) { fails }
+
+  // Converting the result to the unit that the limit was written in would give just the limit.
+  spec stated = if @unit == unit.plain() { target } else { @unit }
+  claim if succeeds {
+    (stated == target or (stated.per_kilogram() > 0 and target.per_kilogram() > 0))
+      and result.unit == formula
+      and formula.scale_to(stated) is some(scale)
+      and @value.is_rescaled(result.value, scale)
+  }
+
   if @is_bare() and not @value.is_zero() and target.part_size() is not none {
     fail Problem.bare_limit(target.text())
   }
@@ -77,8 +124,30 @@ pub fn Quantity.as_limit_after_in(self, formula: Unit, target: Unit) -> Quantity
 }
 
 fn Quantity.rescaled(self, scale: Scale, unit: Unit) -> Quantity {
-  slope = exact_slope(fraction.whole(1).rescaled(scale))
-  Quantity { value: @value.rescaled(scale), doubt: @doubt.scaled(slope), unit, has_pi: @has_pi }
+  claim if succeeds {
+    result.unit == unit and result.is_rescaled(self, scale)
+  } else {
+    fails Problem.out_of_range
+  }
+
+  doubt = @doubt.scaled(scale_slope(scale))
+  Quantity { value: @value.rescaled(scale), doubt, unit, has_pi: @has_pi }
+}
+
+fn scale_slope(scale: Scale) -> Slope { exact_slope(fraction.whole(1).rescaled(scale)) }
+
+// A value that's converted and converted back, less the original, is exactly zero.
+pub proof fn converts_back(original: Quantity, there: Quantity, back: Quantity) {
+  require original.converted(there.unit) returns first and identical(there, first)
+  require there.converted(original.unit) returns second and identical(back, second)
+
+  claim fraction.difference(back.value, original.value).top == 0
+
+  if original.unit.scale_to(there.unit) is some(out)
+      and there.unit.scale_to(original.unit) is some(home) {
+    unit.scales_undo(original.unit, there.unit, out, home)
+    fraction.rescales_back(original.value, there.value, back.value, out, home)
+  }
 }
 
 spec fn is_bare_number(number: Quantity) -> Bool {

@@ -65,36 +65,133 @@ table billionths_in(symbol: Str) -> Count? {
 
 const billionths_in_whole = 1_000_000_000
 
+// How many of this unit make a kilogram, or 0 if it isn't a mass.
+pub spec fn Unit.per_kilogram(self) -> Int {
+  opaque
+
+  claim result >= 0
+
+  if self == of("kg") { return 1 }
+  if self == of("g") { return 1000 }
+  if self == of("mg") { return 1000 * 1000 }
+  if self == of("µg") or self == of("μg") or self == of("ug") { 1000 * 1000 * 1000 } else { 0 }
+}
+
+// How many of this unit make the whole, or 0 unless it's %, ppm or ppb.
+pub spec fn Unit.per_whole(self) -> Int {
+  opaque
+
+  claim result >= 0 and (result == 0 or (@per_kilogram() == 0 and self != plain()))
+
+  if self == of("%") { return 100 }
+  if self == of("ppm") { return 1_000_000 }
+  if self == of("ppb") { 1_000_000_000 } else { 0 }
+}
+
+spec fn Unit.is_ratio(self) -> Bool {
+  self == plain()
+    or @per_whole() > 0
+    or (@as_quotient() is some((top, bottom))
+      and top.per_kilogram() > 0
+      and bottom.per_kilogram() > 0)
+}
+
+// Whether the rules let one unit convert to another, and make one of it `from / to` of the other.
+pub spec fn Scale.converts(self, unit: Unit, target: Unit) -> Bool {
+  if unit == target { return @from == @to }
+  if target.per_kilogram() > 0 {
+    return @from * unit.per_kilogram() == @to * target.per_kilogram()
+  }
+
+  if target.per_whole() == 0 { return false }
+  if unit == plain() { return @from == @to * target.per_whole() }
+  if unit.per_whole() > 0 { return @from * unit.per_whole() == @to * target.per_whole() }
+  unit.as_quotient() is some((top, bottom))
+    and @from * top.per_kilogram() == @to * target.per_whole() * bottom.per_kilogram()
+}
+
+pub spec fn can_convert(unit: Unit, target: Unit) -> Bool {
+  unit == target
+    or (unit.per_kilogram() > 0 and target.per_kilogram() > 0)
+    or (unit.is_ratio() and target.per_whole() > 0)
+}
+
+pub proof fn scales_undo(unit: Unit, target: Unit, out: Scale, home: Scale) {
+  require out.converts(unit, target), home.converts(target, unit)
+
+  claim out.from * home.from == out.to * home.to
+}
+
 // Returns none unless `in` can convert this unit to the target.
 pub fn Unit.scale_to(self, target: Unit) -> Scale? {
+  claim (result is not none) == can_convert(self, target)
+  claim if result is some(scale) { scale.converts(self, target) }
+
   if self == target { return Scale { from: 1, to: 1 } }
-  if not target.is_one_symbol() { return none }
-  to = billionths_in(target.powers.key_at(0)) else return @mass_scale_to(target)
+  to = target.billionths_in_part() else return @mass_scale_to(target)
   Scale { from: try @billionths(), to }
 }
 
 // Returns none unless both are masses.
 pub fn Unit.mass_scale_to(self, target: Unit) -> Scale? {
+  claim (result is not none) == (@per_kilogram() > 0 and target.per_kilogram() > 0)
+  claim if result is some(scale) {
+    scale.from * @per_kilogram() == scale.to * target.per_kilogram()
+  }
+
   Scale { from: try @micrograms(), to: try target.micrograms() }
 }
 
 fn Unit.micrograms(self) -> Count? {
+  claim if result is some(size) {
+    size * @per_kilogram() == 1_000_000_000
+  } else {
+    @per_kilogram() == 0
+  }
+
   if @is_one_symbol() { micrograms_in(@powers.key_at(0)) } else { none }
+}
+
+fn Unit.billionths_in_part(self) -> Count? {
+  claim if result is some(size) { size * @per_whole() == 1_000_000_000 } else { @per_whole() == 0 }
+
+  if @is_one_symbol() { billionths_in(@powers.key_at(0)) } else { none }
 }
 
 // Returns none unless this is a ratio.
 fn Unit.billionths(self) -> Count? {
-  if @is_plain() { return billionths_in_whole }
-  if @is_one_symbol() { return billionths_in(@powers.key_at(0)) }
-  (above, below) = match @powers.values() {
-    [1, -1] => (0, 1)
-    [-1, 1] => (1, 0)
-    else => return none
+  claim if self == plain() { result == 1_000_000_000 }
+  claim if @per_whole() > 0 {
+    result is some(size) and size * @per_whole() == 1_000_000_000
   }
 
-  top = try micrograms_in(@powers.key_at(above))
-  bottom = try micrograms_in(@powers.key_at(below))
-  billionths_in_whole * top / bottom
+  claim if @as_quotient() is some((top, bottom))
+      and top.per_kilogram() > 0
+      and bottom.per_kilogram() > 0 {
+    result is some(size) and size * top.per_kilogram() == 1_000_000_000 * bottom.per_kilogram()
+  }
+
+  claim if result is not none { @is_ratio() }
+
+  if @is_plain() { return billionths_in_whole }
+  if @billionths_in_part() is some(size) { return size }
+  (top, bottom) = try @as_quotient()
+  billionths_in_whole * (try top.micrograms()) / (try bottom.micrograms())
+}
+
+// If this is one symbol over another, returns those two.
+fn Unit.as_quotient(self) -> (Unit, Unit)? {
+  claim if result is some((top, bottom)) {
+    @powers.size == 2
+      and (every symbol, _ in top.powers { @powers.get(symbol) == 1 })
+      and (every symbol, _ in bottom.powers { @powers.get(symbol) == -1 })
+  }
+
+  match @powers.values() {
+    [1, -1] => (of(@powers.key_at(0)), of(@powers.key_at(1)))
+    [-1, 1] => (of(@powers.key_at(1)), of(@powers.key_at(0)))
+    else => none
+  }
 }
 
 pub fn Unit.times(self, other: Unit) -> Unit {

@@ -106,6 +106,10 @@ pub fn Verdict.new(take judged: Quantity, coverage: F64, limit: Quantity) -> Ver
 
 // Converting rounds each effect, so it waits until the word has been chosen.
 pub fn Verdict.converted(self, target: Unit) -> Verdict {
+  claim if succeeds {
+    result.word == @word and identical(result.coverage, @coverage)
+  }
+
   Verdict { ..self, judged: @judged.converted(target) }
 }
 

@@ -22,3 +22,26 @@ proof fn bits_measure_size(part: Int, other: Int, common: Int) {
     power_grows_with_exponent(2, other_bits + 1000, bits - 1)
   }
 }
+
+pub proof fn rescales_back(
+  original: Fraction,
+  there: Fraction,
+  back: Fraction,
+  out: Scale,
+  home: Scale,
+) {
+  require there.is_rescaled(original, out), back.is_rescaled(there, home)
+  require out.from * home.from == out.to * home.to
+
+  claim difference(back, original).top == 0
+
+  spec (factor, gap) = (there.bottom() * out.to * home.to, difference(back, original).top)
+  prove back.top() * there.bottom() * home.to * (original.bottom() * out.to)
+    == there.top() * home.from * back.bottom() * (original.bottom() * out.to)
+  prove there.top() * (original.bottom() * out.to) * (home.from * back.bottom())
+    == original.top() * out.from * there.bottom() * (home.from * back.bottom())
+  prove (out.from * home.from) * (original.top() * there.bottom() * back.bottom())
+    == (out.to * home.to) * (original.top() * there.bottom() * back.bottom())
+  prove gap * factor == 0
+  prove factor > 0
+}
