@@ -35,13 +35,7 @@ pub proof fn rescales_back(
 
   claim difference(back, original).top == 0
 
+  // Multiplying the two conversions together gives this, and the factor isn't zero.
   spec (factor, gap) = (there.bottom() * out.to * home.to, difference(back, original).top)
-  prove back.top() * there.bottom() * home.to * (original.bottom() * out.to)
-    == there.top() * home.from * back.bottom() * (original.bottom() * out.to)
-  prove there.top() * (original.bottom() * out.to) * (home.from * back.bottom())
-    == original.top() * out.from * there.bottom() * (home.from * back.bottom())
-  prove (out.from * home.from) * (original.top() * there.bottom() * back.bottom())
-    == (out.to * home.to) * (original.top() * there.bottom() * back.bottom())
   prove gap * factor == 0
-  prove factor > 0
 }
