@@ -26,3 +26,36 @@ Each of these follows the written rules, or could be meant, but could hurt a use
 11. **Lost digits aren't marked.** `sqrt(2)^2 within 2` is FAIL, and `1 - cos(1e-8)` is `0 ± 0`.
 12. **The report's file isn't guarded.** If its name is a link to another notebook, saving replaces that notebook. A notebook that only its owner can read gets a report that anyone can.
 13. **`error / ref in ppm within 5` is refused,** with a reason, though the ticket gives a bare limit the unit after `in`. That's the open question in NOTES.md.
+
+## 2027-01-09, at 07038c3
+**One small bug found.** It errs on the cautious side, and changes no number.
+
+### The bug
+**A power that a reading drops out of is called flat, which turns a PASS into UNDECIDED.** A calibration polynomial that's written out from its zeroth power shows it.
+
+    T = 20 ± 0.1
+    one = T^0
+    ok = 0.5 * T^0 + 0.01 * T^1 within 1
+
+- **The right answer** is `1 ± 0` with no mark, and `PASS: 0.7000 ± 0.0020 (k=2)`, as it is for `0.5 + 0.01 * T^1 within 1`. `T^0` is 1 whatever T is, so it hides no doubt, and README.md says that "a reading that truly drops out, as in `p / p`, leaves no mark".
+- **The program gives** `1 ± 0 (?)` and `UNDECIDED: 0.7000 ± 0.0020 (k=2) (?)`. The report warns that both may be too sure, and names ok as undecided.
+- After `rate = 1`, `rate^T` is wrongly marked in the same way.
+
+### What was tried
+This review looked at editing, the screen, failed saves and longer calculations, all in the built program.
+- 300 drawn runs of 60 moves, edits, cuts and pastes. Undoing everything always gave the original, redoing it gave the edited text, and the report matched that of the reopened file.
+- 360 drawn caret moves over wrapped lines and wide characters, in tmux at three widths. Each letter landed at the caret.
+- Two programs saving one notebook at once, writes that fail part way, a renamed folder, a folder or a pipe in the report's place, names that are too long or aren't UTF-8, and files that are cut short or in another encoding. Each failure was reported, and unsaved work was kept or printed.
+- About 130 lines written by hand, on powers, roots, angles, zeros, ties, units and signs.
+- A straight-line fit of 1,000 points with its residuals takes about 0.2 s a key. A running total of 10,000 steps peaks at 3.5 GB of memory.
+
+### For the owner to decide
+These are besides the 13 above, which still stand. The likeliest to matter come first.
+
+1. **A reading of zero takes the `(?)` off what it multiplies.** With `a = 0 ± 10`, `w = 1 + a^2` is marked. But after `e = 0 ± 1 mg`, `w * e within 3 mg` is an unmarked PASS, though its true spread is about 170 mg. With e at 0.000001 ± 1 mg, it's UNDECIDED. NOTES.md drops the mark on multiplying "by zero", which may not have meant a zero with doubt.
+2. **Ctrl-Y puts back only the last Ctrl-K.** Cutting a whole line takes two presses, and Ctrl-Y then puts back just its line break. So moving a line as one would in Emacs deletes it, until it's undone.
+3. **Typing on after Ctrl-S can swallow a reading, and hide that the save didn't happen.** If the file has changed elsewhere, the question ignores keys until the first `c`, which saves a copy and closes it. Typing `m = 5.1 ± 0.1 g # checked` leaves just `hecked`, and the copy doesn't have the reading either. The notice goes at the next key, so only the title's "unsaved" is left to show it.
+4. **Rescued work isn't mentioned when the notebook is next opened.** The name FILE.unsaved-N is only printed as the program ends, where nobody sees it if the terminal was lost.
+5. **A long smoothing chain is refused, though all of its values are ordinary.** With each p at 1.5 ± 0.01 g, lines such as `e2 = 0.1 * e1 + 0.9 * p2` are "outside the range 1e-300 to 1e300" from the 300th on. It's only the first reading's effect that has become so small.
+6. **Some misspellings of ± are a subtraction.** `m = 5 + - 0.1`, `5 -+ 0.1` and `5 +− 0.1`, with a typeset minus, all give `4.9 ± 0.0`. With a unit, they're refused.
+7. **An identity is marked where one of its terms is flat.** `sin(t)^2 + cos(t)^2` gets `(?)` at 0 ± 1 deg and at 90 ± 1 deg. README.md has both that one flat operation is marked, and that a reading which drops out isn't.
