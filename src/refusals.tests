@@ -221,3 +221,28 @@ test "a misused series, tag, verdict or unit shows only its reason, and spoils w
     expect not ["PASS", "FAIL", "UNDECIDED"].any(word => below.contains(word))
   }
 }
+
+test "a verdict with no proper name shows only its reason, and the report counts it as refused" {
+  unnamed: List<Text> = [
+    "r1 within 1 g",
+    "repeat ok = r1 within 1 g",
+    "1. ok = r1 within 1 g  # again",
+    "Check (k=2): ok = r1 within 1 g",
+    "Check: r1 within 9 g",
+  ]
+  above: List<Text> = ["r1 = 5 ± 0.1 g", "good = r1 within 9 g"]
+  lines = above + unnamed
+  shown = screens(lines)
+  report = Fs.files["lab.txt.report.txt"].utf8() else panic("the report isn't text")
+  expect report.contains("Verdicts: 1 passed, 0 failed, 0 undecided.\n5 lines couldn't be worked")
+
+  reason = "give this verdict a one-word name before the line's first =, or put # before a note"
+  for at in above.size..lines.size {
+    (_, some(beside)) = shown[at][at + 1].cut_text(lines[at]) else panic("the line isn't shown")
+    expect beside.trim() == "! {reason}"
+    expect shown[at][panel_row].contains("─ This line can't be worked out ")
+    expect shown[at][panel_row + 1..shown[at].size - 1].join("").trim() == reason
+  }
+
+  expect report.ends_with(unnamed.map(line => "{line}\n    Not worked out: {reason}.\n").join(""))
+}
