@@ -1,4 +1,5 @@
 // Which lines are notes, and which only look like them.
+import ./report
 import ./rounding
 import ./sheet { Sheet }
 
@@ -28,4 +29,85 @@ test "a line that wouldn't give a verdict under a proper name is a note" {
 
 test "a verdict's name can come after words and a colon" {
   expect answer([r1, "Check 2: fine = r1 within 9 g"]) == "PASS: 5.00 ± 0.20 g (k=2)"
+}
+
+// What may come before a proper name, and some slips that spoil one.
+table LeadIn | written: Str {
+  indent     | " \t"
+  words      | "Check: "
+  numbered   | "Trial #2 at 10:30: "
+  setting    | "Check (k=2): "
+  both       | "Run at T=20, #3:"
+}
+
+table Naming | written: Str {
+  missing    | ""
+  dash       | "- "
+  star       | "* "
+  colon      | "ok: "
+  empty      | "= "
+  two_words  | "repeat ok = "
+  listed     | "1. ok="
+  hyphenated | "r1-ok = "
+  hashed     | "check #1 = "
+  pascal     | "ok := "
+}
+
+table Subject | written: Str {
+  reading     | "r1"
+  difference  | "-(r1 - 5)"
+  converted   | "r1 in mg"
+  scatter     | "sd(loads)"
+  flat        | "r1 * cos(angle)"
+  number      | "2"
+  prose       | "kept r1"
+  unknown     | "Room"
+  refused     | "broken"
+}
+
+table Ending | written: Str {
+  tight      | " within 1 g"
+  loose      | "\twithin 9000 mg "
+  bare       | " within 5"
+  named      | " within most"
+  other_unit | " within 1 mL"
+  unknown    | " within limits"
+  prose      | " within 1 g of last week"
+  nothing    | ""
+}
+
+table Remark | written: Str {
+  nothing    | ""
+  spaced     | "  # again"
+  run_on     | "#again"
+  setting    | " #k=2: fine"
+  verdict    | " # was: ok = r1 within 2 g"
+}
+
+const above: List<Str> = [r1, "most = 6 g", "loads = [1, 2] g", "angle = 0 ± 1", "broken = 1 / 0"]
+
+type LeadIns = List<LeadIn> where it.size <= 3
+
+test "a line with no proper name is refused just if it would give a verdict under one" (
+  lead_ins: LeadIns,
+  subject: Subject,
+  ending: Ending,
+) {
+  lead_in = lead_ins.map(each => each.written).join("")
+  for remark in Remark.all {
+    body = "{subject.written}{ending.written}{remark.written}"
+    named = Sheet.new("{above.join("\n")}\nok = {body}")
+    is_verdict = named.entry_at(above.size).outcome is :verdict(_)
+    for naming in Naming.all {
+      line = "{lead_in}{naming.written}{body}"
+      found = answer(above + [line[..]])
+      expect if is_verdict { found.starts_with("refused: give this") } else { found == "note" }
+
+      // The advice works, and the line leaves no trace on those below it but in the count.
+      expect answer(above + ["# {line}"]) == "note" and answer(above + ["So # {line}"]) == "note"
+      below = Sheet.new("{above.join("\n")}\n{line}\n{line}\nok = r1 within 9 g")
+      refused = if is_verdict { "3 lines" } else { "1 line" }
+      expect report.text("", below).contains("1 passed, 0 failed, 0 undecided.\n{refused} couldn't")
+    }
+  }
 }
