@@ -19,6 +19,7 @@
 13. A series is one source of doubt, and never counts as exact because its repeats happened to agree.
 14. Converting changes only the unit. The readings behind a result, their shares and a verdict's word stay the same.
 15. A result that's converted and converted back, less the original, is exactly zero with no uncertainty.
+16. A line that lacks only a proper name to be a verdict is never passed over in silence.
 
 ## Other rules
 - The report names the measurement that's most worth improving for every result, and leads with the last result that has any uncertainty. A verdict never leads it.
@@ -37,7 +38,8 @@
 - A d with no unit is in its reading's unit, even if that's `%`, just as a ± amount is. A value before `(like loads)` has to have the series' unit written out.
 - `sd` takes just a name, so `sd((loads))` is refused, and so is another name for the series or a reading that's like it.
 - A series or a tagged reading gets a row for its value and uncertainty, if they don't fit beside it. Another reading doesn't.
-- A verdict needs a name, so `error within 1 g` alone is a note. `within` is only a keyword between a whole formula and a limit, `in` only between a whole formula and a unit, and `sd` only before a `(`.
+- A verdict that's refused for want of a name defines nothing, so it spoils no other line. In such a line, a `#` that doesn't start it or stand alone is tried both as a remark's start and as part of the words, and either can get it refused.
+- `within` is only a keyword between a whole formula and a limit, `in` only between a whole formula and a unit, and `sd` only before a `(`.
 - A verdict on a flat formula that has no other doubt shows `UNDECIDED (?)`, without numbers. As for a result, the panel and the report have the warning in place of the mark.
 - A unit has no spaces, and comes only after a reading, a constant, a d, a limit or `in`. It's refused if `pi` is one of its symbols, or `π` is anywhere in it. So `2πr` is refused, but `2pir` is a constant, as `2 pint` is.
 - A bare number in a sum takes the other side's unit if that's a single symbol, as in `mass - 100`, but only zero takes `%`, `ppm` or `ppb`. Any other sum of different units is refused, even of grams and milligrams, or of `ug` and `µg`. The reason suggests `in` if one of the two converts to the other.

@@ -37,7 +37,8 @@ fn contents(sheet: Sheet, line: Size, columns: Size, room: Int) -> (Run, List<Ro
     }
     :reading(_, _) => help()
     :mistake(mistake) => {
-      heading = Run { text: "{entry.name} can't be worked out", style: page.mistake_style }
+      subject = if entry.name.is_empty() { "This line" } else { entry.name }
+      heading = Run { text: "{subject} can't be worked out", style: page.mistake_style }
       (heading, tui.wrap([Run { text: mistake.problem.message() }], width))
     }
     :result(found) => {

@@ -21,6 +21,7 @@ pub type Problem =
   | negative_limit
   | bare_limit(unit: Text)
   | verdict_as_value(Text)
+  | unnamed_verdict
   | unknown_name(Text)
   | defined_twice(name: Text, line: Size)
   | needs_mending(name: Text, line: Size)
@@ -73,6 +74,8 @@ pub fn Problem.message(self) -> Text {
     :bare_limit(unit) =>
       "{unit} with a bare number is ambiguous: write the limit's unit too, as in within 5 {unit}"
     :verdict_as_value(name) => "{name} is a verdict, so it has no value to use"
+    :unnamed_verdict =>
+      "give this verdict a one-word name before the line's first =, or put # before a note"
     :unknown_name(name) => "{name} isn't defined above this line"
     :defined_twice(name, line) => "{name} is already defined on line {line + 1}"
     :needs_mending(name, line) => "{name} has a problem on line {line + 1}"

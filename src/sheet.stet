@@ -3,7 +3,7 @@ import ./coverage { Scatter }
 import ./doubt { Doubt }
 import ./fraction { Fraction }
 import ./functions { Function }
-import ./problem { Mistake, Problem }
+import ./problem { Mistake, Problem, Span }
 import ./quantity { Quantity }
 import ./series { Series }
 import ./syntax { Action, Body, Definition, Limit, Operator, Reading, Repeats, Step }
@@ -21,6 +21,7 @@ pub type Outcome =
 // Where a reading's uncertainty came from. `like` has the line of a series.
 pub type Origin = stated | tagged | series(Frozen<Series>) | like(line: Size, Frozen<Series>)
 
+// The name is empty for a verdict that's refused for want of one.
 pub data Entry { name: Text, definition: Definition, outcome: Outcome }
 
 // A note has no entry.
@@ -123,11 +124,28 @@ fn Sheet.add_line(edit self, text: Str) {
   claim @lines.map(line => line.text.bytes)
     == (old @lines).map(line => line.text.bytes) + [text.bytes]
 
-  definition = syntax.find_definition(text) else return @lines.push(Line { text, entry: none })
+  definition = syntax.find_definition(text)
+    else return @lines.push(Line { text, entry: @unnamed_verdict(text) })
+
   name = text[definition.name.start..definition.name.end]
   outcome = @work_out(text, name, definition) catch mistake { :mistake(mistake) }
   @defined_at[name] = @lines.size
   @lines.push(Line { text, entry: Entry { name, definition, outcome } })
+}
+
+// Refuses a line that lacks only a name to be a verdict, since as a note it could fail unseen.
+// Returns none for any other line that has no name.
+fn Sheet.unnamed_verdict(self, text: Str) -> Entry? {
+  for body in syntax.find_unnamed_bodies(text) {
+    definition = Definition { name: Span { start: body.start, end: body.start }, body }
+    outcome = @work_out(text, "", definition) catch _ { continue }
+    if outcome is :verdict(_) {
+      mistake = Mistake { problem: :unnamed_verdict, span: body }
+      return Entry { name: "", definition, outcome: :mistake(mistake) }
+    }
+  }
+
+  none
 }
 
 fn Sheet.work_out(self, text: Str, name: Str, definition: Definition) -> Outcome {

@@ -101,7 +101,7 @@ pub fn find_definition(line: Str) -> Definition? {
   // `Trial #2`.
   if before.words().has("#") { return none }
   lead_in = if before.find_last(':') is some(colon) { colon + 1 } else { 0 }
-  name = before[lead_in..].trim_start().trim_prefix("- ").trim_prefix("* ").trim_start()
+  name = without_bullet(before[lead_in..])
   if not is_name(name) { return none }
 
   body = line[equals + 1..].cut('#').0.trim_end()
@@ -110,6 +110,38 @@ pub fn find_definition(line: Str) -> Definition? {
     name: Span { start: before.size - name.size, end: before.size },
     body: Span { start: end - body.trim_start().size, end },
   }
+}
+
+fn without_bullet(text: Str) -> Str {
+  text.trim_start().trim_prefix("- ").trim_prefix("* ").trim_start()
+}
+
+// The parts of a line with no name that could be a verdict's body, which is what follows the last =
+// or : before any remark. With no name to go by, a # that doesn't stand alone may begin a remark or
+// be part of `Trial #2:`, so it's tried both ways.
+pub fn find_unnamed_bodies(line: Str) -> List<Span> {
+  if not line.contains("within") or line.trim_start().starts_with("#") { return [] }
+
+  var bodies = List<Span>(), start = 0
+  for piece in line.split('#') {
+    end = start + piece.size
+    text = piece.trim_end()
+    body: Str? = match text.bytes.find_last_where(byte => byte is '=' | ':') {
+      some(at) if text[at] == '=' => text[at + 1..].trim_start()
+      some(at) => without_bullet(text[at + 1..])
+      none => if start == 0 { without_bullet(text) } else { none }
+    }
+
+    if body is some(found) {
+      bodies.push(Span { start: start + text.size - found.size, end: start + text.size })
+    }
+
+    is_hash_alone = [end - 1, end + 1].all(beside => line.get(beside)?.is_space() else true)
+    if is_hash_alone { break }
+    start = end + 1
+  }
+
+  bodies
 }
 
 fn is_name(word: Str) -> Bool {

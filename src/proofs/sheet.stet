@@ -6,9 +6,11 @@ spec fn is_index(defined_at: Map<Text, Size>, lines: [Line]) -> Bool {
     and every at in 0..lines.size { is_indexed(at, defined_at, lines) }
 }
 
-// A name leads to its only line, or else to a line that was refused.
+// A name leads to its only line, or else to a line that was refused. A line with no name is
+// refused.
 spec fn is_indexed(at: Int, defined_at: Map<Text, Size>, lines: [Line]) -> Bool {
   entry = lines.get(at)?.entry else return true
+  if entry.name.is_empty() { return is_refused(lines[at]) }
   last = defined_at.get(entry.name) else return false
   last == at or (last < lines.size and is_refused(lines[last]))
 }
