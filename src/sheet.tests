@@ -614,3 +614,35 @@ test "the conversion that a refused sum suggests lets it be worked out" {
   (_, some(hint)) = reason.cut_text("such as y = x ") else panic("no hint")
   expect answer([lines[0], lines[1], "c = a {hint}", "d = b {hint}", "sum = c + d"]).contains(" ± ")
 }
+
+const unitless: List<Str> = [
+  "nu = [100.0003, 100.0005, 100.0001]",
+  "x = 1 ± 0.1 g",
+  "s = 2 * sd(nu)",
+]
+
+test "the sd of a series with no unit doesn't take one, and nor does what's worked out from it" {
+  formula = each(
+    "sd(nu) within 0.1 mg",
+    "sd(nu) within 0.0001 g",
+    "s within 1 mg",
+    "x within s",
+    "x in mg within s",
+    "x + s",
+    "mean(x, s)",
+  )
+  reason = judged(unitless, formula)
+  expect reason.starts_with("the units differ: ") and reason.contains("no unit")
+}
+
+test "that sd is still a plain number, and other bare numbers still take a unit" {
+  expect judged(unitless, "sd(nu) within 0.0003") == "PASS"
+  expect judged(unitless, "sd(nu) within 0.0001") == "FAIL"
+  expect answer(unitless + ["y = x * s"]) == "0.000400 ± 0.000040 g"
+  expect answer(unitless + ["y = sd(nu) in ppm"]) == "200 ± 0 ppm"
+  expect answer(unitless + ["y = x - 1"]) == "0.00 ± 0.10 g"
+
+  in_grams = unitless + ["wg = [100.0003, 100.0005, 100.0001] g"]
+  expect judged(in_grams, "sd(wg) within {each("0.1 mg", "0.0001 g")}") == "FAIL"
+  expect answer(in_grams + ["y = x - sd(wg) / sd(wg)"]) == "0.00 ± 0.10 g"
+}
