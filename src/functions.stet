@@ -20,6 +20,9 @@ pub fn call(function: Function, arguments: [Quantity]) -> Quantity {
   require not arguments.is_empty()
 
   claim if succeeds { result.has_pi == arguments.any(argument => argument.has_pi) }
+  claim if succeeds {
+    result.has_unitless_sd == arguments.any(argument => argument.has_unitless_sd)
+  }
 
   if function is not :mean and arguments.size > 1 { fail Problem.one_argument(function.name) }
   input = match function {
@@ -65,7 +68,12 @@ fn in_radians(angle: Quantity) -> Quantity {
 // does, it's only as good as the angle, whose size is then the `margin`.
 fn on_curve(input: Quantity, value: F64, slope: F64, growth: F64, margin: F64 = 0.0) -> Quantity {
   doubt = curved(input.doubt, Slope { amount: slope }, growth, margin)
-  Quantity { value: fraction.from_float(value), doubt, has_pi: input.has_pi }
+  Quantity {
+    value: fraction.from_float(value),
+    doubt,
+    has_pi: input.has_pi,
+    has_unitless_sd: input.has_unitless_sd,
+  }
 }
 
 fn curved(input: Doubt, slope: Slope, growth: F64, margin: F64 = 0.0) -> Doubt {
@@ -125,11 +133,15 @@ fn mean(arguments: [Quantity]) -> Quantity {
     doubt: spread.scaled(exact_slope(count.inverse())),
     unit,
     has_pi: arguments.any(argument => argument.has_pi),
+    has_unitless_sd: arguments.any(argument => argument.has_unitless_sd),
   }
 }
 
 pub fn power(base: Quantity, exponent: Quantity) -> Quantity {
   claim if succeeds { result.has_pi == (base.has_pi or exponent.has_pi) }
+  claim if succeeds {
+    result.has_unitless_sd == (base.has_unitless_sd or exponent.has_unitless_sd)
+  }
 
   value = raised(base.value, plain_number(exponent).value)
   (x, y, z) = (base.value.to_float(), exponent.value.to_float(), value.to_float())
@@ -153,8 +165,7 @@ pub fn power(base: Quantity, exponent: Quantity) -> Quantity {
   by_both =
     bends.of_product(base.doubt.effects, exponent.doubt.effects, z * per_x * (1.0 + y * log_x))
   doubt = by_base.plus(by_exponent).bent(by_both)
-  has_pi = base.has_pi or exponent.has_pi
-  Quantity { value, doubt, unit: base.unit.raised_to(exponent.value), has_pi }
+  base.joined(exponent, value, doubt, base.unit.raised_to(exponent.value))
 }
 
 fn raised(base: Fraction, exponent: Fraction) -> Fraction {

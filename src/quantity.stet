@@ -12,13 +12,15 @@ pub data Quantity {
   unit: Unit = unit.plain(),
   // Whether a formula's `pi` went into this. It has no default, so that no operation can forget it.
   has_pi: Bool,
+  // The same for the sd of a series with no unit, which has no doubt but is still a measurement.
+  has_unitless_sd: Bool,
 }
 
 // How far this moves when the reading on a line moves up by its uncertainty.
 spec fn Quantity.effect(self, line: Size) -> F64 { @doubt.effect(line) }
 
 pub fn exact(value: Fraction) -> Quantity {
-  Quantity { value, doubt: doubt.exact(), has_pi: false }
+  Quantity { value, doubt: doubt.exact(), has_pi: false, has_unitless_sd: false }
 }
 
 pub fn reading(
@@ -27,12 +29,12 @@ pub fn reading(
   uncertainty: Fraction,
   take unit: Unit = unit.plain(),
 ) -> Quantity {
-  Quantity { value, doubt: doubt.of_reading(line, uncertainty.to_float()), unit, has_pi: false }
+  Quantity { ..exact(value), doubt: doubt.of_reading(line, uncertainty.to_float()), unit }
 }
 
 pub fn Quantity.negated(self) -> Quantity {
   claim succeeds and every line: Size { result.effect(line) == -@effect(line) }
-  claim succeeds and result.has_pi == @has_pi
+  claim succeeds and result.has_pi == @has_pi and result.has_unitless_sd == @has_unitless_sd
 
   prove every effect in @doubt.effects { effect.amount * -1.0 == -effect.amount }
   Quantity { ..self, value: @value.negated(), doubt: @doubt.scaled(Slope { amount: -1.0 }) }
@@ -52,6 +54,7 @@ pub fn Quantity.settled(take self) -> Quantity {
 pub spec fn Quantity.is_rescaled(self, original: Quantity, scale: Scale) -> Bool {
   @value.is_rescaled(original.value, scale)
     and @has_pi == original.has_pi
+    and @has_unitless_sd == original.has_unitless_sd
     and scale_slope(scale) returns slope
     and original.doubt.scaled(slope) returns doubt
     and identical(@doubt, doubt)
@@ -99,6 +102,7 @@ pub fn Quantity.as_limit(take self, formula: Unit) -> Quantity {
 pub fn Quantity.as_limit_after_in(self, formula: Unit, target: Unit) -> Quantity {
   spec beside = Quantity { ..self, unit: target }
   claim if miscounts(self, beside) or mixes_angles(self, beside) { fails }
+  claim if @has_unitless_sd and @unit == unit.plain() and target != unit.plain() { fails }
 
   // Converting the result to the unit that the limit was written in would give just the limit.
   spec stated = if @unit == unit.plain() { target } else { @unit }
@@ -131,7 +135,13 @@ fn Quantity.rescaled(self, scale: Scale, unit: Unit) -> Quantity {
   }
 
   doubt = @doubt.scaled(scale_slope(scale))
-  Quantity { value: @value.rescaled(scale), doubt, unit, has_pi: @has_pi }
+  Quantity {
+    value: @value.rescaled(scale),
+    doubt,
+    unit,
+    has_pi: @has_pi,
+    has_unitless_sd: @has_unitless_sd,
+  }
 }
 
 fn scale_slope(scale: Scale) -> Slope { exact_slope(fraction.whole(1).rescaled(scale)) }
@@ -175,8 +185,13 @@ spec fn heeds_pi(left: Quantity, right: Quantity, joined: Quantity) -> Bool {
     and joined.has_pi == (left.has_pi or right.has_pi)
 }
 
+spec fn passes_on_sd(left: Quantity, right: Quantity, joined: Quantity) -> Bool {
+  joined.has_unitless_sd == (left.has_unitless_sd or right.has_unitless_sd)
+}
+
 spec fn takes_unit(number: Quantity, other: Quantity) -> Bool {
   is_bare_number(number)
+    and not number.has_unitless_sd
     and other.unit.is_one_symbol()
     and not miscounts(number, other)
     and not mixes_angles(number, other)
@@ -200,7 +215,10 @@ spec fn joined_unit(left: Quantity, right: Quantity) -> Unit {
 }
 
 pub fn Quantity.plus(self, other: Quantity) -> Quantity {
-  claim if succeeds { heeds_pi(self, other, result) }
+  claim if succeeds {
+    heeds_pi(self, other, result) and passes_on_sd(self, other, result)
+  }
+
   claim if miscounts(self, other) or miscounts(other, self) { fails Problem.ambiguous_number(_, _) }
   claim if succeeds {
     can_join(self, other)
@@ -222,8 +240,7 @@ pub fn Quantity.plus(self, other: Quantity) -> Quantity {
   }
 
   unit = @shared_unit(other)
-  has_pi = @has_pi or other.has_pi
-  Quantity { value: @value.plus(other.value), doubt: @doubt.plus(other.doubt), unit, has_pi }
+  @joined(other, @value.plus(other.value), @doubt.plus(other.doubt), unit)
 }
 
 pub fn Quantity.minus(self, other: Quantity) -> Quantity {
@@ -235,7 +252,10 @@ pub fn Quantity.minus(self, other: Quantity) -> Quantity {
       and result.doubt.uncertainty() == 0.0
   }
 
-  claim if succeeds { heeds_pi(self, other, result) }
+  claim if succeeds {
+    heeds_pi(self, other, result) and passes_on_sd(self, other, result)
+  }
+
   claim if miscounts(self, other) or miscounts(other, self) { fails Problem.ambiguous_number(_, _) }
   claim if succeeds {
     can_join(self, other)
@@ -256,8 +276,24 @@ pub fn Quantity.minus(self, other: Quantity) -> Quantity {
   }
 
   unit = @shared_unit(other)
-  has_pi = @has_pi or other.has_pi
-  Quantity { value: @value.minus(other.value), doubt: @doubt.minus(other.doubt), unit, has_pi }
+  @joined(other, @value.minus(other.value), @doubt.minus(other.doubt), unit)
+}
+
+// The result of an operation on these two, which remembers what went into either.
+pub fn Quantity.joined(
+  self,
+  other: Quantity,
+  take value: Fraction,
+  take doubt: Doubt,
+  take unit: Unit,
+) -> Quantity {
+  Quantity {
+    value,
+    doubt,
+    unit,
+    has_pi: @has_pi or other.has_pi,
+    has_unitless_sd: @has_unitless_sd or other.has_unitless_sd,
+  }
 }
 
 // The unit of a sum or a difference.
@@ -265,6 +301,10 @@ pub fn Quantity.shared_unit(self, other: Quantity) -> Unit {
   claim succeeds == can_join(self, other)
   claim if succeeds { result == joined_unit(self, other) }
   claim if miscounts(self, other) or miscounts(other, self) { fails Problem.ambiguous_number(_, _) }
+
+  // Scatter that was measured without a unit is never given one.
+  claim if succeeds and @has_unitless_sd { result == @unit }
+  claim if succeeds and other.has_unitless_sd { result == other.unit }
 
   @refuse_if_ambiguous(other.unit)
   other.refuse_if_ambiguous(@unit)
@@ -345,7 +385,9 @@ fn refuse_pi_with_degrees(left: Quantity, right: Quantity) {
 fn Quantity.is_bare_pi(self) -> Bool { @has_pi and @is_bare() }
 
 pub fn Quantity.times(self, other: Quantity) -> Quantity {
-  claim if succeeds { heeds_pi(self, other, result) }
+  claim if succeeds {
+    heeds_pi(self, other, result) and passes_on_sd(self, other, result)
+  }
 
   refuse_pi_with_degrees(self, other)
 
@@ -360,16 +402,13 @@ pub fn Quantity.times(self, other: Quantity) -> Quantity {
   through_right = other.doubt.scaled(exact_slope(@value))
   added = bends.of_product(@doubt.effects, other.doubt.effects)
   unit = @unit.times(other.unit)
-  Quantity {
-    value: @value.times(other.value),
-    doubt: through_left.plus(through_right).bent(added),
-    unit,
-    has_pi: @has_pi or other.has_pi,
-  }
+  @joined(other, @value.times(other.value), through_left.plus(through_right).bent(added), unit)
 }
 
 pub fn Quantity.divided_by(self, other: Quantity) -> Quantity {
-  claim if succeeds { heeds_pi(self, other, result) }
+  claim if succeeds {
+    heeds_pi(self, other, result) and passes_on_sd(self, other, result)
+  }
 
   refuse_pi_with_degrees(self, other)
   value = @value.divided_by(other.value)
@@ -382,5 +421,5 @@ pub fn Quantity.divided_by(self, other: Quantity) -> Quantity {
 
   // To second order, there's also -d(a/b) db / b.
   added = bends.of_product(doubt.effects, other.doubt.effects, -slope.amount)
-  Quantity { value, doubt: doubt.bent(added), unit, has_pi: @has_pi or other.has_pi }
+  @joined(other, value, doubt.bent(added), unit)
 }

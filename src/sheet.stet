@@ -275,7 +275,7 @@ fn Sheet.perform(self, action: Action, edit stack: List<Quantity>) -> Quantity {
     :name(name) => @look_up(name)
     :deviation(name) => {
       (_, found, unit) = @series_named(name)
-      Quantity { ..quantity.exact(found.deviation), unit }
+      Quantity { ..quantity.exact(found.deviation), unit, has_unitless_sd: unit.is_plain() }
     }
     :negate => pop(edit stack).negated()
     :operator(operator) => {
