@@ -20,6 +20,7 @@
 14. Converting changes only the unit. The readings behind a result, their shares and a verdict's word stay the same.
 15. A result that's converted and converted back, less the original, is exactly zero with no uncertainty.
 16. A line that lacks only a proper name to be a verdict is never passed over in silence.
+17. Scatter that I measured without a unit is never silently given one.
 
 ## Other rules
 - The report names the measurement that's most worth improving for every result, and leads with the last result that has any uncertainty. A verdict never leads it.
@@ -43,9 +44,10 @@
 - A verdict on a flat formula that has no other doubt shows `UNDECIDED (?)`, without numbers. As for a result, the panel and the report have the warning in place of the mark.
 - A unit has no spaces, and comes only after a reading, a constant, a d, a limit or `in`. It's refused if `pi` is one of its symbols, or `π` is anywhere in it. So `2πr` is refused, but `2pir` is a constant, as `2 pint` is.
 - A bare number in a sum takes the other side's unit if that's a single symbol, as in `mass - 100`, but only zero takes `%`, `ppm` or `ppb`. Any other sum of different units is refused, even of grams and milligrams, or of `ug` and `µg`. The reason suggests `in` if one of the two converts to the other.
+- The `sd` of a series with no unit counts as having gone into a number even where it's zero or cancels, so `0 * sd(nu)` and `sd(nu) / sd(nu)` take no unit either. A ratio of two `sd`s that have units is an ordinary bare number.
 - `in` converts a mass to kg, g, mg or µg, a ratio to `%`, `ppm` or `ppb`, and any unit to itself. It comes last, so the 100 in `loads - 100 in mg` is in the unit of loads. It can't follow a reading or a constant that has a unit, so `5 g in mg` is refused.
 - A mass's ± amount, d or limit may be in another mass unit, but a ratio's has to be in the unit that's shown, so `creep in ppb within 5 ppm` is refused. A unit after brackets is the value's too, so `(5 g ± 1) mg` is refused.
-- After `in`, a limit with no unit takes that unit, even if the limit is a name or the unit is compound. Rules 8 and 9 come first, so `theta in deg within pi` is refused too.
+- After `in`, a limit with no unit takes that unit, even if the limit is a name or the unit is compound. Rules 8, 9 and 17 come first, so `theta in deg within pi` is refused too.
 - Converting keeps every digit of a value, even past 77. It's refused if it takes a value, a limit or a reading's effect out of range.
 - Each argument of a mean counts by itself, so `mean(1, -1, drift)` is refused if drift is in ppm, and so is `mean(x, -x, mass)` if x is a reading with no unit. A value whose only doubt is hidden by a flat spot, such as the cosine of 0 ± 1, counts as a bare number.
 - An angle is in radians unless its unit is `deg` or `°`, and one beyond a billion radians is refused. `exp`, `ln`, `log10` and exponents need plain numbers.

@@ -118,7 +118,7 @@ pub fn Quantity.as_limit_after_in(self, formula: Unit, target: Unit) -> Quantity
   }
 
   if @is_bare_pi() and target.is_degrees() { fail Problem.pi_with_degrees(target.text()) }
-  written = if @unit.is_plain() { target } else { @unit }
+  written = if @unit.is_plain() and not @has_unitless_sd { target } else { @unit }
   if written != target and written.mass_scale_to(target) is none {
     fail Problem.units_differ(target.text(), written.text())
   }
@@ -356,7 +356,10 @@ proof fn join_each_other(leader: Quantity, left: Quantity, right: Quantity) {
 
 // A bare number, as in `mass - 100`, takes the other side's unit. It doesn't take a compound one,
 // because in `1 - air / steel` that would mean that the two densities' units had failed to cancel.
-fn Quantity.can_take(self, unit: Unit) -> Bool { @is_bare() and unit.is_one_symbol() }
+// An sd takes none, because its series may have been meant in some other unit.
+fn Quantity.can_take(self, unit: Unit) -> Bool {
+  @is_bare() and not @has_unitless_sd and unit.is_one_symbol()
+}
 
 fn Quantity.is_bare(self) -> Bool { @unit.is_plain() and @doubt.is_exact() }
 
