@@ -106,8 +106,13 @@ test "a flat spot is remembered, and isn't confused with a reading that cancels"
 fn marked(lines: [Str]) -> Text {
   readings: List<Str> = ["p = 0.5 ± 0.01", "q = 3 ± 0.1", "t = 45 ± 5 deg", "s = 0.4 ± 0.01"]
   all = readings + lines
-  :result(found) = Sheet.new(all.join("\n")).entry_at(all.size - 1).outcome else panic("refused")
-  "{rounding.text(found)}{if found.doubt.met_flat_spot { " (?)" } else { "" }}"
+  is_marked = match Sheet.new(all.join("\n")).entry_at(all.size - 1).outcome {
+    :result(found) => found.doubt.met_flat_spot
+    :verdict(verdict) => verdict.judged.doubt.met_flat_spot
+    else => panic("refused")
+  }
+
+  "{answer(all)}{if is_marked { " (?)" } else { "" }}"
 }
 
 test "a formula whose slopes cancel is marked if it still curves, and so is what uses it" {
@@ -133,6 +138,22 @@ test "a flat part of a formula isn't marked if the rest gives it a slope or stra
     "0 * (p * (1 - p))",
   )
   expect not marked(["y = {formula}"]).contains("(?)")
+}
+
+const flat_and_zero: List<Str> = ["a = 0 ± 10", "w = 1 + a^2", "e = 0 ± 1 mg"]
+
+test "a zero with doubt doesn't take the mark off a product or a quotient" {
+  expect marked(flat_and_zero + ["y = w * e within 3 mg"]) == "UNDECIDED: 0.0 ± 2.0 mg (k=2) (?)"
+
+  formula = each("w * e", "e / w", "e * (1 + a^2)", "e * (4 * (p * (1 - p)))")
+  expect marked(flat_and_zero + ["y = {formula}"]) == "0.0 ± 1.0 mg (?)"
+}
+
+test "an exact zero does, and no zero marks what wasn't flat" {
+  expect marked(flat_and_zero + ["y = {each("w * 0", "0 / w")}"]) == "0 ± 0"
+  expect marked(flat_and_zero + ["y = w * (e - e)"]) == "0 ± 0 mg"
+  expect marked(flat_and_zero + ["y = {each("e * q^2 / 9", "e / (2 * p)")}"]) == "0.0 ± 1.0 mg"
+  expect marked(["y = p * (1 - p) * (1 - 2 * p)"]) == "0.0000 ± 0.0050"
 }
 
 test "what's flatter than a parabola in any one reading isn't seen, as README.md says" {
