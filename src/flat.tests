@@ -2,6 +2,7 @@
 import random { Rng }
 import ./bench { Operation }
 import ./doubt { Doubt }
+import ./quantity { Quantity }
 import ./reals { Real }
 import ./sheet { Sheet }
 
@@ -102,5 +103,54 @@ test "a true cancellation is never marked, at any size" (digits: Digits, size: u
     (left, right) = (identity.left, identity.right)
     expect not last_doubt(readings + ["y = {left} - ({right})"]).met_flat_spot
     expect not last_doubt(readings + ["a = {left}", "b = {right}", "y = a / b"]).met_flat_spot
+  }
+}
+
+// Operands in a reading `@` of 0 ± 1, at and beside the values where operations are flat.
+table Operand | written: Str        | is_flat: Bool {
+  zero        | "0"                 | false
+  one         | "1"                 | false
+  two         | "2"                 | false
+  canceled    | "@ - @"             | false
+  near_zero   | "@"                 | false
+  near_one    | "1 + @"             | false
+  near_two    | "2 + @"             | false
+  flat_zero   | "@^2"               | true
+  flat_one    | "cos(@)"            | true
+  peak_one    | "(1 + @) * (1 - @)" | true
+  peak_zero   | "@ * (1 - @) - @"   | true
+}
+
+// Returns none if the formula is refused.
+fn result_at(a: Str, b: Str, formula: Str) -> Quantity? {
+  worked = Sheet.new("a = {a}\nb = {b}\n{formula}")
+  if worked.entry_at(worked.lines.size - 1).outcome is :result(found) { found } else { none }
+}
+
+// Whether moving a, and whether moving b, can change a formula's value. No slope goes into this.
+fn dependence(formula: Str) -> (Bool, Bool) {
+  [neither, just_a, just_b, both] = [("0", "0"), ("0.25", "0"), ("0", "0.5"), ("0.25", "0.5")].map(
+    ((a, b)) => result_at(a, b, formula)?.value
+  ) else panic("there are four")
+  (just_a != neither or both != just_b, just_b != neither or both != just_a)
+}
+
+// An operation on a formula in a and one in b, with those named and with them written out.
+fn spellings(operation: Operation, left: Operand, right: Operand) -> List<Text> {
+  (x, y) = (left.written.replace("@", "a"), right.written.replace("@", "b"))
+  [
+    "X = {x}\nY = {y}\ny = {operation.written}",
+    "y = {operation.written.replace("X", "({x})").replace("Y", "({y})")}",
+  ]
+}
+
+test "a result keeps the mark of each operand that can change its value" {
+  (operation, left, right) = (each(Operation.all), each(Operand.all), each(Operand.all))
+  for formula in spellings(operation, left, right) {
+    found = result_at("0 ± 1", "0 ± 1", formula) else continue
+    (needs_a, needs_b) = dependence(formula)
+    expect if (left.is_flat and needs_a) or (right.is_flat and needs_b) {
+      found.doubt.met_flat_spot
+    }
   }
 }

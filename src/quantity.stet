@@ -19,6 +19,22 @@ pub data Quantity {
 // How far this moves when the reading on a line moves up by its uncertainty.
 spec fn Quantity.effect(self, line: Size) -> F64 { @doubt.effect(line) }
 
+pub spec fn Quantity.is_marked(self) -> Bool { @doubt.met_flat_spot }
+
+// Whether this is just that number, with no doubt and no mark.
+pub spec fn Quantity.is_surely(self, number: Int) -> Bool {
+  @value.numerator.value() == number * @value.denominator.value()
+    and @doubt.effects.size == 0
+    and not @is_marked()
+}
+
+// Whether a product or a quotient has the mark of each operand, unless the other is surely zero.
+spec fn keeps_marks(left: Quantity, right: Quantity, joined: Quantity) -> Bool {
+  joined.is_marked()
+    or ((not left.is_marked() or right.is_surely(0))
+      and (not right.is_marked() or left.is_surely(0)))
+}
+
 pub fn exact(value: Fraction) -> Quantity {
   Quantity { value, doubt: doubt.exact(), has_pi: false, has_unitless_sd: false }
 }
@@ -35,6 +51,7 @@ pub fn reading(
 pub fn Quantity.negated(self) -> Quantity {
   claim succeeds and every line: Size { result.effect(line) == -@effect(line) }
   claim succeeds and result.has_pi == @has_pi and result.has_unitless_sd == @has_unitless_sd
+  claim succeeds and result.is_marked() == @is_marked()
 
   prove every effect in @doubt.effects { effect.amount * -1.0 == -effect.amount }
   Quantity { ..self, value: @value.negated(), doubt: @doubt.scaled(Slope { amount: -1.0 }) }
@@ -55,6 +72,7 @@ pub spec fn Quantity.is_rescaled(self, original: Quantity, scale: Scale) -> Bool
   @value.is_rescaled(original.value, scale)
     and @has_pi == original.has_pi
     and @has_unitless_sd == original.has_unitless_sd
+    and @is_marked() == original.is_marked()
     and scale_slope(scale) returns slope
     and original.doubt.scaled(slope) returns doubt
     and identical(@doubt, doubt)
@@ -219,6 +237,7 @@ pub fn Quantity.plus(self, other: Quantity) -> Quantity {
     heeds_pi(self, other, result) and passes_on_sd(self, other, result)
   }
 
+  claim if succeeds { result.is_marked() == (@is_marked() or other.is_marked()) }
   claim if miscounts(self, other) or miscounts(other, self) { fails Problem.ambiguous_number(_, _) }
   claim if succeeds {
     can_join(self, other)
@@ -256,6 +275,7 @@ pub fn Quantity.minus(self, other: Quantity) -> Quantity {
     heeds_pi(self, other, result) and passes_on_sd(self, other, result)
   }
 
+  claim if succeeds { result.is_marked() == (@is_marked() or other.is_marked()) }
   claim if miscounts(self, other) or miscounts(other, self) { fails Problem.ambiguous_number(_, _) }
   claim if succeeds {
     can_join(self, other)
@@ -392,6 +412,8 @@ pub fn Quantity.times(self, other: Quantity) -> Quantity {
     heeds_pi(self, other, result) and passes_on_sd(self, other, result)
   }
 
+  claim if succeeds { keeps_marks(self, other, result) }
+
   refuse_pi_with_degrees(self, other)
 
   // A product of two uncertain zeros is flat in both directions.
@@ -412,6 +434,8 @@ pub fn Quantity.divided_by(self, other: Quantity) -> Quantity {
   claim if succeeds {
     heeds_pi(self, other, result) and passes_on_sd(self, other, result)
   }
+
+  claim if succeeds { keeps_marks(self, other, result) }
 
   refuse_pi_with_degrees(self, other)
   value = @value.divided_by(other.value)
