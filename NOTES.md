@@ -21,6 +21,7 @@
 15. A result that's converted and converted back, less the original, is exactly zero with no uncertainty.
 16. A line that lacks only a proper name to be a verdict is never passed over in silence.
 17. Scatter that I measured without a unit is never silently given one.
+18. A result loses the `(?)` of something that it uses only where that truly drops out.
 
 ## Other rules
 - The report names the measurement that's most worth improving for every result, and leads with the last result that has any uncertainty. A verdict never leads it.
@@ -53,7 +54,8 @@
 - An angle is in radians unless its unit is `deg` or `°`, and one beyond a billion radians is refused. `exp`, `ln`, `log10` and exponents need plain numbers.
 - Pi counts as having gone into a number even where it cancels or passes through a function, so `pi / pi`, `0 * pi` and `sin(pi / 6)` are all refused beside degrees. The sine of an angle in degrees has no pi in it, and nor does a `pi` that I define myself.
 - Where a formula has no slope, as with `sqrt` or `abs` of 0 ± 1, it's refused.
-- Slopes that cancel are judged on a line's whole formula, so `p * (1 - p) + p` at 0.5 isn't marked `(?)`. Once a line is marked, so is any that uses it, even `v + p` or `v - v`, unless it's multiplied by zero.
+- Slopes that cancel are judged on a line's whole formula, so `p * (1 - p) + p` at 0.5 isn't marked `(?)`. But a flat part is judged as soon as it meets a zero with doubt in a product or a quotient, so `p * (1 - p) * e + p` is marked if e is 0 ± 1.
+- Once a line is marked, so is any that uses it, even `v + p` or `v - v`, except as README.md says under Flat formulas.
 - Readings that tie as most worth improving are all named, or three of them and a count. The report lists readings with under 0.5% of a result together.
 - Shading gets stronger at shares of 5%, 20% and 50%. A reading that cancels isn't shaded.
 - A notebook has to be UTF-8. It's saved with LF line endings and no byte-order mark.

@@ -145,6 +145,7 @@ pub fn Doubt.uncertainty(self) -> F64 {
 
 // The doubt of something that responds to this quantity with the given slope.
 pub fn Doubt.scaled(self, slope: Slope) -> Doubt {
+  claim if succeeds { result.met_flat_spot == @met_flat_spot }
   claim if succeeds {
     every reading: Size {
       identical(result.effect(reading), carried(@effect(reading), slope.amount))
@@ -154,7 +155,7 @@ pub fn Doubt.scaled(self, slope: Slope) -> Doubt {
       and any effect in @effects { not 1e-301 <= (effect.amount * slope.amount).abs() <= 1e301 }
   }
 
-  if slope.amount == 0.0 { return exact() }
+  if slope.amount == 0.0 { return Doubt { ..exact(), met_flat_spot: @met_flat_spot } }
 
   var effects = List<Effect>()
   for at, effect in @effects {
@@ -182,6 +183,17 @@ fn Effect.times(self, slope: Slope) -> Effect {
 pub fn Doubt.through_curve(self, slope: Slope) -> Doubt {
   if slope.amount != 0.0 { return @scaled(slope) }
   Doubt { ..exact(), met_flat_spot: @is_any() }
+}
+
+// The same for a product or a quotient whose other operand is a zero. This quantity only drops out
+// if that has no doubt. Otherwise a flat spot is noted now, since no bend gets past a zero, unless
+// the zero gives that reading a slope, as in p * (1 - p) * (1 - 2 * p).
+pub fn Doubt.through_zero(self, zero: Doubt) -> Doubt {
+  if not zero.is_any() { return exact() }
+
+  var own = copy @bends, unsloped = own.remove_unsloped(@effects)
+  is_flat = unsloped.remove_unsloped(zero.effects).is_any()
+  Doubt { ..exact(), met_flat_spot: @met_flat_spot or is_flat }
 }
 
 // Adds the bends that an operation makes itself, to those that it carried from its operands.

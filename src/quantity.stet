@@ -421,10 +421,10 @@ pub fn Quantity.times(self, other: Quantity) -> Quantity {
   through_left = if is_flat {
     @doubt.through_curve(Slope { amount: 0.0 })
   } else {
-    @doubt.scaled(exact_slope(other.value))
+    @doubt_beside(other, slope: other.value)
   }
 
-  through_right = other.doubt.scaled(exact_slope(@value))
+  through_right = other.doubt_beside(self, slope: @value)
   added = bends.of_product(@doubt.effects, other.doubt.effects)
   unit = @unit.times(other.unit)
   @joined(other, @value.times(other.value), through_left.plus(through_right).bent(added), unit)
@@ -441,7 +441,7 @@ pub fn Quantity.divided_by(self, other: Quantity) -> Quantity {
   value = @value.divided_by(other.value)
 
   // d(a/b) = (da - (a/b) db) / b
-  spread = @doubt.minus(other.doubt.scaled(exact_slope(value)))
+  spread = @doubt.minus(other.doubt_beside(self, slope: value))
   unit = @unit.times(other.unit.inverse())
   slope = exact_slope(other.value.inverse())
   doubt = spread.scaled(slope)
@@ -449,4 +449,10 @@ pub fn Quantity.divided_by(self, other: Quantity) -> Quantity {
   // To second order, there's also -d(a/b) db / b.
   added = bends.of_product(doubt.effects, other.doubt.effects, -slope.amount)
   @joined(other, value, doubt.bent(added), unit)
+}
+
+// The doubt that this passes to a product or a quotient, by a slope that's zero if `other` is.
+fn Quantity.doubt_beside(self, other: Quantity, slope: Fraction) -> Doubt {
+  if other.value.is_zero() { return @doubt.through_zero(other.doubt) }
+  @doubt.scaled(exact_slope(slope))
 }
