@@ -156,6 +156,22 @@ test "an exact zero does, and no zero marks what wasn't flat" {
   expect marked(["y = p * (1 - p) * (1 - 2 * p)"]) == "0.0000 ± 0.0050"
 }
 
+test "a reading drops out of a power whose exponent is an exact 0, or whose base is an exact 1" {
+  lines = flat_and_zero + ["T = 20 ± 0.1", "rate = 1"]
+  formula = each("T^0", "a^0", "rate^T", "T^(q - q)", "w^0", "rate^w")
+  expect marked(lines + ["y = {formula}"]) == "1 ± 0"
+  expect marked(lines + ["y = 0.5 * T^0 + 0.01 * T^1 within 1"]) == "PASS: 0.7000 ± 0.0020 (k=2)"
+}
+
+test "it doesn't if that 0 or 1 has doubt, a mark or a unit, or is only very near" {
+  lines = flat_and_zero + ["u = 1 ± 0.1", "gram = 1 g"]
+  expect marked(lines + ["y = {each("u^a", "w^q", "q^(w - 1)")}"]) == "1 ± 0 (?)"
+  expect marked(lines + ["y = (1 + 1e-20)^q"]).ends_with(" (?)")
+  expect marked(lines + ["y = a^2"]) == "0 ± 0 (?)"
+  expect marked(lines + ["y = gram^w"]) == "1 ± 0 g (?)"
+  expect answer(lines + ["y = gram^u"]) == "this needs a plain number, not one in g"
+}
+
 test "what's flatter than a parabola in any one reading isn't seen, as README.md says" {
   readings: List<Str> = ["x = 0 ± 0.1", "a = 0.5 ± 0.01", "near = 0.501 ± 0.01"]
   formula = each("sin(x) - x", "a + p - 2 * a * p", "near * (1 - near)")
