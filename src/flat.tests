@@ -154,3 +154,16 @@ test "a result keeps the mark of each operand that can change its value" {
     }
   }
 }
+
+test "an operation only adds a mark where a reading with no effect can change its value" {
+  unmarked = Operand.all.filter(operand => not operand.is_flat)
+  (operation, left, right) = (each(Operation.all), each(unmarked), each(unmarked))
+  for formula in spellings(operation, left, right) {
+    found = result_at("0 ± 1", "0 ± 1", formula) else continue
+    (needs_a, needs_b) = dependence(formula)
+    sources = found.doubt.effects.map(effect => effect.reading)
+    expect if found.doubt.met_flat_spot {
+      (needs_a and not sources.has(0)) or (needs_b and not sources.has(1))
+    }
+  }
+}
