@@ -143,7 +143,17 @@ pub fn power(base: Quantity, exponent: Quantity) -> Quantity {
     result.has_unitless_sd == (base.has_unitless_sd or exponent.has_unitless_sd)
   }
 
+  claim if succeeds and (base.is_marked() or exponent.is_marked()) {
+    result.is_marked() or exponent.is_surely(0) or base.is_surely(1)
+  }
+
   value = raised(base.value, plain_number(exponent).value)
+
+  // Here a slope of zero isn't a flat spot, since the power is 1 whatever the other operand is.
+  if is_just(exponent, 0) or is_just(base, 1) {
+    return base.joined(exponent, value, doubt.exact(), unit.plain())
+  }
+
   (x, y, z) = (base.value.to_float(), exponent.value.to_float(), value.to_float())
   per_x = if x == 0.0 { 0.0 } else { 1.0 / x }
   log_x = if x > 0.0 { x.ln() } else { 0.0 }
@@ -166,6 +176,11 @@ pub fn power(base: Quantity, exponent: Quantity) -> Quantity {
     bends.of_product(base.doubt.effects, exponent.doubt.effects, z * per_x * (1.0 + y * log_x))
   doubt = by_base.plus(by_exponent).bent(by_both)
   base.joined(exponent, value, doubt, base.unit.raised_to(exponent.value))
+}
+
+// Whether a quantity is this number, with no unit and no doubt of any kind.
+fn is_just(found: Quantity, number: Int) -> Bool {
+  found.value.to_int() == number and found.unit.is_plain() and not found.doubt.is_any()
 }
 
 fn raised(base: Fraction, exponent: Fraction) -> Fraction {
