@@ -45,6 +45,19 @@ test "a notebook with nothing to improve says so" {
   expect report_on([each("", "a = 1 ± 1", "y = 2 + 2")]).contains("No result has an uncertainty")
 }
 
+test "it doesn't if a verdict has doubt or a result is marked, and nothing takes its place" {
+  report = report_on([
+    "ref = 100.00012 ± 0.00010 g (k=2)",
+    "loads = [100.0003, 100.0005, 100.0001, 100.0006, 100.0002] g (d=0.0001)",
+    "ok = loads - ref within 0.0005 g",
+  ])
+  expect report.starts_with(
+    "Report on trial.txt\n\nVerdicts: 1 passed, 0 failed, 0 undecided.\n\n-"
+  )
+  expect report_on(["a = 0 ± 1", "w = a^2"]).cut('-').0.trim() == "Report on trial.txt"
+  expect report_on(["a = 1 ± 1", "z = a - a"]).contains("No result has an uncertainty to reduce")
+}
+
 test "a zero that comes from a flat spot has a warning" {
   expect report_on(["x = 0 ± 1", "y = x^2"]).contains("= 0 ± 0\n    Careful: ")
 }
@@ -144,7 +157,8 @@ test "every verdict that didn't pass is named, and a refused one is only counted
     "e = x within -1",
   ])
   expect report.contains("""
-    No result has an uncertainty to reduce.
+    Report on trial.txt
+
     Verdicts: 1 passed, 2 failed, 1 undecided.
     Failed: a, d.
     Undecided: b.
