@@ -173,3 +173,28 @@ test "all of the example notebook is worked out" {
   expect report_on([example]).contains("2 passed, 1 failed, 0 undecided.\nFailed: even.\n\n---")
   expect report_on([example]).contains("\nrelative_error = 2.2 ± 1.2 ppm\n")
 }
+
+table Formula | written: Str {
+  reading     | "1 ± 1"
+  exact       | "2 + 2"
+  canceled    | "x - x"
+  doubtful    | "2 * x"
+  flat        | "x^2"
+  peaked      | "x * (1 - x) - x"
+  refused     | "1 / x"
+}
+
+type Formulas = List<(Formula, Bool)> where it.size <= 4
+
+test "the head says there's nothing to reduce just if no advice or warning is below it" (
+  formulas: Formulas,
+) {
+  var notebook = "x = 0 ± 1"
+  for at, (formula, is_judged) in formulas {
+    notebook.add("\nv{at} = {formula.written}{if is_judged { " within 3" } else { "" }}")
+  }
+
+  (head, some(body)) = report_on([notebook]).cut_text("---\n") else panic("the report has no rule")
+  has_doubt = body.contains("Most worth improving") or body.contains("Careful")
+  expect head.contains("No result has an uncertainty") == not has_doubt
+}
