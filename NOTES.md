@@ -24,7 +24,7 @@
 18. A result loses the `(?)` of something that it uses only where that truly drops out.
 
 ## Other rules
-- The report names the measurement that's most worth improving for every result, and leads with the last result that has any uncertainty. A verdict never leads it.
+- The report names the measurement that's most worth improving for every result, and leads with the last result that has any uncertainty. A verdict never leads it. The head only says that no result has an uncertainty to reduce if no result or verdict has one, or a `(?)`.
 - If there are verdicts, the report's head counts all three kinds, and names each that failed or is undecided. A refused verdict only counts as a line that couldn't be worked out.
 - An uncertainty is shown to two significant digits, and ties round away from zero. A value with no uncertainty is shown to at most 15, as in `2.5 ± 0.0`.
 - Very large or small numbers share an exponent, as in `(6.022 ± 0.012)e23`. One outside about 1e-300 to 1e300 is refused, unless it's zero.

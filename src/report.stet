@@ -39,7 +39,19 @@ fn conclusion(sheet: Sheet) -> List<Text> {
     }
   }
 
-  ["No result has an uncertainty to reduce."]
+  if sheet.lines.any(has_doubtful_answer) {
+    []
+  } else {
+    ["No result has an uncertainty to reduce."]
+  }
+}
+
+fn has_doubtful_answer(line: Line) -> Bool {
+  match line.entry?.outcome {
+    some(:result(found)) => found.doubt.is_any()
+    some(:verdict(verdict)) => verdict.judged.doubt.is_any()
+    else => false
+  }
 }
 
 // Counts the verdicts of each kind, and names those that didn't pass.
