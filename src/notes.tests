@@ -111,3 +111,22 @@ test "a line with no proper name is refused just if it would give a verdict unde
     }
   }
 }
+
+test "a date is a note, which defines nothing and counts as no problem" {
+  dates: List<Str> = ["date = 2027-01-09", "date = 9/1/2027  # again", "Date = 09.01.2027"]
+  expect answer([each(dates)]) == "note"
+  expect Sheet.new(dates.join("\n")).problem_count() == 0
+  expect answer(dates + ["next = date + 1"]) == "refused: date isn't defined above this line"
+  expect answer([r1, "date = 2027-01-09 #was: r1 within 1 g"]) == "note"
+}
+
+test "what only looks like a date is still worked out" {
+  expect answer(["y = 2027 - 01 - 09"]) == "2017 ± 0"
+  expect answer(["y = 100-20-5"]) == "75 ± 0"
+  expect answer(["y = 1/2/4"]) == "0.125 ± 0.000"
+}
+
+test "initials need a colon, since they can't be told from a mistyped name" {
+  expect answer(["Operator = JS"]) == "refused: JS isn't defined above this line"
+  expect answer(["Operator: JS"]) == "note"
+}
