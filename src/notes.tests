@@ -130,3 +130,33 @@ test "initials need a colon, since they can't be told from a mistyped name" {
   expect answer(["Operator = JS"]) == "refused: JS isn't defined above this line"
   expect answer(["Operator: JS"]) == "note"
 }
+
+const date_sizes: List<List<Int>> = [
+  [4, 1, 1],
+  [4, 1, 2],
+  [4, 2, 1],
+  [4, 2, 2],
+  [1, 1, 4],
+  [1, 2, 4],
+  [2, 1, 4],
+  [2, 2, 4],
+]
+
+test "just three runs of digits with the sizes and the joints of a date make a note" {
+  joints: List<Str> = ["-", "/", ".", "+", " - ", "--"]
+  (first, second) = (each(joints), each(joints))
+  for shape in 0..6 * 6 * 6 {
+    sizes: List<Int> = [shape / 36, shape / 6 % 6, shape % 6]
+    runs = sizes.map(size => Text("90210"[..size]))
+    written = "{runs[0]}{first}{runs[1]}{second}{runs[2]}"
+    is_date = date_sizes.has(sizes) and first == second and first is "-" | "/" | "."
+    expect (answer(["Run 2: day ={written}\t#again"]) == "note") == is_date
+  }
+}
+
+test "a date with anything more, or with other characters, isn't one" {
+  date = each("2027-01-09", "9/1/2027", "09.01.2027")
+  form = each("-_", "_ + 1", "(_)", "_ g", "_-1", "_/1", "_.1", "_ within 1", "_ ± 1")
+  expect answer(["y = {form.replace("_", date)}"]) != "note"
+  expect answer(["y = {date.replace(each("1", "7"), each("x", "e"))}"]) != "note"
+}
