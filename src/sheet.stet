@@ -127,6 +127,10 @@ fn Sheet.add_line(edit self, text: Str) {
   definition = syntax.find_definition(text)
     else return @lines.push(Line { text, entry: @unnamed_verdict(text) })
 
+  if syntax.is_date(text[definition.body.start..definition.body.end]) {
+    return @lines.push(Line { text, entry: none })
+  }
+
   name = text[definition.name.start..definition.name.end]
   outcome = @work_out(text, name, definition) catch mistake { :mistake(mistake) }
   @defined_at[name] = @lines.size

@@ -144,6 +144,16 @@ pub fn find_unnamed_bodies(line: Str) -> List<Span> {
   bodies
 }
 
+// Whether this is like 2027-01-09, 9/1/2027 or 09.01.2027.
+pub fn is_date(text: Str) -> Bool {
+  joint = text.get(text.bytes.skip(0, digits)) else return false
+  if joint is not '-' | '/' | '.' or text.size > "2027-01-09".size { return false }
+
+  runs = text.bytes.split(joint).list()
+  runs.all(run => run.all(byte => byte.is_digit()))
+    and runs.map(run => run.size) is [4, 1 | 2, 1 | 2] | [1 | 2, 1 | 2, 4]
+}
+
 fn is_name(word: Str) -> Bool {
   claim if is_word(word.bytes) { result }
 
