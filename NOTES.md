@@ -1,7 +1,7 @@
 # Notes
 
 ## Open questions
-- Should `error / ref in ppm within 5` mean 5 ppm? The ticket puts a limit with no unit in the unit after `in`, but rule 8 says that a bare number is never silently counted as so many percent, ppm or ppb, and the 0.5 in `part in % within 0.5` could as well be a half. The rule is kept, so after `in %`, `in ppm` or `in ppb`, a limit other than zero is refused until it has its unit, as in `within 5 ppm`.
+None.
 
 ## Rules that must always hold
 1. A reading subtracted from itself gives exactly zero, with no uncertainty.

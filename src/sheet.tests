@@ -178,6 +178,11 @@ test "what's flatter than a parabola in any one reading isn't seen, as README.md
   expect not marked(readings + ["y = {formula}"]).contains("(?)")
 }
 
+test "a doubt that cancels to under a part in 10^13 is lost, as README.md says" {
+  expect with_x("1 ± 0.1", "x / (2e-13 + x)") == "0.999999999999800 ± 0.000000000000020"
+  expect marked(["y = q / (2e-13 + q)"]).ends_with(" ± 0.000000000000000")
+}
+
 test "a bend that's too large for a float doesn't have its line refused" {
   expect with_x("1 ± 1e200", "x * x") == with_x("1 ± 2e200", "x")
 }
