@@ -140,6 +140,8 @@ fn Sheet.add_line(edit self, text: Str) {
 // Refuses a line that lacks only a name to be a verdict, since as a note it could fail unseen.
 // Returns none for any other line that has no name.
 fn Sheet.unnamed_verdict(self, text: Str) -> Entry? {
+  claim if result is some(entry) { entry.name.is_empty() and entry.outcome is :mistake(_) }
+
   for body in syntax.find_unnamed_bodies(text) {
     definition = Definition { name: Span { start: body.start, end: body.start }, body }
     outcome = @work_out(text, "", definition) catch _ { continue }
@@ -153,6 +155,12 @@ fn Sheet.unnamed_verdict(self, text: Str) -> Entry? {
 }
 
 fn Sheet.work_out(self, text: Str, name: Str, definition: Definition) -> Outcome {
+  claim if succeeds {
+    syntax.parse_body(text, definition.body) returns body and can_use(body, @lines)
+  }
+
+  claim if succeeds and not name.is_empty() { not is_defined(name, @lines) }
+
   if @defined_at.get(name) is some(earlier) {
     fail Mistake { problem: :defined_twice(name, earlier), span: definition.name }
   }
@@ -274,6 +282,8 @@ fn Sheet.evaluate(self, steps: [Step]) -> Quantity {
 }
 
 fn Sheet.perform(self, action: Action, edit stack: List<Quantity>) -> Quantity {
+  claim if succeeds and action is :deviation(_) { result.has_unitless_sd == result.unit.is_plain() }
+
   match action {
     :number(number) => quantity.exact(number)
     :name(name) => @look_up(name)

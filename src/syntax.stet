@@ -85,6 +85,7 @@ spec fn covers(span: Span, line: [u8], part: [u8]) -> Bool {
 
 // Returns none for a note. The name may come after a bullet, or after any words and a colon.
 pub fn find_definition(line: Str) -> Definition? {
+  claim if result is some(found) { found.name.start < found.name.end }
   claim every name: Text, operand: Text {
     if is_self_subtraction(line.bytes, name.bytes, operand.bytes) {
       result is some(found)
@@ -146,6 +147,8 @@ pub fn find_unnamed_bodies(line: Str) -> List<Span> {
 
 // Whether this is like 2027-01-09, 9/1/2027 or 09.01.2027.
 pub fn is_date(text: Str) -> Bool {
+  claim if result { text.size > 0 and not starts_word(text[0]) }
+
   joint = text.get(text.bytes.skip(0, digits)) else return false
   if joint is not '-' | '/' | '.' or text.size > "2027-01-09".size { return false }
 
