@@ -113,6 +113,15 @@ def many_conversions():
     assert report.endswith("\nzero = m9999 - m0\n    = 0 ± 0 g\n"), report[-300:]
 
 
+def many_near_notes():
+    lines = ["r = 5 ± 0.1 g", "a:r within x#" * 20_000 + ": r within 1 g"]
+    for n in range(10_000):
+        lines += ["date = 2027-01-09", f"Room within {n} degrees", f"check {n} = r within 1 g"]
+    report = report_after("notes.txt", lines, TO_END + " of last week")
+    assert "\n10,000 lines couldn't be worked out.\n" in report, report[:300]
+    assert report.count("give this verdict a one-word name") == 10_000
+
+
 many_weighings()
 running_total()
 one_long_formula()
@@ -121,3 +130,4 @@ flat_among_many_squares()
 one_long_series()
 many_verdicts()
 many_conversions()
+many_near_notes()
