@@ -4,24 +4,19 @@
 None.
 
 ## Rules that must always hold
-1. A reading subtracted from itself gives exactly zero, with no uncertainty.
-2. A reading is one source of doubt, however many formulas it passes through on its way to a result.
+1. A reading subtracted from itself gives exactly zero, with no uncertainty. So does a result that's converted and converted back, less the original.
+2. A reading is one source of doubt, however many formulas it passes through on its way to a result. So is a series, which never counts as exact because its repeats happened to agree.
 3. A value and its uncertainty are always printed to the same decimal place.
 4. Rounding for display never feeds into a later calculation.
 5. The measurement that I'm told to improve is the one that contributes most to the result's doubt.
 6. A line that can't be worked out says why, and neither it nor anything that uses it shows a number, on the screen or in the report.
-7. What I wrote is never lost or overwritten without my being asked, except in the report.
-8. A bare number other than zero is never silently counted as so many percent, ppm or ppb.
-9. A bare number made from pi is never silently joined with degrees.
-10. A percentage that I copy from the screen or the report is read back as that percentage, or refused.
-11. No letter or paste ever overwrites someone's changes or discards mine.
-12. A verdict says PASS only if the value and its whole expanded uncertainty are within the limit, judged before any rounding for display. The uncertainty may pass it by a part in a billion of itself, which counts as equal.
-13. A series is one source of doubt, and never counts as exact because its repeats happened to agree.
-14. Converting changes only the unit. The readings behind a result, their shares and a verdict's word stay the same.
-15. A result that's converted and converted back, less the original, is exactly zero with no uncertainty.
-16. A line that lacks only a proper name to be a verdict is never passed over in silence.
-17. Scatter that I measured without a unit is never silently given one.
-18. A result loses the `(?)` of something that it uses only where that truly drops out.
+7. What I wrote is never lost or overwritten without my being asked, except in the report. No letter or paste ever overwrites someone's changes or discards mine.
+8. A number's unit is never guessed where I may have meant another. A bare number other than zero is never silently counted as so many percent, ppm or ppb, one made from pi is never silently joined with degrees, and scatter that I measured without a unit is never silently given one.
+9. A percentage that I copy from the screen or the report is read back as that percentage, or refused.
+10. A verdict says PASS only if the value and its whole expanded uncertainty are within the limit, judged before any rounding for display. The uncertainty may pass it by a part in a billion of itself, which counts as equal.
+11. Converting changes only the unit. The readings behind a result, their shares and a verdict's word stay the same.
+12. A line that lacks only a proper name to be a verdict is never passed over in silence.
+13. A result loses the `(?)` of something that it uses only where that truly drops out.
 
 ## Other rules
 - The report names the measurement that's most worth improving for every result, and leads with the last result that has any uncertainty. A verdict never leads it. The head only says that no result has an uncertainty to reduce if no result or verdict has one, or a `(?)`.
@@ -48,7 +43,7 @@ None.
 - The `sd` of a series with no unit counts as having gone into a number even where it's zero or cancels, so `0 * sd(nu)` and `sd(nu) / sd(nu)` take no unit either. A ratio of two `sd`s that have units is an ordinary bare number.
 - `in` converts a mass to kg, g, mg or µg, a ratio to `%`, `ppm` or `ppb`, and any unit to itself. It comes last, so the 100 in `loads - 100 in mg` is in the unit of loads. It can't follow a reading or a constant that has a unit, so `5 g in mg` is refused.
 - A mass's ± amount, d or limit may be in another mass unit, but a ratio's has to be in the unit that's shown, so `creep in ppb within 5 ppm` is refused. A unit after brackets is the value's too, so `(5 g ± 1) mg` is refused.
-- After `in`, a limit with no unit takes that unit, even if the limit is a name or the unit is compound. Rules 8, 9 and 17 come first, so `theta in deg within pi` is refused too.
+- After `in`, a limit with no unit takes that unit, even if the limit is a name or the unit is compound. Rule 8 comes first, so `theta in deg within pi` is refused too.
 - Converting keeps every digit of a value, even past 77. It's refused if it takes a value, a limit or a reading's effect out of range.
 - Each argument of a mean counts by itself, so `mean(1, -1, drift)` is refused if drift is in ppm, and so is `mean(x, -x, mass)` if x is a reading with no unit. A value whose only doubt is hidden by a flat spot, such as the cosine of 0 ± 1, counts as a bare number.
 - An angle is in radians unless its unit is `deg` or `°`, and one beyond a billion radians is refused. `exp`, `ln`, `log10` and exponents need plain numbers.
