@@ -1,21 +1,14 @@
+import ./helpers { last_quantity }
 import ./shading
-
-fn doubt_of_last(worked: Sheet) -> Doubt {
-  :result(found) = worked.entry_at(worked.lines.size - 1).outcome else panic("there's no result")
-  found.doubt
-}
 
 fn budget_of(text: Str) -> List<Text> {
   worked = Sheet.new(text)
-  shares(doubt_of_last(worked)).map(share => {
+  shares(last_quantity([text]).doubt).map(share => {
     "{worked.entry_at(share.reading).name} {percent(share.portion)}"
   })
 }
 
-fn advice_for(text: Str) -> Text? {
-  worked = Sheet.new(text)
-  advice(worked, doubt_of_last(worked))
-}
+fn advice_for(text: Str) -> Text? { advice(Sheet.new(text), last_quantity([text]).doubt) }
 
 test "shares are parts of the variance, largest first" {
   expect budget_of("a = 1 ± 3\nb = 1 ± 4\ny = a - b") == ["b 64%", "a 36%"]
@@ -49,7 +42,7 @@ fn weighted_sum(terms: [(i8, u8)], halved: Size?) -> Doubt {
     formula.add(" + {weight} * r{at}")
   }
 
-  doubt_of_last(Sheet.new(text + formula))
+  last_quantity([text + formula]).doubt
 }
 
 test "improving any other reading would gain no more" (drawn: List<(i8, u8)>) {
@@ -89,7 +82,7 @@ test "a share is shown and shaded as its exact fraction would be, alone or in a 
     formula.add(" + r{at} * {weight} / {at + 1}")
   }
 
-  found = shares(doubt_of_last(Sheet.new(text + formula)))
+  found = shares(last_quantity([text + formula]).doubt)
   whole = weights.sum(weight => weight * weight)
   parts = found.map(share => weights[share.reading] * weights[share.reading])
   for at, share in found {

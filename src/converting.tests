@@ -1,6 +1,6 @@
 // Converts between every two units, and compares that with a model that only moves decimal points.
 import ./budget
-import ./quantity { Quantity }
+import ./helpers { quantity_of }
 import ./sheet { Outcome, Sheet }
 
 type Kind = mass | parts | other_ratio | other
@@ -51,10 +51,6 @@ fn outcomes(lines: [Text]) -> List<Outcome> {
   List.filled_by(lines.size, at => worked.entry_at(at).outcome)
 }
 
-fn number(outcome: Outcome) -> Quantity {
-  if outcome is :reading(found, _) | :result(found) { found } else { panic("it has no number") }
-}
-
 test "just the units that should convert do, and that only moves the decimal point" {
   units = known_units()
   for from in units {
@@ -70,7 +66,7 @@ test "just the units that should convert do, and that only moves the decimal poi
         continue
       }
 
-      (found, meant) = (number(lines[1]), number(lines[2]))
+      (found, meant) = (quantity_of(lines[1]), quantity_of(lines[2]))
       expect found.value == meant.value and found.unit.text() == meant.unit.text()
       doubt = meant.doubt.uncertainty()
       expect found.doubt.effects is [effect] and effect.amount.is_near(doubt, 1e-15 * doubt)
@@ -115,17 +111,17 @@ test "converting keeps the readings and their shares, and converting back gives 
     "back = further in {own}",
     "zero = back - x",
   ])
-  original = number(lines[5])
+  original = quantity_of(lines[5])
   shares = Map.of(budget.shares(original.doubt), share => (share.reading, share.portion))
   for line in lines[6..9] {
-    found = number(line).doubt
+    found = quantity_of(line).doubt
     expect found.met_flat_spot == original.doubt.met_flat_spot and found.effects.size == shares.size
     for share in budget.shares(found) {
       expect share.portion.is_near(shares[share.reading], 1e-14 * share.portion)
     }
   }
 
-  zero = number(lines[9])
+  zero = quantity_of(lines[9])
   expect zero.value.is_zero() and zero.doubt.effects == [] and zero.unit == original.unit
   expect zero.doubt.met_flat_spot == (formula is :flat)
 }

@@ -1,18 +1,9 @@
 // Where a reading's slopes cancel, the result is marked just if it still curves with that reading.
 import random { Rng }
 import ./bench { Operation }
-import ./doubt { Doubt }
+import ./helpers { last_outcome, last_quantity }
 import ./quantity { Quantity }
 import ./reals { Real }
-import ./sheet { Sheet }
-
-fn last_doubt(lines: [Text]) -> Doubt {
-  match Sheet.new(lines.join("\n")).entry_at(lines.size - 1).outcome {
-    :reading(found, _) | :result(found) => found.doubt
-    :verdict(_) => panic("these lines have no verdict")
-    :mistake(mistake) => panic("{lines.join("; ")} was refused: {mistake.problem.message()}")
-  }
-}
 
 const nudge: Real = reals.decimal(1, -40)
 
@@ -70,7 +61,7 @@ test "a result with no slope is marked just if a model finds that it curves" (se
 
   exact = curve.second_derivative()
   for parabola in [0.0, exact, exact + 1e-4 * (1.0 + exact.abs())] {
-    found = last_doubt(lines + ["y = forward + backward + {parabola} * x * mirror"])
+    found = last_quantity(lines + ["y = forward + backward + {parabola} * x * mirror"]).doubt
     expect found.effects.all(effect => effect.reading == 0)
     expect found.met_flat_spot == (parabola != exact)
   }
@@ -101,8 +92,9 @@ test "a true cancellation is never marked, at any size" (digits: Digits, size: u
   readings: List<Text> = ["x = {digits}.3e{exponent} ± 1e{exponent - doubt % 170}", "q = 3 ± 0.1"]
   for identity in Identity.all {
     (left, right) = (identity.left, identity.right)
-    expect not last_doubt(readings + ["y = {left} - ({right})"]).met_flat_spot
-    expect not last_doubt(readings + ["a = {left}", "b = {right}", "y = a / b"]).met_flat_spot
+    difference = last_quantity(readings + ["y = {left} - ({right})"])
+    quotient = last_quantity(readings + ["a = {left}", "b = {right}", "y = a / b"])
+    expect not difference.doubt.met_flat_spot and not quotient.doubt.met_flat_spot
   }
 }
 
@@ -123,8 +115,7 @@ table Operand | written: Str        | is_flat: Bool {
 
 // Returns none if the formula is refused.
 fn result_at(a: Str, b: Str, formula: Str) -> Quantity? {
-  worked = Sheet.new("a = {a}\nb = {b}\n{formula}")
-  if worked.entry_at(worked.lines.size - 1).outcome is :result(found) { found } else { none }
+  if last_outcome(["a = {a}", "b = {b}", formula]) is :result(found) { found } else { none }
 }
 
 // Whether moving a, and whether moving b, can change a formula's value. No slope goes into this.

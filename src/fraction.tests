@@ -1,4 +1,4 @@
-fn number(text: Str) -> Fraction { parse(text) else panic("not a number") }
+import ./helpers { number }
 
 test "decimal arithmetic leaves no residue" {
   expect number("0.1").plus(number("0.2")) == number("0.3")

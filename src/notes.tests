@@ -1,18 +1,7 @@
 // Which lines are notes, and which only look like them.
+import ./helpers { answer }
 import ./report
-import ./rounding
 import ./sheet { Sheet }
-
-// What the last of these lines comes to.
-fn answer(lines: [Str]) -> Text {
-  worked = Sheet.new(lines.join("\n"))
-  entry = worked.lines[lines.size - 1].entry else return "note"
-  match entry.outcome {
-    :reading(found, _) | :result(found) => rounding.text(found)
-    :verdict(verdict) => rounding.verdict_text(verdict)
-    :mistake(mistake) => "refused: {mistake.problem.message()}"
-  }
-}
 
 const r1 = "r1 = 5 ± 0.1 g"
 

@@ -1,6 +1,6 @@
 // %, ppm and ppb are parts of a whole, so a bare number beside one has two meanings.
 import ./fraction { Fraction }
-import ./rounding
+import ./helpers { answer }
 import ./sheet { Sheet }
 import ./unit
 
@@ -70,30 +70,25 @@ table Term | written: Str    | kind: Kind {
 }
 
 // What a formula on those terms comes to, or why it doesn't.
-fn answer(formula: Str, symbol: Str) -> Text {
-  worked = Sheet.new("""
-    sure = 2 ± 0
-    angle = 0 ± 1
-    time = 2 ± 0.1 s
-    x = (3 ± 1) {symbol}
-    none_of_it = 0 {symbol}
-    rate = 5 ± 1 {symbol}/s
-    y = {formula}
-    """)
-  match worked.entry_at(worked.lines.size - 1).outcome {
-    :reading(found, _) | :result(found) => rounding.text(found)
-    :verdict(verdict) => rounding.verdict_text(verdict)
-    :mistake(mistake) => "refused: {mistake.problem.message()}"
-  }
+fn with_terms(formula: Str, symbol: Str) -> Text {
+  answer([
+    "sure = 2 ± 0",
+    "angle = 0 ± 1",
+    "time = 2 ± 0.1 s",
+    "x = (3 ± 1) {symbol}",
+    "none_of_it = 0 {symbol}",
+    "rate = 5 ± 1 {symbol}/s",
+    "y = {formula}",
+  ])
 }
 
 fn check_joined(formula: Str, terms: [Term]) {
-  in_grams = answer(formula, "g")
+  in_grams = with_terms(formula, "g")
   expect not in_grams.starts_with("refused")
 
   is_mixed = terms.any(term => term.kind is :bare) and terms.any(term => term.kind is :in_unit)
   for part in Part.all {
-    found = answer(formula, part.symbol)
+    found = with_terms(formula, part.symbol)
     if is_mixed {
       expect found.starts_with("refused: {part.symbol} with a bare number")
     } else {
@@ -118,7 +113,8 @@ test "parts of a whole are joined as grams are, except with a bare number that i
 
 test "the constant that a refusal suggests turns its unit into a plain fraction" {
   part = each(Part.all)
-  (_, some(suggested)) = answer("1 + x", part.symbol).cut_text("defined as ") else panic("no hint")
-  worked = Sheet.new("per = {suggested}\nx = 3 {part.symbol}\ny = x * per / 3e{part.exponent}")
-  expect worked.entry_at(2).outcome is :result(found) and rounding.text(found) == "1 ± 0"
+  (_, some(suggested)) =
+    with_terms("1 + x", part.symbol).cut_text("defined as ") else panic("no hint")
+  expect answer(["per = {suggested}", "x = 3 {part.symbol}", "y = x * per / 3e{part.exponent}"])
+    == "1 ± 0"
 }

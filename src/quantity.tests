@@ -1,4 +1,4 @@
-fn number(text: Str) -> Fraction { fraction.parse(text) else panic("not a number") }
+import ./helpers { number }
 
 fn measured(line: Size, value: Str, uncertainty: Str) -> Quantity {
   reading(line, number(value), number(uncertainty))

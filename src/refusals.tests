@@ -2,6 +2,7 @@
 import system { FakeDisk }
 import extra/term_ui as ui
 import ./app { App }
+import ./helpers { balance }
 import ./view
 
 with Fs, Disk, FileInfo, FileControl = FakeDisk.new()
@@ -81,7 +82,7 @@ fn last_defined(lines: [Drawn], name: Name) -> Size? {
 }
 
 // Saves a notebook, and returns the rows of the screen with the caret on each of its lines.
-fn screens(lines: [Text], rows: Int = 18) -> List<List<Text>> {
+fn screens(lines: [Str], rows: Int = 18) -> List<List<Text>> {
   var app = App.new(lines.join("\n"))
   var session = ui.Session.new((160, rows)), shown = List<List<Text>>()
   for at in 0..max(lines.size, 1) {
@@ -134,7 +135,8 @@ fn check_report(lines: [Drawn], report: Str) {
 
 fn check(lines: [Drawn]) {
   Fs.files.clear()
-  shown = screens(lines.map(line => line.written()))
+  written = lines.map(line => line.written())
+  shown = screens(written)
   for at in 0..lines.size { check_screen(lines, at, shown[at]) }
   check_report(lines, Fs.files["lab.txt.report.txt"].utf8() else panic("the report isn't text"))
 }
@@ -156,15 +158,9 @@ test "every kind of refusal spoils every kind of use, however far down" {
   ])
 }
 
-const balance: List<Text> = [
-  "ref = 100.00012 ± 0.00010 g (k=2)",
-  "loads = [100.0003, 100.0005, 100.0001, 100.0006, 100.0002] g (d=0.0001)",
-  "error = loads - ref",
-  "ok = error within 0.0005 g",
-  "fine = error in mg",
-  "part = 0.123 ± 0.002",
-  "t = 20 ± 1 s",
-]
+// The lines that a misuse may name.
+const usable: List<Str> = balance
+  + ["ok = error within 0.0005 g", "fine = error in mg", "part = 0.123 ± 0.002", "t = 20 ± 1 s"]
 
 table Misuse     | body: Str                     | reason: Str {
   one_value      | "[5.0] g"                     | "a series needs two or more"
@@ -195,29 +191,29 @@ table Misuse     | body: Str                     | reason: Str {
   used_verdict   | "ok + 1"                      | "ok is a verdict"
 }
 
-// Where the panel starts on a screen of 24 rows.
-const tall_panel_row = 16
+// Where the panel starts on a screen of 26 rows.
+const tall_panel_row = 18
 
 test "a misused series, tag, verdict or unit shows only its reason, and spoils what uses it" {
   misuse = each(Misuse.all)
-  uses: List<Text> = [
+  uses: List<Str> = [
     "a = 2 * x", "b = sd(x)", "c = 5 g (like x)", "d = x within 1", "e = 1 within x", "f = x in g",
   ]
   own_line = "x = {misuse.body}"
-  lines = balance + [own_line] + uses
+  lines = usable + [own_line[..]] + uses
   Fs.files.clear()
-  shown = screens(lines, rows: 24)
+  shown = screens(lines, rows: 26)
   report = Fs.files["lab.txt.report.txt"].utf8() else panic("the report isn't text")
   expect report.contains("Verdicts: 1 passed, 0 failed, 0 undecided.\n7 lines couldn't be worked")
 
-  for at in balance.size..lines.size {
-    reason = if at == balance.size { misuse.reason } else { "x has a problem on line 8" }
+  for at in usable.size..lines.size {
+    reason = if at == usable.size { misuse.reason } else { "x has a problem on line 10" }
     (_, some(beside)) = shown[at][at + 1].cut_text(lines[at]) else panic("the line isn't shown")
     expect beside.trim().starts_with("! {reason}")
     expect shown[at][tall_panel_row + 1].trim().starts_with(reason)
     expect report.contains("\n{lines[at]}\n    Not worked out: {reason}")
 
-    below = shown[at][balance.size + 1..].join("\n")
+    below = shown[at][usable.size + 1..].join("\n")
     expect not ["PASS", "FAIL", "UNDECIDED"].any(word => below.contains(word))
   }
 }

@@ -1,3 +1,5 @@
+import ./helpers { balance, weight_and_drift }
+
 fn report_on(lines: [Str]) -> Text { text("trial.txt", Sheet.new(lines.join("\n"))) }
 
 test "the report keeps the notes, rounds each value and says what to improve" {
@@ -62,8 +64,6 @@ test "a zero that comes from a flat spot has a warning" {
   expect report_on(["x = 0 ± 1", "y = x^2"]).contains("= 0 ± 0\n    Careful: ")
 }
 
-const weight_and_drift: List<Str> = ["m = 100.0000 ± 0.0002 g", "drift = 3 ± 1 ppm"]
-
 test "an ambiguous correction gets no number and no advice, and nor does what uses it" {
   report = report_on(weight_and_drift + ["corrected = m * (1 + drift)", "twice = 2 * corrected"])
   expect report.contains("\n2 lines couldn't be worked out.\n")
@@ -112,14 +112,6 @@ test "a tagged reading is kept as it's written, with its value beneath" {
   expect report_on([ref]).ends_with("\n{ref}\n    = 100.000120 ± 0.000050 g\n")
   expect report_on(["a = [1, 2]", "b = 7 (like a)"]).ends_with("(like a)\n    = 7.00 ± 0.71\n")
 }
-
-const balance: List<Str> = [
-  "ref = 100.00012 ± 0.00010 g (k=2)",
-  "drift = 0 ± 0.00005 g (max)",
-  "zero = 0.0000 g (d=0.0001)",
-  "loads = [100.0003, 100.0005, 100.0001, 100.0006, 100.0002] g (d=0.0001)",
-  "error = loads - zero - ref - drift",
-]
 
 test "the report leads with a result, then counts the verdicts, and gives each its budget" {
   verdicts: List<Str> = ["ok = error within 0.0005 g", "tight = error within 0.00048 g"]

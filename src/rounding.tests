@@ -1,7 +1,6 @@
 import decimal
+import ./helpers { number }
 import ./quantity
-
-fn number(written: Str) -> Fraction { fraction.parse(written) else panic("not a number") }
 
 fn shown(value: Str, uncertainty: Str) -> Text {
   text(quantity.reading(0, number(value), number(uncertainty)))

@@ -1,7 +1,6 @@
 // A reading that reaches two results by different routes has to drop out of their difference, and
 // take nothing else with it. The routes are written in pairs that algebra says are the same.
-import ./quantity { Quantity }
-import ./sheet { Sheet }
+import ./helpers { last_quantity }
 
 // Both ways give the same result from X. `k` is a small correction, so that the long way takes a
 // small difference of large terms.
@@ -29,14 +28,6 @@ type Digits = Int where 1 <= it <= 999_999
 // The correction is from a tenth down to a part in 10^11.
 type Places = Int where 2 <= it <= 11
 
-fn last_result(lines: [Str]) -> Quantity {
-  match Sheet.new(lines.join("\n")).entry_at(lines.size - 1).outcome {
-    :reading(found, _) | :result(found) => found
-    :verdict(_) => panic("these lines have no verdict")
-    :mistake(mistake) => panic("{lines.join("; ")} was refused: {mistake.problem.message()}")
-  }
-}
-
 test "what two routes share cancels exactly, and any other doubt is kept" (
   route: Route,
   load: Load,
@@ -53,15 +44,15 @@ test "what two routes share cancels exactly, and any other doubt is kept" (
     "long = {route.long_way.replace("X", load.written)}",
     "short = {route.short_way.replace("X", load.written)}",
   ]
-  zero = last_result(lines + ["zero = long - short"])
+  zero = last_quantity(lines + ["zero = long - short"])
   expect zero.value.is_zero() and zero.doubt.effects == [] and not zero.doubt.met_flat_spot
 
-  rest = last_result(lines + ["rest = long + other - short"])
+  rest = last_quantity(lines + ["rest = long + other - short"])
   expect rest.doubt.effects.map(effect => (effect.reading, effect.amount)) == [(3, 1e-40)]
 
   // If the routes differ by a part in a thousand, so much of each reading's effect is left.
-  whole = last_result(lines).doubt.effects
-  left = last_result(lines + ["left = long - short * 0.999"]).doubt.effects
+  whole = last_quantity(lines).doubt.effects
+  left = last_quantity(lines + ["left = long - short * 0.999"]).doubt.effects
   expect left.map(effect => effect.reading) == whole.map(effect => effect.reading)
   for at, effect in left {
     expect (effect.amount / whole[at].amount).is_near(0.001, 1e-15)

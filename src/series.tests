@@ -1,6 +1,6 @@
-fn series_of(written: [Text]) -> Series {
-  Series.new(written.map(number => fraction.parse(number) else panic("not a number")))
-}
+import ./helpers { number }
+
+fn series_of(written: [Text]) -> Series { Series.new(written.map(value => number(value))) }
 
 test "s is exact if it's a fraction, however large or small the values are" (step: u16, at: i32) {
   exponent = each(-290, -4, 0, 290)

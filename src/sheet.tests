@@ -1,13 +1,4 @@
-import ./rounding
-
-// What the last of these lines comes to.
-fn answer(lines: [Str]) -> Text {
-  match Sheet.new(lines.join("\n")).entry_at(lines.size - 1).outcome {
-    :reading(found, _) | :result(found) => rounding.text(found)
-    :verdict(verdict) => rounding.verdict_text(verdict)
-    :mistake(mistake) => mistake.problem.message()
-  }
-}
+import ./helpers { answer, balance, weight_and_drift }
 
 test "formulas use the readings above them" {
   expect answer(["gross = 10 ± 0.3", "Pan wiped.", "", "tare = 4 ± 0.4", "net = gross - tare"])
@@ -42,21 +33,21 @@ test "digits that aren't shown still count later" {
 }
 
 test "a name has to be defined once, above its use" {
-  expect answer(["a = a + 1"]) == "a isn't defined above this line"
-  expect answer(["a = 1 ± 1", "a = 2 ± 1"]) == "a is already defined on line 1"
-  expect answer(["a = 1 ± 1", "a = 2 ± 1", "b = a"]) == "a has a problem on line 2"
+  expect answer(["a = a + 1"]) == "refused: a isn't defined above this line"
+  expect answer(["a = 1 ± 1", "a = 2 ± 1"]) == "refused: a is already defined on line 1"
+  expect answer(["a = 1 ± 1", "a = 2 ± 1", "b = a"]) == "refused: a has a problem on line 2"
 }
 
 test "a reading in a note's remark isn't used" {
   remark = "Door opened  # rejected: m = 5.3 ± 0.1 g"
-  expect answer([remark, "y = 2 * m"]) == "m isn't defined above this line"
+  expect answer([remark, "y = 2 * m"]) == "refused: m isn't defined above this line"
   expect answer([remark, "m = 5 ± 0.1 g", "y = 2 * m"]) == "10.00 ± 0.20 g"
 }
 
 test "a mistake spoils just the lines that use it" {
   lines: List<Str> = ["a = 2 ± 1", "b = 1 / (a - a)"]
-  expect answer(lines) == "this divides by zero"
-  expect answer(lines + ["c = 0 * b"]) == "b has a problem on line 2"
+  expect answer(lines) == "refused: this divides by zero"
+  expect answer(lines + ["c = 0 * b"]) == "refused: b has a problem on line 2"
   expect answer(lines + ["c = a"]) == "2.0 ± 1.0"
 }
 
@@ -81,14 +72,16 @@ test "a mean of independent readings is surer than any of them, but a repeated o
 }
 
 test "a function is refused where it has no value or no slope" {
-  expect with_x("-1 ± 1", each("sqrt(x)", "x^1.5")).starts_with("a negative number")
-  expect with_x("0 ± 1", each("ln(x)", "log10(x - 1)")).starts_with("only a positive")
-  expect with_x("0 ± 1", each("sqrt(x)", "abs(x)", "(-2)^x", "0^x")).starts_with("this has no")
-  expect with_x("0 ± 1", each("x^-1", "x^-0.5", "tan(pi / 2 + x)")) == "this divides by zero"
+  expect with_x("-1 ± 1", each("sqrt(x)", "x^1.5")).starts_with("refused: a negative number")
+  expect with_x("0 ± 1", each("ln(x)", "log10(x - 1)")).starts_with("refused: only a positive")
+  expect with_x("0 ± 1", each("sqrt(x)", "abs(x)", "(-2)^x", "0^x"))
+    .starts_with("refused: this has no")
+  expect with_x("0 ± 1", each("x^-1", "x^-0.5", "tan(pi / 2 + x)"))
+    == "refused: this divides by zero"
   expect with_x("900 ± 1", each("exp(x)", "exp(-x)", "9^x", "x^-200.5")).contains("the range")
-  expect with_x("1e20 ± 1", "sin(x)") == "this angle is too large to be accurate"
-  expect with_x("1 ± 1", "sqrt(x, x)") == "sqrt takes just one value"
-  expect with_x("1 ± 1", "x(2)") == "there's no function called x"
+  expect with_x("1e20 ± 1", "sin(x)") == "refused: this angle is too large to be accurate"
+  expect with_x("1 ± 1", "sqrt(x, x)") == "refused: sqrt takes just one value"
+  expect with_x("1 ± 1", "x(2)") == "refused: there's no function called x"
 }
 
 fn meets_flat_spot(formula: Str) -> Bool {
@@ -169,7 +162,7 @@ test "it doesn't if that 0 or 1 has doubt, a mark or a unit, or is only very nea
   expect marked(lines + ["y = (1 + 1e-20)^q"]).ends_with(" (?)")
   expect marked(lines + ["y = a^2"]) == "0 ± 0 (?)"
   expect marked(lines + ["y = gram^w"]) == "1 ± 0 g (?)"
-  expect answer(lines + ["y = gram^u"]) == "this needs a plain number, not one in g"
+  expect answer(lines + ["y = gram^u"]) == "refused: this needs a plain number, not one in g"
 }
 
 test "what's flatter than a parabola in any one reading isn't seen, as README.md says" {
@@ -224,16 +217,16 @@ test "rel makes any amount in % relative" {
 
 test "rel is only a keyword after an amount in % that's outside brackets" {
   written = each("(2 ± 0.1) % rel", "2 ± 0.1 g rel", "2 ± 0.1% relative", "2 ± 0.1% rel g")
-  expect answer(["x = {written}"]) == "expected # before a remark"
+  expect answer(["x = {written}"]) == "refused: expected # before a remark"
   expect answer(["x = 2 ± 0.1 rel"]) == "2.00 ± 0.10 rel"
   expect answer(["x = {each("(45 ± 2) %rel", "45 %rel ± 2 %rel")}"]) == "(45.0 ± 2.0) %rel"
 }
 
 test "an amount in % is refused if the value has no unit, and the reason gives both meanings" {
   expect answer(["a = 12.3 ± 0.2 %"])
-    == "this % is ambiguous: write (12.3 ± 0.2) % for a percentage, "
+    == "refused: this % is ambiguous: write (12.3 ± 0.2) % for a percentage, "
       + "or 12.3 ± 0.2% rel for a relative uncertainty"
-  expect answer(["b = {each("2 ± 0.1%", "-2+-0%")}"]).starts_with("this % is ambiguous")
+  expect answer(["b = {each("2 ± 0.1%", "-2+-0%")}"]).starts_with("refused: this % is ambiguous")
 }
 
 test "a percentage is printed in brackets, and is the same when it's typed back in" {
@@ -256,41 +249,42 @@ test "units are carried through formulas" {
 }
 
 test "units that don't fit are refused" {
-  expect answer(["m = 100 g ± 0.1 mL"]) == "the units differ: g and mL"
+  expect answer(["m = 100 g ± 0.1 mL"]) == "refused: the units differ: g and mL"
   formula = each("a + b", "a - b", "mean(a, b)")
   expect answer(["a = 1 ± 1 g", "b = 1 mg", "y = {formula}"])
-    == "the units differ: g and mg, so convert first, on a line such as y = x in g"
-  expect answer(["a = 1 ± 1 g", "b = 1 mL", "y = {formula}"]) == "the units differ: g and mL"
+    == "refused: the units differ: g and mg, so convert first, on a line such as y = x in g"
+  expect answer(["a = 1 ± 1 g", "b = 1 mL", "y = {formula}"])
+    == "refused: the units differ: g and mL"
   expect answer(["a = 1 ± 1 g", "b = 1 ± 1", "y = {formula}"]).ends_with("g and no unit")
-  expect with_x("4 ± 1 g", "sqrt(x)") == "g can't be raised to this power"
+  expect with_x("4 ± 1 g", "sqrt(x)") == "refused: g can't be raised to this power"
   expect with_x("4 ± 1 g", each("ln(x)", "sin(x)", "2^x")).ends_with("not one in g")
   expect with_x("1 ± 1 g^9223372036854775807", "x * x").contains("the range")
 }
 
 test "a mean is refused even if the readings that lack its unit cancel" {
   formula = each("mean(x, -x, m)", "mean(x, 5 - x, m)", "mean(m, x, -x)", "mean(x, m, -x)")
-  expect answer(["x = 1 ± 1", "m = 3 ± 1 g", "y = {formula}"]).starts_with("the units differ")
+  expect answer(["x = 1 ± 1", "m = 3 ± 1 g", "y = {formula}"])
+    .starts_with("refused: the units differ")
 }
 
 test "a buoyancy correction is refused until its densities are in the same unit" {
   (air, correction) = ("air = 1.2 ± 0.01 kg/m^3", "k = 1 - air / steel")
-  expect answer([air, "steel = 8 g/cm^3", correction]).starts_with("the units differ")
+  expect answer([air, "steel = 8 g/cm^3", correction]).starts_with("refused: the units differ")
   expect answer([air, "steel = 8000 kg/m^3", correction]) == "0.9998500 ± 0.0000013"
 }
-
-const weight_and_drift: List<Str> = ["m = 100.0000 ± 0.0002 g", "drift = 3 ± 1 ppm"]
 
 // What the last of these lines comes to, below a weight and its balance's drift.
 fn with_drift(lines: [Str]) -> Text { answer(weight_and_drift + lines) }
 
 fn is_ambiguous(reason: Str, unit: Str) -> Bool {
-  reason.starts_with("{unit} with a bare number is ambiguous")
+  reason.starts_with("refused: {unit} with a bare number is ambiguous")
 }
 
 test "a bare number isn't counted as so many ppm, ppb or percent" {
   corrected = "corrected = m * (1 + drift)"
   expect is_ambiguous(with_drift([corrected]), "ppm")
-  expect with_drift([corrected, "twice = 2 * corrected"]) == "corrected has a problem on line 3"
+  expect with_drift([corrected, "twice = 2 * corrected"])
+    == "refused: corrected has a problem on line 3"
   expect is_ambiguous(answer(["m = 100 g", "drift = 2 %", corrected]), "%")
 
   warming: List<Str> = ["tc = 1.5 ± 0.5 ppm/°C", "dT = 2.0 ± 0.1 °C"]
@@ -332,14 +326,16 @@ test "a reading still cancels exactly after most of it has canceled already" {
   expect with_drift(["check = m + m * 1e6 - m * 1e6 - m"]) == "0 ± 0 g"
 }
 
-fn is_pi_with_degrees(reason: Str) -> Bool { reason.starts_with("pi doesn't go with degrees") }
+fn is_pi_with_degrees(reason: Str) -> Bool {
+  reason.starts_with("refused: pi doesn't go with degrees")
+}
 
 test "a number made from pi isn't joined with degrees" {
   lines: List<Str> = ["theta = {each("30 ± 1 deg", "30° ± 1°")}", "k = pi / 180"]
   formula =
     each("sin(theta * pi / 180)", "pi / 2 - theta", "k * theta", "theta / π", "mean(theta, pi)")
   expect is_pi_with_degrees(answer(lines + ["y = {formula}"]))
-  expect answer(lines + ["y = {formula}", "z = 2 * y"]) == "y has a problem on line 3"
+  expect answer(lines + ["y = {formula}", "z = 2 * y"]) == "refused: y has a problem on line 3"
 }
 
 test "the way to radians that a refusal suggests works for either spelling of degrees" {
@@ -362,7 +358,7 @@ test "degrees still go with other numbers, and pi with what isn't in degrees" {
 test "pi isn't taken for a unit" {
   r = "r = 2.00 ± 0.01 cm"
   expect answer([r, "c = {each("2π*r", "2pi*r", "2 pi", "2 ± 0.1 pi", "2πr")}"])
-    == "pi isn't a unit: to multiply by it, write the *, as in 2 * pi * r"
+    == "refused: pi isn't a unit: to multiply by it, write the *, as in 2 * pi * r"
   expect answer([r, "c = 2 * π * r"]) == "12.566 ± 0.063 cm"
   expect answer(["jug = 2 pint"]) == "2 ± 0 pint"
   expect answer(["m = 5 ± 0.1 g", "length = 2 m"]) == "2 ± 0 m"
@@ -381,7 +377,7 @@ test "a series is one reading, whose doubt comes from its scatter" {
 }
 
 test "a series whose values agree isn't taken for exact" {
-  expect answer(["m = [5.0, 5.00] g"]).starts_with("these values all agree")
+  expect answer(["m = [5.0, 5.00] g"]).starts_with("refused: these values all agree")
   expect answer([same]) == "5.00000 ± 0.00029 g"
   expect answer(["m = {each("[1e-300, 1.000001e-300]", "[1, 1] (d=1.5e-301)")}"])
     .contains("the range")
@@ -412,14 +408,6 @@ test "readings with the same tag are still separate sources" {
   expect answer(["a = 1 (d=1)", "b = 1 (d=1)", "y = a - b"]) == "0.00 ± 0.41"
 }
 
-const balance: List<Str> = [
-  "ref = 100.00012 ± 0.00010 g (k=2)",
-  "drift = 0 ± 0.00005 g (max)",
-  "zero = 0.0000 g (d=0.0001)",
-  "loads = [100.0003, 100.0005, 100.0001, 100.0006, 100.0002] g (d=0.0001)",
-  "error = loads - zero - ref - drift",
-]
-
 const single_weighings: List<Str> = ["one = 50.0012 g (like loads)", "two = 50.0001 g (like loads)"]
 
 test "a single weighing has the scatter and the step of its series, and is its own source" {
@@ -432,7 +420,7 @@ test "a single weighing has the scatter and the step of its series, and is its o
 
 test "a single weighing has to be in its series' unit" {
   expect answer(balance + ["y = 5 {each("mg", "")} (like loads)"])
-    == "write this value in the same unit as loads: g"
+    == "refused: write this value in the same unit as loads: g"
 }
 
 test "sd gives a series' s, without its step and with no doubt" {
@@ -446,11 +434,12 @@ test "sd and like take only a series' own name" {
   lines = balance + single_weighings + ["alias = loads", "broken = [1]"]
   use = each("y = sd(_)", "y = 5 g (like _)")
   name = each("ref", "error", "one", "alias")
-  expect answer(lines + [use.replace("_", name)]).starts_with("{name} isn't a series: write")
-  expect answer(lines + [use.replace("_", "broken")]) == "broken has a problem on line 9"
-  expect answer(lines + [use.replace("_", "y")]) == "y isn't defined above this line"
+  expect answer(lines + [use.replace("_", name)])
+    .starts_with("refused: {name} isn't a series: write")
+  expect answer(lines + [use.replace("_", "broken")]) == "refused: broken has a problem on line 9"
+  expect answer(lines + [use.replace("_", "y")]) == "refused: y isn't defined above this line"
   expect answer(lines + ["loads = [1, 2] g", use.replace("_", "loads")])
-    == "loads has a problem on line 10"
+    == "refused: loads has a problem on line 10"
 }
 
 // What a verdict comes to, below these lines.
@@ -496,7 +485,7 @@ test "a flat formula is undecided, whichever side of the limit it seems to be" {
   lines: List<Str> = ["p = 0.5 ± 0.01", "q = 3 ± 0.1", "v = p * (1 - p)"]
   expect judged(lines, "{each("p * (1 - p)", "v")} within {each("1", "0")}") == "UNDECIDED"
   expect judged(lines, "v + q within {each("9", "1")}") == "UNDECIDED: 3.25 ± 0.20 (k=2)"
-  expect judged(lines, "q within v").starts_with("a limit can't have any doubt")
+  expect judged(lines, "q within v").starts_with("refused: a limit can't have any doubt")
 }
 
 test "a limit's unit has to fit as it would in a difference" {
@@ -504,13 +493,14 @@ test "a limit's unit has to fit as it would in a difference" {
   expect judged(lines, "w within {each("13 %", "most")}") == "PASS: (12.30 ± 0.52) % (k=4.53)"
   expect is_ambiguous(judged(lines, each("w within 13", "5 within most")), "%")
   expect is_pi_with_degrees(judged(lines, "t within pi"))
-  expect judged(lines, "v within 5") == "the units differ: m/s and no unit"
+  expect judged(lines, "v within 5") == "refused: the units differ: m/s and no unit"
   expect judged(lines, "t within 3") == "PASS: 1.0 ± 2.0 deg (k=2)"
 }
 
 test "a verdict can't be used in a formula, or as a limit" {
   use = each("ok + 1", "ok - ok", "0 * ok", "ok within 1", "1 within ok")
-  expect answer(["ok = 1 within 2", "y = {use}"]) == "ok is a verdict, so it has no value to use"
+  expect answer(["ok = 1 within 2", "y = {use}"])
+    == "refused: ok is a verdict, so it has no value to use"
 }
 
 const converted: List<Str> = [
@@ -533,10 +523,10 @@ test "a mass's amount or d may be in another mass unit, and is shown in the valu
 }
 
 test "no other amount or d is converted" {
-  expect answer(["m = (5 g ± 1) mg"]) == "the units differ: g and mg"
-  expect answer(["x = 5 ppm ± 1 ppb"]) == "the units differ: ppm and ppb"
-  expect answer(["x = 5 g/s ± 1 mg/s"]) == "the units differ: g/s and mg/s"
-  expect answer(["x = 5 ppm (d=1 ppb)"]) == "write d in the reading's own unit: ppm"
+  expect answer(["m = (5 g ± 1) mg"]) == "refused: the units differ: g and mg"
+  expect answer(["x = 5 ppm ± 1 ppb"]) == "refused: the units differ: ppm and ppb"
+  expect answer(["x = 5 g/s ± 1 mg/s"]) == "refused: the units differ: g/s and mg/s"
+  expect answer(["x = 5 ppm (d=1 ppb)"]) == "refused: write d in the reading's own unit: ppm"
 }
 
 // What a formula comes to, below a balance's error in mg and in g.
@@ -566,10 +556,11 @@ test "in converts a ratio to parts of a whole" {
 
 test "any other unit converts only to itself, and the reason names both" {
   expect with_x("20 ± 1 s", "x in s") == "20.0 ± 1.0 s"
-  expect with_x("20 ± 1 s", "x in ms").starts_with("can't convert s to ms: ")
-  expect with_x("0.123 ± 0.002", "x in mg").starts_with("can't convert no unit to mg: ")
+  expect with_x("20 ± 1 s", "x in ms").starts_with("refused: can't convert s to ms: ")
+  expect with_x("0.123 ± 0.002", "x in mg").starts_with("refused: can't convert no unit to mg: ")
   target = each("ppm", "lb", "Mg", "g^2")
-  expect after_converting("error in {target}").starts_with("can't convert mg to {target}: ")
+  expect after_converting("error in {target}")
+    .starts_with("refused: can't convert mg to {target}: ")
 }
 
 test "in is still a unit and a name" {
@@ -623,14 +614,15 @@ test "a mass's limit may be in another mass unit" {
 test "no other limit is converted, and one that's converted still can't have doubt or a sign" {
   lines = converted + ["creep = 3 ± 1 ppm", "rough = 5 ± 1"]
   expect judged(lines, "creep within 5000 ppb")
-    == "the units differ: ppm and ppb, so convert first, on a line such as y = x in ppm"
-  expect judged(lines, "creep in ppb within 5 ppm") == "the units differ: ppb and ppm"
-  expect judged(lines, "back in mg within 1 mL") == "the units differ: mg and mL"
+    == "refused: the units differ: ppm and ppb, so convert first, on a line such as y = x in ppm"
+  expect judged(lines, "creep in ppb within 5 ppm") == "refused: the units differ: ppb and ppm"
+  expect judged(lines, "back in mg within 1 mL") == "refused: the units differ: mg and mL"
   expect judged(lines, "creep in mg within {each("5", "5 g")}")
-    .starts_with("can't convert ppm to mg")
+    .starts_with("refused: can't convert ppm to mg")
 
   formula = each("error", "back in mg")
-  expect judged(lines, "{formula} within {each("ref", "rough")}").starts_with("a limit can't have")
+  expect judged(lines, "{formula} within {each("ref", "rough")}")
+    .starts_with("refused: a limit can't have")
   expect judged(lines, "{formula} within -1 kg").ends_with("it can't be negative")
 }
 
@@ -638,7 +630,8 @@ test "after in, a bare limit still isn't counted as parts of a whole, or pi as d
   lines: List<Str> = ["part = 0.123 ± 0.002", "half = 0.5", "t = 1 ± 1 deg"]
   parts = each("%", "ppm", "ppb")
   expect judged(lines, "part in {parts} within {each("0.5", "half")}")
-    == "{parts} with a bare number is ambiguous: write the limit's unit too, as in within 5 {parts}"
+    == "refused: {parts} with a bare number is ambiguous: "
+      + "write the limit's unit too, as in within 5 {parts}"
   expect judged(lines, "part in {parts} within 0").starts_with("FAIL")
   expect is_pi_with_degrees(judged(lines, "t in deg within pi"))
 }
@@ -674,7 +667,7 @@ test "the sd of a series with no unit doesn't take one, and nor does what's work
     "mean(x, s)",
   )
   reason = judged(unitless, formula)
-  expect reason.starts_with("the units differ: ") and reason.contains("no unit")
+  expect reason.starts_with("refused: the units differ: ") and reason.contains("no unit")
 }
 
 test "that sd is still a plain number, and other bare numbers still take a unit" {

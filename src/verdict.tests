@@ -1,4 +1,4 @@
-fn number(written: Str) -> Fraction { fraction.parse(written) else panic("not a number") }
+import ./helpers { number }
 
 fn word_for(value: Str, uncertainty: Str, limit: Str) -> Word {
   judged = quantity.reading(0, number(value), number(uncertainty))

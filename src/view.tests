@@ -4,6 +4,7 @@ import io
 import system { FakeDisk }
 import unicode
 import extra/tui { Frame }
+import ./helpers { balance }
 
 with Fs, Disk, FileInfo, FileControl = FakeDisk.new()
 
@@ -203,18 +204,10 @@ test "a formula whose slopes cancel has its mark, and a warning in the panel and
   expect file("lab.txt.report.txt") is some(report) and report.contains("0.00\n    Careful: ")
 }
 
-const balance = """
-  ref = 100.00012 ± 0.00010 g (k=2)
-  drift = 0 ± 0.00005 g (max)
-  zero = 0.0000 g (d=0.0001)
-  loads = [100.0003, 100.0005, 100.0001, 100.0006, 100.0002] g (d=0.0001)
-  error = loads - zero - ref - drift
-  """
-
 test "a verdict is beside its line and in the panel, with its formula's shading and advice" {
   (limit, word) = each(("0.0005", "PASS"), ("0.00048", "UNDECIDED"))
   shown = "{word}: 0.00022 ± 0.00027 g (k=2.28)"
-  var bench = Bench("{balance}\nok = error within {limit} g", (120, 24))
+  var bench = Bench("{balance.join("\n")}\nok = error within {limit} g", (120, 24))
   frame = bench.press(to_end)
   lines = frame.text().lines()
   expect caret_row(frame).ends_with("  {shown}")
@@ -226,7 +219,7 @@ test "a verdict is beside its line and in the panel, with its formula's shading 
 }
 
 test "a converted result has the shading and advice of its formula" {
-  var bench = Bench("{balance} in mg", (120, 24))
+  var bench = Bench("{balance.join("\n")} in mg", (120, 24))
   frame = bench.press(to_end + save)
   lines = frame.text().lines()
   expect caret_row(frame).ends_with(" = 0.22 ± 0.12 mg")
@@ -239,7 +232,7 @@ test "a converted result has the shading and advice of its formula" {
 
 test "two weighings that are like one series have half of their difference's doubt each" {
   weighings = "one = 50.0012 g (like loads)\ntwo = 50.0001 g (like loads)"
-  var bench = Bench("{balance}\n{weighings}\ngap = one - two", (120, 24))
+  var bench = Bench("{balance.join("\n")}\n{weighings}\ngap = one - two", (120, 24))
   expect bench.press(to_end).text().lines()[4..8].map(line => line.starts_with(" 50%█"))
     == [false, false, true, true]
 }

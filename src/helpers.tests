@@ -1,0 +1,45 @@
+// What the tests of several subjects share. A notebook is given as its lines.
+import ./fraction { Fraction }
+import ./quantity { Quantity }
+import ./rounding
+import ./sheet { Outcome, Sheet }
+
+// A balance that's tested against one weight.
+pub const balance: List<Str> = [
+  "ref = 100.00012 ± 0.00010 g (k=2)",
+  "drift = 0 ± 0.00005 g (max)",
+  "zero = 0.0000 g (d=0.0001)",
+  "loads = [100.0003, 100.0005, 100.0001, 100.0006, 100.0002] g (d=0.0001)",
+  "error = loads - zero - ref - drift",
+]
+
+pub const weight_and_drift: List<Str> = ["m = 100.0000 ± 0.0002 g", "drift = 3 ± 1 ppm"]
+
+pub fn number(written: Str) -> Fraction { fraction.parse(written) else panic("not a number") }
+
+// What the last line comes to, which is "note", "refused: " and a reason, or what's shown for it.
+pub fn answer(lines: [Str]) -> Text {
+  worked = Sheet.new(lines.join("\n"))
+  entry = worked.lines[worked.lines.size - 1].entry else return "note"
+  match entry.outcome {
+    :reading(found, _) | :result(found) => rounding.text(found)
+    :verdict(verdict) => rounding.verdict_text(verdict)
+    :mistake(mistake) => "refused: {mistake.problem.message()}"
+  }
+}
+
+pub fn last_outcome(lines: [Str]) -> Outcome {
+  worked = Sheet.new(lines.join("\n"))
+  worked.entry_at(worked.lines.size - 1).outcome
+}
+
+// The unrounded number on the last line, which has to be a reading or a result.
+pub fn last_quantity(lines: [Str]) -> Quantity { quantity_of(last_outcome(lines)) }
+
+pub fn quantity_of(outcome: Outcome) -> Quantity {
+  match outcome {
+    :reading(found, _) | :result(found) => found
+    :verdict(_) => panic("a verdict has no number")
+    :mistake(mistake) => panic("it was refused: {mistake.problem.message()}")
+  }
+}
