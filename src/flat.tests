@@ -1,6 +1,6 @@
 // Where a reading's slopes cancel, the result is marked just if it still curves with that reading.
 import random { Rng }
-import ./bench { Operation }
+import ./precise_model { Operation }
 import ./helpers { last_outcome, last_quantity }
 import ./quantity { Quantity }
 import ./reals { Real }

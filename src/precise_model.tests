@@ -1,5 +1,6 @@
-// Nudges each reading, as model.tests does, but in notebooks like those of a real bench: with units
-// and degrees, at many sizes, and with doubts as small as a part in 10^12. Tolerances are relative.
+// Nudges each reading, as float_model.tests does, but to about 200 places, and in notebooks like
+// real ones: with units and degrees, at many sizes, and with doubts as small as a part in 10^12.
+// Tolerances are relative.
 import random { Rng }
 import ./fraction
 import ./quantity { Quantity }
