@@ -1,13 +1,12 @@
 // Rounding is only for display. These readings are so doubtful that most of their digits are never
 // shown, so a rounded number that reached a calculation would change its answer.
 import system { FakeDisk }
-import extra/term_ui as ui
 import ./app { App }
+import ./bench { Bench }
 import ./files
 import ./fraction
 import ./quantity { Quantity }
 import ./sheet { Sheet }
-import ./view
 
 with Fs, Disk, FileInfo, FileControl = FakeDisk.new()
 
@@ -31,17 +30,13 @@ type Steps = List<Step> where it.size <= 6
 
 // Types each line and saves it, so that every number has been shown before the next line uses it.
 fn typed(lines: [Text]) -> App {
-  var app = App.new(""), session = ui.Session.new((78, 24))
+  var bench = Bench("")
   for line in lines {
-    for keys in [line[..], "\x13\r"] {
-      session.send_keys(keys)
-      _ = session.render((edit provider) => with ui.View = edit provider {
-        view.show(edit app, "lab.txt")
-      })
-    }
+    _ = bench.press(line)
+    _ = bench.press("\x13\r")
   }
 
-  app
+  bench.app
 }
 
 fn check_chain(value: Digits, doubt: Digits, steps: [Step]) {

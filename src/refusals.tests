@@ -1,9 +1,7 @@
 // Follows refused lines through drawn notebooks, as far as the screen and the saved report.
 import system { FakeDisk }
-import extra/term_ui as ui
-import ./app { App }
+import ./bench { Bench }
 import ./helpers { balance }
-import ./view
 
 with Fs, Disk, FileInfo, FileControl = FakeDisk.new()
 
@@ -83,14 +81,9 @@ fn last_defined(lines: [Drawn], name: Name) -> Size? {
 
 // Saves a notebook, and returns the rows of the screen with the caret on each of its lines.
 fn screens(lines: [Str], rows: Int = 18) -> List<List<Text>> {
-  var app = App.new(lines.join("\n"))
-  var session = ui.Session.new((160, rows)), shown = List<List<Text>>()
+  var bench = Bench(lines.join("\n"), (160, rows)), shown = List<List<Text>>()
   for at in 0..max(lines.size, 1) {
-    session.send_keys(if at == 0 { "\x13" } else { "\x1b[B" })
-    frame = session.render((edit provider) => with ui.View = edit provider {
-      view.show(edit app, "lab.txt")
-    })
-
+    frame = bench.press(if at == 0 { "\x13" } else { "\x1b[B" })
     shown.push(frame.text().lines().map(row => Text(row)))
   }
 

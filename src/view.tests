@@ -1,9 +1,9 @@
-// A Session runs the view with no terminal.
 import file_details
 import io
 import system { FakeDisk }
 import unicode
 import extra/tui { Frame }
+import ./bench { Bench }
 import ./helpers { balance }
 
 with Fs, Disk, FileInfo, FileControl = FakeDisk.new()
@@ -11,18 +11,6 @@ with Fs, Disk, FileInfo, FileControl = FakeDisk.new()
 const up = "\x1b[A"
 const down = "\x1b[B"
 const to_end = "\x1b[1;5F"
-
-type Bench { app: App, session: ui.Session }
-
-fn Bench.new(text: Str, size: (Int, Int) = (78, 24)) -> Bench {
-  Bench { app: App.new(text), session: ui.Session.new(size) }
-}
-
-// Types some keys, and returns what's then on the screen.
-fn Bench.press(edit self, keys: Str) -> Frame {
-  @session.send_keys(keys)
-  @session.render((edit provider) => with ui.View = edit provider { show(edit @app, "lab.txt") })
-}
 
 // The row of the screen that the caret is on.
 fn caret_row(frame: Frame) -> Text {
