@@ -1,9 +1,131 @@
-// Where a reading's slopes cancel, the result is marked just if it still curves with that reading.
+// Which results are marked (?). Where a reading's slopes cancel, the result is marked just if it
+// still curves with that reading.
 import random { Rng }
+import ./helpers { answer, judged, last_outcome, last_quantity, with_x }
 import ./precise_model { Operation }
-import ./helpers { last_outcome, last_quantity }
 import ./quantity { Quantity }
 import ./reals { Real }
+
+const flat_and_zero: List<Str> = ["a = 0 ± 10", "w = 1 + a^2", "e = 0 ± 1 mg"]
+
+fn meets_flat_spot(formula: Str) -> Bool {
+  last_outcome(["x = 0 ± 1", "w = 0 ± 1", "y = {formula}"]) is :result(found)
+    and found.doubt.met_flat_spot
+}
+
+// What the last of these lines comes to, with its mark if it has one.
+fn marked(lines: [Str]) -> Text {
+  readings: List<Str> = ["p = 0.5 ± 0.01", "q = 3 ± 0.1", "t = 45 ± 5 deg", "s = 0.4 ± 0.01"]
+  all = readings + lines
+  is_marked = match last_outcome(all) {
+    :result(found) => found.doubt.met_flat_spot
+    :verdict(verdict) => verdict.judged.doubt.met_flat_spot
+    else => panic("refused")
+  }
+
+  "{answer(all)}{if is_marked { " (?)" } else { "" }}"
+}
+
+test "a flat spot is remembered, and isn't confused with a reading that cancels" {
+  expect meets_flat_spot(each("x^2", "x * w", "2 * cos(x) + w", "sin(pi / 2 + x)", "sqrt(x^2)"))
+  expect meets_flat_spot(each("x * x * x", "x * x^2", "x^2 * w^2"))
+  expect not meets_flat_spot(each("x - x", "0 * x", "x * 0", "cos(0)", "sin(x)", "(x + 1) * w"))
+}
+
+test "a formula whose slopes cancel is marked if it still curves, and so is what uses it" {
+  v = "v = p * (1 - p)"
+  expect marked([v]) == "0.25 ± 0.00 (?)"
+  expect marked([v, "y = {each("v + q", "p * (1 - p) + q")}"]) == "3.25 ± 0.10 (?)"
+  expect marked([v, "w = 2 * v", "y = w + p"]) == "1.000 ± 0.010 (?)"
+  expect marked(["y = sin(t) * cos(t)"]) == "0.5 ± 0.0 (?)"
+}
+
+test "a flat formula stays marked through anything that's flat or has no slope there too" {
+  outer = each("_^2", "sqrt(-_)", "abs(_) - _", "cos(_)", "_ * _", "2^_", "(-2)^_", "(_ + 1)^3")
+  formula = outer.replace("_", "(p * (1 - p) - 0.25)")
+  expect marked(["y = {formula}"]).ends_with(" ± 0 (?)")
+}
+
+test "a flat part of a formula isn't marked if the rest gives it a slope or straightens it" {
+  formula = each(
+    "p * (1 - p) + p",
+    "p * (1 - p) - p + p^2",
+    "(p * (1 - p))^2 - p^2 * (1 - p)^2",
+    "2^(p * (1 - p)) * 2^(p^2) / 2^p",
+    "0 * (p * (1 - p))",
+  )
+  expect not marked(["y = {formula}"]).contains("(?)")
+}
+
+test "a zero with doubt doesn't take the mark off a product or a quotient" {
+  expect marked(flat_and_zero + ["y = w * e within 3 mg"]) == "UNDECIDED: 0.0 ± 2.0 mg (k=2) (?)"
+
+  formula = each("w * e", "e / w", "e * (1 + a^2)", "e * (4 * (p * (1 - p)))")
+  expect marked(flat_and_zero + ["y = {formula}"]) == "0.0 ± 1.0 mg (?)"
+}
+
+test "an exact zero does, and no zero marks what wasn't flat" {
+  expect marked(flat_and_zero + ["y = {each("w * 0", "0 / w")}"]) == "0 ± 0"
+  expect marked(flat_and_zero + ["y = w * (e - e)"]) == "0 ± 0 mg"
+  expect marked(flat_and_zero + ["y = {each("e * q^2 / 9", "e / (2 * p)")}"]) == "0.0 ± 1.0 mg"
+  expect marked(["y = p * (1 - p) * (1 - 2 * p)"]) == "0.0000 ± 0.0050"
+}
+
+test "a reading drops out of a power whose exponent is an exact 0, or whose base is an exact 1" {
+  lines = flat_and_zero + ["T = 20 ± 0.1", "rate = 1"]
+  formula = each("T^0", "a^0", "rate^T", "T^(q - q)", "w^0", "rate^w")
+  expect marked(lines + ["y = {formula}"]) == "1 ± 0"
+  expect marked(lines + ["y = 0.5 * T^0 + 0.01 * T^1 within 1"]) == "PASS: 0.7000 ± 0.0020 (k=2)"
+}
+
+test "it doesn't if that 0 or 1 has doubt, a mark or a unit, or is only very near" {
+  lines = flat_and_zero + ["u = 1 ± 0.1", "gram = 1 g"]
+  expect marked(lines + ["y = {each("u^a", "w^q", "q^(w - 1)")}"]) == "1 ± 0 (?)"
+  expect marked(lines + ["y = (1 + 1e-20)^q"]).ends_with(" (?)")
+  expect marked(lines + ["y = a^2"]) == "0 ± 0 (?)"
+  expect marked(lines + ["y = gram^w"]) == "1 ± 0 g (?)"
+  expect answer(lines + ["y = gram^u"]) == "refused: this needs a plain number, not one in g"
+}
+
+test "what's flatter than a parabola in any one reading isn't seen, as README.md says" {
+  readings: List<Str> = ["x = 0 ± 0.1", "a = 0.5 ± 0.01", "near = 0.501 ± 0.01"]
+  formula = each("sin(x) - x", "a + p - 2 * a * p", "near * (1 - near)")
+  expect not marked(readings + ["y = {formula}"]).contains("(?)")
+}
+
+test "a doubt that cancels to under a part in 10^13 is lost, as README.md says" {
+  expect with_x("1 ± 0.1", "x / (2e-13 + x)") == "0.999999999999800 ± 0.000000000000020"
+  expect marked(["y = q / (2e-13 + q)"]).ends_with(" ± 0.000000000000000")
+}
+
+test "a bend that's too large for a float doesn't have its line refused" {
+  expect with_x("1 ± 1e200", "x * x") == with_x("1 ± 2e200", "x")
+}
+
+test "a true cancellation isn't marked, and nor is a formula with a slope" {
+  formula = each(
+    "p - p",
+    "p / p",
+    "(p + q) - q",
+    "p * q / p",
+    "(p + 1)^2 - p^2 - 2 * p",
+    "sin(t)^2 + cos(t)^2",
+    "ln(exp(q)) - q",
+  )
+  expect not marked(["y = {formula}"]).contains("(?)")
+  expect marked(["y = s * (1 - s)"]) == "0.2400 ± 0.0020"
+}
+
+test "a flat formula is undecided, whichever side of the limit it seems to be" {
+  lines: List<Str> = ["p = 0.5 ± 0.01", "q = 3 ± 0.1", "v = p * (1 - p)"]
+  expect judged(lines, "{each("p * (1 - p)", "v")} within {each("1", "0")}") == "UNDECIDED"
+  expect judged(lines, "v + q within {each("9", "1")}") == "UNDECIDED: 3.25 ± 0.20 (k=2)"
+  expect judged(lines, "q within v").starts_with("refused: a limit can't have any doubt")
+}
+
+test "converting keeps the mark of a flat formula" {
+  expect marked(["y = p * (1 - p) in %"]) == "(25 ± 0) % (?)"
+}
 
 const nudge: Real = reals.decimal(1, -40)
 

@@ -43,3 +43,20 @@ pub fn quantity_of(outcome: Outcome) -> Quantity {
     :mistake(mistake) => panic("it was refused: {mistake.problem.message()}")
   }
 }
+
+// What a formula comes to, where x is the given reading.
+pub fn with_x(reading: Str, formula: Str) -> Text { answer(["x = {reading}", "y = {formula}"]) }
+
+// What a verdict comes to, below these lines.
+pub fn judged(lines: [Str], verdict: Str) -> Text {
+  line = "ok = {verdict}"
+  answer(lines + [line])
+}
+
+pub fn is_ambiguous(reason: Str, unit: Str) -> Bool {
+  reason.starts_with("refused: {unit} with a bare number is ambiguous")
+}
+
+pub fn is_pi_with_degrees(reason: Str) -> Bool {
+  reason.starts_with("refused: pi doesn't go with degrees")
+}

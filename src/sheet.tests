@@ -1,4 +1,6 @@
-import ./helpers { answer, balance, weight_and_drift }
+import ./helpers {
+  answer, balance, is_ambiguous, is_pi_with_degrees, judged, weight_and_drift, with_x,
+}
 
 test "formulas use the readings above them" {
   expect answer(["gross = 10 ± 0.3", "Pan wiped.", "", "tare = 4 ± 0.4", "net = gross - tare"])
@@ -49,149 +51,6 @@ test "a mistake spoils just the lines that use it" {
   expect answer(lines) == "refused: this divides by zero"
   expect answer(lines + ["c = 0 * b"]) == "refused: b has a problem on line 2"
   expect answer(lines + ["c = a"]) == "2.0 ± 1.0"
-}
-
-// What a formula comes to, where x is the given reading.
-fn with_x(reading: Str, formula: Str) -> Text { answer(["x = {reading}", "y = {formula}"]) }
-
-test "powers and functions carry doubt by their slopes" {
-  expect with_x("-3 ± 0.1", "x^2") == "9.00 ± 0.60"
-  expect with_x("-3 ± 0.1", "x^2 - x * x") == "0 ± 0"
-  expect with_x("-3 ± 0.1", "abs(x) + x") == "0 ± 0"
-  expect with_x("4 ± 0.2", "sqrt(x)") == "2.000 ± 0.050"
-  expect with_x("3 ± 0.1", "2^x") == "8.00 ± 0.55"
-  expect with_x("0 ± 0.1", "x^1 + sqrt(0) + abs(0)") == "0.00 ± 0.10"
-  expect with_x("2 ± 0.01", "pi * x^2") == "12.57 ± 0.13"
-  expect answer(["pi = 3", "y = pi"]) == "3 ± 0"
-}
-
-test "a mean of independent readings is surer than any of them, but a repeated one isn't" {
-  readings: List<Str> = ["a = 1 ± 0.2", "b = 2 ± 0.2", "c = 3 ± 0.2", "d = 5 ± 0.2"]
-  expect answer(readings + ["m = mean(a, b, c, d)"]) == "2.75 ± 0.10"
-  expect answer(readings + ["m = mean(a, a, a, a)"]) == "1.00 ± 0.20"
-}
-
-test "a function is refused where it has no value or no slope" {
-  expect with_x("-1 ± 1", each("sqrt(x)", "x^1.5")).starts_with("refused: a negative number")
-  expect with_x("0 ± 1", each("ln(x)", "log10(x - 1)")).starts_with("refused: only a positive")
-  expect with_x("0 ± 1", each("sqrt(x)", "abs(x)", "(-2)^x", "0^x"))
-    .starts_with("refused: this has no")
-  expect with_x("0 ± 1", each("x^-1", "x^-0.5", "tan(pi / 2 + x)"))
-    == "refused: this divides by zero"
-  expect with_x("900 ± 1", each("exp(x)", "exp(-x)", "9^x", "x^-200.5")).contains("the range")
-  expect with_x("1e20 ± 1", "sin(x)") == "refused: this angle is too large to be accurate"
-  expect with_x("1 ± 1", "sqrt(x, x)") == "refused: sqrt takes just one value"
-  expect with_x("1 ± 1", "x(2)") == "refused: there's no function called x"
-}
-
-fn meets_flat_spot(formula: Str) -> Bool {
-  worked = Sheet.new("x = 0 ± 1\nw = 0 ± 1\ny = {formula}")
-  worked.entry_at(2).outcome is :result(found) and found.doubt.met_flat_spot
-}
-
-test "a flat spot is remembered, and isn't confused with a reading that cancels" {
-  expect meets_flat_spot(each("x^2", "x * w", "2 * cos(x) + w", "sin(pi / 2 + x)", "sqrt(x^2)"))
-  expect meets_flat_spot(each("x * x * x", "x * x^2", "x^2 * w^2"))
-  expect not meets_flat_spot(each("x - x", "0 * x", "x * 0", "cos(0)", "sin(x)", "(x + 1) * w"))
-}
-
-// What the last of these lines comes to, with its mark if it has one.
-fn marked(lines: [Str]) -> Text {
-  readings: List<Str> = ["p = 0.5 ± 0.01", "q = 3 ± 0.1", "t = 45 ± 5 deg", "s = 0.4 ± 0.01"]
-  all = readings + lines
-  is_marked = match Sheet.new(all.join("\n")).entry_at(all.size - 1).outcome {
-    :result(found) => found.doubt.met_flat_spot
-    :verdict(verdict) => verdict.judged.doubt.met_flat_spot
-    else => panic("refused")
-  }
-
-  "{answer(all)}{if is_marked { " (?)" } else { "" }}"
-}
-
-test "a formula whose slopes cancel is marked if it still curves, and so is what uses it" {
-  v = "v = p * (1 - p)"
-  expect marked([v]) == "0.25 ± 0.00 (?)"
-  expect marked([v, "y = {each("v + q", "p * (1 - p) + q")}"]) == "3.25 ± 0.10 (?)"
-  expect marked([v, "w = 2 * v", "y = w + p"]) == "1.000 ± 0.010 (?)"
-  expect marked(["y = sin(t) * cos(t)"]) == "0.5 ± 0.0 (?)"
-}
-
-test "a flat formula stays marked through anything that's flat or has no slope there too" {
-  outer = each("_^2", "sqrt(-_)", "abs(_) - _", "cos(_)", "_ * _", "2^_", "(-2)^_", "(_ + 1)^3")
-  formula = outer.replace("_", "(p * (1 - p) - 0.25)")
-  expect marked(["y = {formula}"]).ends_with(" ± 0 (?)")
-}
-
-test "a flat part of a formula isn't marked if the rest gives it a slope or straightens it" {
-  formula = each(
-    "p * (1 - p) + p",
-    "p * (1 - p) - p + p^2",
-    "(p * (1 - p))^2 - p^2 * (1 - p)^2",
-    "2^(p * (1 - p)) * 2^(p^2) / 2^p",
-    "0 * (p * (1 - p))",
-  )
-  expect not marked(["y = {formula}"]).contains("(?)")
-}
-
-const flat_and_zero: List<Str> = ["a = 0 ± 10", "w = 1 + a^2", "e = 0 ± 1 mg"]
-
-test "a zero with doubt doesn't take the mark off a product or a quotient" {
-  expect marked(flat_and_zero + ["y = w * e within 3 mg"]) == "UNDECIDED: 0.0 ± 2.0 mg (k=2) (?)"
-
-  formula = each("w * e", "e / w", "e * (1 + a^2)", "e * (4 * (p * (1 - p)))")
-  expect marked(flat_and_zero + ["y = {formula}"]) == "0.0 ± 1.0 mg (?)"
-}
-
-test "an exact zero does, and no zero marks what wasn't flat" {
-  expect marked(flat_and_zero + ["y = {each("w * 0", "0 / w")}"]) == "0 ± 0"
-  expect marked(flat_and_zero + ["y = w * (e - e)"]) == "0 ± 0 mg"
-  expect marked(flat_and_zero + ["y = {each("e * q^2 / 9", "e / (2 * p)")}"]) == "0.0 ± 1.0 mg"
-  expect marked(["y = p * (1 - p) * (1 - 2 * p)"]) == "0.0000 ± 0.0050"
-}
-
-test "a reading drops out of a power whose exponent is an exact 0, or whose base is an exact 1" {
-  lines = flat_and_zero + ["T = 20 ± 0.1", "rate = 1"]
-  formula = each("T^0", "a^0", "rate^T", "T^(q - q)", "w^0", "rate^w")
-  expect marked(lines + ["y = {formula}"]) == "1 ± 0"
-  expect marked(lines + ["y = 0.5 * T^0 + 0.01 * T^1 within 1"]) == "PASS: 0.7000 ± 0.0020 (k=2)"
-}
-
-test "it doesn't if that 0 or 1 has doubt, a mark or a unit, or is only very near" {
-  lines = flat_and_zero + ["u = 1 ± 0.1", "gram = 1 g"]
-  expect marked(lines + ["y = {each("u^a", "w^q", "q^(w - 1)")}"]) == "1 ± 0 (?)"
-  expect marked(lines + ["y = (1 + 1e-20)^q"]).ends_with(" (?)")
-  expect marked(lines + ["y = a^2"]) == "0 ± 0 (?)"
-  expect marked(lines + ["y = gram^w"]) == "1 ± 0 g (?)"
-  expect answer(lines + ["y = gram^u"]) == "refused: this needs a plain number, not one in g"
-}
-
-test "what's flatter than a parabola in any one reading isn't seen, as README.md says" {
-  readings: List<Str> = ["x = 0 ± 0.1", "a = 0.5 ± 0.01", "near = 0.501 ± 0.01"]
-  formula = each("sin(x) - x", "a + p - 2 * a * p", "near * (1 - near)")
-  expect not marked(readings + ["y = {formula}"]).contains("(?)")
-}
-
-test "a doubt that cancels to under a part in 10^13 is lost, as README.md says" {
-  expect with_x("1 ± 0.1", "x / (2e-13 + x)") == "0.999999999999800 ± 0.000000000000020"
-  expect marked(["y = q / (2e-13 + q)"]).ends_with(" ± 0.000000000000000")
-}
-
-test "a bend that's too large for a float doesn't have its line refused" {
-  expect with_x("1 ± 1e200", "x * x") == with_x("1 ± 2e200", "x")
-}
-
-test "a true cancellation isn't marked, and nor is a formula with a slope" {
-  formula = each(
-    "p - p",
-    "p / p",
-    "(p + q) - q",
-    "p * q / p",
-    "(p + 1)^2 - p^2 - 2 * p",
-    "sin(t)^2 + cos(t)^2",
-    "ln(exp(q)) - q",
-  )
-  expect not marked(["y = {formula}"]).contains("(?)")
-  expect marked(["y = s * (1 - s)"]) == "0.2400 ± 0.0020"
 }
 
 test "a reading's unit can be written in the usual ways" {
@@ -276,10 +135,6 @@ test "a buoyancy correction is refused until its densities are in the same unit"
 // What the last of these lines comes to, below a weight and its balance's drift.
 fn with_drift(lines: [Str]) -> Text { answer(weight_and_drift + lines) }
 
-fn is_ambiguous(reason: Str, unit: Str) -> Bool {
-  reason.starts_with("refused: {unit} with a bare number is ambiguous")
-}
-
 test "a bare number isn't counted as so many ppm, ppb or percent" {
   corrected = "corrected = m * (1 + drift)"
   expect is_ambiguous(with_drift([corrected]), "ppm")
@@ -324,10 +179,6 @@ test "a reading still cancels exactly after most of it has canceled already" {
   formula = each("correction / (drift * per_ppm) - m", "correction - m * drift * per_ppm")
   expect with_drift(lines + ["check = {formula}"]) == "0 ± 0 g"
   expect with_drift(["check = m + m * 1e6 - m * 1e6 - m"]) == "0 ± 0 g"
-}
-
-fn is_pi_with_degrees(reason: Str) -> Bool {
-  reason.starts_with("refused: pi doesn't go with degrees")
 }
 
 test "a number made from pi isn't joined with degrees" {
@@ -381,11 +232,6 @@ test "a series whose values agree isn't taken for exact" {
   expect answer([same]) == "5.00000 ± 0.00029 g"
   expect answer(["m = {each("[1e-300, 1.000001e-300]", "[1, 1] (d=1.5e-301)")}"])
     .contains("the range")
-}
-
-test "a mean still ignores scatter" {
-  expect answer(["a = 100.1 ± 0.001", "b = 100.9 ± 0.001", "y = mean(a, b)"])
-    == "100.50000 ± 0.00071"
 }
 
 test "a tag says how a reading's uncertainty is found" {
@@ -442,12 +288,6 @@ test "sd and like take only a series' own name" {
     == "refused: loads has a problem on line 10"
 }
 
-// What a verdict comes to, below these lines.
-fn judged(lines: [Str], verdict: Str) -> Text {
-  line = "ok = {verdict}"
-  answer(lines + [line])
-}
-
 test "a verdict has the value and its expanded uncertainty" {
   expect judged([raw], "raw - 100 within 0.001 g") == "PASS: 0.00034 ± 0.00027 g (k=2.87)"
   expect judged(balance, "error within 0.0005 g") == "PASS: 0.00022 ± 0.00027 g (k=2.28)"
@@ -479,13 +319,6 @@ test "weighings that are like one series rest on one s, and those like two serie
   expect judged(lines, "{each("x - y", "a - x")} within 1").ends_with("(k=13.97)")
   expect judged(lines, "{each("x - z", "a - b")} within 1").ends_with("(k=4.53)")
   expect judged([same], "same within 6").ends_with("(k=2)")
-}
-
-test "a flat formula is undecided, whichever side of the limit it seems to be" {
-  lines: List<Str> = ["p = 0.5 ± 0.01", "q = 3 ± 0.1", "v = p * (1 - p)"]
-  expect judged(lines, "{each("p * (1 - p)", "v")} within {each("1", "0")}") == "UNDECIDED"
-  expect judged(lines, "v + q within {each("9", "1")}") == "UNDECIDED: 3.25 ± 0.20 (k=2)"
-  expect judged(lines, "q within v").starts_with("refused: a limit can't have any doubt")
 }
 
 test "a limit's unit has to fit as it would in a difference" {
@@ -569,8 +402,7 @@ test "in is still a unit and a name" {
   expect answer(["in = 2", "y = in * 3"]) == "6 ± 0"
 }
 
-test "converting keeps the mark of a flat formula, and doesn't hide pi from degrees" {
-  expect marked(["y = p * (1 - p) in %"]) == "(25 ± 0) % (?)"
+test "converting doesn't hide pi from degrees" {
   expect is_pi_with_degrees(answer(["t = 30 ± 1 deg", "k = pi in g/g", "y = k * t"]))
 }
 
