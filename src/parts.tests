@@ -1,8 +1,46 @@
 // %, ppm and ppb are parts of a whole, so a bare number beside one has two meanings.
 import ./fraction { Fraction }
-import ./helpers { answer }
+import ./helpers { answer, is_ambiguous, weight_and_drift }
 import ./sheet { Sheet }
 import ./unit
+
+// What the last of these lines comes to, below a weight and its balance's drift.
+fn with_drift(lines: [Str]) -> Text { answer(weight_and_drift + lines) }
+
+test "a bare number isn't counted as so many ppm, ppb or percent" {
+  corrected = "corrected = m * (1 + drift)"
+  expect is_ambiguous(with_drift([corrected]), "ppm")
+  expect with_drift([corrected, "twice = 2 * corrected"])
+    == "refused: corrected has a problem on line 3"
+  expect is_ambiguous(answer(["m = 100 g", "drift = 2 %", corrected]), "%")
+
+  warming: List<Str> = ["tc = 1.5 ± 0.5 ppm/°C", "dT = 2.0 ± 0.1 °C"]
+  expect is_ambiguous(with_drift(warming + ["f = 1 - tc * dT"]), "ppm")
+  expect is_ambiguous(with_drift(["one = 1", "trace = 40 ± 5 ppb", "h = trace + one"]), "ppb")
+
+  formula = each("dry = 100 - moisture", "middle = mean(moisture, 12)")
+  expect is_ambiguous(with_drift(["moisture = 12.3% ± 0.2%", formula]), "%")
+}
+
+test "a mean is refused even if its bare numbers cancel" {
+  formula = each("mean(1, -1, drift)", "mean(1, drift, -1)", "mean(drift, 1, -1)")
+  expect is_ambiguous(with_drift(["y = {formula}"]), "ppm")
+}
+
+test "a constant says whether a number is the whole or a count of parts" {
+  expect with_drift(["per_ppm = 1e-6 ppm^-1", "corrected = m * (1 + drift * per_ppm)"])
+    == "100.00030 ± 0.00022 g"
+  expect with_drift(["moisture = 12.3% ± 0.2%", "whole = 100 %", "solid = whole - moisture"])
+    == "(87.70 ± 0.20) %"
+}
+
+test "a bare zero, a bare factor and a bare number beside grams have only one meaning" {
+  expect with_drift(["opposite = 0 - drift"]) == "-3.0 ± 1.0 ppm"
+  expect with_drift(["double = 2 * drift"]) == "6.0 ± 2.0 ppm"
+  expect with_drift(["nothing = drift - drift"]) == "0 ± 0 ppm"
+  expect with_drift(["error = m - 100"]) == "0.00000 ± 0.00020 g"
+  expect with_drift(["r = 50 g ± 2%", "less = r - 1"]) == "49.0 ± 1.0 g"
+}
 
 table Part | symbol: Str | exponent: Int {
   percent  | "%"         | -2

@@ -1,6 +1,7 @@
+import ./helpers { answer, last_quantity, weight_and_drift }
+
 // A reading that reaches two results by different routes has to drop out of their difference, and
 // take nothing else with it. The routes are written in pairs that algebra says are the same.
-import ./helpers { last_quantity }
 
 // Both ways give the same result from X. `k` is a small correction, so that the long way takes a
 // small difference of large terms.
@@ -57,4 +58,15 @@ test "what two routes share cancels exactly, and any other doubt is kept" (
   for at, effect in left {
     expect (effect.amount / whole[at].amount).is_near(0.001, 1e-15)
   }
+}
+
+test "a reading still cancels exactly after most of it has canceled already" {
+  lines = weight_and_drift + [
+    "per_ppm = 1e-6 ppm^-1",
+    "corrected = m * (1 + drift * per_ppm)",
+    "correction = corrected - m",
+  ]
+  formula = each("correction / (drift * per_ppm) - m", "correction - m * drift * per_ppm")
+  expect answer(lines + ["check = {formula}"]) == "0 ± 0 g"
+  expect answer(weight_and_drift + ["check = m + m * 1e6 - m * 1e6 - m"]) == "0 ± 0 g"
 }

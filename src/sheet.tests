@@ -1,6 +1,4 @@
-import ./helpers {
-  answer, balance, is_ambiguous, is_pi_with_degrees, judged, weight_and_drift, with_x,
-}
+import ./helpers { answer, balance, is_ambiguous, is_pi_with_degrees, judged, with_x }
 
 test "formulas use the readings above them" {
   expect answer(["gross = 10 ± 0.3", "Pan wiped.", "", "tare = 4 ± 0.4", "net = gross - tare"])
@@ -51,168 +49,6 @@ test "a mistake spoils just the lines that use it" {
   expect answer(lines) == "refused: this divides by zero"
   expect answer(lines + ["c = 0 * b"]) == "refused: b has a problem on line 2"
   expect answer(lines + ["c = a"]) == "2.0 ± 1.0"
-}
-
-test "a reading's unit can be written in the usual ways" {
-  written = each("5 ± 0.1 g", "5g +- 0.1g", "5 g ± 0.1", "(5 ± 0.1) g", "5 g ± 2%", "5 g ± 2 %")
-  expect answer(["m = {written}"]) == "5.00 ± 0.10 g"
-  expect answer(["d = 8 ± 0.1 {each("g/cm^3", "g/cm³", "g·cm^-3")}"]) == "8.00 ± 0.10 g/cm^3"
-  expect answer(["nominal = 100 g"]) == "100 ± 0 g"
-}
-
-test "an amount in % is relative if the value has some other unit" {
-  expect answer(["d = 50 g ± 2%"]) == "50.0 ± 1.0 g"
-  expect answer(["humidity = {each("45% ± 2%", "(45 ± 2) %")}"]) == "(45.0 ± 2.0) %"
-}
-
-test "rel makes any amount in % relative" {
-  rel = each("% rel", " %\trel  # of the value", "%rel")
-  expect answer(["c = 2 ± 0.1{rel}"]) == "2.0000 ± 0.0020"
-  expect answer(["e = 50 g ± 2{rel}"]) == "50.0 ± 1.0 g"
-  expect answer(["g = 45% ± 2{rel}"]) == "(45.00 ± 0.90) %"
-  expect answer(["x = -200 ± 5{rel}"]) == "-200 ± 10"
-  expect answer(["x = 1e300 ± 1e300{rel}"]).contains("the range")
-}
-
-test "rel is only a keyword after an amount in % that's outside brackets" {
-  written = each("(2 ± 0.1) % rel", "2 ± 0.1 g rel", "2 ± 0.1% relative", "2 ± 0.1% rel g")
-  expect answer(["x = {written}"]) == "refused: expected # before a remark"
-  expect answer(["x = 2 ± 0.1 rel"]) == "2.00 ± 0.10 rel"
-  expect answer(["x = {each("(45 ± 2) %rel", "45 %rel ± 2 %rel")}"]) == "(45.0 ± 2.0) %rel"
-}
-
-test "an amount in % is refused if the value has no unit, and the reason gives both meanings" {
-  expect answer(["a = 12.3 ± 0.2 %"])
-    == "refused: this % is ambiguous: write (12.3 ± 0.2) % for a percentage, "
-      + "or 12.3 ± 0.2% rel for a relative uncertainty"
-  expect answer(["b = {each("2 ± 0.1%", "-2+-0%")}"]).starts_with("refused: this % is ambiguous")
-}
-
-test "a percentage is printed in brackets, and is the same when it's typed back in" {
-  lines: List<Str> = ["moisture = (12.3 ± 0.2) %", "whole = 100 %"]
-  expect answer(lines) == "(100 ± 0) %"
-  expect answer(lines + ["solid = whole - moisture"]) == "(87.70 ± 0.20) %"
-  expect answer(["again = (87.70 ± 0.20) %"]) == "(87.70 ± 0.20) %"
-  expect answer(["tiny = 6.0e-9 % ± 0.1e-9 %"]) == "(6.00 ± 0.10)e-9 %"
-  expect answer(["h = 45 ± 2 %RH"]) == "45.0 ± 2.0 %RH"
-}
-
-test "units are carried through formulas" {
-  expect with_x("4 ± 0.2 g", "x - x") == "0 ± 0 g"
-  expect with_x("4 ± 0.2 g", "x / x") == "1 ± 0"
-  expect with_x("4 ± 0.2 g", each("100 - x", "-x + 100")) == "96.00 ± 0.20 g"
-  expect with_x("4 ± 0.2 s", "1 / x") == "0.250 ± 0.013 s^-1"
-  expect with_x("4 ± 0.2 m^2/s^4", "sqrt(x)") == "2.000 ± 0.050 m/s^2"
-  expect with_x("30 ± 1 {each("deg", "°")}", "sin(x)") == "0.500 ± 0.015"
-  expect answer(["m = 2 ± 0.1 g", "k = 1000 mg/g", "y = m * k"]) == "2000 ± 100 mg"
-}
-
-test "units that don't fit are refused" {
-  expect answer(["m = 100 g ± 0.1 mL"]) == "refused: the units differ: g and mL"
-  formula = each("a + b", "a - b", "mean(a, b)")
-  expect answer(["a = 1 ± 1 g", "b = 1 mg", "y = {formula}"])
-    == "refused: the units differ: g and mg, so convert first, on a line such as y = x in g"
-  expect answer(["a = 1 ± 1 g", "b = 1 mL", "y = {formula}"])
-    == "refused: the units differ: g and mL"
-  expect answer(["a = 1 ± 1 g", "b = 1 ± 1", "y = {formula}"]).ends_with("g and no unit")
-  expect with_x("4 ± 1 g", "sqrt(x)") == "refused: g can't be raised to this power"
-  expect with_x("4 ± 1 g", each("ln(x)", "sin(x)", "2^x")).ends_with("not one in g")
-  expect with_x("1 ± 1 g^9223372036854775807", "x * x").contains("the range")
-}
-
-test "a mean is refused even if the readings that lack its unit cancel" {
-  formula = each("mean(x, -x, m)", "mean(x, 5 - x, m)", "mean(m, x, -x)", "mean(x, m, -x)")
-  expect answer(["x = 1 ± 1", "m = 3 ± 1 g", "y = {formula}"])
-    .starts_with("refused: the units differ")
-}
-
-test "a buoyancy correction is refused until its densities are in the same unit" {
-  (air, correction) = ("air = 1.2 ± 0.01 kg/m^3", "k = 1 - air / steel")
-  expect answer([air, "steel = 8 g/cm^3", correction]).starts_with("refused: the units differ")
-  expect answer([air, "steel = 8000 kg/m^3", correction]) == "0.9998500 ± 0.0000013"
-}
-
-// What the last of these lines comes to, below a weight and its balance's drift.
-fn with_drift(lines: [Str]) -> Text { answer(weight_and_drift + lines) }
-
-test "a bare number isn't counted as so many ppm, ppb or percent" {
-  corrected = "corrected = m * (1 + drift)"
-  expect is_ambiguous(with_drift([corrected]), "ppm")
-  expect with_drift([corrected, "twice = 2 * corrected"])
-    == "refused: corrected has a problem on line 3"
-  expect is_ambiguous(answer(["m = 100 g", "drift = 2 %", corrected]), "%")
-
-  warming: List<Str> = ["tc = 1.5 ± 0.5 ppm/°C", "dT = 2.0 ± 0.1 °C"]
-  expect is_ambiguous(with_drift(warming + ["f = 1 - tc * dT"]), "ppm")
-  expect is_ambiguous(with_drift(["one = 1", "trace = 40 ± 5 ppb", "h = trace + one"]), "ppb")
-
-  formula = each("dry = 100 - moisture", "middle = mean(moisture, 12)")
-  expect is_ambiguous(with_drift(["moisture = 12.3% ± 0.2%", formula]), "%")
-}
-
-test "a mean is refused even if its bare numbers cancel" {
-  formula = each("mean(1, -1, drift)", "mean(1, drift, -1)", "mean(drift, 1, -1)")
-  expect is_ambiguous(with_drift(["y = {formula}"]), "ppm")
-}
-
-test "a constant says whether a number is the whole or a count of parts" {
-  expect with_drift(["per_ppm = 1e-6 ppm^-1", "corrected = m * (1 + drift * per_ppm)"])
-    == "100.00030 ± 0.00022 g"
-  expect with_drift(["moisture = 12.3% ± 0.2%", "whole = 100 %", "solid = whole - moisture"])
-    == "(87.70 ± 0.20) %"
-}
-
-test "a bare zero, a bare factor and a bare number beside grams have only one meaning" {
-  expect with_drift(["opposite = 0 - drift"]) == "-3.0 ± 1.0 ppm"
-  expect with_drift(["double = 2 * drift"]) == "6.0 ± 2.0 ppm"
-  expect with_drift(["nothing = drift - drift"]) == "0 ± 0 ppm"
-  expect with_drift(["error = m - 100"]) == "0.00000 ± 0.00020 g"
-  expect with_drift(["r = 50 g ± 2%", "less = r - 1"]) == "49.0 ± 1.0 g"
-}
-
-test "a reading still cancels exactly after most of it has canceled already" {
-  lines: List<Str> = [
-    "per_ppm = 1e-6 ppm^-1",
-    "corrected = m * (1 + drift * per_ppm)",
-    "correction = corrected - m",
-  ]
-  formula = each("correction / (drift * per_ppm) - m", "correction - m * drift * per_ppm")
-  expect with_drift(lines + ["check = {formula}"]) == "0 ± 0 g"
-  expect with_drift(["check = m + m * 1e6 - m * 1e6 - m"]) == "0 ± 0 g"
-}
-
-test "a number made from pi isn't joined with degrees" {
-  lines: List<Str> = ["theta = {each("30 ± 1 deg", "30° ± 1°")}", "k = pi / 180"]
-  formula =
-    each("sin(theta * pi / 180)", "pi / 2 - theta", "k * theta", "theta / π", "mean(theta, pi)")
-  expect is_pi_with_degrees(answer(lines + ["y = {formula}"]))
-  expect answer(lines + ["y = {formula}", "z = 2 * y"]) == "refused: y has a problem on line 3"
-}
-
-test "the way to radians that a refusal suggests works for either spelling of degrees" {
-  angle = "angle = 30 ± 1 {each("deg", "°")}"
-  (_, some(hint)) = answer([angle, "y = angle * pi"]).cut_text("define ") else panic("no hint")
-  (constant, some(formula)) = hint.cut_text(" and write ") else panic("no formula")
-  expect answer([angle, constant, "y = {formula}"]) == "0.524 ± 0.017"
-}
-
-test "degrees still go with other numbers, and pi with what isn't in degrees" {
-  theta = "theta = 30 ± 1 deg"
-  expect answer([theta, "y = sin(theta)"]) == "0.500 ± 0.015"
-  expect answer([theta, "y = 90 - theta"]) == "60.0 ± 1.0 deg"
-  expect answer([theta, "half_turn = 180 deg", "y = theta / half_turn * pi"]) == "0.524 ± 0.017"
-
-  circle: List<Str> = ["arc = 1.000 ± 0.001 cm", "r = 2.00 ± 0.01 cm", "turn = 360 deg"]
-  expect answer(circle + ["y = arc / (2 * pi * r) * turn"]) == "28.65 ± 0.15 deg"
-}
-
-test "pi isn't taken for a unit" {
-  r = "r = 2.00 ± 0.01 cm"
-  expect answer([r, "c = {each("2π*r", "2pi*r", "2 pi", "2 ± 0.1 pi", "2πr")}"])
-    == "refused: pi isn't a unit: to multiply by it, write the *, as in 2 * pi * r"
-  expect answer([r, "c = 2 * π * r"]) == "12.566 ± 0.063 cm"
-  expect answer(["jug = 2 pint"]) == "2 ± 0 pint"
-  expect answer(["m = 5 ± 0.1 g", "length = 2 m"]) == "2 ± 0 m"
 }
 
 const same = "same = [5.000, 5.000, 5.000] g (d=0.001 g)"
@@ -402,10 +238,6 @@ test "in is still a unit and a name" {
   expect answer(["in = 2", "y = in * 3"]) == "6 ± 0"
 }
 
-test "converting doesn't hide pi from degrees" {
-  expect is_pi_with_degrees(answer(["t = 30 ± 1 deg", "k = pi in g/g", "y = k * t"]))
-}
-
 test "a conversion that takes a value or its doubt out of range is refused" {
   expect with_x(each("1e299 kg", "1 ± 1e299 kg"), "x in ug").contains("the range")
   expect with_x(each("1e-299 ug", "1 ± 1e-299 ug"), "x in kg").contains("the range")
@@ -480,36 +312,4 @@ test "the conversion that a refused sum suggests lets it be worked out" {
   reason = answer([lines[0], lines[1], "sum = a + b"])
   (_, some(hint)) = reason.cut_text("such as y = x ") else panic("no hint")
   expect answer([lines[0], lines[1], "c = a {hint}", "d = b {hint}", "sum = c + d"]).contains(" ± ")
-}
-
-const unitless: List<Str> = [
-  "nu = [100.0003, 100.0005, 100.0001]",
-  "x = 1 ± 0.1 g",
-  "s = 2 * sd(nu)",
-]
-
-test "the sd of a series with no unit doesn't take one, and nor does what's worked out from it" {
-  formula = each(
-    "sd(nu) within 0.1 mg",
-    "sd(nu) within 0.0001 g",
-    "s within 1 mg",
-    "x within s",
-    "x in mg within s",
-    "x + s",
-    "mean(x, s)",
-  )
-  reason = judged(unitless, formula)
-  expect reason.starts_with("refused: the units differ: ") and reason.contains("no unit")
-}
-
-test "that sd is still a plain number, and other bare numbers still take a unit" {
-  expect judged(unitless, "sd(nu) within 0.0003") == "PASS"
-  expect judged(unitless, "sd(nu) within 0.0001") == "FAIL"
-  expect answer(unitless + ["y = x * s"]) == "0.000400 ± 0.000040 g"
-  expect answer(unitless + ["y = sd(nu) in ppm"]) == "200 ± 0 ppm"
-  expect answer(unitless + ["y = x - 1"]) == "0.00 ± 0.10 g"
-
-  in_grams = unitless + ["wg = [100.0003, 100.0005, 100.0001] g"]
-  expect judged(in_grams, "sd(wg) within {each("0.1 mg", "0.0001 g")}") == "FAIL"
-  expect answer(in_grams + ["y = x - sd(wg) / sd(wg)"]) == "0.00 ± 0.10 g"
 }

@@ -1,6 +1,39 @@
 // The sd of a series with no unit is never given one by what's beside it. Any other use of it gives
 // what its digits would.
+import ./helpers { answer, judged }
 import ./twins { Trial, Twins }
+
+const unitless: List<Str> = [
+  "nu = [100.0003, 100.0005, 100.0001]",
+  "x = 1 ± 0.1 g",
+  "s = 2 * sd(nu)",
+]
+
+test "the sd of a series with no unit doesn't take one, and nor does what's worked out from it" {
+  formula = each(
+    "sd(nu) within 0.1 mg",
+    "sd(nu) within 0.0001 g",
+    "s within 1 mg",
+    "x within s",
+    "x in mg within s",
+    "x + s",
+    "mean(x, s)",
+  )
+  reason = judged(unitless, formula)
+  expect reason.starts_with("refused: the units differ: ") and reason.contains("no unit")
+}
+
+test "that sd is still a plain number, and other bare numbers still take a unit" {
+  expect judged(unitless, "sd(nu) within 0.0003") == "PASS"
+  expect judged(unitless, "sd(nu) within 0.0001") == "FAIL"
+  expect answer(unitless + ["y = x * s"]) == "0.000400 ± 0.000040 g"
+  expect answer(unitless + ["y = sd(nu) in ppm"]) == "200 ± 0 ppm"
+  expect answer(unitless + ["y = x - 1"]) == "0.00 ± 0.10 g"
+
+  in_grams = unitless + ["wg = [100.0003, 100.0005, 100.0001] g"]
+  expect judged(in_grams, "sd(wg) within {each("0.1 mg", "0.0001 g")}") == "FAIL"
+  expect answer(in_grams + ["y = x - sd(wg) / sd(wg)"]) == "0.00 ± 0.10 g"
+}
 
 // A formula on X and Y, and whether it's one of those that need them to be in one unit.
 table Operation | written: Str            | joins: Bool {

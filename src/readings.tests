@@ -1,0 +1,38 @@
+import ./helpers { answer }
+
+// The ways to write a reading's value, its ± amount and their units.
+
+test "a reading's unit can be written in the usual ways" {
+  written = each("5 ± 0.1 g", "5g +- 0.1g", "5 g ± 0.1", "(5 ± 0.1) g", "5 g ± 2%", "5 g ± 2 %")
+  expect answer(["m = {written}"]) == "5.00 ± 0.10 g"
+  expect answer(["d = 8 ± 0.1 {each("g/cm^3", "g/cm³", "g·cm^-3")}"]) == "8.00 ± 0.10 g/cm^3"
+  expect answer(["nominal = 100 g"]) == "100 ± 0 g"
+}
+
+test "an amount in % is relative if the value has some other unit" {
+  expect answer(["d = 50 g ± 2%"]) == "50.0 ± 1.0 g"
+  expect answer(["humidity = {each("45% ± 2%", "(45 ± 2) %")}"]) == "(45.0 ± 2.0) %"
+}
+
+test "rel makes any amount in % relative" {
+  rel = each("% rel", " %\trel  # of the value", "%rel")
+  expect answer(["c = 2 ± 0.1{rel}"]) == "2.0000 ± 0.0020"
+  expect answer(["e = 50 g ± 2{rel}"]) == "50.0 ± 1.0 g"
+  expect answer(["g = 45% ± 2{rel}"]) == "(45.00 ± 0.90) %"
+  expect answer(["x = -200 ± 5{rel}"]) == "-200 ± 10"
+  expect answer(["x = 1e300 ± 1e300{rel}"]).contains("the range")
+}
+
+test "rel is only a keyword after an amount in % that's outside brackets" {
+  written = each("(2 ± 0.1) % rel", "2 ± 0.1 g rel", "2 ± 0.1% relative", "2 ± 0.1% rel g")
+  expect answer(["x = {written}"]) == "refused: expected # before a remark"
+  expect answer(["x = 2 ± 0.1 rel"]) == "2.00 ± 0.10 rel"
+  expect answer(["x = {each("(45 ± 2) %rel", "45 %rel ± 2 %rel")}"]) == "(45.0 ± 2.0) %rel"
+}
+
+test "an amount in % is refused if the value has no unit, and the reason gives both meanings" {
+  expect answer(["a = 12.3 ± 0.2 %"])
+    == "refused: this % is ambiguous: write (12.3 ± 0.2) % for a percentage, "
+      + "or 12.3 ± 0.2% rel for a relative uncertainty"
+  expect answer(["b = {each("2 ± 0.1%", "-2+-0%")}"]).starts_with("refused: this % is ambiguous")
+}
