@@ -13,6 +13,16 @@ pub const balance: List<Str> = [
   "error = loads - zero - ref - drift",
 ]
 
+// These go below the balance.
+pub const single_weighings: List<Str> = [
+  "one = 50.0012 g (like loads)",
+  "two = 50.0001 g (like loads)",
+]
+
+// A series with scatter and no step, and one with a step and no scatter.
+pub const raw = "raw = [100.0003, 100.0005, 100.0001, 100.0006, 100.0002] g"
+pub const same = "same = [5.000, 5.000, 5.000] g (d=0.001 g)"
+
 pub const weight_and_drift: List<Str> = ["m = 100.0000 ± 0.0002 g", "drift = 3 ± 1 ppm"]
 
 pub fn number(written: Str) -> Fraction { fraction.parse(written) else panic("not a number") }

@@ -1,4 +1,4 @@
-import ./helpers { answer, balance, is_ambiguous, is_pi_with_degrees, judged, with_x }
+import ./helpers { answer, is_ambiguous, is_pi_with_degrees, judged, with_x }
 
 test "formulas use the readings above them" {
   expect answer(["gross = 10 ± 0.3", "Pan wiped.", "", "tare = 4 ± 0.4", "net = gross - tare"])
@@ -51,112 +51,6 @@ test "a mistake spoils just the lines that use it" {
   expect answer(lines + ["c = a"]) == "2.0 ± 1.0"
 }
 
-const same = "same = [5.000, 5.000, 5.000] g (d=0.001 g)"
-const raw = "raw = [100.0003, 100.0005, 100.0001, 100.0006, 100.0002] g"
-
-test "a series is one reading, whose doubt comes from its scatter" {
-  expect answer([raw]) == "100.000340 ± 0.000093 g"
-  expect answer([raw, "zero = raw - raw"]) == "0 ± 0 g"
-  expect answer([raw, "y = mean(raw, raw)"]) == "100.000340 ± 0.000093 g"
-  expect answer(["fine = [1000000000.0000001, 1000000000.0000003]"])
-    == "1000000000.00000020 ± 0.00000010"
-  expect answer(["w = [12.1, 12.3, 12.5] %"]) == "(12.30 ± 0.12) %"
-}
-
-test "a series whose values agree isn't taken for exact" {
-  expect answer(["m = [5.0, 5.00] g"]).starts_with("refused: these values all agree")
-  expect answer([same]) == "5.00000 ± 0.00029 g"
-  expect answer(["m = {each("[1e-300, 1.000001e-300]", "[1, 1] (d=1.5e-301)")}"])
-    .contains("the range")
-}
-
-test "a tag says how a reading's uncertainty is found" {
-  expect answer(["ref = 100.00012 ± 0.00010 g (k=2)"]) == "100.000120 ± 0.000050 g"
-  expect answer(["drift = 0 ± 0.00005 g (max)"]) == "0.000000 ± 0.000029 g"
-  expect answer(["zero = 0.0000 g (d=0.0001)"]) == "0.000000 ± 0.000029 g"
-  expect answer(["r = 50 g ± 2% (k=2)"]) == "50.00 ± 0.50 g"
-  expect answer(["again = (12.30 ± 0.52) % (k=4.53)"]) == "(12.30 ± 0.11) %"
-  expect answer(["w = 12.3 % (d=0.1{each("", " %")})"]) == "(12.300 ± 0.029) %"
-  expect answer(["{raw} (d=0.0001)"]) == "100.000340 ± 0.000097 g"
-  expect answer(["x = 5 ± 1 max"]) == "5.0 ± 1.0 max"
-}
-
-test "a doubt that a tag takes out of range is refused, and isn't taken for none" {
-  written = each("5 ± 1e-300 (k=1e300)", "5 ± 1e300 (k=1e-300)", "5 (d=1.5e-301)")
-  expect answer(["x = {written}"]).contains("the range")
-}
-
-test "readings with the same tag are still separate sources" {
-  expect answer(["a = 1 (d=1)", "b = 1 (d=1)", "y = a - b"]) == "0.00 ± 0.41"
-}
-
-const single_weighings: List<Str> = ["one = 50.0012 g (like loads)", "two = 50.0001 g (like loads)"]
-
-test "a single weighing has the scatter and the step of its series, and is its own source" {
-  expect answer(balance) == "0.00022 ± 0.00012 g"
-  expect answer([same, "small = 2.000 g (like same)"]) == "2.00000 ± 0.00029 g"
-  expect answer(balance + single_weighings[..1]) == "50.00120 ± 0.00021 g"
-  expect answer(balance + single_weighings + ["gap = one - two"]) == "0.00110 ± 0.00030 g"
-  expect answer(["pair = [1, 2]", "y = 7 (like pair)"]) == "7.00 ± 0.71"
-}
-
-test "a single weighing has to be in its series' unit" {
-  expect answer(balance + ["y = 5 {each("mg", "")} (like loads)"])
-    == "refused: write this value in the same unit as loads: g"
-}
-
-test "sd gives a series' s, without its step and with no doubt" {
-  expect answer(balance + ["s = sd(loads)"]) == "0.000207364413533277 ± 0.000000000000000000 g"
-  expect answer([same, "s = sd(same)"]) == "0 ± 0 g"
-  expect answer(["w = [12.1, 12.4, 12.7] %", "most = 0.3 %", "y = sd(w) - most"]) == "(0 ± 0) %"
-  expect answer(["within = 2", "sd = 3", "y = within * sd"]) == "6 ± 0"
-}
-
-test "sd and like take only a series' own name" {
-  lines = balance + single_weighings + ["alias = loads", "broken = [1]"]
-  use = each("y = sd(_)", "y = 5 g (like _)")
-  name = each("ref", "error", "one", "alias")
-  expect answer(lines + [use.replace("_", name)])
-    .starts_with("refused: {name} isn't a series: write")
-  expect answer(lines + [use.replace("_", "broken")]) == "refused: broken has a problem on line 9"
-  expect answer(lines + [use.replace("_", "y")]) == "refused: y isn't defined above this line"
-  expect answer(lines + ["loads = [1, 2] g", use.replace("_", "loads")])
-    == "refused: loads has a problem on line 10"
-}
-
-test "a verdict has the value and its expanded uncertainty" {
-  expect judged([raw], "raw - 100 within 0.001 g") == "PASS: 0.00034 ± 0.00027 g (k=2.87)"
-  expect judged(balance, "error within 0.0005 g") == "PASS: 0.00022 ± 0.00027 g (k=2.28)"
-  expect judged(balance, "error within 0.00048 g") == "UNDECIDED: 0.00022 ± 0.00027 g (k=2.28)"
-  expect judged(["pair = [1, 2]"], "pair within 8") == "UNDECIDED: 1.5 ± 7.0 (k=13.97)"
-}
-
-test "a verdict is judged before it's rounded" {
-  (limit, word) =
-    each(("0.5", "PASS"), ("0.4999", "UNDECIDED"), ("0.1", "UNDECIDED"), ("0.0999", "FAIL"))
-  expect judged(["x = -0.3 ± 0.1"], "x within {limit}") == "{word}: -0.30 ± 0.20 (k=2)"
-  expect judged(["y = 0.304 ± 0.1"], "y within 0.5") == "UNDECIDED: 0.30 ± 0.20 (k=2)"
-}
-
-test "a verdict with no doubt is just a word" {
-  expect judged([raw], "sd(raw) within 0.000208 g") == "PASS"
-  expect judged([raw], "sd(raw) within 0.000207 g") == "FAIL"
-  expect judged(["m = [1.0001, 1.0004, 1.0007] g"], "sd(m) within 0.0003 g") == "PASS"
-  expect judged([raw], "raw - raw within 0") == "PASS"
-}
-
-test "weighings that are like one series rest on one s, and those like two series don't" {
-  expect judged(balance + single_weighings, "one - two within 0.0002 g")
-    == "FAIL: 0.00110 ± 0.00085 g (k=2.87)"
-
-  lines: List<Str> = [
-    "a = [1, 2]", "b = [1, 2]", "x = 0 (like a)", "y = 0 (like a)", "z = 0 (like b)",
-  ]
-  expect judged(lines, "{each("x - y", "a - x")} within 1").ends_with("(k=13.97)")
-  expect judged(lines, "{each("x - z", "a - b")} within 1").ends_with("(k=4.53)")
-  expect judged([same], "same within 6").ends_with("(k=2)")
-}
-
 test "a limit's unit has to fit as it would in a difference" {
   lines: List<Str> = ["w = [12.1, 12.3, 12.5] %", "most = 13 %", "t = 1 ± 1 deg", "v = 1 ± 1 m/s"]
   expect judged(lines, "w within {each("13 %", "most")}") == "PASS: (12.30 ± 0.52) % (k=4.53)"
@@ -164,12 +58,6 @@ test "a limit's unit has to fit as it would in a difference" {
   expect is_pi_with_degrees(judged(lines, "t within pi"))
   expect judged(lines, "v within 5") == "refused: the units differ: m/s and no unit"
   expect judged(lines, "t within 3") == "PASS: 1.0 ± 2.0 deg (k=2)"
-}
-
-test "a verdict can't be used in a formula, or as a limit" {
-  use = each("ok + 1", "ok - ok", "0 * ok", "ok within 1", "1 within ok")
-  expect answer(["ok = 1 within 2", "y = {use}"])
-    == "refused: ok is a verdict, so it has no value to use"
 }
 
 const converted: List<Str> = [
