@@ -13,6 +13,16 @@ pub const balance: List<Str> = [
   "error = loads - zero - ref - drift",
 ]
 
+// The same with amounts in other mass units, and with its error in mg and then back in g.
+pub const converted_balance: List<Str> = [
+  "ref = 100.00012 g ± 0.10 mg (k=2)",
+  "drift = 0 g ± 50 µg (max)",
+  "zero = 0.0000 g (d=0.1 mg)",
+  "loads = [100.0003, 100.0005, 100.0001, 100.0006, 100.0002] g (d=0.1 mg)",
+  "error = loads - zero - ref - drift in mg",
+  "back = error in g",
+]
+
 // These go below the balance.
 pub const single_weighings: List<Str> = [
   "one = 50.0012 g (like loads)",

@@ -1,4 +1,4 @@
-import ./helpers { answer }
+import ./helpers { answer, converted_balance, with_x }
 
 // The ways to write a reading's value, its ± amount and their units.
 
@@ -35,4 +35,21 @@ test "an amount in % is refused if the value has no unit, and the reason gives b
     == "refused: this % is ambiguous: write (12.3 ± 0.2) % for a percentage, "
       + "or 12.3 ± 0.2% rel for a relative uncertainty"
   expect answer(["b = {each("2 ± 0.1%", "-2+-0%")}"]).starts_with("refused: this % is ambiguous")
+}
+
+test "a mass's amount or d may be in another mass unit, and is shown in the value's" {
+  expect answer(converted_balance[..1]) == "100.000120 ± 0.000050 g"
+  expect answer(converted_balance[..each(2, 3)]) == "0.000000 ± 0.000029 g"
+  expect answer(converted_balance[..4]) == "100.000340 ± 0.000097 g"
+  expect answer(["big = 2 kg ± 3 g"]) == "2.0000 ± 0.0030 kg"
+  expect with_x("2 kg ± 3 g", "x in g") == "2000.0 ± 3.0 g"
+  expect answer(["m = 100 ± 0.1 mg"]) == "100.00 ± 0.10 mg"
+  expect answer(["m = {each("1 kg ± 1e-299 ug", "1 ug (d=1e299 kg)")}"]).contains("the range")
+}
+
+test "no other amount or d is converted" {
+  expect answer(["m = (5 g ± 1) mg"]) == "refused: the units differ: g and mg"
+  expect answer(["x = 5 ppm ± 1 ppb"]) == "refused: the units differ: ppm and ppb"
+  expect answer(["x = 5 g/s ± 1 mg/s"]) == "refused: the units differ: g/s and mg/s"
+  expect answer(["x = 5 ppm (d=1 ppb)"]) == "refused: write d in the reading's own unit: ppm"
 }
