@@ -109,6 +109,15 @@ test "a date is a note, which defines nothing and counts as no problem" {
   expect answer([r1, "date = 2027-01-09 #was: r1 within 1 g"]) == "note"
 }
 
+test "a numbered verdict and a division that's shaped like a date stay notes in the report" {
+  notebook = [r1, "1. r1 within 1 g", "q = 1000/10/2"].join("\n")
+  worked = Sheet.new(notebook)
+  written = report.text("", worked)
+  expect written.ends_with(" g\n1. r1 within 1 g\nq = 1000/10/2\n")
+  expect worked.problem_count() == 0 and not written.contains("couldn't be worked out")
+  expect answer([notebook, "z = 9/1/27"]) == "0.333333333333333 ± 0.000000000000000"
+}
+
 test "what only looks like a date is still worked out" {
   expect answer(["y = 2027 - 01 - 09"]) == "2017 ± 0"
   expect answer(["y = 100-20-5"]) == "75 ± 0"

@@ -53,3 +53,10 @@ test "no other amount or d is converted" {
   expect answer(["x = 5 g/s ± 1 mg/s"]) == "refused: the units differ: g/s and mg/s"
   expect answer(["x = 5 ppm (d=1 ppb)"]) == "refused: write d in the reading's own unit: ppm"
 }
+
+test "what an amount in % means doesn't depend on a sign or a tag, but does on brackets" {
+  expect answer(["x = -50 g ± 2% (max)"]) == "-50.00 ± 0.58 g"
+  expect answer(["x = 45 % ± 2% rel (k=2)"]) == "(45.00 ± 0.45) %"
+  expect answer(["x = 45 %RH ± 2%"]) == "45.00 ± 0.90 %RH"
+  expect answer(["x = (5 g ± 2) %"]) == "refused: the units differ: g and %"
+}

@@ -235,3 +235,22 @@ test "a verdict with no proper name shows only its reason, and the report counts
 
   expect report.ends_with(unnamed.map(line => "{line}\n    Not worked out: {reason}.\n").join(""))
 }
+
+test "just the part of a refused line that's to blame is underlined" {
+  (line, blamed) = each(
+    ("a = t in mg within 5", "in mg"),
+    ("b = t within 1 g", "1 g"),
+    ("c = t in s within 1 g", "1 g"),
+    ("d = 1 + 2 / (t - t)", "2 / (t - t)"),
+    ("t = 3", "t"),
+    ("Check: 2 within 1", "2 within 1"),
+    // A limit that doesn't fit is found before an `in` that doesn't.
+    ("e = t in mg within 1 s", "1 s"),
+    ("f = t in mg within 1 g", "in mg"),
+  )
+  var bench = Bench("t = 20 ± 1 s\n{line}")
+  frame = bench.press("")
+  expect frame.text().lines()[2].contains(" ! ")
+  underlined = frame.runs().flat_map(runs => runs.filter(run => run.style.underline))
+  expect underlined.map(run => run.text).join("") == blamed
+}

@@ -1,6 +1,6 @@
 // The sd of a series with no unit is never given one by what's beside it. Any other use of it gives
 // what its digits would.
-import ./helpers { answer, judged }
+import ./helpers { answer, is_pi_with_degrees, judged, same }
 import ./twins { Trial, Twins }
 
 const unitless: List<Str> = [
@@ -33,6 +33,15 @@ test "that sd is still a plain number, and other bare numbers still take a unit"
   in_grams = unitless + ["wg = [100.0003, 100.0005, 100.0001] g"]
   expect judged(in_grams, "sd(wg) within {each("0.1 mg", "0.0001 g")}") == "FAIL"
   expect answer(in_grams + ["y = x - sd(wg) / sd(wg)"]) == "0.00 ± 0.10 g"
+}
+
+test "a number made from both pi and that sd is held to both rules" {
+  lines: List<Str> = ["nu = [1, 3, 5]", "theta = 30 ± 1 deg", "x = 1 ± 0.1 g", "k = pi * sd(nu)"]
+  expect answer(lines + ["y = x * k"]) == "6.28 ± 0.63 g"
+  expect is_pi_with_degrees(answer(lines + ["y = theta * {each("k", "k^0")}"]))
+  expect answer(lines + ["y = x + {each("k", "k^0")}"])
+    == "refused: the units differ: g and no unit"
+  expect answer(lines + ["y = x + pi^0"]) == "2.00 ± 0.10 g"
 }
 
 // A formula on X and Y, and whether it's one of those that need them to be in one unit.

@@ -154,6 +154,15 @@ test "Ctrl-Z undoes and Ctrl-R redoes" {
   expect bench.press("\x12").text().contains("oops")
 }
 
+test "Ctrl-K cuts to the end of the line, and Ctrl-Y puts that back" {
+  var bench = Bench("a = 1 ± 0.1\nb = 2 * a")
+  cut = bench.press("\x1b[C".repeat("a = 1".size) + "\x0b")
+  expect bench.app.text() == "a = 1\nb = 2 * a" and cut.text().lines()[2].ends_with(" = 2 ± 0")
+  restored = bench.press("\x19")
+  expect bench.app.text() == "a = 1 ± 0.1\nb = 2 * a"
+  expect restored.text().lines()[2].ends_with(" = 2.00 ± 0.20")
+}
+
 const save = "\x13"
 const overwrite = "\x0f"
 const discard = "\x18"
@@ -231,6 +240,20 @@ test "a verdict on a flat formula has its mark and its warning" {
   expect caret_row(frame).ends_with("  UNDECIDED (?)")
   expect frame.text().contains("Careful: a formula is flat")
   expect file("lab.txt.report.txt") is some(report) and report.contains("UNDECIDED\n    Careful: ")
+}
+
+test "a converted verdict with a flat part has its mark, its budget and then its warning" {
+  line = "ok = p * (1 - p) + q in % within 90 %"
+  var bench = Bench("p = 0.5 ± 0.01\nq = 0.1 ± 0.01\n{line}", (120, 24))
+  expect caret_row(bench.press(to_end + save)).ends_with("  UNDECIDED: (35.0 ± 2.0) % (k=2) (?)")
+  expect file("lab.txt.report.txt") is some(report) and report.ends_with("""
+    {line}
+        UNDECIDED: (35.0 ± 2.0) % (k=2)
+          100% from q
+        Most worth improving: q. Halving its doubt cuts the total by 50%.
+        Careful: a formula is flat at an uncertain input, so this may be too sure.
+
+    """)
 }
 
 test "a save that fails says so, and the notebook still counts as unsaved" {
