@@ -4,6 +4,7 @@ import math
 import ./bends
 import ./doubt { Doubt, Slope, exact_slope }
 import ./fraction { Fraction }
+import ./ingredients { Ingredients }
 import ./problem { Problem }
 import ./quantity { Quantity }
 import ./unit
@@ -11,7 +12,8 @@ import ./unit
 pub type Function = sqrt | abs | exp | ln | log10 | sin | cos | tan | mean
 
 pub fn constant(name: Str) -> Quantity? {
-  if name is "pi" | "π" { Quantity { ..digits_of_pi(), has_pi: true } } else { none }
+  if name is not "pi" | "π" { return none }
+  Quantity { ..digits_of_pi(), ingredients: Ingredients { has_pi: true } }
 }
 
 fn digits_of_pi() -> Quantity { quantity.exact(fraction.from_float(math.pi)) }
@@ -19,10 +21,7 @@ fn digits_of_pi() -> Quantity { quantity.exact(fraction.from_float(math.pi)) }
 pub fn call(function: Function, arguments: [Quantity]) -> Quantity {
   require not arguments.is_empty()
 
-  claim if succeeds { result.has_pi == arguments.any(argument => argument.has_pi) }
-  claim if succeeds {
-    result.has_unitless_sd == arguments.any(argument => argument.has_unitless_sd)
-  }
+  claim if succeeds { result.is_made_from(arguments) }
 
   if function is not :mean and arguments.size > 1 { fail Problem.one_argument(function.name) }
   input = match function {
@@ -68,12 +67,7 @@ fn in_radians(angle: Quantity) -> Quantity {
 // does, it's only as good as the angle, whose size is then the `margin`.
 fn on_curve(input: Quantity, value: F64, slope: F64, growth: F64, margin: F64 = 0.0) -> Quantity {
   doubt = curved(input.doubt, Slope { amount: slope }, growth, margin)
-  Quantity {
-    value: fraction.from_float(value),
-    doubt,
-    has_pi: input.has_pi,
-    has_unitless_sd: input.has_unitless_sd,
-  }
+  Quantity { value: fraction.from_float(value), doubt, ingredients: input.ingredients }
 }
 
 fn curved(input: Doubt, slope: Slope, growth: F64, margin: F64 = 0.0) -> Doubt {
@@ -122,9 +116,11 @@ fn mean(arguments: [Quantity]) -> Quantity {
 
   unit = quantity.common_unit(arguments)
   var total = arguments[0].value, spread = arguments[0].doubt
+  var ingredients = arguments[0].ingredients
   for argument in arguments[1..] {
     total = total.plus(argument.value)
     spread = spread.plus(argument.doubt)
+    ingredients = ingredients.union(argument.ingredients)
   }
 
   count = fraction.whole(arguments.size)
@@ -132,17 +128,12 @@ fn mean(arguments: [Quantity]) -> Quantity {
     value: total.divided_by(count),
     doubt: spread.scaled(exact_slope(count.inverse())),
     unit,
-    has_pi: arguments.any(argument => argument.has_pi),
-    has_unitless_sd: arguments.any(argument => argument.has_unitless_sd),
+    ingredients,
   }
 }
 
 pub fn power(base: Quantity, exponent: Quantity) -> Quantity {
-  claim if succeeds { result.has_pi == (base.has_pi or exponent.has_pi) }
-  claim if succeeds {
-    result.has_unitless_sd == (base.has_unitless_sd or exponent.has_unitless_sd)
-  }
-
+  claim if succeeds { result.is_made_from([base, exponent]) }
   claim if succeeds and (base.is_marked() or exponent.is_marked()) {
     result.is_marked() or exponent.is_surely(0) or base.is_surely(1)
   }

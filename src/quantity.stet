@@ -3,6 +3,7 @@
 import ./bends
 import ./doubt { Doubt, Slope, can_merge, exact_slope, joint_effect }
 import ./fraction { Fraction }
+import ./ingredients { Ingredients }
 import ./problem { Problem }
 import ./unit { Scale, Unit }
 
@@ -10,10 +11,8 @@ pub data Quantity {
   value: Fraction,
   doubt: Doubt,
   unit: Unit = unit.plain(),
-  // Whether a formula's `pi` went into this. It has no default, so that no operation can forget it.
-  has_pi: Bool,
-  // The same for the sd of a series with no unit, which has no doubt but is still a measurement.
-  has_unitless_sd: Bool,
+  // This has no default, so that no operation can forget it.
+  ingredients: Ingredients,
 }
 
 // How far this moves when the reading on a line moves up by its uncertainty.
@@ -28,6 +27,12 @@ pub spec fn Quantity.is_surely(self, number: Int) -> Bool {
     and not @is_marked()
 }
 
+// Whether this has each ingredient just if one of the operands does.
+pub spec fn Quantity.is_made_from(self, operands: [Quantity]) -> Bool {
+  @ingredients.has_pi == operands.any(operand => operand.ingredients.has_pi)
+    and @ingredients.has_unitless_sd == operands.any(operand => operand.ingredients.has_unitless_sd)
+}
+
 // Whether a product or a quotient has the mark of each operand, unless the other is surely zero.
 spec fn keeps_marks(left: Quantity, right: Quantity, joined: Quantity) -> Bool {
   joined.is_marked()
@@ -36,7 +41,7 @@ spec fn keeps_marks(left: Quantity, right: Quantity, joined: Quantity) -> Bool {
 }
 
 pub fn exact(value: Fraction) -> Quantity {
-  Quantity { value, doubt: doubt.exact(), has_pi: false, has_unitless_sd: false }
+  Quantity { value, doubt: doubt.exact(), ingredients: Ingredients {} }
 }
 
 pub fn reading(
@@ -50,7 +55,7 @@ pub fn reading(
 
 pub fn Quantity.negated(self) -> Quantity {
   claim succeeds and every line: Size { result.effect(line) == -@effect(line) }
-  claim succeeds and result.has_pi == @has_pi and result.has_unitless_sd == @has_unitless_sd
+  claim succeeds and result.is_made_from([self])
   claim succeeds and result.is_marked() == @is_marked()
 
   prove every effect in @doubt.effects { effect.amount * -1.0 == -effect.amount }
@@ -70,8 +75,7 @@ pub fn Quantity.settled(take self) -> Quantity {
 // effect multiplied by one slope, and with the same marks.
 pub spec fn Quantity.is_rescaled(self, original: Quantity, scale: Scale) -> Bool {
   @value.is_rescaled(original.value, scale)
-    and @has_pi == original.has_pi
-    and @has_unitless_sd == original.has_unitless_sd
+    and @is_made_from([original])
     and @is_marked() == original.is_marked()
     and scale_slope(scale) returns slope
     and original.doubt.scaled(slope) returns doubt
@@ -120,7 +124,9 @@ pub fn Quantity.as_limit(take self, formula: Unit) -> Quantity {
 pub fn Quantity.as_limit_after_in(self, formula: Unit, target: Unit) -> Quantity {
   spec beside = Quantity { ..self, unit: target }
   claim if miscounts(self, beside) or mixes_angles(self, beside) { fails }
-  claim if @has_unitless_sd and @unit == unit.plain() and target != unit.plain() { fails }
+  claim if @ingredients.has_unitless_sd and @unit == unit.plain() and target != unit.plain() {
+    fails
+  }
 
   // Converting the result to the unit that the limit was written in would give just the limit.
   spec stated = if @unit == unit.plain() { target } else { @unit }
@@ -136,7 +142,7 @@ pub fn Quantity.as_limit_after_in(self, formula: Unit, target: Unit) -> Quantity
   }
 
   if @is_bare_pi() and target.is_degrees() { fail Problem.pi_with_degrees(target.text()) }
-  written = if @unit.is_plain() and not @has_unitless_sd { target } else { @unit }
+  written = if @unit.is_plain() and not @ingredients.has_unitless_sd { target } else { @unit }
   if written != target and written.mass_scale_to(target) is none {
     fail Problem.units_differ(target.text(), written.text())
   }
@@ -153,13 +159,7 @@ fn Quantity.rescaled(self, scale: Scale, unit: Unit) -> Quantity {
   }
 
   doubt = @doubt.scaled(scale_slope(scale))
-  Quantity {
-    value: @value.rescaled(scale),
-    doubt,
-    unit,
-    has_pi: @has_pi,
-    has_unitless_sd: @has_unitless_sd,
-  }
+  Quantity { value: @value.rescaled(scale), doubt, unit, ingredients: @ingredients }
 }
 
 fn scale_slope(scale: Scale) -> Slope { exact_slope(fraction.whole(1).rescaled(scale)) }
@@ -192,24 +192,17 @@ pub spec fn miscounts(number: Quantity, parts: Quantity) -> Bool {
 // Whether joining these would take a bare number that pi went into for one that suits degrees.
 pub spec fn mixes_angles(number: Quantity, angle: Quantity) -> Bool {
   is_bare_number(number)
-    and number.has_pi
+    and number.ingredients.has_pi
     and (angle.unit == unit.of("deg") or angle.unit == unit.of("°"))
 }
 
-// Whether an operation was right to join these, and has passed on any pi in them.
-spec fn heeds_pi(left: Quantity, right: Quantity, joined: Quantity) -> Bool {
-  not mixes_angles(left, right)
-    and not mixes_angles(right, left)
-    and joined.has_pi == (left.has_pi or right.has_pi)
-}
-
-spec fn passes_on_sd(left: Quantity, right: Quantity, joined: Quantity) -> Bool {
-  joined.has_unitless_sd == (left.has_unitless_sd or right.has_unitless_sd)
+spec fn has_pi_with_degrees(left: Quantity, right: Quantity) -> Bool {
+  mixes_angles(left, right) or mixes_angles(right, left)
 }
 
 spec fn takes_unit(number: Quantity, other: Quantity) -> Bool {
   is_bare_number(number)
-    and not number.has_unitless_sd
+    and not number.ingredients.has_unitless_sd
     and other.unit.is_one_symbol()
     and not miscounts(number, other)
     and not mixes_angles(number, other)
@@ -233,10 +226,8 @@ spec fn joined_unit(left: Quantity, right: Quantity) -> Unit {
 }
 
 pub fn Quantity.plus(self, other: Quantity) -> Quantity {
-  claim if succeeds {
-    heeds_pi(self, other, result) and passes_on_sd(self, other, result)
-  }
-
+  claim if succeeds { result.is_made_from([self, other]) }
+  claim if has_pi_with_degrees(self, other) { fails }
   claim if succeeds { result.is_marked() == (@is_marked() or other.is_marked()) }
   claim if miscounts(self, other) or miscounts(other, self) { fails Problem.ambiguous_number(_, _) }
   claim if succeeds {
@@ -271,10 +262,8 @@ pub fn Quantity.minus(self, other: Quantity) -> Quantity {
       and result.doubt.uncertainty() == 0.0
   }
 
-  claim if succeeds {
-    heeds_pi(self, other, result) and passes_on_sd(self, other, result)
-  }
-
+  claim if succeeds { result.is_made_from([self, other]) }
+  claim if has_pi_with_degrees(self, other) { fails }
   claim if succeeds { result.is_marked() == (@is_marked() or other.is_marked()) }
   claim if miscounts(self, other) or miscounts(other, self) { fails Problem.ambiguous_number(_, _) }
   claim if succeeds {
@@ -307,13 +296,7 @@ pub fn Quantity.joined(
   take doubt: Doubt,
   take unit: Unit,
 ) -> Quantity {
-  Quantity {
-    value,
-    doubt,
-    unit,
-    has_pi: @has_pi or other.has_pi,
-    has_unitless_sd: @has_unitless_sd or other.has_unitless_sd,
-  }
+  Quantity { value, doubt, unit, ingredients: @ingredients.union(other.ingredients) }
 }
 
 // The unit of a sum or a difference.
@@ -323,8 +306,8 @@ pub fn Quantity.shared_unit(self, other: Quantity) -> Unit {
   claim if miscounts(self, other) or miscounts(other, self) { fails Problem.ambiguous_number(_, _) }
 
   // Scatter that was measured without a unit is never given one.
-  claim if succeeds and @has_unitless_sd { result == @unit }
-  claim if succeeds and other.has_unitless_sd { result == other.unit }
+  claim if succeeds and @ingredients.has_unitless_sd { result == @unit }
+  claim if succeeds and other.ingredients.has_unitless_sd { result == other.unit }
 
   @refuse_if_ambiguous(other.unit)
   other.refuse_if_ambiguous(@unit)
@@ -378,7 +361,7 @@ proof fn join_each_other(leader: Quantity, left: Quantity, right: Quantity) {
 // because in `1 - air / steel` that would mean that the two densities' units had failed to cancel.
 // An sd takes none, because its series may have been meant in some other unit.
 fn Quantity.can_take(self, unit: Unit) -> Bool {
-  @is_bare() and not @has_unitless_sd and unit.is_one_symbol()
+  @is_bare() and not @ingredients.has_unitless_sd and unit.is_one_symbol()
 }
 
 fn Quantity.is_bare(self) -> Bool { @unit.is_plain() and @doubt.is_exact() }
@@ -394,7 +377,7 @@ fn Quantity.refuse_if_ambiguous(self, beside: Unit) {
 // Pi beside degrees means that the angle is being taken for radians, or turned into them. It would
 // still be in degrees afterward, so a sine would convert it again.
 fn refuse_pi_with_degrees(left: Quantity, right: Quantity) {
-  claim fails == (mixes_angles(left, right) or mixes_angles(right, left))
+  claim fails == has_pi_with_degrees(left, right)
 
   if left.is_bare_pi() and right.unit.is_degrees() {
     fail Problem.pi_with_degrees(right.unit.text())
@@ -405,13 +388,11 @@ fn refuse_pi_with_degrees(left: Quantity, right: Quantity) {
   }
 }
 
-fn Quantity.is_bare_pi(self) -> Bool { @has_pi and @is_bare() }
+fn Quantity.is_bare_pi(self) -> Bool { @ingredients.has_pi and @is_bare() }
 
 pub fn Quantity.times(self, other: Quantity) -> Quantity {
-  claim if succeeds {
-    heeds_pi(self, other, result) and passes_on_sd(self, other, result)
-  }
-
+  claim if succeeds { result.is_made_from([self, other]) }
+  claim if has_pi_with_degrees(self, other) { fails }
   claim if succeeds { keeps_marks(self, other, result) }
 
   refuse_pi_with_degrees(self, other)
@@ -431,10 +412,8 @@ pub fn Quantity.times(self, other: Quantity) -> Quantity {
 }
 
 pub fn Quantity.divided_by(self, other: Quantity) -> Quantity {
-  claim if succeeds {
-    heeds_pi(self, other, result) and passes_on_sd(self, other, result)
-  }
-
+  claim if succeeds { result.is_made_from([self, other]) }
+  claim if has_pi_with_degrees(self, other) { fails }
   claim if succeeds { keeps_marks(self, other, result) }
 
   refuse_pi_with_degrees(self, other)

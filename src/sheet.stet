@@ -3,6 +3,7 @@ import ./coverage { Scatter }
 import ./doubt { Doubt }
 import ./fraction { Fraction }
 import ./functions { Function }
+import ./ingredients { Ingredients }
 import ./problem { Mistake, Problem, Span }
 import ./quantity { Quantity }
 import ./series { Series }
@@ -282,14 +283,17 @@ fn Sheet.evaluate(self, steps: [Step]) -> Quantity {
 }
 
 fn Sheet.perform(self, action: Action, edit stack: List<Quantity>) -> Quantity {
-  claim if succeeds and action is :deviation(_) { result.has_unitless_sd == result.unit.is_plain() }
+  claim if succeeds and action is :deviation(_) {
+    result.ingredients.has_unitless_sd == result.unit.is_plain()
+  }
 
   match action {
     :number(number) => quantity.exact(number)
     :name(name) => @look_up(name)
     :deviation(name) => {
       (_, found, unit) = @series_named(name)
-      Quantity { ..quantity.exact(found.deviation), unit, has_unitless_sd: unit.is_plain() }
+      ingredients = Ingredients { has_unitless_sd: unit.is_plain() }
+      Quantity { ..quantity.exact(found.deviation), unit, ingredients }
     }
     :negate => pop(edit stack).negated()
     :operator(operator) => {
