@@ -5,6 +5,7 @@ import ./bends
 import ./doubt { Doubt, Slope, exact_slope }
 import ./fraction { Fraction }
 import ./ingredients { Ingredients }
+import ./joining
 import ./problem { Problem }
 import ./quantity { Quantity }
 import ./unit
@@ -105,16 +106,16 @@ fn mean(arguments: [Quantity]) -> Quantity {
   claim if succeeds {
     every number in arguments {
       every other in arguments {
-        not quantity.miscounts(number, other) and not quantity.mixes_angles(number, other)
+        not joining.miscounts(number, other) and not joining.mixes_angles(number, other)
       }
     }
   }
 
   // Only a number that's out of range can stop a mean whose units fit.
-  claim if succeeds { quantity.can_join_all(arguments) }
-  claim if fails and quantity.can_join_all(arguments) { fails Problem.out_of_range }
+  claim if succeeds { joining.can_join_all(arguments) }
+  claim if fails and joining.can_join_all(arguments) { fails Problem.out_of_range }
 
-  unit = quantity.common_unit(arguments)
+  unit = joining.common_unit(arguments)
   var total = arguments[0].value, spread = arguments[0].doubt
   var ingredients = arguments[0].ingredients
   for argument in arguments[1..] {

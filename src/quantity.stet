@@ -4,6 +4,7 @@ import ./bends
 import ./doubt { Doubt, Slope, can_merge, exact_slope, joint_effect }
 import ./fraction { Fraction }
 import ./ingredients { Ingredients }
+import ./joining { can_join, has_pi_with_degrees, joined_unit, miscounts }
 import ./problem { Problem }
 import ./unit { Scale, Unit }
 
@@ -123,7 +124,7 @@ pub fn Quantity.as_limit(take self, formula: Unit) -> Quantity {
 // if it has no unit, but it's returned in the formula's own.
 pub fn Quantity.as_limit_after_in(self, formula: Unit, target: Unit) -> Quantity {
   spec beside = Quantity { ..self, unit: target }
-  claim if miscounts(self, beside) or mixes_angles(self, beside) { fails }
+  claim if miscounts(self, beside) or joining.mixes_angles(self, beside) { fails }
   claim if @ingredients.has_unitless_sd and @unit == unit.plain() and target != unit.plain() {
     fails
   }
@@ -137,12 +138,12 @@ pub fn Quantity.as_limit_after_in(self, formula: Unit, target: Unit) -> Quantity
       and @value.is_rescaled(result.value, scale)
   }
 
-  if @is_bare() and not @value.is_zero() and target.part_size() is not none {
+  if joining.ambiguous_part(self, beside: target) is not none {
     fail Problem.bare_limit(target.text())
   }
 
-  if @is_bare_pi() and target.is_degrees() { fail Problem.pi_with_degrees(target.text()) }
-  written = if @unit.is_plain() and not @ingredients.has_unitless_sd { target } else { @unit }
+  joining.refuse_if_pi(self, beside: target)
+  written = if joining.may_be_given_unit(self) { target } else { @unit }
   if written != target and written.mass_scale_to(target) is none {
     fail Problem.units_differ(target.text(), written.text())
   }
@@ -178,53 +179,6 @@ pub proof fn converts_back(original: Quantity, there: Quantity, back: Quantity) 
   }
 }
 
-spec fn is_bare_number(number: Quantity) -> Bool {
-  number.unit == unit.plain() and number.doubt.effects.size == 0
-}
-
-// Whether joining these in a sum would count a bare number as so many percent, ppm or ppb.
-pub spec fn miscounts(number: Quantity, parts: Quantity) -> Bool {
-  is_bare_number(number)
-    and number.value.numerator.value() != 0
-    and (parts.unit == unit.of("%") or parts.unit == unit.of("ppm") or parts.unit == unit.of("ppb"))
-}
-
-// Whether joining these would take a bare number that pi went into for one that suits degrees.
-pub spec fn mixes_angles(number: Quantity, angle: Quantity) -> Bool {
-  is_bare_number(number)
-    and number.ingredients.has_pi
-    and (angle.unit == unit.of("deg") or angle.unit == unit.of("°"))
-}
-
-spec fn has_pi_with_degrees(left: Quantity, right: Quantity) -> Bool {
-  mixes_angles(left, right) or mixes_angles(right, left)
-}
-
-spec fn takes_unit(number: Quantity, other: Quantity) -> Bool {
-  is_bare_number(number)
-    and not number.ingredients.has_unitless_sd
-    and other.unit.is_one_symbol()
-    and not miscounts(number, other)
-    and not mixes_angles(number, other)
-}
-
-// Whether the rules for units allow a sum of these.
-pub spec fn can_join(left: Quantity, right: Quantity) -> Bool {
-  opaque
-
-  left.unit == right.unit or takes_unit(left, right) or takes_unit(right, left)
-}
-
-pub spec fn can_join_all(terms: [Quantity]) -> Bool {
-  every left in terms {
-    every right in terms { can_join(left, right) }
-  }
-}
-
-spec fn joined_unit(left: Quantity, right: Quantity) -> Unit {
-  if left.unit == unit.plain() { right.unit } else { left.unit }
-}
-
 pub fn Quantity.plus(self, other: Quantity) -> Quantity {
   claim if succeeds { result.is_made_from([self, other]) }
   claim if has_pi_with_degrees(self, other) { fails }
@@ -249,7 +203,7 @@ pub fn Quantity.plus(self, other: Quantity) -> Quantity {
         and can_merge(@doubt, other.doubt, is_subtracted: false))
   }
 
-  unit = @shared_unit(other)
+  unit = joining.shared_unit(self, other)
   @joined(other, @value.plus(other.value), @doubt.plus(other.doubt), unit)
 }
 
@@ -284,7 +238,7 @@ pub fn Quantity.minus(self, other: Quantity) -> Quantity {
         and can_merge(@doubt, other.doubt, is_subtracted: true))
   }
 
-  unit = @shared_unit(other)
+  unit = joining.shared_unit(self, other)
   @joined(other, @value.minus(other.value), @doubt.minus(other.doubt), unit)
 }
 
@@ -299,103 +253,12 @@ pub fn Quantity.joined(
   Quantity { value, doubt, unit, ingredients: @ingredients.union(other.ingredients) }
 }
 
-// The unit of a sum or a difference.
-pub fn Quantity.shared_unit(self, other: Quantity) -> Unit {
-  claim succeeds == can_join(self, other)
-  claim if succeeds { result == joined_unit(self, other) }
-  claim if miscounts(self, other) or miscounts(other, self) { fails Problem.ambiguous_number(_, _) }
-
-  // Scatter that was measured without a unit is never given one.
-  claim if succeeds and @ingredients.has_unitless_sd { result == @unit }
-  claim if succeeds and other.ingredients.has_unitless_sd { result == other.unit }
-
-  @refuse_if_ambiguous(other.unit)
-  other.refuse_if_ambiguous(@unit)
-  refuse_pi_with_degrees(self, other)
-  if @unit == other.unit or other.can_take(@unit) { return @unit }
-  if @can_take(other.unit) { return other.unit }
-  fail mismatch(@unit, other.unit)
-}
-
-fn mismatch(left: Unit, right: Unit) -> Problem {
-  if right.scale_to(left) is not none {
-    return :unconverted(left.text(), right.text(), left.text())
-  }
-
-  if left.scale_to(right) is not none {
-    return :unconverted(left.text(), right.text(), right.text())
-  }
-
-  :units_differ(left.text(), right.text())
-}
-
-// The unit of a mean. Each term counts by itself, because in a running total some could cancel
-// before they met a unit, as in mean(1, -1, drift).
-pub fn common_unit(terms: [Quantity]) -> Unit {
-  claim succeeds == can_join_all(terms)
-  claim if succeeds {
-    every term in terms { term.unit == unit.plain() or term.unit == result }
-  }
-
-  leader = terms.first_where(term => not term.unit.is_plain()) else return unit.plain()
-  for term in terms { _ = leader.shared_unit(term) }
-  prove every left in terms {
-    every right in terms { can_join(left, right) }
-  } by {
-    join_each_other(leader, left, right)
-  }
-
-  leader.unit
-}
-
-proof fn join_each_other(leader: Quantity, left: Quantity, right: Quantity) {
-  require leader.unit != unit.plain(), can_join(leader, left), can_join(leader, right)
-
-  claim can_join(left, right)
-
-  prove left.unit == leader.unit or takes_unit(left, leader)
-  prove right.unit == leader.unit or takes_unit(right, leader)
-}
-
-// A bare number, as in `mass - 100`, takes the other side's unit. It doesn't take a compound one,
-// because in `1 - air / steel` that would mean that the two densities' units had failed to cancel.
-// An sd takes none, because its series may have been meant in some other unit.
-fn Quantity.can_take(self, unit: Unit) -> Bool {
-  @is_bare() and not @ingredients.has_unitless_sd and unit.is_one_symbol()
-}
-
-fn Quantity.is_bare(self) -> Bool { @unit.is_plain() and @doubt.is_exact() }
-
-// Beside %, ppm or ppb, a bare number may be the whole, as in `1 + drift`, or a count of parts, as
-// in `100 - moisture`. Only zero is the same either way.
-fn Quantity.refuse_if_ambiguous(self, beside: Unit) {
-  if @is_bare() and not @value.is_zero() and beside.part_size() is some(part_size) {
-    fail Problem.ambiguous_number(beside.text(), part_size)
-  }
-}
-
-// Pi beside degrees means that the angle is being taken for radians, or turned into them. It would
-// still be in degrees afterward, so a sine would convert it again.
-fn refuse_pi_with_degrees(left: Quantity, right: Quantity) {
-  claim fails == has_pi_with_degrees(left, right)
-
-  if left.is_bare_pi() and right.unit.is_degrees() {
-    fail Problem.pi_with_degrees(right.unit.text())
-  }
-
-  if right.is_bare_pi() and left.unit.is_degrees() {
-    fail Problem.pi_with_degrees(left.unit.text())
-  }
-}
-
-fn Quantity.is_bare_pi(self) -> Bool { @ingredients.has_pi and @is_bare() }
-
 pub fn Quantity.times(self, other: Quantity) -> Quantity {
   claim if succeeds { result.is_made_from([self, other]) }
   claim if has_pi_with_degrees(self, other) { fails }
   claim if succeeds { keeps_marks(self, other, result) }
 
-  refuse_pi_with_degrees(self, other)
+  joining.refuse_pi_with_degrees(self, other)
 
   // A product of two uncertain zeros is flat in both directions.
   is_flat = @value.is_zero() and other.value.is_zero() and other.doubt.is_any()
@@ -416,7 +279,7 @@ pub fn Quantity.divided_by(self, other: Quantity) -> Quantity {
   claim if has_pi_with_degrees(self, other) { fails }
   claim if succeeds { keeps_marks(self, other, result) }
 
-  refuse_pi_with_degrees(self, other)
+  joining.refuse_pi_with_degrees(self, other)
   value = @value.divided_by(other.value)
 
   // d(a/b) = (da - (a/b) db) / b

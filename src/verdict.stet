@@ -1,5 +1,6 @@
 // Judges a result against a limit on either side of zero. Nothing here has been rounded.
 import ./fraction { Fraction }
+import ./joining
 import ./problem { Problem }
 import ./quantity { Quantity }
 import ./unit { Unit }
@@ -59,7 +60,7 @@ spec fn is_safe(word: Word, found: Sizes) -> Bool {
 spec fn is_fit_limit(limit: Quantity, formula: Quantity) -> Bool {
   not limit.doubt.is_any()
     and limit.value.numerator.value() >= 0
-    and quantity.can_join(formula, limit)
+    and joining.can_join(formula, limit)
 }
 
 pub fn Verdict.new(take judged: Quantity, coverage: F64, limit: Quantity) -> Verdict {
@@ -92,7 +93,7 @@ pub fn Verdict.new(take judged: Quantity, coverage: F64, limit: Quantity) -> Ver
   if limit.doubt.is_any() { fail Problem.doubtful_limit }
   prove if limit.value.is_negative() { not limit.value.numerator.magnitude.is_zero() }
   if limit.value.is_negative() { fail Problem.negative_limit }
-  _ = judged.shared_unit(limit)
+  _ = joining.shared_unit(judged, limit)
 
   expanded = fraction.from_float(coverage * judged.doubt.uncertainty())
   word = if judged.doubt.met_flat_spot {
