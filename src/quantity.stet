@@ -6,7 +6,7 @@ import ./fraction { Fraction }
 import ./ingredients { Ingredients }
 import ./joining { can_join, has_pi_with_degrees, joined_unit, miscounts }
 import ./problem { Problem }
-import ./unit { Scale, Unit }
+import ./unit { Unit }
 
 pub data Quantity {
   value: Fraction,
@@ -70,113 +70,6 @@ pub fn Quantity.settled(take self) -> Quantity {
   claim if old @doubt.met_flat_spot { result.doubt.met_flat_spot }
 
   Quantity { ..self, doubt: @doubt.settled() }
-}
-
-// Whether this is the original in another unit: exactly the same amount, with every reading's
-// effect multiplied by one slope, and with the same marks.
-pub spec fn Quantity.is_rescaled(self, original: Quantity, scale: Scale) -> Bool {
-  @value.is_rescaled(original.value, scale)
-    and @is_made_from([original])
-    and @is_marked() == original.is_marked()
-    and scale_slope(scale) returns slope
-    and original.doubt.scaled(slope) returns doubt
-    and identical(@doubt, doubt)
-}
-
-pub fn Quantity.converted(self, target: Unit) -> Quantity {
-  claim if succeeds {
-    result.unit == target
-      and @unit.scale_to(target) is some(scale)
-      and scale.converts(@unit, target)
-      and result.is_rescaled(self, scale)
-  }
-
-  claim if unit.can_convert(@unit, target) {
-    succeeds or fails Problem.out_of_range
-  } else {
-    fails Problem.no_conversion(_, _)
-  }
-
-  scale = @unit.scale_to(target) else fail Problem.no_conversion(@unit.text(), target.text())
-  @rescaled(scale, target)
-}
-
-spec fn is_same_mass(left: Quantity, right: Quantity) -> Bool {
-  left.value.numerator.value() * right.value.denominator.value() * right.unit.per_kilogram()
-    == right.value.numerator.value() * left.value.denominator.value() * left.unit.per_kilogram()
-}
-
-// A mass's limit may be in another mass unit. Any other limit is left as it is.
-pub fn Quantity.as_limit(take self, formula: Unit) -> Quantity {
-  spec limit = old self
-  claim if limit.unit.per_kilogram() > 0 and formula.per_kilogram() > 0 {
-    if succeeds { result.unit == formula and is_same_mass(result, limit) }
-  } else {
-    succeeds and identical(result, limit)
-  }
-
-  if @unit == formula { return self }
-  scale = @unit.mass_scale_to(formula) else return self
-  @rescaled(scale, formula)
-}
-
-// The same for a formula that's shown in the target unit. The limit has to fit that, and takes it
-// if it has no unit, but it's returned in the formula's own.
-pub fn Quantity.as_limit_after_in(self, formula: Unit, target: Unit) -> Quantity {
-  spec beside = Quantity { ..self, unit: target }
-  claim if miscounts(self, beside) or joining.mixes_angles(self, beside) { fails }
-  claim if @ingredients.has_unitless_sd and @unit == unit.plain() and target != unit.plain() {
-    fails
-  }
-
-  // Converting the result to the unit that the limit was written in would give just the limit.
-  spec stated = if @unit == unit.plain() { target } else { @unit }
-  claim if succeeds {
-    (stated == target or (stated.per_kilogram() > 0 and target.per_kilogram() > 0))
-      and result.unit == formula
-      and formula.scale_to(stated) is some(scale)
-      and @value.is_rescaled(result.value, scale)
-  }
-
-  if joining.ambiguous_part(self, beside: target) is not none {
-    fail Problem.bare_limit(target.text())
-  }
-
-  joining.refuse_if_pi(self, beside: target)
-  written = if joining.may_be_given_unit(self) { target } else { @unit }
-  if written != target and written.mass_scale_to(target) is none {
-    fail Problem.units_differ(target.text(), written.text())
-  }
-
-  scale = formula.scale_to(written) else fail Problem.no_conversion(formula.text(), target.text())
-  @rescaled(Scale { from: scale.to, to: scale.from }, formula)
-}
-
-fn Quantity.rescaled(self, scale: Scale, unit: Unit) -> Quantity {
-  claim if succeeds {
-    result.unit == unit and result.is_rescaled(self, scale)
-  } else {
-    fails Problem.out_of_range
-  }
-
-  doubt = @doubt.scaled(scale_slope(scale))
-  Quantity { value: @value.rescaled(scale), doubt, unit, ingredients: @ingredients }
-}
-
-fn scale_slope(scale: Scale) -> Slope { exact_slope(fraction.whole(1).rescaled(scale)) }
-
-// A value that's converted and converted back, less the original, is exactly zero.
-pub proof fn converts_back(original: Quantity, there: Quantity, back: Quantity) {
-  require original.converted(there.unit) returns first and identical(there, first)
-  require there.converted(original.unit) returns second and identical(back, second)
-
-  claim fraction.difference(back.value, original.value).top == 0
-
-  if original.unit.scale_to(there.unit) is some(out)
-      and there.unit.scale_to(original.unit) is some(home) {
-    unit.scales_undo(original.unit, there.unit, out, home)
-    fraction.rescales_back(original.value, there.value, back.value, out, home)
-  }
 }
 
 pub fn Quantity.plus(self, other: Quantity) -> Quantity {

@@ -1,9 +1,11 @@
 // Works out a whole notebook, from top to bottom.
+import ./converting
 import ./coverage { Scatter }
 import ./doubt { Doubt }
 import ./fraction { Fraction }
 import ./functions { Function }
 import ./ingredients { Ingredients }
+import ./limits
 import ./problem { Mistake, Problem, Span }
 import ./quantity { Quantity }
 import ./series { Series }
@@ -170,7 +172,7 @@ fn Sheet.work_out(self, text: Str, name: Str, definition: Definition) -> Outcome
     :formula(steps, none) => :result(@evaluate(steps))
     :formula(steps, some(target)) => {
       found = @evaluate(steps)
-      :result(found.converted(target.unit) catch problem {
+      :result(converting.converted(found, target.unit) catch problem {
         fail Mistake { problem, span: target.span }
       })
     }
@@ -226,8 +228,8 @@ fn Sheet.judge(self, take found: Quantity, target: Unit?, limit: Limit) -> Verdi
   }
 
   factor = coverage.factor(@scatters(found.doubt))
-  shown = target else return Verdict.new(found, factor, bound.as_limit(found.unit))
-  Verdict.new(found, factor, bound.as_limit_after_in(found.unit, shown)).converted(shown)
+  shown = target else return Verdict.new(found, factor, limits.without_in(bound, found.unit))
+  Verdict.new(found, factor, limits.after_in(bound, found.unit, shown)).converted(shown)
 }
 
 // A series and the readings that are like it all rest on one s, so they have one share.

@@ -1,4 +1,5 @@
 // Judges a result against a limit on either side of zero. Nothing here has been rounded.
+import ./converting
 import ./fraction { Fraction }
 import ./joining
 import ./problem { Problem }
@@ -111,7 +112,7 @@ pub fn Verdict.converted(self, target: Unit) -> Verdict {
     result.word == @word and identical(result.coverage, @coverage)
   }
 
-  Verdict { ..self, judged: @judged.converted(target) }
+  Verdict { ..self, judged: converting.converted(@judged, target) }
 }
 
 // This is in whole numbers, over one denominator, so that a value near its limit loses no digits.
