@@ -2,7 +2,7 @@
 // has no unit and no uncertainty.
 import ./problem { Problem }
 import ./quantity { Quantity }
-import ./unit { Unit }
+import ./unit { Part, Unit }
 
 spec fn is_bare_number(number: Quantity) -> Bool {
   number.unit == unit.plain() and number.doubt.effects.size == 0
@@ -124,13 +124,13 @@ fn is_bare(number: Quantity) -> Bool { number.unit.is_plain() and number.doubt.i
 
 // Beside %, ppm or ppb, a bare number may be the whole, as in `1 + drift`, or a count of parts, as
 // in `100 - moisture`. Only zero is the same either way. Returns none unless it could be either.
-pub fn ambiguous_part(number: Quantity, beside: Unit) -> Text? {
-  if is_bare(number) and not number.value.is_zero() { beside.part_size() } else { none }
+pub fn ambiguous_part(number: Quantity, beside: Unit) -> Part? {
+  if is_bare(number) and not number.value.is_zero() { beside.as_part() } else { none }
 }
 
 fn refuse_if_ambiguous(number: Quantity, beside: Unit) {
-  if ambiguous_part(number, beside) is some(part_size) {
-    fail Problem.ambiguous_number(beside.text(), part_size)
+  if ambiguous_part(number, beside) is some(part) {
+    fail Problem.ambiguous_number(beside.text(), part.typed_size)
   }
 }
 

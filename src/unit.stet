@@ -23,17 +23,23 @@ pub fn Unit.is_one_symbol(self) -> Bool {
   @powers.values() == [1]
 }
 
-// If this unit is a part of a whole, returns how large a part, as it would be typed.
-pub fn Unit.part_size(self) -> Text? {
+// The parts of a whole. Each has its size in billionths, and as it would be typed.
+pub table Part | symbol: Str | billionths: Count | typed_size: Str {
+  percent      | "%"         | 10_000_000        | "0.01"
+  ppm          | "ppm"       | 1_000             | "1e-6"
+  ppb          | "ppb"       | 1                 | "1e-9"
+}
+
+pub fn Unit.as_part(self) -> Part? {
   claim (result is not none) == (self == of("%") or self == of("ppm") or self == of("ppb"))
+  claim if result is some(part) {
+    part.billionths * @per_whole() == 1_000_000_000
+  } else {
+    @per_whole() == 0
+  }
 
   if not @is_one_symbol() { return none }
-  match @powers.key_at(0) {
-    "%" => "0.01"
-    "ppm" => "1e-6"
-    "ppb" => "1e-9"
-    else => none
-  }
+  Part.all.first_where(part => part.symbol == @powers.key_at(0))
 }
 
 pub fn Unit.is_degrees(self) -> Bool {
@@ -54,13 +60,6 @@ table micrograms_in(symbol: Str) -> Count? {
   "mg"                 => 1_000
   "µg" or "μg" or "ug" => 1
   else                 => none
-}
-
-table billionths_in(symbol: Str) -> Count? {
-  "%"   => 10_000_000
-  "ppm" => 1_000
-  "ppb" => 1
-  else  => none
 }
 
 const billionths_in_whole = 1_000_000_000
@@ -128,8 +127,8 @@ pub fn Unit.scale_to(self, target: Unit) -> Scale? {
   claim if result is some(scale) { scale.converts(self, target) }
 
   if self == target { return Scale { from: 1, to: 1 } }
-  to = target.billionths_in_part() else return @mass_scale_to(target)
-  Scale { from: try @billionths(), to }
+  part = target.as_part() else return @mass_scale_to(target)
+  Scale { from: try @billionths(), to: part.billionths }
 }
 
 // Returns none unless both are masses.
@@ -152,12 +151,6 @@ fn Unit.micrograms(self) -> Count? {
   if @is_one_symbol() { micrograms_in(@powers.key_at(0)) } else { none }
 }
 
-fn Unit.billionths_in_part(self) -> Count? {
-  claim if result is some(size) { size * @per_whole() == 1_000_000_000 } else { @per_whole() == 0 }
-
-  if @is_one_symbol() { billionths_in(@powers.key_at(0)) } else { none }
-}
-
 // Returns none unless this is a ratio.
 fn Unit.billionths(self) -> Count? {
   claim if self == plain() { result == 1_000_000_000 }
@@ -174,7 +167,7 @@ fn Unit.billionths(self) -> Count? {
   claim if result is not none { @is_ratio() }
 
   if @is_plain() { return billionths_in_whole }
-  if @billionths_in_part() is some(size) { return size }
+  if @as_part() is some(part) { return part.billionths }
   (top, bottom) = try @as_quotient()
   billionths_in_whole * (try top.micrograms()) / (try bottom.micrograms())
 }
