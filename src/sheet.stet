@@ -127,11 +127,10 @@ fn Sheet.add_line(edit self, text: Str) {
   claim @lines.map(line => line.text.bytes)
     == (old @lines).map(line => line.text.bytes) + [text.bytes]
 
-  definition = syntax.find_definition(text)
-    else return @lines.push(Line { text, entry: @unnamed_verdict(text) })
-
-  if syntax.is_date(text[definition.body.start..definition.body.end]) {
-    return @lines.push(Line { text, entry: none })
+  definition = match syntax.form_of(text) {
+    :note => return @lines.push(Line { text, entry: none })
+    :nameless(bodies) => return @lines.push(Line { text, entry: @unnamed_verdict(text, bodies) })
+    :definition(found) => found
   }
 
   name = text[definition.name.start..definition.name.end]
@@ -142,10 +141,10 @@ fn Sheet.add_line(edit self, text: Str) {
 
 // Refuses a line that lacks only a name to be a verdict, since as a note it could fail unseen.
 // Returns none for any other line that has no name.
-fn Sheet.unnamed_verdict(self, text: Str) -> Entry? {
+fn Sheet.unnamed_verdict(self, text: Str, bodies: [Span]) -> Entry? {
   claim if result is some(entry) { entry.name.is_empty() and entry.outcome is :mistake(_) }
 
-  for body in syntax.find_unnamed_bodies(text) {
+  for body in bodies {
     definition = Definition { name: Span { start: body.start, end: body.start }, body }
     outcome = @work_out(text, "", definition) catch _ { continue }
     if outcome is :verdict(_) {

@@ -7,6 +7,13 @@ import ./unit { Unit }
 
 part tags, proofs/syntax
 
+// What a line is, as far as its own text can say.
+pub type Form =
+  | note
+  | definition(Definition)
+  // It's a note too, unless one of these parts would give a verdict if it had a name.
+  | nameless(bodies: List<Span>)
+
 // Where a line has its name, and what follows the equals sign, up to any remark.
 pub data Definition { name: Span, body: Span }
 
@@ -83,18 +90,34 @@ spec fn covers(span: Span, line: [u8], part: [u8]) -> Bool {
   span.start <= span.end <= line.size and line[span.start..span.end] == part
 }
 
-// Returns none for a note. The name may come after a bullet, or after any words and a colon.
-pub fn find_definition(line: Str) -> Definition? {
-  claim if result is some(found) { found.name.start < found.name.end }
+// Whether this has the two parts of a line like `zero = a - a`.
+spec fn Definition.splits_difference(self, line: [u8], name: [u8], operand: [u8]) -> Bool {
+  covers(@name, line, name) and covers(@body, line, operand + " - " + operand)
+}
+
+pub fn form_of(line: Str) -> Form {
   claim every name: Text, operand: Text {
     if is_self_subtraction(line.bytes, name.bytes, operand.bytes) {
-      result is some(found)
-        and covers(found.name, line.bytes, name.bytes)
-        and covers(found.body, line.bytes, operand.bytes + " - " + operand.bytes)
+      result is :definition(found)
+        and found.splits_difference(line.bytes, name.bytes, operand.bytes)
     }
   }
 
-  if line.trim_start().starts_with("#") { return none }
+  if line.trim_start().starts_with("#") { return :note }
+  found = find_name_and_body(line) else return :nameless(find_nameless_bodies(line))
+  if is_date(line[found.body.start..found.body.end]) { :note } else { :definition(found) }
+}
+
+// Returns none if the line has no proper name before its first =. The name may come after a bullet,
+// or after any words and a colon.
+fn find_name_and_body(line: Str) -> Definition? {
+  claim if result is some(found) { found.name.start < found.name.end }
+  claim every name: Text, operand: Text {
+    if is_self_subtraction(line.bytes, name.bytes, operand.bytes) {
+      result is some(found) and found.splits_difference(line.bytes, name.bytes, operand.bytes)
+    }
+  }
+
   equals = try line.find('=')
   before = line[..equals].trim_end()
 
@@ -120,8 +143,8 @@ fn without_bullet(text: Str) -> Str {
 // The parts of a line with no name that could be a verdict's body, which is what follows the last =
 // or : before any remark. With no name to go by, a # that doesn't stand alone may begin a remark or
 // be part of `Trial #2:`, so it's tried both ways.
-pub fn find_unnamed_bodies(line: Str) -> List<Span> {
-  if not line.contains("within") or line.trim_start().starts_with("#") { return [] }
+fn find_nameless_bodies(line: Str) -> List<Span> {
+  if not line.contains("within") { return [] }
 
   var bodies = List<Span>(), start = 0
   for piece in line.split('#') {
@@ -146,7 +169,7 @@ pub fn find_unnamed_bodies(line: Str) -> List<Span> {
 }
 
 // Whether this is like 2027-01-09, 9/1/2027 or 09.01.2027.
-pub fn is_date(text: Str) -> Bool {
+fn is_date(text: Str) -> Bool {
   claim if result { text.size > 0 and not starts_word(text[0]) }
 
   joint = text.get(text.bytes.skip(0, digits)) else return false

@@ -1,6 +1,6 @@
 // Describes how a line is read. A formula is given in postfix order.
 fn read_as(line: Str) -> Text {
-  found = find_definition(line) else return "note"
+  :definition(found) = form_of(line) else return "note"
   body = parse_body(line, found.body) catch mistake {
     return "[{line[mistake.span.start..mistake.span.end]}] {mistake.problem.message()}"
   }
