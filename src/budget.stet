@@ -59,7 +59,7 @@ spec fn foremost(doubt: Doubt) -> [Effect] {
 }
 
 spec fn name_of(sheet: Sheet, effect: Effect) -> [u8] {
-  if sheet.lines.get(effect.reading) is some(line) and line.entry is some(entry) {
+  if sheet.lines.get(effect.reading) is some(line) and line.content is :entry(entry) {
     entry.name.bytes
   } else {
     []

@@ -40,8 +40,13 @@ pub fn number(written: Str) -> Fraction { fraction.parse(written) else panic("no
 // What the last line comes to, which is "note", "refused: " and a reason, or what's shown for it.
 pub fn answer(lines: [Str]) -> Text {
   worked = Sheet.new(lines.join("\n"))
-  entry = worked.lines[worked.lines.size - 1].entry else return "note"
-  match entry.outcome {
+  outcome: Outcome = match worked.lines[worked.lines.size - 1].content {
+    :note => return "note"
+    :entry(entry) => entry.outcome
+    :unnamed_verdict(mistake) => :mistake(mistake)
+  }
+
+  match outcome {
     :reading(found, _) | :result(found) => rounding.text(found)
     :verdict(verdict) => rounding.verdict_text(verdict)
     :mistake(mistake) => "refused: {mistake.problem.message()}"

@@ -3,10 +3,11 @@ import extra/tui { Frame, Run, Style, StyledRange }
 import ./budget
 import ./doubt { Doubt }
 import ./layout { Caret }
-import ./problem { Span }
+import ./problem { Mistake, Span }
 import ./rounding
 import ./shading
 import ./sheet { Entry, Line, Sheet }
+import ./syntax { Definition }
 import ./verdict { Word }
 
 pub const result_style = Style { color: :cyan, bold: true }
@@ -102,7 +103,7 @@ pub fn Page.draw(self, edit frame: Frame, top: Place, caret: Caret) {
 
 // Each reading's share of the result on this line, by the reading's line.
 fn portions_at(line: Line) -> Map<Size, F64> {
-  shares = match line.entry?.outcome {
+  shares = match line.entry()?.outcome {
     some(:result(found)) => budget.shares(found.doubt)
     some(:verdict(verdict)) => budget.shares(verdict.judged.doubt)
     else => return Map()
@@ -126,16 +127,21 @@ fn Page.rows(self, line: Line) -> List<List<Run>> {
     tui.styled_runs(text[span.start..span.end], ranges, span.start)
   })
 
-  entry = line.entry else return rows
   result_column = min(@text_columns * 11 / 20, max_result_column)
-  label = annotation(entry, room: @text_columns - result_column)
+  room = @text_columns - result_column
+  label = match line.content {
+    :note => return rows
+    :entry(entry) => annotation(entry, room)
+    :unnamed_verdict(mistake) => reason(mistake, room)
+  }
+
   last_column = @text_columns - tui.display_width(label.text)
   column = max(min(result_column, last_column), 0)
 
   used = tui.row_width(rows[rows.size - 1])
   if used + 2 <= last_column {
     rows[rows.size - 1].append([spaces(max(column - used, 2)), label])
-  } else if entry.outcome is not :reading(_, :stated) {
+  } else if line.entry()?.outcome is not some(:reading(_, :stated)) {
     rows.append(tui.wrap([spaces(column), label], @text_columns))
   }
 
@@ -156,11 +162,12 @@ fn annotation(entry: Entry, room: Size) -> Run {
       text: "{rounding.verdict_text(verdict)}{caution(verdict.judged.doubt)}",
       style: verdict_style(verdict.word),
     }
-    :mistake(mistake) => Run {
-      text: tui.truncate("! {mistake.problem.message()}", room),
-      style: mistake_style,
-    }
+    :mistake(mistake) => reason(mistake, room)
   }
+}
+
+fn reason(mistake: Mistake, room: Size) -> Run {
+  Run { text: tui.truncate("! {mistake.problem.message()}", room), style: mistake_style }
 }
 
 fn caution(doubt: Doubt) -> Str {
@@ -168,17 +175,24 @@ fn caution(doubt: Doubt) -> Str {
 }
 
 fn highlights(line: Line) -> List<StyledRange> {
-  entry = line.entry else return []
-  remark = Span { start: entry.definition.body.end, end: line.text.size }
-  var ranges: List<StyledRange> = [
-    styled(entry.definition.name, Style { bold: true }),
-    styled(remark, muted_style),
-  ]
-  if entry.outcome is :mistake(mistake) {
-    ranges.push(styled(mistake.span, Style { ..mistake_style, underline: true }))
+  match line.content {
+    :note => []
+    :entry(entry) => {
+      Definition { name, body } = entry.definition
+      var ranges: List<StyledRange> = [styled(name, Style { bold: true }), remark_after(body, line)]
+      if entry.outcome is :mistake(mistake) { ranges.push(underlined(mistake)) }
+      ranges
+    }
+    :unnamed_verdict(mistake) => [remark_after(mistake.span, line), underlined(mistake)]
   }
+}
 
-  ranges
+fn remark_after(body: Span, line: Line) -> StyledRange {
+  styled(Span { start: body.end, end: line.text.size }, muted_style)
+}
+
+fn underlined(mistake: Mistake) -> StyledRange {
+  styled(mistake.span, Style { ..mistake_style, underline: true })
 }
 
 fn styled(span: Span, style: Style) -> StyledRange {

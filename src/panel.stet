@@ -5,6 +5,7 @@ import ./budget { Share }
 import ./doubt { Doubt }
 import ./functions { Function }
 import ./page
+import ./problem { Mistake }
 import ./rounding
 import ./shading
 import ./sheet { Sheet }
@@ -29,18 +30,19 @@ pub fn draw(edit frame: Frame, sheet: Sheet, line: Size) {
 
 fn contents(sheet: Sheet, line: Size, columns: Size, room: Int) -> (Run, List<Row>) {
   width = max(columns - 1, 1)
-  entry = sheet.lines[line].entry else return help()
+  entry = match sheet.lines[line].content {
+    :note => return help()
+    :unnamed_verdict(mistake) => return refusal("This line", mistake, width)
+    :entry(found) => found
+  }
+
   match entry.outcome {
     :reading(found, :series(series)) => {
       heading = Run { text: "{entry.name} = {rounding.text(found)}", style: page.result_style }
       (heading, tui.wrap([Run { text: rounding.scatter_text(series, found.unit) }], width))
     }
     :reading(_, _) => help()
-    :mistake(mistake) => {
-      subject = if entry.name.is_empty() { "This line" } else { entry.name }
-      heading = Run { text: "{subject} can't be worked out", style: page.mistake_style }
-      (heading, tui.wrap([Run { text: mistake.problem.message() }], width))
-    }
+    :mistake(mistake) => refusal(entry.name, mistake, width)
     :result(found) => {
       heading = Run { text: "{entry.name} = {rounding.text(found)}", style: page.result_style }
       (heading, explanation(sheet, found.doubt, width, room))
@@ -51,6 +53,11 @@ fn contents(sheet: Sheet, line: Size, columns: Size, room: Int) -> (Run, List<Ro
       (heading, explanation(sheet, verdict.judged.doubt, width, room))
     }
   }
+}
+
+fn refusal(subject: Str, mistake: Mistake, width: Size) -> (Run, List<Row>) {
+  heading = Run { text: "{subject} can't be worked out", style: page.mistake_style }
+  (heading, tui.wrap([Run { text: mistake.problem.message() }], width))
 }
 
 fn explanation(sheet: Sheet, doubt: Doubt, width: Size, room: Int) -> List<Row> {

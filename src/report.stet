@@ -3,8 +3,9 @@
 import unicode
 import ./budget
 import ./doubt { Doubt }
+import ./problem { Mistake }
 import ./rounding
-import ./sheet { Line, Sheet }
+import ./sheet { Entry, Line, Sheet }
 import ./verdict { Word }
 
 // Readings with less than this share of a result are listed together.
@@ -33,7 +34,7 @@ fn summary(sheet: Sheet) -> List<Text> {
 // A notebook usually builds up to its last result, so that's the one to lead with.
 fn conclusion(sheet: Sheet) -> List<Text> {
   for line in reverse sheet.lines {
-    entry = line.entry else continue
+    entry = line.entry() else continue
     if entry.outcome is :result(found) and not found.doubt.is_exact() {
       return ["{entry.name} = {rounding.text(found)}"] + remarks(sheet, found.doubt)
     }
@@ -47,7 +48,7 @@ fn conclusion(sheet: Sheet) -> List<Text> {
 }
 
 fn has_doubtful_answer(line: Line) -> Bool {
-  match line.entry?.outcome {
+  match line.entry()?.outcome {
     some(:result(found)) => found.doubt.is_any()
     some(:verdict(verdict)) => verdict.judged.doubt.is_any()
     else => false
@@ -71,17 +72,24 @@ fn tally(sheet: Sheet) -> List<Text> {
 
 fn names_judged(sheet: Sheet, word: Word) -> List<Text> {
   sheet.lines.filter_map(line => {
-    entry = try line.entry
+    entry = try line.entry()
     if entry.outcome is :verdict(verdict) and verdict.word == word { entry.name } else { none }
   })
 }
 
 fn describe(sheet: Sheet, line: Line) -> List<Text> {
-  entry = line.entry else return [line.text]
+  match line.content {
+    :note => [line.text]
+    :entry(entry) => describe_entry(sheet, line.text, entry)
+    :unnamed_verdict(mistake) => with_details(line.text, [refusal(mistake)])
+  }
+}
+
+fn describe_entry(sheet: Sheet, line: Str, entry: Entry) -> List<Text> {
   body = entry.definition.body
   details: List<Text> = match entry.outcome {
     :reading(found, :stated) =>
-      return [line.text[..body.start] + rounding.text(found) + line.text[body.end..]]
+      return [line[..body.start] + rounding.text(found) + line[body.end..]]
     :reading(found, :tagged | :like(_, _)) => ["= {rounding.text(found)}"]
     :reading(found, :series(series)) => [
       "= {rounding.text(found)}",
@@ -89,11 +97,17 @@ fn describe(sheet: Sheet, line: Line) -> List<Text> {
     ]
     :result(found) => workings(sheet, "= {rounding.text(found)}", found.doubt)
     :verdict(verdict) => workings(sheet, rounding.verdict_text(verdict), verdict.judged.doubt)
-    :mistake(mistake) => ["Not worked out: {mistake.problem.message()}."]
+    :mistake(mistake) => [refusal(mistake)]
   }
 
-  [line.text] + details.map(detail => "{indent}{detail}")
+  with_details(line, details)
 }
+
+fn with_details(line: Str, details: [Text]) -> List<Text> {
+  [Text(line)] + details.map(detail => "{indent}{detail}")
+}
+
+fn refusal(mistake: Mistake) -> Text { "Not worked out: {mistake.problem.message()}." }
 
 fn workings(sheet: Sheet, take answer: Text, doubt: Doubt) -> List<Text> {
   [answer] + share_table(sheet, doubt) + remarks(sheet, doubt)

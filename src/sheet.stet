@@ -24,11 +24,20 @@ pub type Outcome =
 // Where a reading's uncertainty came from. `like` has the line of a series.
 pub type Origin = stated | tagged | series(Frozen<Series>) | like(line: Size, Frozen<Series>)
 
-// The name is empty for a verdict that's refused for want of one.
 pub data Entry { name: Text, definition: Definition, outcome: Outcome }
 
-// A note has no entry.
-pub data Line { text: Text, entry: Entry? }
+pub type Content =
+  | note
+  | entry(Entry)
+  // This is refused for want of a name, so it defines nothing. The mistake spans its whole body.
+  | unnamed_verdict(Mistake)
+
+pub data Line { text: Text, content: Content }
+
+// Returns none unless this line defines a name.
+pub fn Line.entry(self) -> read Entry? {
+  if @content is :entry(entry) { entry } else { none }
+}
 
 pub type Sheet {
   pub readonly lines: List<Line>,
@@ -40,10 +49,12 @@ pub type Sheet {
   claim every at, line in @lines { heeds_refusals(line, above: @lines[..at]) }
   claim every at, line in @lines { is_own_source(line, at) }
 
-spec fn defines(line: Line, name: Text) -> Bool { line.entry is some(entry) and entry.name == name }
+spec fn defines(line: Line, name: Text) -> Bool {
+  line.content is :entry(entry) and entry.name == name
+}
 
 spec fn is_refused(line: Line) -> Bool {
-  line.entry is some(entry) and entry.outcome is :mistake(_)
+  line.content is :entry(entry) and entry.outcome is :mistake(_)
 }
 
 spec fn is_defined(name: Text, lines: [Line]) -> Bool {
@@ -51,7 +62,7 @@ spec fn is_defined(name: Text, lines: [Line]) -> Bool {
 }
 
 spec fn is_verdict(line: Line) -> Bool {
-  line.entry is some(entry) and entry.outcome is :verdict(_)
+  line.content is :entry(entry) and entry.outcome is :verdict(_)
 }
 
 // Whether a name is defined, but has no number.
@@ -74,7 +85,7 @@ spec fn cancels_itself(line: Line, above: [Line]) -> Bool {
         and not is_defined(name, above)
         and is_defined(operand, above)
         and not is_spoiled(operand, above) {
-      line.entry is some(entry) and entry.outcome is :result(found) and is_exactly_zero(found)
+      line.content is :entry(entry) and entry.outcome is :result(found) and is_exactly_zero(found)
     }
   }
 }
@@ -83,7 +94,7 @@ spec fn cancels_itself(line: Line, above: [Line]) -> Bool {
 spec fn heeds_refusals(line: Line, above: [Line]) -> Bool {
   opaque
 
-  entry = line.entry else return true
+  :entry(entry) = line.content else return true
   if is_refused(line) { return true }
   not is_defined(entry.name, above)
     and syntax.parse_body(line.text, entry.definition.body) returns body
@@ -109,7 +120,7 @@ spec fn can_perform(step: Step, above: [Line]) -> Bool {
 spec fn is_own_source(line: Line, at: Int) -> Bool {
   opaque
 
-  if line.entry is some(entry) and entry.outcome is :reading(found, origin) {
+  if line.content is :entry(entry) and entry.outcome is :reading(found, origin) {
     (every effect in found.doubt.effects { effect.reading == at })
       and if origin is :series(_) { found.doubt.effects.size == 1 }
   }
@@ -127,47 +138,50 @@ fn Sheet.add_line(edit self, text: Str) {
   claim @lines.map(line => line.text.bytes)
     == (old @lines).map(line => line.text.bytes) + [text.bytes]
 
-  definition = match syntax.form_of(text) {
-    :note => return @lines.push(Line { text, entry: none })
-    :nameless(bodies) => return @lines.push(Line { text, entry: @unnamed_verdict(text, bodies) })
-    :definition(found) => found
-  }
-
-  name = text[definition.name.start..definition.name.end]
-  outcome = @work_out(text, name, definition) catch mistake { :mistake(mistake) }
-  @defined_at[name] = @lines.size
-  @lines.push(Line { text, entry: Entry { name, definition, outcome } })
-}
-
-// Refuses a line that lacks only a name to be a verdict, since as a note it could fail unseen.
-// Returns none for any other line that has no name.
-fn Sheet.unnamed_verdict(self, text: Str, bodies: [Span]) -> Entry? {
-  claim if result is some(entry) { entry.name.is_empty() and entry.outcome is :mistake(_) }
-
-  for body in bodies {
-    definition = Definition { name: Span { start: body.start, end: body.start }, body }
-    outcome = @work_out(text, "", definition) catch _ { continue }
-    if outcome is :verdict(_) {
-      mistake = Mistake { problem: :unnamed_verdict, span: body }
-      return Entry { name: "", definition, outcome: :mistake(mistake) }
+  content: Content = match syntax.form_of(text) {
+    :note => :note
+    :nameless(bodies) => @judge_nameless(text, bodies)
+    :definition(definition) => {
+      name = text[definition.name.start..definition.name.end]
+      outcome = @define(text, name, definition) catch mistake { :mistake(mistake) }
+      @defined_at[name] = @lines.size
+      :entry(Entry { name, definition, outcome })
     }
   }
 
-  none
+  @lines.push(Line { text, content })
 }
 
-fn Sheet.work_out(self, text: Str, name: Str, definition: Definition) -> Outcome {
-  claim if succeeds {
-    syntax.parse_body(text, definition.body) returns body and can_use(body, @lines)
+// Refuses a line that lacks only a name to be a verdict, since as a note it could fail unseen.
+fn Sheet.judge_nameless(self, text: Str, bodies: [Span]) -> Content {
+  claim result is not :entry(_)
+
+  for body in bodies {
+    outcome = @work_out(text, body) catch _ { continue }
+    if outcome is :verdict(_) {
+      return :unnamed_verdict(Mistake { problem: :unnamed_verdict, span: body })
+    }
   }
 
-  claim if succeeds and not name.is_empty() { not is_defined(name, @lines) }
+  :note
+}
+
+fn Sheet.define(self, text: Str, name: Str, definition: Definition) -> Outcome {
+  claim if succeeds { not is_defined(name, @lines) }
 
   if @defined_at.get(name) is some(earlier) {
     fail Mistake { problem: :defined_twice(name, earlier), span: definition.name }
   }
 
-  match syntax.parse_body(text, definition.body) {
+  @work_out(text, definition.body)
+}
+
+fn Sheet.work_out(self, text: Str, body: Span) -> Outcome {
+  claim if succeeds {
+    syntax.parse_body(text, body) returns parsed and can_use(parsed, @lines)
+  }
+
+  match syntax.parse_body(text, body) {
     :formula(steps, none) => :result(@evaluate(steps))
     :formula(steps, some(target)) => {
       found = @evaluate(steps)
@@ -187,12 +201,8 @@ fn Sheet.work_out(self, text: Str, name: Str, definition: Definition) -> Outcome
         fail Mistake { problem, span }
       })
     }
-    :reading(reading) => @measure(reading) catch problem {
-      fail Mistake { problem, span: definition.body }
-    }
-    :series(repeats) => @average(repeats) catch problem {
-      fail Mistake { problem, span: definition.body }
-    }
+    :reading(reading) => @measure(reading) catch problem { fail Mistake { problem, span: body } }
+    :series(repeats) => @average(repeats) catch problem { fail Mistake { problem, span: body } }
   }
 }
 
@@ -325,7 +335,7 @@ fn apply(operator: Operator, left: Quantity, right: Quantity) -> Quantity {
 fn Sheet.look_up(self, name: Str) -> Quantity {
   // A name stands for all that its line worked out, and not for what's shown of it.
   claim every line in @lines {
-    if line.entry is some(entry) and entry.name == name and not is_spoiled(entry.name, @lines) {
+    if line.content is :entry(entry) and entry.name == name and not is_spoiled(entry.name, @lines) {
       entry.outcome is :reading(found, _) | :result(found) and succeeds and identical(result, found)
     }
   }
@@ -353,9 +363,13 @@ fn Sheet.series_named(self, name: Str) -> (Size, Frozen<Series>, Unit) {
 
 // The line has to be one that defines a name, such as the line of a reading.
 pub fn Sheet.entry_at(self, line: Size) -> read Entry {
-  @lines[line].entry else panic("that line is a note")
+  @lines[line].entry() else panic("that line defines nothing")
 }
 
 pub fn Sheet.problem_count(self) -> Size {
-  @lines.count(line => line.entry is some(entry) and entry.outcome is :mistake(_))
+  @lines.count(line => match line.content {
+    :note => false
+    :entry(entry) => entry.outcome is :mistake(_)
+    :unnamed_verdict(_) => true
+  })
 }

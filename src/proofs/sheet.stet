@@ -6,16 +6,14 @@ spec fn is_index(defined_at: Map<Text, Size>, lines: [Line]) -> Bool {
     and every at in 0..lines.size { is_indexed(at, defined_at, lines) }
 }
 
-// A name leads to its only line, or else to a line that was refused. A line with no name is
-// refused.
+// A name leads to its only line, or else to a line that was refused.
 spec fn is_indexed(at: Int, defined_at: Map<Text, Size>, lines: [Line]) -> Bool {
-  entry = lines.get(at)?.entry else return true
-  if entry.name.is_empty() { return is_refused(lines[at]) }
+  some(:entry(entry)) = lines.get(at)?.content else return true
   last = defined_at.get(entry.name) else return false
   last == at or (last < lines.size and is_refused(lines[last]))
 }
 
 spec fn Sheet.number_of(self, name: Text) -> Quantity? {
-  entry = try (try @lines.get(try @defined_at.get(name))).entry
+  :entry(entry) = (try @lines.get(try @defined_at.get(name))).content else return none
   if entry.outcome is :reading(found, _) | :result(found) { found } else { none }
 }
