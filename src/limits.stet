@@ -2,8 +2,9 @@
 // it's fit to be a limit is then up to Verdict.new.
 import ./converting
 import ./joining
-import ./problem { Problem }
+import ./problem { Mistake, Problem }
 import ./quantity { Quantity }
+import ./syntax { Target }
 import ./unit { Scale, Unit }
 
 spec fn is_same_mass(left: Quantity, right: Quantity) -> Bool {
@@ -25,9 +26,10 @@ pub fn without_in(take limit: Quantity, formula: Unit) -> Quantity {
   converting.rescaled(limit, scale, formula)
 }
 
-// For a formula that's shown in the target unit. The limit has to fit that, but it's returned in
-// the formula's own unit, since a verdict is judged before it's converted.
-pub fn after_in(limit: Quantity, formula: Unit, target: Unit) -> Quantity {
+// For a formula that's shown in the unit after `in`. The limit has to fit that, but it's returned
+// in the formula's own unit, since a verdict is judged before it's converted.
+pub fn after_in(limit: Quantity, formula: Unit, shown: Target) -> Quantity {
+  spec target = shown.unit
   spec beside = Quantity { ..limit, unit: target }
   claim if joining.miscounts(limit, beside) or joining.mixes_angles(limit, beside) { fails }
   claim if limit.ingredients.has_unitless_sd
@@ -45,8 +47,12 @@ pub fn after_in(limit: Quantity, formula: Unit, target: Unit) -> Quantity {
       and limit.value.is_rescaled(result.value, scale)
   }
 
-  meant = unit_meant(limit, target)
-  scale = formula.scale_to(meant) else fail Problem.no_conversion(formula.text(), target.text())
+  // The limit fits the target by now, so if the formula can't reach it, the `in` is to blame.
+  scale = formula.scale_to(unit_meant(limit, shown.unit)) else fail Mistake {
+    problem: :no_conversion(formula.text(), shown.unit.text()),
+    span: shown.span,
+  }
+
   converting.rescaled(limit, Scale { from: scale.to, to: scale.from }, formula)
 }
 

@@ -9,7 +9,7 @@ import ./limits
 import ./problem { Mistake, Problem, Span }
 import ./quantity { Quantity }
 import ./series { Series }
-import ./syntax { Action, Body, Definition, Limit, Operator, Reading, Repeats, Step }
+import ./syntax { Action, Body, Definition, Limit, Operator, Reading, Repeats, Step, Target }
 import ./unit { Unit }
 import ./verdict { Verdict }
 
@@ -191,14 +191,8 @@ fn Sheet.work_out(self, text: Str, body: Span) -> Outcome {
     }
     :verdict(steps, target, limit, limit_span) => {
       found = @evaluate(steps)
-      :verdict(@judge(found, target?.unit, limit) catch problem {
-        span = if problem is :no_conversion(_, _) and target is some(to) {
-          to.span
-        } else {
-          limit_span
-        }
-
-        fail Mistake { problem, span }
+      :verdict(@judge(found, target, limit) catch Problem(problem) {
+        fail Mistake { problem, span: limit_span }
       })
     }
     :reading(reading) => @measure(reading) catch problem { fail Mistake { problem, span: body } }
@@ -230,7 +224,7 @@ fn Sheet.average(self, repeats: Repeats) -> Outcome {
   :reading(measured, :series(Frozen.of(found)))
 }
 
-fn Sheet.judge(self, take found: Quantity, target: Unit?, limit: Limit) -> Verdict {
+fn Sheet.judge(self, take found: Quantity, target: Target?, limit: Limit) -> Verdict {
   bound = match limit {
     :constant(value, unit) => Quantity { ..quantity.exact(value), unit }
     :name(name) => @look_up(name)
@@ -238,7 +232,7 @@ fn Sheet.judge(self, take found: Quantity, target: Unit?, limit: Limit) -> Verdi
 
   factor = coverage.factor(@scatters(found.doubt))
   shown = target else return Verdict.new(found, factor, limits.without_in(bound, found.unit))
-  Verdict.new(found, factor, limits.after_in(bound, found.unit, shown)).converted(shown)
+  Verdict.new(found, factor, limits.after_in(bound, found.unit, shown)).converted(shown.unit)
 }
 
 // A series and the readings that are like it all rest on one s, so they have one share.
