@@ -5,7 +5,7 @@ import ./fraction { Fraction }
 import ./problem { Mistake, Problem, Span }
 import ./unit { Unit }
 
-part tags, proofs/syntax
+part readings, tags, proofs/syntax
 
 // What a line is, as far as its own text can say.
 pub type Form =
@@ -250,86 +250,6 @@ fn scanner_for(line: Str, body: Span) -> Scanner {
   input
 }
 
-// Reads 5 ± 0.1 g, 5 g ± 1 mg, (5 ± 0.1) g, 5 g ± 2%, 5 ± 2% rel or a lone 5 g, and any tag.
-// Returns none for a formula.
-fn parse_reading(take input: Scanner) -> Reading? {
-  claim if is_term(input.rest.bytes) { succeeds and result is none }
-
-  is_bracketed = eat_any(edit input, ["("])
-  value_start = token_start(edit input)
-  value = try parse_signed_number(edit input)
-  written_value = input.text_since(value_start)
-  value_unit = parse_unit(edit input)
-  if not eat_any(edit input, plus_or_minus_signs) {
-    if is_bracketed or not (is_at_tag(input) or (input.is_at_end() and value_unit is not none)) {
-      return none
-    }
-
-    lone_unit = value_unit else unit.plain()
-    tag = parse_ending(edit input, :lone_value, lone_unit)
-    return Reading { value, amount: fraction.whole(0), unit: lone_unit, tag }
-  }
-
-  start = token_start(edit input)
-  amount = parse_signed_number(edit input) else fail expected(input, "the uncertainty")
-  written_amount = input.text_since(start)
-  if amount.is_negative() { fail mistake_since(input, start, :negative_uncertainty) }
-  if is_bracketed and not eat_any(edit input, [")"]) { fail expected(input, "a closing )") }
-  amount_unit = parse_unit(edit input)
-  is_percent = amount_unit == unit.of("%") and not is_bracketed
-  says_relative = is_percent and eat_name(edit input, "rel")
-  shared_unit = value_unit else amount_unit else unit.plain()
-  tag = parse_ending(edit input, :amount, shared_unit)
-
-  if is_percent and not says_relative and value_unit is none {
-    fail mistake_since(input, start, :ambiguous_percent(written_value, written_amount))
-  }
-
-  // Without its space, `% rel` has been read as one symbol.
-  may_be_relative = is_percent or (amount_unit == unit.of("%rel") and not is_bracketed)
-  if says_relative or (may_be_relative and value_unit != amount_unit) {
-    return Reading {
-      value,
-      amount: percent_of(amount, value),
-      unit: value_unit else unit.plain(),
-      tag,
-    }
-  }
-
-  if value_unit is some(first) and amount_unit is some(second) and first != second {
-    // A unit after brackets is the value's too, so it can't be another one.
-    if not is_bracketed and second.mass_scale_to(first) is some(scale) {
-      return Reading { value, amount: amount.rescaled(scale), unit: first, tag }
-    }
-
-    fail mistake_since(input, start, :units_differ(first.text(), second.text()))
-  }
-
-  Reading { value, amount, unit: shared_unit, tag }
-}
-
-// Reads what follows the [ in [1.5, 1.7] g.
-fn parse_series(edit input: Scanner) -> Repeats {
-  var values = List<Fraction>()
-  loop {
-    values.push(parse_signed_number(edit input) else fail expected(input, "a number"))
-    if eat_any(edit input, ["]"]) { break }
-    comma = input.offset()
-    if not input.eat(",") {
-      fail expected(input, "a comma, or a closing ] and then any unit")
-    }
-
-    if input.eat_while(blanks).is_empty() and not input.is_at_end() {
-      fail mistake_since(input, comma, :tight_comma)
-    }
-  }
-
-  if values.size < 2 { fail Problem.short_series }
-  unit = parse_unit(edit input) else unit.plain()
-  tag = parse_ending(edit input, :series, unit)
-  Repeats { values, step: if tag is some(:step(step)) { step } else { none }, unit }
-}
-
 // Reads the rest of a verdict, after `within`.
 fn parse_limit(edit input: Scanner) -> Limit {
   refusal = expected(input, "a constant or a name for the limit, as in within 0.5 g")
@@ -346,11 +266,6 @@ fn parse_limit(edit input: Scanner) -> Limit {
 
   if not input.is_at_end() { fail refusal }
   limit
-}
-
-fn percent_of(percent: Fraction, value: Fraction) -> Fraction {
-  size = if value.is_negative() { value.negated() } else { value }
-  size.times(percent).divided_by(fraction.whole(100))
 }
 
 // Reads a unit such as g/cm^3, which has no spaces in it.
