@@ -1,7 +1,7 @@
 // Powers, and the functions that a formula can call. Apart from whole powers, abs and mean, these
 // go through floats, so they're good to about 15 digits.
 import math
-import ./bends
+import ./bends { Bends }
 import ./doubt { Doubt, Slope, exact_slope }
 import ./fraction { Fraction }
 import ./ingredients { Ingredients }
@@ -140,39 +140,67 @@ pub fn power(base: Quantity, exponent: Quantity) -> Quantity {
   }
 
   value = raised(base.value, plain_number(exponent).value)
-
-  // Here a slope of zero isn't a flat spot, since the power is 1 whatever the other operand is.
-  if is_just(exponent, 0) or is_just(base, 1) {
+  if is_always_one(base, exponent) {
     return base.joined(exponent, value, doubt.exact(), unit.plain())
   }
 
-  (x, y, z) = (base.value.to_float(), exponent.value.to_float(), value.to_float())
-  per_x = if x == 0.0 { 0.0 } else { 1.0 / x }
-  log_x = if x > 0.0 { x.ln() } else { 0.0 }
-
-  // An operand with no effects may still bend, but it's never refused for want of a slope.
-  slope = if base.doubt.is_exact() {
-    Slope { amount: y * z * per_x }
-  } else {
-    exact_slope(slope_by_base(base.value, exponent.value, value))
-  }
-
-  // The margin is for an exponent so near 1 that y - 1 has lost its digits.
-  by_base = curved(base.doubt, slope, growth: (y - 1.0) * per_x, margin: per_x.abs())
-  if not exponent.doubt.is_exact() and plain_number(base).value.to_float() <= 0.0 {
-    fail Problem.no_slope
-  }
-
-  by_exponent = curved(exponent.doubt, Slope { amount: z * log_x }, growth: log_x)
-  by_both =
-    bends.of_product(base.doubt.effects, exponent.doubt.effects, z * per_x * (1.0 + y * log_x))
-  doubt = by_base.plus(by_exponent).bent(by_both)
+  at = Point(base.value, exponent.value, value)
+  from_base = doubt_from_base(base, exponent.value, value, at)
+  from_exponent = doubt_from_exponent(base, exponent, at)
+  doubt = from_base.plus(from_exponent).bent(bends_from_both(base, exponent, at))
   base.joined(exponent, value, doubt, base.unit.raised_to(exponent.value))
+}
+
+// Whether a power is 1 whatever its other operand is. A slope of zero then isn't a flat spot.
+fn is_always_one(base: Quantity, exponent: Quantity) -> Bool {
+  is_just(exponent, 0) or is_just(base, 1)
 }
 
 // Whether a quantity is this number, with no unit and no doubt of any kind.
 fn is_just(found: Quantity, number: Int) -> Bool {
   found.value.to_int() == number and found.unit.is_plain() and not found.doubt.is_any()
+}
+
+// The floats that a power's slopes and bends are worked out from. The last two are zero where the
+// base has no inverse or no logarithm.
+data Point { exponent: F64, power: F64, per_base: F64, log_base: F64 }
+
+fn Point.new(base: Fraction, exponent: Fraction, power: Fraction) -> Point {
+  size = base.to_float()
+  Point {
+    exponent: exponent.to_float(),
+    power: power.to_float(),
+    per_base: if size == 0.0 { 0.0 } else { 1.0 / size },
+    log_base: if size > 0.0 { size.ln() } else { 0.0 },
+  }
+}
+
+// The doubt that a power gets from its base, with the exponent held still.
+fn doubt_from_base(base: Quantity, exponent: Fraction, power: Fraction, at: Point) -> Doubt {
+  // A base with no effects may still bend, but it's never refused for want of a slope.
+  slope = if base.doubt.is_exact() {
+    Slope { amount: at.exponent * at.power * at.per_base }
+  } else {
+    exact_slope(slope_by_base(base.value, exponent, power))
+  }
+
+  // The margin is for an exponent so near 1 that taking 1 from it loses its digits.
+  curved(base.doubt, slope, growth: (at.exponent - 1.0) * at.per_base, margin: at.per_base.abs())
+}
+
+// The doubt that it gets from its exponent, which can only move if the base has a logarithm.
+fn doubt_from_exponent(base: Quantity, exponent: Quantity, at: Point) -> Doubt {
+  if not exponent.doubt.is_exact() and plain_number(base).value.to_float() <= 0.0 {
+    fail Problem.no_slope
+  }
+
+  curved(exponent.doubt, Slope { amount: at.power * at.log_base }, growth: at.log_base)
+}
+
+// The bends of a reading that moves both operands, as in x^x.
+fn bends_from_both(base: Quantity, exponent: Quantity, at: Point) -> Bends {
+  rate = at.power * at.per_base * (1.0 + at.exponent * at.log_base)
+  bends.of_product(base.doubt.effects, exponent.doubt.effects, rate)
 }
 
 fn raised(base: Fraction, exponent: Fraction) -> Fraction {
