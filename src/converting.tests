@@ -186,7 +186,7 @@ test "converting keeps the readings and their shares, and converting back gives 
   shares = Map.of(budget.shares(original.doubt), share => (share.reading, share.portion))
   for line in lines[6..9] {
     found = quantity_of(line).doubt
-    expect found.met_flat_spot == original.doubt.met_flat_spot and found.effects.size == shares.size
+    expect found.is_marked == original.doubt.is_marked and found.effects.size == shares.size
     for share in budget.shares(found) {
       expect share.portion.is_near(shares[share.reading], 1e-14 * share.portion)
     }
@@ -194,5 +194,5 @@ test "converting keeps the readings and their shares, and converting back gives 
 
   zero = quantity_of(lines[9])
   expect zero.value.is_zero() and zero.doubt.effects == [] and zero.unit == original.unit
-  expect zero.doubt.met_flat_spot == (formula is :flat)
+  expect zero.doubt.is_marked == (formula is :flat)
 }

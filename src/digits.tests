@@ -59,7 +59,7 @@ fn check_chain(value: Digits, doubt: Digits, steps: [Step]) {
     :result(last) = worked.entry_at(lines.size - 1).outcome else panic("the last was refused")
     expect Quantity { ..last, doubt: expected.doubt } == expected
     expect last.doubt.effects == expected.doubt.effects
-    expect last.doubt.met_flat_spot == expected.doubt.met_flat_spot
+    expect last.doubt.is_marked == expected.doubt.is_marked
 
     :result(first) = worked.entry_at(2).outcome else panic("y0 was refused")
     expect first.value == fraction.parse(a) and first.doubt.uncertainty() == a_doubt.to_float()

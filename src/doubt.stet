@@ -31,9 +31,10 @@ const cancellation = 1e-13
 pub type Doubt {
   pub readonly effects: List<Effect>,
   bends: Bends,
-  // Whether an uncertain input met a flat spot, as in x^2 where x is 0 ± 1. The result does depend
-  // on that input, but an estimate from slopes can't see it, so the user is warned.
-  pub readonly met_flat_spot: Bool = false,
+  // Whether this is shown with the mark (?), because an uncertain input met a flat spot, as in x^2
+  // where x is 0 ± 1. The result does depend on that input, but an estimate from slopes can't see
+  // it.
+  pub readonly is_marked: Bool = false,
 }
   // No reading is counted twice.
   claim is_in_order(@effects)
@@ -131,10 +132,11 @@ pub fn of_reading(reading: Size, uncertainty: F64) -> Doubt {
 
 fn checked(amount: F64) -> Amount { Amount.of(amount) else fail Problem.out_of_range }
 
-pub fn Doubt.is_exact(self) -> Bool { @effects.is_empty() }
+// Whether some reading moves this, so that it has an uncertainty to show.
+pub fn Doubt.has_effects(self) -> Bool { not @effects.is_empty() }
 
 // Whether there's any doubt at all, even doubt that a flat spot hides.
-pub fn Doubt.is_any(self) -> Bool { @met_flat_spot or not @is_exact() or @bends.is_any() }
+pub fn Doubt.is_any(self) -> Bool { @is_marked or @has_effects() or @bends.is_any() }
 
 // The readings are independent, so their effects add in quadrature.
 pub fn Doubt.uncertainty(self) -> F64 {
@@ -145,7 +147,7 @@ pub fn Doubt.uncertainty(self) -> F64 {
 
 // The doubt of something that responds to this quantity with the given slope.
 pub fn Doubt.scaled(self, slope: Slope) -> Doubt {
-  claim if succeeds { result.met_flat_spot == @met_flat_spot }
+  claim if succeeds { result.is_marked == @is_marked }
   claim if succeeds {
     every reading: Size {
       identical(result.effect(reading), carried(@effect(reading), slope.amount))
@@ -155,7 +157,7 @@ pub fn Doubt.scaled(self, slope: Slope) -> Doubt {
       and any effect in @effects { not 1e-301 <= (effect.amount * slope.amount).abs() <= 1e301 }
   }
 
-  if slope.amount == 0.0 { return Doubt { ..exact(), met_flat_spot: @met_flat_spot } }
+  if slope.amount == 0.0 { return Doubt { ..exact(), is_marked: @is_marked } }
 
   var effects = List<Effect>()
   for at, effect in @effects {
@@ -169,7 +171,7 @@ pub fn Doubt.scaled(self, slope: Slope) -> Doubt {
     effects.push(effect.times(slope))
   }
 
-  Doubt { effects, bends: @bends.scaled(slope.amount), met_flat_spot: @met_flat_spot }
+  Doubt { effects, bends: @bends.scaled(slope.amount), is_marked: @is_marked }
 }
 
 fn Effect.times(self, slope: Slope) -> Effect {
@@ -182,7 +184,7 @@ fn Effect.times(self, slope: Slope) -> Effect {
 // The same for a curve, where a slope of zero doesn't mean that the input makes no difference.
 pub fn Doubt.through_curve(self, slope: Slope) -> Doubt {
   if slope.amount != 0.0 { return @scaled(slope) }
-  Doubt { ..exact(), met_flat_spot: @is_any() }
+  Doubt { ..exact(), is_marked: @is_any() }
 }
 
 // The same for a product or a quotient whose other operand is a zero. This quantity only drops out
@@ -193,12 +195,12 @@ pub fn Doubt.through_zero(self, zero: Doubt) -> Doubt {
 
   var own = copy @bends, unsloped = own.remove_unsloped(@effects)
   is_flat = unsloped.remove_unsloped(zero.effects).is_any()
-  Doubt { ..exact(), met_flat_spot: @met_flat_spot or is_flat }
+  Doubt { ..exact(), is_marked: @is_marked or is_flat }
 }
 
 // Adds the bends that an operation makes itself, to those that it carried from its operands.
 pub fn Doubt.bent(take self, added: Bends) -> Doubt {
-  claim identical(result.effects, old @effects) and result.met_flat_spot == old @met_flat_spot
+  claim identical(result.effects, old @effects) and result.is_marked == old @is_marked
 
   if not added.is_empty() { @bends = @bends.plus(added) }
   self
@@ -207,7 +209,7 @@ pub fn Doubt.bent(take self, added: Bends) -> Doubt {
 // Notes a flat spot if any reading bends this quantity but has no effect on it. That waits for the
 // end of a formula, since the rest may straighten it, as in p * (1 - p) + p^2.
 pub fn Doubt.settled(take self) -> Doubt {
-  if @bends.remove_unsloped(@effects).is_any() { @met_flat_spot = true }
+  if @bends.remove_unsloped(@effects).is_any() { @is_marked = true }
   self
 }
 
@@ -227,7 +229,7 @@ pub fn Doubt.plus(self, other: Doubt) -> Doubt {
 }
 
 pub fn Doubt.minus(self, other: Doubt) -> Doubt {
-  claim if identical(self, other) { succeeds and result.is_exact() }
+  claim if identical(self, other) { succeeds and not result.has_effects() }
   claim if succeeds {
     every reading: Size {
       identical(
@@ -246,7 +248,7 @@ pub fn Doubt.minus(self, other: Doubt) -> Doubt {
 fn Doubt.merged(self, other: Doubt, is_subtracted: Bool) -> Doubt {
   claim if succeeds {
     is_merged(result.effects, @effects, other.effects, is_subtracted)
-      and result.met_flat_spot == (@met_flat_spot or other.met_flat_spot)
+      and result.is_marked == (@is_marked or other.is_marked)
   } else {
     fails Problem.out_of_range and not can_merge(self, other, is_subtracted)
   }
@@ -287,7 +289,7 @@ fn Doubt.merged(self, other: Doubt, is_subtracted: Bool) -> Doubt {
   Doubt {
     effects,
     bends: @bends.plus(other.bends, is_subtracted),
-    met_flat_spot: @met_flat_spot or other.met_flat_spot,
+    is_marked: @is_marked or other.is_marked,
   }
 }
 

@@ -10,7 +10,7 @@ const flat_and_zero: List<Str> = ["a = 0 ± 10", "w = 1 + a^2", "e = 0 ± 1 mg"]
 
 fn meets_flat_spot(formula: Str) -> Bool {
   last_outcome(["x = 0 ± 1", "w = 0 ± 1", "y = {formula}"]) is :result(found)
-    and found.doubt.met_flat_spot
+    and found.doubt.is_marked
 }
 
 // What the last of these lines comes to, with its mark if it has one.
@@ -18,8 +18,8 @@ fn marked(lines: [Str]) -> Text {
   readings: List<Str> = ["p = 0.5 ± 0.01", "q = 3 ± 0.1", "t = 45 ± 5 deg", "s = 0.4 ± 0.01"]
   all = readings + lines
   is_marked = match last_outcome(all) {
-    :result(found) => found.doubt.met_flat_spot
-    :verdict(verdict) => verdict.judged.doubt.met_flat_spot
+    :result(found) => found.doubt.is_marked
+    :verdict(verdict) => verdict.judged.doubt.is_marked
     else => panic("refused")
   }
 
@@ -185,7 +185,7 @@ test "a result with no slope is marked just if a model finds that it curves" (se
   for parabola in [0.0, exact, exact + 1e-4 * (1.0 + exact.abs())] {
     found = last_quantity(lines + ["y = forward + backward + {parabola} * x * mirror"]).doubt
     expect found.effects.all(effect => effect.reading == 0)
-    expect found.met_flat_spot == (parabola != exact)
+    expect found.is_marked == (parabola != exact)
   }
 }
 
@@ -216,7 +216,7 @@ test "a true cancellation is never marked, at any size" (digits: Digits, size: u
     (left, right) = (identity.left, identity.right)
     difference = last_quantity(readings + ["y = {left} - ({right})"])
     quotient = last_quantity(readings + ["a = {left}", "b = {right}", "y = a / b"])
-    expect not difference.doubt.met_flat_spot and not quotient.doubt.met_flat_spot
+    expect not difference.doubt.is_marked and not quotient.doubt.is_marked
   }
 }
 
@@ -262,9 +262,7 @@ test "a result keeps the mark of each operand that can change its value" {
   for formula in spellings(operation, left, right) {
     found = result_at("0 ± 1", "0 ± 1", formula) else continue
     (needs_a, needs_b) = dependence(formula)
-    expect if (left.is_flat and needs_a) or (right.is_flat and needs_b) {
-      found.doubt.met_flat_spot
-    }
+    expect if (left.is_flat and needs_a) or (right.is_flat and needs_b) { found.doubt.is_marked }
   }
 }
 
@@ -275,7 +273,7 @@ test "an operation only adds a mark where a reading with no effect can change it
     found = result_at("0 ± 1", "0 ± 1", formula) else continue
     (needs_a, needs_b) = dependence(formula)
     sources = found.doubt.effects.map(effect => effect.reading)
-    expect if found.doubt.met_flat_spot {
+    expect if found.doubt.is_marked {
       (needs_a and not sources.has(0)) or (needs_b and not sources.has(1))
     }
   }

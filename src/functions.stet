@@ -95,7 +95,7 @@ fn without_residue(ratio: F64, angle: F64) -> F64 {
 }
 
 fn absolute(input: Quantity) -> Quantity {
-  if input.value.is_zero() and not input.doubt.is_exact() { fail Problem.no_slope }
+  if input.value.is_zero() and input.doubt.has_effects() { fail Problem.no_slope }
 
   // At zero, a bend may or may not be turned over, so it can't be left for something to cancel.
   if input.value.is_zero() { return input.settled() }
@@ -178,10 +178,10 @@ fn Point.new(base: Fraction, exponent: Fraction, power: Fraction) -> Point {
 // The doubt that a power gets from its base, with the exponent held still.
 fn doubt_from_base(base: Quantity, exponent: Fraction, power: Fraction, at: Point) -> Doubt {
   // A base with no effects may still bend, but it's never refused for want of a slope.
-  slope = if base.doubt.is_exact() {
-    Slope { amount: at.exponent * at.power * at.per_base }
-  } else {
+  slope = if base.doubt.has_effects() {
     exact_slope(slope_by_base(base.value, exponent, power))
+  } else {
+    Slope { amount: at.exponent * at.power * at.per_base }
   }
 
   // The margin is for an exponent so near 1 that taking 1 from it loses its digits.
@@ -190,7 +190,7 @@ fn doubt_from_base(base: Quantity, exponent: Fraction, power: Fraction, at: Poin
 
 // The doubt that it gets from its exponent, which can only move if the base has a logarithm.
 fn doubt_from_exponent(base: Quantity, exponent: Quantity, at: Point) -> Doubt {
-  if not exponent.doubt.is_exact() and plain_number(base).value.to_float() <= 0.0 {
+  if exponent.doubt.has_effects() and plain_number(base).value.to_float() <= 0.0 {
     fail Problem.no_slope
   }
 

@@ -120,7 +120,7 @@ pub fn may_be_given_unit(number: Quantity) -> Bool {
   number.unit.is_plain() and not number.ingredients.has_unitless_sd
 }
 
-fn is_bare(number: Quantity) -> Bool { number.unit.is_plain() and number.doubt.is_exact() }
+fn is_bare(number: Quantity) -> Bool { number.unit.is_plain() and not number.doubt.has_effects() }
 
 // Beside %, ppm or ppb, a bare number may be the whole, as in `1 + drift`, or a count of parts, as
 // in `100 - moisture`. Only zero is the same either way. Returns none unless it could be either.

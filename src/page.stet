@@ -23,7 +23,7 @@ pub table verdict_style(word: Word) -> Style {
 // Results line up in a column, which is never further right than this.
 const max_result_column = 48
 
-// The margin begins with room for a share and its mark, as in "100%█".
+// The margin begins with room for a share and its glyph, as in "100%█".
 const share_width = 5
 
 // One of the rows that a line takes up on the screen.
@@ -90,7 +90,7 @@ pub fn Page.draw(self, edit frame: Frame, top: Place, caret: Caret) {
     if portions.get(line) is some(portion) {
       shade = shading.for_portion(portion)
       frame.put(0, y, budget.percent(portion).pad_start(share_width - 1), Style {})
-      frame.append(shade.mark, shade.stroke())
+      frame.append(shade.glyph, shade.stroke())
       for edit runs in rows { fill(edit runs, @text_columns, shade.fill()) }
     }
 
@@ -155,11 +155,11 @@ fn annotation(entry: Entry, room: Size) -> Run {
   match entry.outcome {
     :reading(found, _) => Run { text: "  {rounding.text(found)}", style: muted_style }
     :result(found) => Run {
-      text: "= {rounding.text(found)}{caution(found.doubt)}",
+      text: "= {rounding.text(found)}{mark(found.doubt)}",
       style: result_style,
     }
     :verdict(verdict) => Run {
-      text: "{rounding.verdict_text(verdict)}{caution(verdict.judged.doubt)}",
+      text: "{rounding.verdict_text(verdict)}{mark(verdict.judged.doubt)}",
       style: verdict_style(verdict.word),
     }
     :mistake(mistake) => reason(mistake, room)
@@ -170,8 +170,8 @@ fn reason(mistake: Mistake, room: Size) -> Run {
   Run { text: tui.truncate("! {mistake.problem.message()}", room), style: mistake_style }
 }
 
-fn caution(doubt: Doubt) -> Str {
-  if doubt.met_flat_spot { " (?)" } else { "" }
+fn mark(doubt: Doubt) -> Str {
+  if doubt.is_marked { " (?)" } else { "" }
 }
 
 fn highlights(line: Line) -> List<StyledRange> {

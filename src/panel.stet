@@ -83,14 +83,14 @@ fn help() -> (Run, List<Row>) {
 }
 
 fn remarks(sheet: Sheet, doubt: Doubt) -> List<Row> {
-  claim if not doubt.is_exact() {
+  claim if doubt.has_effects() {
     result.last() is some([label, advice])
       and label.text == "Most worth improving: "
       and budget.names_foremost(advice.text.bytes, sheet, doubt)
   }
 
   var paragraphs = List<Row>()
-  if doubt.met_flat_spot {
+  if doubt.is_marked {
     paragraphs.push([Run { text: budget.flat_spot_warning, style: Style { color: :yellow } }])
   }
 
@@ -99,7 +99,7 @@ fn remarks(sheet: Sheet, doubt: Doubt) -> List<Row> {
       Run { text: "Most worth improving: ", style: Style { bold: true } },
       Run { text: advice },
     ])
-  } else if not doubt.met_flat_spot {
+  } else if not doubt.is_marked {
     paragraphs.push([Run { text: "No reading's doubt reaches this result." }])
   }
 
@@ -126,7 +126,7 @@ fn bar(portion: F64, name: Str, detail: Str) -> Row {
   cells = (portion * F64(bar_width)).round().to_int_clamped(1, bar_width)
   [
     Run { text: budget.percent(portion).pad_start(4) + " " },
-    Run { text: unicode.pad_end(shade.mark.repeat(cells), bar_width + 1), style: shade.stroke() },
+    Run { text: unicode.pad_end(shade.glyph.repeat(cells), bar_width + 1), style: shade.stroke() },
     Run { text: name },
     Run { text: detail, style: page.muted_style },
   ]

@@ -19,7 +19,7 @@ pub data Quantity {
 // How far this moves when the reading on a line moves up by its uncertainty.
 spec fn Quantity.effect(self, line: Size) -> F64 { @doubt.effect(line) }
 
-pub spec fn Quantity.is_marked(self) -> Bool { @doubt.met_flat_spot }
+pub spec fn Quantity.is_marked(self) -> Bool { @doubt.is_marked }
 
 // Whether this is just that number, with no doubt and no mark.
 pub spec fn Quantity.is_surely(self, number: Int) -> Bool {
@@ -67,7 +67,7 @@ pub fn Quantity.negated(self) -> Quantity {
 pub fn Quantity.settled(take self) -> Quantity {
   claim identical(result, Quantity { ..old self, doubt: result.doubt })
   claim identical(result.doubt.effects, old @doubt.effects)
-  claim if old @doubt.met_flat_spot { result.doubt.met_flat_spot }
+  claim if old @doubt.is_marked { result.doubt.is_marked }
 
   Quantity { ..self, doubt: @doubt.settled() }
 }

@@ -35,7 +35,7 @@ fn summary(sheet: Sheet) -> List<Text> {
 fn conclusion(sheet: Sheet) -> List<Text> {
   for line in reverse sheet.lines {
     entry = line.entry() else continue
-    if entry.outcome is :result(found) and not found.doubt.is_exact() {
+    if entry.outcome is :result(found) and found.doubt.has_effects() {
       return ["{entry.name} = {rounding.text(found)}"] + remarks(sheet, found.doubt)
     }
   }
@@ -127,7 +127,7 @@ fn share_table(sheet: Sheet, doubt: Doubt) -> List<Text> {
 }
 
 fn remarks(sheet: Sheet, doubt: Doubt) -> List<Text> {
-  claim if not doubt.is_exact() {
+  claim if doubt.has_effects() {
     result.size > 0
       and result[0].bytes.strip_prefix("Most worth improving: ") is some(advice)
       and budget.names_foremost(advice, sheet, doubt)
@@ -135,6 +135,6 @@ fn remarks(sheet: Sheet, doubt: Doubt) -> List<Text> {
 
   var lines = List<Text>()
   if budget.advice(sheet, doubt) is some(advice) { lines.push("Most worth improving: {advice}") }
-  if doubt.met_flat_spot { lines.push(budget.flat_spot_warning) }
+  if doubt.is_marked { lines.push(budget.flat_spot_warning) }
   lines
 }

@@ -45,7 +45,7 @@ pub fn text(quantity: Quantity, coverage: F64 = 1.0) -> Text {
 
 // Returns text such as "PASS: 0.00022 ± 0.00027 g (k=2.28)", or just the word if there's no doubt.
 pub fn verdict_text(verdict: Verdict) -> Text {
-  if verdict.judged.doubt.is_exact() { return verdict.word.text }
+  if not verdict.judged.doubt.has_effects() { return verdict.word.text }
   "{verdict.word.text}: {text(verdict.judged, verdict.coverage)} (k={verdict.coverage})"
 }
 
@@ -64,7 +64,7 @@ pub fn scatter_text(series: Series, unit: Unit) -> Text {
 }
 
 fn rounded(quantity: Quantity, coverage: F64) -> Rounded {
-  if quantity.doubt.is_exact() { return rounded_exact(quantity.value) }
+  if not quantity.doubt.has_effects() { return rounded_exact(quantity.value) }
 
   (digits, place) = two_digits(coverage * quantity.doubt.uncertainty())
   Rounded { value: count_of(quantity.value, place), uncertainty: Integer.from_int(digits), place }

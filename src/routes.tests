@@ -46,7 +46,7 @@ test "what two routes share cancels exactly, and any other doubt is kept" (
     "short = {route.short_way.replace("X", load.written)}",
   ]
   zero = last_quantity(lines + ["zero = long - short"])
-  expect zero.value.is_zero() and zero.doubt.effects == [] and not zero.doubt.met_flat_spot
+  expect zero.value.is_zero() and zero.doubt.effects == [] and not zero.doubt.is_marked
 
   rest = last_quantity(lines + ["rest = long + other - short"])
   expect rest.doubt.effects.map(effect => (effect.reading, effect.amount)) == [(3, 1e-40)]

@@ -220,7 +220,7 @@ fn Sheet.measure(self, reading: Reading) -> Outcome {
 fn Sheet.average(self, repeats: Repeats) -> Outcome {
   found = Series.new(repeats.values, repeats.step)
   measured = quantity.reading(@lines.size, found.mean, found.uncertainty(found.count), repeats.unit)
-  if measured.doubt.is_exact() { fail Problem.no_scatter }
+  if not measured.doubt.has_effects() { fail Problem.no_scatter }
   :reading(measured, :series(Frozen.of(found)))
 }
 

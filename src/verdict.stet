@@ -79,7 +79,7 @@ pub fn Verdict.new(take judged: Quantity, coverage: F64, limit: Quantity) -> Ver
   claim if succeeds {
     fraction.from_float(coverage * formula.doubt.uncertainty()) returns expanded
       and result.word
-        == if formula.doubt.met_flat_spot {
+        == if formula.doubt.is_marked {
           :undecided
         } else {
           word_by_rule(sizes(formula.value, expanded, limit.value))
@@ -97,7 +97,7 @@ pub fn Verdict.new(take judged: Quantity, coverage: F64, limit: Quantity) -> Ver
   _ = joining.shared_unit(judged, limit)
 
   expanded = fraction.from_float(coverage * judged.doubt.uncertainty())
-  word = if judged.doubt.met_flat_spot {
+  word = if judged.doubt.is_marked {
     :undecided
   } else {
     compare(judged.value, expanded, limit.value)
