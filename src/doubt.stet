@@ -174,22 +174,19 @@ pub fn Doubt.scaled(self, slope: Slope) -> Doubt {
   Doubt { effects, bends: @bends.scaled(slope.amount), is_marked: @is_marked }
 }
 
-fn Effect.times(self, slope: Slope) -> Effect {
-  amount = checked(@amount * slope.amount)
-  lost = @amount.mul_add(slope.amount, -amount)
-  remainder = lost + @amount * slope.remainder + @remainder * (slope.amount + slope.remainder)
-  Effect { reading: @reading, amount, remainder }
-}
-
-// The same for a curve, where a slope of zero doesn't mean that the input makes no difference.
+// The doubt of a curve with this slope. Unlike a constant factor of zero, a slope of zero doesn't
+// mean that the input makes no difference.
 pub fn Doubt.through_curve(self, slope: Slope) -> Doubt {
   if slope.amount != 0.0 { return @scaled(slope) }
-  Doubt { ..exact(), is_marked: @is_any() }
+  @through_flat_spot()
 }
 
-// The same for a product or a quotient whose other operand is a zero. This quantity only drops out
-// if that has no doubt. Otherwise a flat spot is noted now, since no bend gets past a zero, unless
-// the zero gives that reading a slope, as in p * (1 - p) * (1 - 2 * p).
+// Nothing that moves this quantity has an effect past a flat spot, so only the mark is left of it.
+pub fn Doubt.through_flat_spot(self) -> Doubt { Doubt { ..exact(), is_marked: @is_any() } }
+
+// The doubt that this passes to a product or a quotient whose other operand is a zero. This
+// quantity only drops out if that has no doubt. Otherwise a flat spot is noted now, since no bend
+// gets past a zero, unless the zero gives that reading a slope, as in p * (1 - p) * (1 - 2 * p).
 pub fn Doubt.through_zero(self, zero: Doubt) -> Doubt {
   if not zero.is_any() { return exact() }
 
@@ -291,6 +288,13 @@ fn Doubt.merged(self, other: Doubt, is_subtracted: Bool) -> Doubt {
     bends: @bends.plus(other.bends, is_subtracted),
     is_marked: @is_marked or other.is_marked,
   }
+}
+
+fn Effect.times(self, slope: Slope) -> Effect {
+  amount = checked(@amount * slope.amount)
+  lost = @amount.mul_add(slope.amount, -amount)
+  remainder = lost + @amount * slope.remainder + @remainder * (slope.amount + slope.remainder)
+  Effect { reading: @reading, amount, remainder }
 }
 
 fn Effect.negated(self) -> Effect {

@@ -153,10 +153,10 @@ pub fn Quantity.times(self, other: Quantity) -> Quantity {
 
   joining.refuse_pi_with_degrees(self, other)
 
-  // A product of two uncertain zeros is flat in both directions.
+  // A product of two uncertain zeros is flat in both directions. Marking one side is enough.
   is_flat = @value.is_zero() and other.value.is_zero() and other.doubt.is_any()
   through_left = if is_flat {
-    @doubt.through_curve(Slope { amount: 0.0 })
+    @doubt.through_flat_spot()
   } else {
     @doubt_beside(other, slope: other.value)
   }

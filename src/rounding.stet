@@ -57,10 +57,11 @@ pub fn scatter_text(series: Series, unit: Unit) -> Text {
     two_digits(series.deviation.to_float())
   }
 
-  count = Integer.from_int(digits)
-  Figures { value, exponent, .. } = figures(Rounded { value: count, uncertainty: count, place })
+  // s is written as an uncertainty is. Beside a value of zero, it alone chooses the exponent.
+  alone = Rounded { value: Integer.from_int(0), uncertainty: Integer.from_int(digits), place }
+  Figures { uncertainty, exponent, .. } = figures(alone)
   power = if exponent == 0 { "" } else { "e{exponent}" }
-  "{series.count} values, s = {value}{power} {unit.text()}".trim_end()
+  "{series.count} values, s = {uncertainty}{power} {unit.text()}".trim_end()
 }
 
 fn rounded(quantity: Quantity, coverage: F64) -> Rounded {
