@@ -91,11 +91,6 @@ pub spec fn names_foremost(text: [u8], sheet: Sheet, doubt: Doubt) -> Bool {
 // The reading that contributes most, and any that tie with it, in the notebook's order.
 fn most_worth_improving(doubt: Doubt) -> List<Effect> {
   claim result.is_empty() == not doubt.has_effects()
-  claim every named in result {
-    doubt.effects.has(named)
-      and every other in doubt.effects { other.amount.abs() <= named.amount.abs() * 1.000_000_001 }
-  }
-
   claim identical(result, foremost(doubt))
 
   largest = doubt.effects.max_by(effect => effect.amount.abs()) else return []

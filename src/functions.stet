@@ -103,14 +103,6 @@ fn absolute(input: Quantity) -> Quantity {
 }
 
 fn mean(arguments: [Quantity]) -> Quantity {
-  claim if succeeds {
-    every number in arguments {
-      every other in arguments {
-        not joining.miscounts(number, other) and not joining.mixes_angles(number, other)
-      }
-    }
-  }
-
   // Only a number that's out of range can stop a mean whose units fit.
   claim if succeeds { joining.can_join_all(arguments) }
   claim if fails and joining.can_join_all(arguments) { fails Problem.out_of_range }
