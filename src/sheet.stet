@@ -181,6 +181,13 @@ fn Sheet.work_out(self, text: Str, body: Span) -> Outcome {
     syntax.parse_body(text, body) returns parsed and can_use(parsed, @lines)
   }
 
+  claim every operand: Text {
+    if syntax.has_self_subtraction(text.bytes, body, operand.bytes)
+        and @number_of(operand) is not none {
+      succeeds and result is :result(found) and is_exactly_zero(found)
+    }
+  }
+
   match syntax.parse_body(text, body) {
     :formula(steps, none) => :result(@evaluate(steps))
     :formula(steps, some(target)) => {

@@ -90,9 +90,14 @@ spec fn covers(span: Span, line: [u8], part: [u8]) -> Bool {
   span.start <= span.end <= line.size and line[span.start..span.end] == part
 }
 
+// Whether this part of a line is like `a - a`.
+pub spec fn has_self_subtraction(line: [u8], body: Span, operand: [u8]) -> Bool {
+  is_word(operand) and covers(body, line, operand + " - " + operand)
+}
+
 // Whether this has the two parts of a line like `zero = a - a`.
 spec fn Definition.splits_difference(self, line: [u8], name: [u8], operand: [u8]) -> Bool {
-  covers(@name, line, name) and covers(@body, line, operand + " - " + operand)
+  covers(@name, line, name) and has_self_subtraction(line, @body, operand)
 }
 
 pub fn form_of(line: Str) -> Form {
@@ -193,7 +198,7 @@ fn continues_name(char: Char) -> Bool { starts_name(char) or char is '0'..='9' |
 
 pub fn parse_body(line: Str, body: Span) -> Body {
   claim every operand: Text {
-    if is_word(operand.bytes) and covers(body, line.bytes, operand.bytes + " - " + operand.bytes) {
+    if has_self_subtraction(line.bytes, body, operand.bytes) {
       succeeds
         and result is :formula(steps, none)
         and subtracts(steps, operand.bytes, operand.bytes)
