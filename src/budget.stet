@@ -96,6 +96,8 @@ fn most_worth_improving(doubt: Doubt) -> List<Effect> {
   largest = doubt.effects.max_by(effect => effect.amount.abs()) else return []
   prove every other in doubt.effects { other.amount.abs() <= largest.amount.abs() }
   prove largest.amount.abs() <= largest.amount.abs() * tie
+
+  // So comparing an effect with the largest is as good as comparing it with every other.
   prove every effect in doubt.effects {
     is_foremost(effect, doubt) == (largest.amount.abs() <= effect.amount.abs() * tie)
   }

@@ -120,7 +120,11 @@ spec fn can_perform(step: Step, above: [Line]) -> Bool {
 spec fn is_own_source(line: Line, at: Int) -> Bool {
   opaque
 
-  if line.content is :entry(entry) and entry.outcome is :reading(found, origin) {
+  if line.content is :entry(entry) { has_own_doubt(entry.outcome, at) }
+}
+
+spec fn has_own_doubt(outcome: Outcome, at: Int) -> Bool {
+  if outcome is :reading(found, origin) {
     (every effect in found.doubt.effects { effect.reading == at })
       and if origin is :series(_) { found.doubt.effects.size == 1 }
   }
@@ -181,6 +185,7 @@ fn Sheet.work_out(self, text: Str, body: Span) -> Outcome {
     syntax.parse_body(text, body) returns parsed and can_use(parsed, @lines)
   }
 
+  claim if succeeds { has_own_doubt(result, @lines.size) }
   claim every operand: Text {
     if syntax.has_self_subtraction(text.bytes, body, operand.bytes)
         and @number_of(operand) is not none {
