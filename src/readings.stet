@@ -1,6 +1,11 @@
 // Reads the body of a reading or a series.
 part of syntax
 
+const percent_unit: Unit = unit.of("%")
+
+// Without its space, `% rel` is read as one symbol.
+const run_on_rel: Unit = unit.of("%rel")
+
 // A number, its own spelling, and the unit that follows it.
 data Written { number: Fraction, spelling: Str, unit: Unit? }
 
@@ -45,7 +50,7 @@ fn parse_amount(edit input: Scanner) -> Fraction {
 }
 
 // Reads the rest of 5 g or 5 (d=1). With neither a unit nor a tag, the value begins a formula.
-fn parse_lone(edit input: Scanner, value: Written) -> Reading? {
+fn parse_lone(edit input: Scanner, take value: Written) -> Reading? {
   is_constant = input.is_at_end() and value.unit is not none
   if not (is_constant or is_at_tag(input)) { return none }
 
@@ -56,7 +61,7 @@ fn parse_lone(edit input: Scanner, value: Written) -> Reading? {
 
 // Reads what follows the ± in (5 ± 0.1) g. The unit after the brackets is the value's too, so it's
 // never relative, and it can't be another mass unit.
-fn parse_bracketed(edit input: Scanner, value: Written) -> Reading {
+fn parse_bracketed(edit input: Scanner, take value: Written) -> Reading {
   start = token_start(edit input)
   amount = parse_amount(edit input)
   if not eat_any(edit input, [")"]) { fail expected(input, "a closing )") }
@@ -72,7 +77,7 @@ fn parse_bracketed(edit input: Scanner, value: Written) -> Reading {
 }
 
 // Reads what follows the ± in 5 ± 0.1 g, 5 g ± 1 mg, 5 g ± 2% or 5 ± 2% rel.
-fn parse_unbracketed(edit input: Scanner, value: Written) -> Reading {
+fn parse_unbracketed(edit input: Scanner, take value: Written) -> Reading {
   start = token_start(edit input)
   amount = parse_amount(edit input)
   spelling = input.text_since(start)
@@ -98,12 +103,10 @@ fn parse_unbracketed(edit input: Scanner, value: Written) -> Reading {
 // Reads any `rel` after an amount's unit, and says what the amount means.
 fn parse_meaning(edit input: Scanner, value_unit: Unit?, amount_unit: Unit?) -> Meaning {
   other = amount_unit else return :absolute
-  is_percent = other == unit.of("%")
+  is_percent = other == percent_unit
   if is_percent and eat_name(edit input, "rel") { return :relative }
   if value_unit == other { return :absolute }
-
-  // Without its space, `% rel` has been read as one symbol.
-  if other == unit.of("%rel") { return :relative }
+  if other == run_on_rel { return :relative }
   match value_unit {
     none => if is_percent { :ambiguous } else { :absolute }
     some(own) => if is_percent { :relative } else { :other_unit(own, other) }
