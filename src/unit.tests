@@ -34,3 +34,10 @@ test "a buoyancy correction is refused until its densities are in the same unit"
   expect answer([air, "steel = 8 g/cm^3", correction]).starts_with("refused: the units differ")
   expect answer([air, "steel = 8000 kg/m^3", correction]) == "0.9998500 ± 0.0000013"
 }
+
+test "a named bare number takes the unit beside it, also after a conversion, as README.md says" {
+  lines: List<Str> = ["m = 100.0002 ± 0.0001 g", "fine = m in mg"]
+  expect answer(lines + ["nominal = 100", "y = m - nominal"]) == "0.00020 ± 0.00010 g"
+  expect answer(lines + ["nominal = 100", "y = fine - nominal"]) == "99900.20 ± 0.10 mg"
+  expect answer(lines + ["nominal = 100 g", "y = fine - nominal"]).starts_with("refused: the units")
+}

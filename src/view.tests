@@ -163,6 +163,14 @@ test "Ctrl-K cuts to the end of the line, and Ctrl-Y puts that back" {
   expect restored.text().lines()[2].ends_with(" = 2.00 ± 0.20")
 }
 
+test "after two cuts, Ctrl-Y puts back just the last and undo has the rest, as README.md says" {
+  var bench = Bench("one\ntwo")
+  _ = bench.press("\x0b\x0b\x19")
+  expect bench.app.text() == "\ntwo"
+  _ = bench.press("\x1a\x1a\x1a")
+  expect bench.app.text() == "one\ntwo"
+}
+
 const save = "\x13"
 const overwrite = "\x0f"
 const discard = "\x18"
