@@ -19,40 +19,41 @@ None.
 13. A result loses the `(?)` of something that it uses only where that truly drops out.
 
 ## Other rules
-- The report names the measurement that's most worth improving for every result, and leads with the last result that has any uncertainty. A verdict never leads it. The head only says that no result has an uncertainty to reduce if no result or verdict has one, or a `(?)`.
-- If there are verdicts, the report's head counts all three kinds, and names each that failed or is undecided. A refused verdict only counts as a line that couldn't be worked out.
-- An uncertainty is shown to two significant digits, and ties round away from zero. A value with no uncertainty is shown to at most 15, as in `2.5 ± 0.0`.
-- Very large or small numbers share an exponent, as in `(6.022 ± 0.012)e23`. One outside about 1e-300 to 1e300 is refused, unless it's zero.
-- Sums, products, quotients and whole powers of values are exact to 77 digits. Roots, logarithms, angles and `pi` keep about 15, both of what goes in and of what comes out. So the logarithm of a number very near 1 has fewer.
-- When a reading's effects on the two sides of a sum cancel to within a part in 10^13, they count as having canceled exactly. Effects keep about 30 digits through sums, products, quotients and whole powers, so they can also cancel a part at a time.
+### Lines and names
 - A name is one word of letters, digits and underscores, and its case matters. Only a line's first `=` counts, so `empty pan = 1 ± 2` and `Run at T=20: m = 5 ± 1` are notes.
-- Before a line's name, a `#` begins a remark if it starts the line or stands alone. So `Trial #2: m = 5 ± 1` is a reading, and `Trial # 2: m = 5 ± 1` is a note.
-- A name is defined once. A second definition is a problem, and so is any use of the name after that.
+- Before a line's name, a `#` begins a remark if it starts the line or stands alone. So `Trial #2: m = 5 ± 1` is a reading, and `Trial # 2: m = 5 ± 1` is a note. In a line with no name, any other `#` is tried both as a remark's start and as part of the words, and either can get it refused as a verdict.
+- A verdict that's refused for want of a name defines nothing, so it spoils no other line. A name that's defined a second time can't be used from there on.
+- `within` is only a keyword between a whole formula and a limit, and `sd` only before a `(`.
+
+### Readings
 - A plus-or-minus amount can't be inside a formula, since a reading needs a name for the report to give.
 - `rel` needs no space before it, so `2 ± 0.1%rel` is relative. `%rel` is a unit only after brackets or if the value has it too, and it's then printed in brackets as `%` is.
-- A series' mean is exact to 77 digits, and so is its s if that's a fraction. Any other s keeps at least 19 digits. It's shown as an uncertainty would be by itself, as in `s = 1.4e-7 g`, or as `s = 0 g`.
 - A tab after a comma in a series counts as a space. A tag may have spaces in it, as in `(k = 2)`, and its case matters.
-- A d with no unit is in its reading's unit, even if that's `%`, just as a ± amount is. A value before `(like loads)` has to have the series' unit written out.
-- `sd` takes just a name, so `sd((loads))` is refused, and so is another name for the series or a reading that's like it.
-- A series or a tagged reading gets a row for its value and uncertainty, if they don't fit beside it. Another reading doesn't.
-- A verdict that's refused for want of a name defines nothing, so it spoils no other line. In such a line, a `#` that doesn't start it or stand alone is tried both as a remark's start and as part of the words, and either can get it refused.
-- `within` is only a keyword between a whole formula and a limit, `in` only between a whole formula and a unit, and `sd` only before a `(`.
-- A verdict on a flat formula that has no other doubt shows `UNDECIDED (?)`, without numbers. As for a result, the panel and the report have the warning in place of the mark.
+- A unit after brackets is the value's too, so `(5 g ± 1) mg` is refused.
+
+### Units
 - A unit has no spaces, and comes only after a reading, a constant, a d, a limit or `in`. It's refused if `pi` is one of its symbols, or `π` is anywhere in it. So `2πr` is refused, but `2pir` is a constant, as `2 pint` is.
-- A bare number in a sum takes the other side's unit if that's a single symbol, as in `mass - 100`, but only zero takes `%`, `ppm` or `ppb`. Any other sum of different units is refused, even of grams and milligrams, or of `ug` and `µg`. The reason suggests `in` if one of the two converts to the other.
-- The `sd` of a series with no unit counts as having gone into a number even where it's zero or cancels, so `0 * sd(nu)` and `sd(nu) / sd(nu)` take no unit either. A ratio of two `sd`s that have units is an ordinary bare number.
-- `in` converts a mass to kg, g, mg or µg, a ratio to `%`, `ppm` or `ppb`, and any unit to itself. It comes last, so the 100 in `loads - 100 in mg` is in the unit of loads. It can't follow a reading or a constant that has a unit, so `5 g in mg` is refused.
-- A mass's ± amount, d or limit may be in another mass unit, but a ratio's has to be in the unit that's shown, so `creep in ppb within 5 ppm` is refused. A unit after brackets is the value's too, so `(5 g ± 1) mg` is refused.
-- After `in`, a limit with no unit takes that unit, even if the limit is a name or the unit is compound. Rule 8 comes first, so `theta in deg within pi` is refused too.
-- Converting keeps every digit of a value, even past 77. It's refused if it takes a value, a limit or a reading's effect out of range.
+- In a sum, even `ug` and `µg` are different units. The reason for refusing a sum suggests `in` if one of its two units converts to the other.
 - Each argument of a mean counts by itself, so `mean(1, -1, drift)` is refused if drift is in ppm, and so is `mean(x, -x, mass)` if x is a reading with no unit. A value whose only doubt is hidden by a flat spot, such as the cosine of 0 ± 1, counts as a bare number.
+- Pi and the `sd` of a series with no unit count as having gone into a number even where they cancel, are zero or pass through a function. So `pi / pi`, `0 * pi` and `sin(pi / 6)` are refused beside degrees, and `0 * sd(nu)` and `sd(nu) / sd(nu)` take no unit. The sine of an angle in degrees has no pi in it, and nor does a `pi` that I define myself.
+- `in` comes last, so the 100 in `loads - 100 in mg` is in the unit of loads. It can't follow a reading or a constant that has a unit, so `5 g in mg` is refused.
+- A limit with no unit takes the unit after `in` even if the limit is a name or that unit is compound. A ratio's limit has to be in the unit that's shown, so `creep in ppb within 5 ppm` is refused.
 - An angle is in radians unless its unit is `deg` or `°`, and one beyond a billion radians is refused. `exp`, `ln`, `log10` and exponents need plain numbers.
-- Pi counts as having gone into a number even where it cancels or passes through a function, so `pi / pi`, `0 * pi` and `sin(pi / 6)` are all refused beside degrees. The sine of an angle in degrees has no pi in it, and nor does a `pi` that I define myself.
+
+### Digits, slopes and marks
+- Whole powers and a series' mean are exact to 77 digits, as sums are, and converting keeps even more. A series' s keeps at least 19 digits if it isn't a fraction. `pi` keeps about 15, and so does what goes into a root, a logarithm or an angle, so the logarithm of a number very near 1 has fewer.
+- Effects keep about 30 digits through sums, products, quotients and whole powers, so they can cancel a part at a time.
+- A value, a limit or a reading's effect that's outside about 1e-300 to 1e300 is refused, unless it's zero, even if only a conversion takes it there.
 - Where a formula has no slope, as with `sqrt` or `abs` of 0 ± 1, it's refused.
-- Slopes that cancel are judged on a line's whole formula, so `p * (1 - p) + p` at 0.5 isn't marked `(?)`. But a flat part is judged as soon as it meets a zero with doubt in a product or a quotient, so `p * (1 - p) * e + p` is marked if e is 0 ± 1.
-- Once a line is marked, so is any that uses it, even `v + p` or `v - v`, except as README.md says under Flat formulas.
-- Readings that tie as most worth improving are all named, or three of them and a count. The report lists readings with under 0.5% of a result together.
+- Slopes that cancel are judged on a line's whole formula, so `p * (1 - p) + p` at 0.5 isn't marked `(?)`. If v is a line that's marked already, `v + p` and `v - v` are. A flat part is judged as soon as it meets a zero with doubt in a product or a quotient, so `p * (1 - p) * e + p` is marked if e is 0 ± 1.
+
+### The screen, the report and the file
+- An uncertainty is shown to two significant digits, and ties round away from zero. So is a series' s, as in `s = 1.4e-7 g` or `s = 0 g`. A value with no uncertainty is shown to at most 15, as in `2.5 ± 0.0`. Very large or small numbers share an exponent, as in `(6.022 ± 0.012)e23`.
+- A reading's value and uncertainty only get a row of their own if it's a series or has a tag, and they don't fit beside it.
+- A verdict on a flat formula that has no other doubt shows `UNDECIDED (?)`, without numbers. For any verdict or result, the panel and the report have the warning in place of the mark.
 - Shading gets stronger at shares of 5%, 20% and 50%. A reading that cancels isn't shaded.
+- The report names the measurement that's most worth improving for every result, and lists readings with under 0.5% of it together.
+- The report leads with the last result that has any uncertainty, and never with a verdict. Its head only says that no result has an uncertainty to reduce if no result or verdict has one, or a `(?)`.
+- If there are verdicts, the head counts all three kinds, and names each that failed or is undecided. A refused verdict only counts as a line that couldn't be worked out.
+- The report isn't saved if a link makes it the same file as the notebook.
 - A notebook has to be UTF-8. It's saved with LF line endings and no byte-order mark.
-- If something else has changed the file, saving asks whether to overwrite it or to save a copy. The report is replaced without asking, unless a link makes it the same file as the notebook. It then isn't saved.
-- Ctrl-C asks as Ctrl-Q does. After a second Ctrl-C, a signal or a lost terminal, unsaved work goes to a new file, FILE.unsaved-N, or is printed if that fails.
